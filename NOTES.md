@@ -1,0 +1,23 @@
+# Notes
+
+## Open questions about the spec
+- **Who decides that an agent represents a candidate?** Staff do. Anyone may make an account, but it
+  can act for nobody until staff appoint it. A candidate may have several agents.
+- **May a contest be drawn again?** No, since staff could then try seeds until they liked the order.
+  So a mistyped seed can't be put right, except by starting a new contest.
+- **Where does the seed come from?** Staff type in what the public lot gave, such as dice rolls. The
+  service can't tell whether they chose it themselves.
+- **May a candidate withdraw before certification?** Yes, at any time. After the draw it closes the
+  gap and publishes a version, just as it does after certification.
+- **Does reading an order need a sign-in?** No. The office publishes every version, and anyone may
+  replay a draw, so those and the downloads are public. Papers and agents aren't.
+- **May a candidate's name be corrected?** No, since it would change orders that are already published.
+
+## Rules that must always hold
+1. In every contest, the positions are exactly 1 to n, with no gap, and nobody is listed twice.
+2. A withdrawal keeps the others in their order. Those below the one who left move up by one, and
+   nobody else moves.
+3. Replaying a draw with its recorded seed and candidate list gives the same order.
+4. An agent can file or withdraw only for candidates they represent.
+5. Once the lot is drawn, nobody joins the ballot, and nobody overtakes anyone.
+6. Every version of an order is published, and a published version never changes.
