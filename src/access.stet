@@ -1,0 +1,14 @@
+// Who is calling, and which rows they may reach. A statement takes each table from one of these
+// functions, so a handler can't forget the rule.
+import sql
+import server/tables
+
+// ## Contests
+pub type Contests {}
+
+Contests is tables.Shared {
+  name = "contest"
+  fixed = ["name"]
+}
+
+pub fn contests() -> sql.Rows<Contests> { Contests.rows().read_only() }
