@@ -1,5 +1,8 @@
 // The tables, and the rules that the database keeps for every writer.
 import server/db
+import server/idempotency_sql
+import server/members_sql
+import server/session_sql
 
 pub type Migrations {}
 
@@ -13,5 +16,8 @@ pub Migrations is db.Schema {
       "create_contest",
       "create table contest (id bigserial primary key, name text not null unique)",
     ),
+    members_sql.create_table,
+    session_sql.create_table,
+    idempotency_sql.create_table,
   ]
 }

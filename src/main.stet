@@ -4,23 +4,32 @@
 import cores
 import settings
 import system
+import server/account
 import server/config
 import server/db { Db }
 import server/http
+import server/members
+import server/members_sql
+import server/session
+import server/session_sql
+import ./access { Role }
+import ./accounts
 import ./contests
 import ./database
 
 fn add_routes(edit router: http.Router<Text>) {
+  accounts.add_routes(edit router)
   contests.add_routes(edit router)
   router.health("/healthz", () => true)
 }
 
 // HOSTS lists the names that the server answers to, and DATABASE_URL names the database.
-fn main() {
+// ADMIN_NAME and ADMIN_PASSWORD add the first account.
+pub fn main() {
   system.private_file_modes()
   host = settings.host("HOST") else "127.0.0.1"
   port = settings.port("PORT") else 8080
-  http_config = http.Config { max_body: 65_536 }
+  http_config = http.Config { max_body: 65_536, staff_role: Int(Role.staff) }
 
   // Check the settings first, since a migration can't be undone.
   http_config.validate(host)
@@ -28,9 +37,22 @@ fn main() {
   var opened = db.open_from_settings(db.all_read_committed())
   opened.migrate<database.Migrations>()
 
+  account.reserve_hash_memory()
+  session.bearer_only()
+  with Db = opened {
+    members.add_admin_from_env("ADMIN_NAME", "ADMIN_PASSWORD", accounts.accounts, Int(Role.admin))
+  }
+
   cores.each(config.core_count(port), _ => {
-    with Db = opened {
-      http.serve(host, port, http_config, _ => :unknown, http.json_errors, add_routes)
+    with Db = opened, session.Sessions = session_sql.in_db() {
+      http.serve(
+        host,
+        port,
+        http_config,
+        request => members_sql.identify_caller(request, accounts.accounts),
+        http.json_errors,
+        add_routes,
+      )
     }
   })
 }

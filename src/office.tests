@@ -1,0 +1,39 @@
+// Helpers for the tests that run the real server beside an empty database, on a simulated network
+// and clock.
+import json
+import keys { FakeKeys }
+import server/db { Schema }
+import server/scenarios { Reply, TestClient, anonymous, as_user }
+import server/test_db
+import ./database
+import ./main
+
+// The test database accepts any client, so its password is empty.
+pub fn fake_keys() -> FakeKeys { FakeKeys.with_keys([("DATABASE_URL", "".bytes)]) }
+
+pub fn with_server(scene: fn()) {
+  settings: [Str] = ["ADMIN_NAME=admin", "ADMIN_PASSWORD=the password of admin"]
+  test_db.run(main.main, database.Migrations.steps, settings: settings, scene)
+}
+
+pub data Person { id: Text, client: TestClient }
+
+pub fn credentials(name: Str) -> Text {
+  json.object().put("name", name).put("password", "the password of {name}").finish()
+}
+
+fn signed_in(name: Str, reply: Reply) -> Person {
+  Person { id: reply.text_at("id"), client: as_user(name).with_login(reply) }
+}
+
+pub fn sign_up(name: Str) -> Person {
+  signed_in(name, anonymous().post("/sign-up", credentials(name)))
+}
+
+pub fn log_in(name: Str) -> Person {
+  signed_in(name, anonymous().post("/login", credentials(name)))
+}
+
+pub fn set_role(by: Person, of: Person, role: Str) -> Reply {
+  by.client.put("/accounts/{of.id}/role", json.object().put("role", role).finish())
+}
