@@ -19,5 +19,16 @@ pub Migrations is db.Schema {
     members_sql.create_table,
     session_sql.create_table,
     idempotency_sql.create_table,
+    db.step(
+      "create_candidate",
+      """
+        create table candidate (id bigserial primary key, name text not null);
+        create table appointment (
+          candidate_id bigint not null references candidate,
+          agent_id text not null references st_member on delete cascade,
+          primary key (candidate_id, agent_id));
+        create index appointment_by_agent on appointment (agent_id, candidate_id)
+        """,
+    ),
   ]
 }

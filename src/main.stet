@@ -14,11 +14,13 @@ import server/session
 import server/session_sql
 import ./access { Role }
 import ./accounts
+import ./candidates
 import ./contests
 import ./database
 
 fn add_routes(edit router: http.Router<Text>) {
   accounts.add_routes(edit router)
+  candidates.add_routes(edit router)
   contests.add_routes(edit router)
   router.health("/healthz", () => true)
 }

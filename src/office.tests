@@ -37,3 +37,19 @@ pub fn log_in(name: Str) -> Person {
 pub fn set_role(by: Person, of: Person, role: Str) -> Reply {
   by.client.put("/accounts/{of.id}/role", json.object().put("role", role).finish())
 }
+
+pub fn named(name: Str) -> Text { json.object().put("name", name).finish() }
+
+pub fn appoint(by: Person, candidate: Int, agent: Person) -> Reply {
+  by.client.put("/candidates/{candidate}/agents/{agent.id}", "")
+}
+
+pub fn dismiss(by: Person, candidate: Int, agent: Person) -> Reply {
+  by.client.delete("/candidates/{candidate}/agents/{agent.id}")
+}
+
+pub fn add_candidate(staff: Person, name: Str, agent: Person) -> Int {
+  id = staff.client.post("/candidates", named(name)).int_at("id")
+  expect appoint(staff, id, agent).status() == 204
+  id
+}
