@@ -1,0 +1,207 @@
+// One contest's ballot order, and the rules for changing it. Nothing here reads or saves anything.
+import error
+import json { Json }
+import sql { Row }
+import ./lot { Seed }
+
+// Far more than any real contest has had. It bounds the work that a change does under its lock.
+pub const max_candidates = 1000
+
+pub type Stage = filing | drawn | certified
+pub Stage is Json, Row
+
+pub type Ballot {
+  pub readonly stage: Stage = :filing,
+
+  // The ids of the candidates who are standing. Until the draw they're in the order of filing, and
+  // after it the first has position 1. Positions aren't stored, so they can't have a gap.
+  pub readonly standing: List<Int> = [],
+
+  // The number of the latest version of the order. The draw is version 1.
+  pub readonly version: Int = 0,
+
+  // What the draw was given, so that it can be replayed. They're empty until then.
+  pub readonly seed: Text = "",
+  pub readonly drawn_from: List<Int> = [],
+}
+
+pub Ballot is Equal
+pub Ballot is Row
+
+pub type Action =
+  | file(candidate: Int)
+  | withdraw(candidate: Int)
+  | draw(seed: Seed)
+  | certify(version: Int)
+
+// Every position that's shown to anyone comes from here.
+pub fn position_in(order: [Int], candidate: Int) -> Int? {
+  // Everyone in the order has a position from 1 to n that's theirs alone, and each of those is
+  // held.
+  claim (result is not none) == order.has(candidate)
+  claim if result is some(at) { 1 <= at <= order.size and order[at - 1] == candidate }
+  claim every i in 0..order.size {
+    if has_no_repeat(order) and order[i] == candidate { result == some(i + 1) }
+  }
+
+  (try order.find(candidate)) + 1
+}
+
+// Returns none if the candidate isn't on the ballot, or it hasn't been drawn.
+pub fn Ballot.position(self, candidate: Int) -> Int? {
+  if @stage is :filing { none } else { position_in(@standing, candidate) }
+}
+
+spec fn Ballot.is_above(self, upper: Int, lower: Int) -> Bool {
+  @position(upper) is some(first) and @position(lower) is some(second) and first < second
+}
+
+fn has_no_repeat(ids: [Int]) -> Bool {
+  every i in 0..ids.size {
+    every j in 0..i { ids[i] != ids[j] }
+  }
+}
+
+pub fn Ballot.is_valid(self) -> Bool { has_no_repeat(@standing) }
+
+pub fn Ballot.apply(edit self, action: Action) {
+  // Nobody is listed twice, and a refusal changes nothing.
+  claim if (old self).is_valid() { @is_valid() }
+  claim if fails { self == old self }
+
+  // Nobody joins or leaves, except by their own filing or withdrawal.
+  claim every id: Int {
+    if action != :file(id) and action != :withdraw(id) {
+      @standing.has(id) == (old @standing).has(id)
+    }
+  }
+
+  claim if succeeds and action is :file(id) { @standing.has(id) }
+  claim if succeeds and action is :withdraw(id) and (old self).is_valid() { not @standing.has(id) }
+
+  // A draw records a seed and a list that give its order.
+  claim if old @stage == :filing and @stage != :filing {
+    action is :draw(seed)
+      and @seed == seed
+      and @drawn_from == old @standing
+      and @standing == lot.draw(@seed, @drawn_from)
+      and @stage == :drawn
+  }
+
+  // After the draw, that record is final, nobody joins, and nobody overtakes anyone.
+  claim if old @stage != :filing {
+    @stage != :filing and @seed == old @seed and @drawn_from == old @drawn_from
+  }
+
+  claim every id: Int {
+    if old @stage != :filing and @standing.has(id) { (old @standing).has(id) }
+  }
+
+  claim every a: Int {
+    every b: Int {
+      if old @stage != :filing and (old self).is_valid() and @is_above(a, b) {
+        (old self).is_above(a, b)
+      }
+    }
+  }
+
+  // Certification is final, and is of the order that was already published.
+  claim if old @stage == :certified { @stage == :certified }
+  claim if old @stage != :certified and @stage == :certified {
+    action == :certify(old @version) and @standing == old @standing
+  }
+
+  // From the draw on, each change has the next version number.
+  claim if succeeds {
+    @version == old @version + if @stage == :filing { 0 } else { 1 }
+  }
+
+  match action {
+    :file(candidate) => @file(candidate)
+    :withdraw(candidate) => @withdraw(candidate)
+    :draw(seed) => @draw(seed)
+    :certify(version) => @certify(version)
+  }
+}
+
+fn Ballot.file(edit self, candidate: Int) {
+  claim succeeds
+    == (old @stage == :filing
+      and not (old @standing).has(candidate)
+      and old @standing.size < max_candidates)
+  claim if succeeds {
+    self == Ballot { ..old self, standing: old @standing + [candidate] }
+  }
+
+  if @stage != :filing {
+    fail error.conflict("Filing closed at the draw.", code: "filing_closed")
+  }
+
+  if @standing.has(candidate) {
+    fail error.conflict("That candidate has already filed.", code: "already_filed")
+  }
+
+  if @standing.size >= max_candidates {
+    fail error.conflict("The contest has no room for another candidate.", code: "contest_full")
+  }
+
+  @standing.push(candidate)
+}
+
+fn Ballot.withdraw(edit self, candidate: Int) {
+  claim succeeds == (old @standing).has(candidate)
+
+  // Those below the one who left move up by one, and nobody else moves.
+  claim every other: Int {
+    if succeeds
+        and (old self).is_valid()
+        and other != candidate
+        and (old self).position(candidate) is some(gap)
+        and (old self).position(other) is some(was) {
+      @position(other) == some(if was > gap { was - 1 } else { was })
+    }
+  }
+
+  claim if (old self).is_valid() { not @standing.has(candidate) }
+
+  at = @standing.find(candidate)
+    else fail error.conflict("That candidate isn't standing in this contest.", code: "not_standing")
+  @standing.remove(at)
+  if @stage != :filing { @version += 1 }
+}
+
+fn Ballot.draw(edit self, seed: Seed) {
+  claim succeeds == (old @stage == :filing and not (old @standing).is_empty())
+
+  if @stage != :filing {
+    fail error.conflict("The lot has already been drawn.", code: "already_drawn")
+  }
+
+  if @standing.is_empty() {
+    fail error.conflict("Nobody has filed.", code: "no_candidates")
+  }
+
+  @seed = seed
+  @drawn_from = @standing
+  @standing = lot.draw(seed, @drawn_from)
+  @stage = :drawn
+  @version += 1
+}
+
+// Staff name the version that they've checked, so that they can't certify one they haven't seen.
+fn Ballot.certify(edit self, version: Int) {
+  claim succeeds == (old @stage == :drawn and version == old @version)
+
+  match @stage {
+    :filing => fail error.conflict("The lot hasn't been drawn.", code: "not_drawn")
+    :certified => fail error.conflict("The order is already certified.", code: "already_certified")
+    :drawn => {}
+  }
+
+  if version != @version {
+    fail error.conflict("That isn't the latest version.", code: "not_latest")
+  }
+
+  @stage = :certified
+  @version += 1
+}
