@@ -1,8 +1,10 @@
 // Who is calling, and which rows they may reach. A statement takes each table from one of these
 // functions, so a handler can't forget the rule.
+import error
 import json { Json }
 import sql
-import server/http { MaybeStaff, Staff }
+import server/db { Tx }
+import server/http { MaybeStaff, SignedIn, Staff }
 import server/members_sql
 import server/tables
 
@@ -43,12 +45,44 @@ pub fn visible_candidates(user: MaybeStaff<Text>) -> sql.Rows<Candidates> {
     """)
 }
 
+// An agent's right to act for one candidate. Filing and withdrawing both need one, and only
+// `mandate` can make it.
+pub check Mandate { pub readonly agent_id: Text, pub readonly candidate_id: Int }
+
+// The appointment stays locked until the commit. So once staff have been told that an agent is
+// dismissed, nothing more of that agent's is saved.
+pub fn mandate(edit tx: Tx, agent: SignedIn<Text>, candidate_id: Int) -> Mandate {
+  represented = tx.one<Int>("""
+    select candidate_id from {Appointments.rows()}
+    where candidate_id = {candidate_id} and agent_id = {agent.id} for share
+    """)
+    else fail error.forbidden("You don't represent that candidate.", code: "not_your_candidate")
+  Mandate { agent_id: agent.id, candidate_id: represented }
+}
+
+// ## Filings
+pub type Filings {}
+
+Filings is tables.Shared {
+  name = "filing"
+  fixed = ["contest_id", "candidate_id", "papers", "filed_by", "filed_at"]
+}
+
+pub fn filings_under(mandate: Mandate) -> sql.Writable<Filings, sql.Everyone> {
+  Filings.rows().restrict_to("candidate_id = {mandate.candidate_id}")
+}
+
 // ## Contests
 pub type Contests {}
 
+// A statement may only add a contest. Its ballot is changed by ballots.stet.
 Contests is tables.Shared {
   name = "contest"
-  fixed = ["name"]
+  fixed = ["name", "stage", "standing", "version", "seed", "drawn_from"]
 }
 
 pub fn contests() -> sql.Rows<Contests> { Contests.rows().read_only() }
+
+pub fn contests_for_staff(_: Staff<Text>) -> sql.Writable<Contests, sql.Everyone> {
+  Contests.rows()
+}

@@ -10,23 +10,20 @@ pub const max_candidates = 1000
 pub type Stage = filing | drawn | certified
 pub Stage is Json, Row
 
-pub type Ballot {
-  pub readonly stage: Stage = :filing,
+pub data Ballot {
+  stage: Stage = :filing,
 
   // The ids of the candidates who are standing. Until the draw they're in the order of filing, and
   // after it the first has position 1. Positions aren't stored, so they can't have a gap.
-  pub readonly standing: List<Int> = [],
+  standing: List<Int> = [],
 
   // The number of the latest version of the order. The draw is version 1.
-  pub readonly version: Int = 0,
+  version: Int = 0,
 
   // What the draw was given, so that it can be replayed. They're empty until then.
-  pub readonly seed: Text = "",
-  pub readonly drawn_from: List<Int> = [],
+  seed: Text = "",
+  drawn_from: List<Int> = [],
 }
-
-pub Ballot is Equal
-pub Ballot is Row
 
 pub type Action =
   | file(candidate: Int)

@@ -1,5 +1,7 @@
 // The tables, and the rules that the database keeps for every writer.
 import server/db
+import server/db_group
+import server/db_rules
 import server/idempotency_sql
 import server/members_sql
 import server/session_sql
@@ -28,6 +30,46 @@ pub Migrations is db.Schema {
           agent_id text not null references st_member on delete cascade,
           primary key (candidate_id, agent_id));
         create index appointment_by_agent on appointment (agent_id, candidate_id)
+        """,
+    ),
+    db_group.create_table,
+    db.step(
+      "add_ballot",
+      """
+        alter table contest
+          add stage text not null default 'filing' check (stage in ('filing', 'drawn', 'certified')),
+          add standing jsonb not null default '[]',
+          add version bigint not null default 0,
+          add seed text not null default '',
+          add drawn_from jsonb not null default '[]'
+        """,
+    ),
+    db.step(
+      "create_filing",
+      """
+        create table filing (
+          id bigserial primary key,
+          contest_id bigint not null references contest,
+          candidate_id bigint not null references candidate,
+          papers text not null,
+          filed_by text not null references st_member,
+          filed_at timestamptz not null default now(),
+          withdrawn_by text references st_member,
+          withdrawn_at timestamptz);
+        create unique index stands_once on filing (contest_id, candidate_id)
+          where withdrawn_at is null;
+        create index filing_by_contest on filing (contest_id, id);
+        create index filing_by_candidate on filing (candidate_id, contest_id)
+        """,
+    ),
+    db_rules.always(
+      "ballot_lists_each_filing_once",
+      "contest",
+      """
+        jsonb_array_length(standing)
+          = (select count(*) from filing where contest_id = contest.id and withdrawn_at is null)
+        and not exists (select 1 from filing where contest_id = contest.id
+          and withdrawn_at is null and not contest.standing @> to_jsonb(candidate_id))
         """,
     ),
   ]

@@ -17,11 +17,13 @@ import ./accounts
 import ./candidates
 import ./contests
 import ./database
+import ./filings
 
 fn add_routes(edit router: http.Router<Text>) {
   accounts.add_routes(edit router)
   candidates.add_routes(edit router)
   contests.add_routes(edit router)
+  filings.add_routes(edit router)
   router.health("/healthz", () => true)
 }
 
@@ -31,11 +33,14 @@ pub fn main() {
   system.private_file_modes()
   host = settings.host("HOST") else "127.0.0.1"
   port = settings.port("PORT") else 8080
-  http_config = http.Config { max_body: 65_536, staff_role: Int(Role.staff) }
+
+  // The largest body is a filing whose papers are all JSON escapes.
+  http_config = http.Config { max_body: 128 << 10, staff_role: Int(Role.staff) }
 
   // Check the settings first, since a migration can't be undone.
   http_config.validate(host)
 
+  // Filings crowd in before a draw, so they queue for their contest's lock instead of retrying.
   var opened = db.open_from_settings(db.all_read_committed())
   opened.migrate<database.Migrations>()
 

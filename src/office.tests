@@ -53,3 +53,22 @@ pub fn add_candidate(staff: Person, name: Str, agent: Person) -> Int {
   expect appoint(staff, id, agent).status() == 204
   id
 }
+
+pub fn Person.with_key(self, key: Str) -> Person {
+  Person { id: @id, client: @client.with_header("idempotency-key", key) }
+}
+
+// Returns the code of a 409.
+pub fn refusal(reply: Reply) -> Text {
+  expect reply.status() == 409
+  reply.text_at("code")
+}
+
+pub fn add_contest(staff: Person, name: Str) -> Int {
+  staff.client.post("/contests", named(name)).int_at("id")
+}
+
+pub fn file(agent: Person, contest: Int, candidate: Int) -> Reply {
+  body = json.object().put("candidate_id", candidate).put("papers", "From {agent.client.name}")
+  agent.client.post("/contests/{contest}/filings", body.finish())
+}
