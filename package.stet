@@ -7,4 +7,4 @@ limits src/main.stet
 
   // One file says which rows a statement can reach. Plain SQL can reach any (stet doc POSTGRES).
   only src/access may use server/tables
-  only src/ballots may use db.unchecked, server/db_group.update
+  only src/ballots may use db.unchecked, server/db_group.update, src/access.versions_to_publish

@@ -45,6 +45,11 @@ pub fn visible_candidates(user: MaybeStaff<Text>) -> sql.Rows<Candidates> {
     """)
 }
 
+// A candidate's name is public once they've filed.
+pub fn candidates_on_ballot(standing: [Int]) -> sql.Rows<Candidates> {
+  Candidates.rows().read_only().where("id = any({standing})")
+}
+
 // An agent's right to act for one candidate. Filing and withdrawing both need one, and only
 // `mandate` can make it.
 pub check Mandate { pub readonly agent_id: Text, pub readonly candidate_id: Int }
@@ -86,3 +91,14 @@ pub fn contests() -> sql.Rows<Contests> { Contests.rows().read_only() }
 pub fn contests_for_staff(_: Staff<Text>) -> sql.Writable<Contests, sql.Everyone> {
   Contests.rows()
 }
+
+// ## Published versions
+pub type Versions {}
+Versions is tables.Shared { name = "ballot_version" }
+
+pub fn versions_of(contest_id: Int) -> sql.Rows<Versions> {
+  Versions.rows().read_only().where("contest_id = {contest_id}")
+}
+
+// package.stet lets only ballots.stet call this.
+pub fn versions_to_publish() -> sql.Writable<Versions, sql.Everyone> { Versions.rows() }

@@ -31,7 +31,6 @@ pub type Action =
   | draw(seed: Seed)
   | certify(version: Int)
 
-// Every position that's shown to anyone comes from here.
 pub fn position_in(order: [Int], candidate: Int) -> Int? {
   // Everyone in the order has a position from 1 to n that's theirs alone, and each of those is
   // held.

@@ -1,14 +1,24 @@
 // Saves changes to a contest's ballot. Each takes the contest's lock and keeps it until the commit,
 // so a contest's changes take turns, on however many copies of the server.
-import json
+import json { Json }
 import sql
 import server/db { Tx }
 import server/db_group
+import server/http { Staff }
 import ./access { Mandate }
 import ./ballot { Action, Ballot, Stage }
+import ./lot { Seed }
 
-pub fn file(edit tx: Tx, mandate: Mandate, contest_id: Int) -> Ballot {
-  change(edit tx, contest_id, :file(mandate.candidate_id))
+// Where a change has left the contest.
+pub data Outcome { stage: Stage, version: Int }
+pub Outcome is Json
+
+pub fn file(edit tx: Tx, mandate: Mandate, contest_id: Int) -> Outcome {
+  change(edit tx, contest_id, :file(mandate.candidate_id), mandate.agent_id)
+}
+
+pub fn draw(edit tx: Tx, staff: Staff<Text>, contest_id: Int, seed: Seed) -> Outcome {
+  change(edit tx, contest_id, :draw(seed), staff.id)
 }
 
 // A list of candidates' ids in a jsonb column, since db_group can't save an array.
@@ -56,7 +66,7 @@ fn Group.tables(edit self, edit tables: db_group.Tables) {
 fn Group.is_valid(self) -> Bool { @stored.ballot().is_valid() }
 
 // Fails with 404 if there's no such contest, and with 409 if the ballot refuses the action.
-fn change(edit tx: Tx, contest_id: Int, action: Action) -> Ballot {
+fn change(edit tx: Tx, contest_id: Int, action: Action, by: Str) -> Outcome {
   key = db_group.key(["{contest_id}"])
   (_, saved) = db_group.update(edit tx, key, Group {}, Group.tables, Group.is_valid, group => {
     var next = group.stored.ballot()
@@ -64,5 +74,27 @@ fn change(edit tx: Tx, contest_id: Int, action: Action) -> Ballot {
     group.stored = Stored.of(next)
   })
 
-  saved.stored.ballot()
+  publish(edit tx, contest_id, saved.stored, action, by)
+  Outcome { stage: saved.stored.stage, version: saved.stored.version }
+}
+
+// What made a version.
+pub type Event = draw | certification | withdrawal
+pub Event is Json, sql.Row
+
+fn publish(edit tx: Tx, contest_id: Int, stored: Stored, action: Action, by: Str) {
+  if stored.stage is :filing { return }  // There's no order until the draw.
+  (event, withdrawn): (Event, Int?) = match action {
+    :draw(_) => (:draw, none)
+    :certify(_) => (:certification, none)
+    :withdraw(candidate) => (:withdrawal, candidate)
+    :file(_) => panic("nobody files after the draw")
+  }
+
+  tx.execute("""
+    insert into {access.versions_to_publish()}
+      (contest_id, version, event, withdrawn_candidate_id, is_certified, standing, published_by)
+    values ({contest_id}, {stored.version}, {event}, {withdrawn}, {stored.stage == :certified},
+      {stored.standing}, {by})
+    """)
 }

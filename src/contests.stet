@@ -8,11 +8,14 @@ import server/owned
 import server/verbs { Verbs }
 import ./access
 import ./ballot { Stage }
+import ./ballots
 import ./names { Name }
+import ./places
 
 pub fn add_routes(edit router: http.Router<Text>) {
   router.change("POST /contests", add_contest)
   router.read("GET /contests", list_contests)
+  router.query("GET /contests/:id", show_contest)
 }
 
 data NewContest is Json { name: Name }
@@ -30,4 +33,36 @@ data Summary is Json, Row { id: Int, name: Text, stage: Stage, version: Int }
 
 fn list_contests(_: Anyone, paging: owned.Wanted<100>) -> Page<Summary> {
   db.page<Summary>(access.contests(), "id", paging.page())
+}
+
+pub data Contest { id: Int, name: Text, stored: ballots.Stored }
+pub Contest is Row
+
+pub fn find(edit tx: Tx, id: Int) -> Contest {
+  error.found(tx.find<Contest>(access.contests(), id))
+}
+
+data Listed is Json { position: Int?, candidate_id: Int, name: Text }
+
+data ContestView is Json {
+  id: Int,
+  name: Text,
+  stage: Stage,
+  version: Int,
+  candidates: List<Listed>,
+}
+
+// Until the draw, the candidates are in the order that they filed, and have no positions.
+fn show_contest(_: Anyone, edit tx: Tx, id: Int) -> ContestView {
+  contest = find(edit tx, id)
+  ballot = contest.stored.ballot()
+  candidates = places.of(edit tx, ballot.standing).map(place => {
+    Listed {
+      position: ballot.position(place.candidate_id),
+      candidate_id: place.candidate_id,
+      name: place.name,
+    }
+  })
+
+  ContestView { id, name: contest.name, stage: ballot.stage, version: ballot.version, candidates }
 }

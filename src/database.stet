@@ -72,5 +72,40 @@ pub Migrations is db.Schema {
           and withdrawn_at is null and not contest.standing @> to_jsonb(candidate_id))
         """,
     ),
+    db.step(
+      "create_ballot_version",
+      // Unlike now(), clock_timestamp() is read after the wait for the contest's lock, so a
+      // contest's versions are dated in their order.
+      """
+        create table ballot_version (
+          contest_id bigint not null references contest,
+          version bigint not null check (version >= 1),
+          event text not null check (event in ('draw', 'certification', 'withdrawal')),
+          withdrawn_candidate_id bigint references candidate,
+          is_certified boolean not null,
+          standing jsonb not null,
+          published_by text not null references st_member,
+          published_at timestamptz not null default clock_timestamp(),
+          primary key (contest_id, version))
+        """,
+    ),
+    db_rules.always(
+      "every_version_is_published",
+      "contest",
+      """
+        version = (select count(*) from ballot_version where contest_id = contest.id)
+        and (stage = 'filing' or exists (select 1 from ballot_version latest
+          where latest.contest_id = contest.id and latest.version = contest.version
+            and latest.standing = contest.standing
+            and latest.is_certified = (contest.stage = 'certified')))
+        """,
+    ),
+    db_rules.on_update("version_never_changes", "ballot_version", "false"),
+    db_rules.on_delete("version_is_never_deleted", "ballot_version", "false"),
+    db_rules.on_update(
+      "draw_record_is_final",
+      "contest",
+      "old.stage = 'filing' or (new.seed = old.seed and new.drawn_from = old.drawn_from)",
+    ),
   ]
 }

@@ -17,13 +17,17 @@ import ./accounts
 import ./candidates
 import ./contests
 import ./database
+import ./draws
 import ./filings
+import ./versions
 
 fn add_routes(edit router: http.Router<Text>) {
   accounts.add_routes(edit router)
   candidates.add_routes(edit router)
   contests.add_routes(edit router)
   filings.add_routes(edit router)
+  draws.add_routes(edit router)
+  versions.add_routes(edit router)
   router.health("/healthz", () => true)
 }
 

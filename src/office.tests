@@ -72,3 +72,29 @@ pub fn file(agent: Person, contest: Int, candidate: Int) -> Reply {
   body = json.object().put("candidate_id", candidate).put("papers", "From {agent.client.name}")
   agent.client.post("/contests/{contest}/filings", body.finish())
 }
+
+pub data Race { id: Int, staff: Person, agent: Person }
+
+// A contest in which one agent has filed for candidates 1 to 5.
+pub fn race_of_five() -> Race {
+  (staff, agent) = (log_in("admin"), sign_up("ann"))
+  id = add_contest(staff, "Mayor")
+  for name in ["Ada", "Ben", "Cy", "Di", "Eve"] {
+    expect file(agent, id, add_candidate(staff, name, agent)).status() == 201
+  }
+
+  Race { id, staff, agent }
+}
+
+// The usual seed draws them as Cy (3), Ben (2), Eve (5), Di (4) and Ada (1).
+pub fn draw(staff: Person, contest: Int, seed: Str = "4 1 6 6 2 5") -> Reply {
+  staff.client.post("/contests/{contest}/draw", json.object().put("seed", seed).finish())
+}
+
+// Returns a version as the public sees it, with a line such as "1 Cy" for each candidate.
+pub fn published(contest: Int, version: Int) -> List<Text> {
+  reply = anonymous().get("/contests/{contest}/versions/{version}")
+  List.filled_by(reply.int_at("order.size"), i => {
+    "{reply.int_at("order.{i}.position")} {reply.text_at("order.{i}.name")}"
+  })
+}

@@ -1,0 +1,34 @@
+// Staff draw a contest's lot, and anyone may replay it.
+import error
+import json { Json }
+import server/db { Tx }
+import server/http { Anyone, Created, Staff }
+import server/verbs { Verbs }
+import ./ballots { Outcome }
+import ./contests
+import ./lot { Seed }
+
+pub fn add_routes(edit router: http.Router<Text>) {
+  router.change("POST /contests/:id/draw", draw)
+  router.query("GET /contests/:id/draw", replay)
+}
+
+data NewDraw is Json { seed: Seed }
+
+fn draw(staff: Staff<Text>, edit tx: Tx, id: Int, new: NewDraw) -> Created<Outcome> {
+  Created(ballots.draw(edit tx, staff, id, new.seed))
+}
+
+data Ticket is Json { candidate_id: Int, ticket: Text }
+data Replay is Json { seed: Text, candidate_ids: List<Int>, replayed: List<Ticket> }
+
+// This draws the lot afresh from its record, so that the reader can compare it with version 1.
+fn replay(_: Anyone, edit tx: Tx, id: Int) -> Replay {
+  ballot = contests.find(edit tx, id).stored.ballot()
+  if ballot.stage is :filing { fail error.not_found("The lot hasn't been drawn.") }
+  replayed = lot.draw(ballot.seed, ballot.drawn_from).map(candidate_id => {
+    Ticket { candidate_id, ticket: lot.ticket(ballot.seed, candidate_id) }
+  })
+
+  Replay { seed: ballot.seed, candidate_ids: ballot.drawn_from, replayed }
+}

@@ -1,0 +1,62 @@
+import keys
+import tasks
+import server/scenarios { anonymous }
+import ./office { refusal, with_server }
+
+with scenarios
+with Keys, keys.KeyChecks = office.fake_keys()
+
+test "a draw is published with the seed and the list that replay it" {
+  with_server(() => {
+    race = office.race_of_five()
+    expect anonymous().get("/contests/{race.id}/draw").status() == 404
+    expect anonymous().get("/contests/{race.id}/versions/1").status() == 404
+    expect anonymous().get("/contests/{race.id}").json_at("candidates.0")
+      == `{"candidate_id":1,"name":"Ada"}`
+
+    expect office.draw(race.staff, race.id).int_at("version") == 1
+    expect office.published(race.id, 1) == ["1 Cy", "2 Ben", "3 Eve", "4 Di", "5 Ada"]
+    expect anonymous().get("/contests/{race.id}").json_at("candidates.0")
+      == `{"position":1,"candidate_id":3,"name":"Cy"}`
+    expect anonymous().get("/contests/{race.id}/versions").text_at("items.0.event") == "draw"
+
+    replay = anonymous().get("/contests/{race.id}/draw")
+    expect replay.text_at("seed") == "4 1 6 6 2 5"
+      and replay.json_at("candidate_ids") == "[1,2,3,4,5]"
+    for i, id in [3, 2, 5, 4, 1] { expect replay.int_at("replayed.{i}.candidate_id") == id }
+  })
+}
+
+test "only staff draw, only once, and filing then closes" {
+  with_server(() => {
+    race = office.race_of_five()
+    expect office.draw(race.agent, race.id).status() == 403
+    expect office.draw(race.staff, 99).status() == 404
+    expect office.draw(race.staff, race.id, "").status() == 400
+    empty = office.add_contest(race.staff, "Sheriff")
+    expect refusal(office.draw(race.staff, empty)) == "no_candidates"
+
+    expect office.draw(race.staff, race.id).status() == 201
+    expect refusal(office.draw(race.staff, race.id, "a luckier seed")) == "already_drawn"
+    late = office.add_candidate(race.staff, "Flo", race.agent)
+    expect refusal(office.file(race.agent, race.id, late)) == "filing_closed"
+  })
+}
+
+test "when two draws and a filing race, one draw counts, and has everyone who was accepted" {
+  with_server(() => {
+    race = office.race_of_five()
+    late = office.add_candidate(race.staff, "Flo", race.agent)
+    filing_at = each(0, 2)
+    statuses = tasks.map_index(3, i => {
+      if i == filing_at { return office.file(race.agent, race.id, late).status() }
+      office.draw(race.staff, race.id, "seed {i}").status()
+    })
+
+    draws = [0, 1, 2].filter(i => i != filing_at)
+    expect draws.map(i => statuses[i]).sorted() == [201, 409]
+    winner = draws.filter(i => statuses[i] == 201)[0]
+    expect anonymous().get("/contests/{race.id}/draw").text_at("seed") == "seed {winner}"
+    expect statuses[filing_at] == if office.published(race.id, 1).size == 6 { 201 } else { 409 }
+  })
+}

@@ -1,0 +1,30 @@
+// Turns an order into what's shown to people: a position and a name for each candidate.
+import json { Json }
+import sql { Row }
+import server/db { Tx }
+import ./access
+
+pub data Place { position: Int, candidate_id: Int, name: Text }
+pub Place is Json
+
+data Named is Row { id: Int, name: Text }
+
+pub fn of(edit tx: Tx, order: [Int]) -> List<Place> {
+  found = tx.all<Named>("select id, name from {access.candidates_on_ballot(order)}")
+  numbered(order, Map.of(found, candidate => (candidate.id, candidate.name)))
+}
+
+fn numbered(order: [Int], names: Map<Int, Text>) -> List<Place> {
+  // The positions are exactly 1 to n, and each has its own candidate's id and name.
+  claim result.size == order.size
+  claim every i in 0..order.size {
+    result[i].position == i + 1
+      and result[i].candidate_id == order[i]
+      and names.get(order[i]) == some(result[i].name)
+  }
+
+  List.filled_by(order.size, i => {
+    name = names.get(order[i]) else panic("a candidate on a ballot is never deleted")
+    Place { position: i + 1, candidate_id: order[i], name }
+  })
+}
