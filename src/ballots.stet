@@ -17,8 +17,16 @@ pub fn file(edit tx: Tx, mandate: Mandate, contest_id: Int) -> Outcome {
   change(edit tx, contest_id, :file(mandate.candidate_id), mandate.agent_id)
 }
 
+pub fn withdraw(edit tx: Tx, mandate: Mandate, contest_id: Int) -> Outcome {
+  change(edit tx, contest_id, :withdraw(mandate.candidate_id), mandate.agent_id)
+}
+
 pub fn draw(edit tx: Tx, staff: Staff<Text>, contest_id: Int, seed: Seed) -> Outcome {
   change(edit tx, contest_id, :draw(seed), staff.id)
+}
+
+pub fn certify(edit tx: Tx, staff: Staff<Text>, contest_id: Int, version: Int) -> Outcome {
+  change(edit tx, contest_id, :certify(version), staff.id)
 }
 
 // A list of candidates' ids in a jsonb column, since db_group can't save an array.

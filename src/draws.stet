@@ -1,4 +1,4 @@
-// Staff draw a contest's lot, and anyone may replay it.
+// Staff draw a contest's lot and certify its order. Anyone may replay the draw.
 import error
 import json { Json }
 import server/db { Tx }
@@ -11,6 +11,7 @@ import ./lot { Seed }
 pub fn add_routes(edit router: http.Router<Text>) {
   router.change("POST /contests/:id/draw", draw)
   router.query("GET /contests/:id/draw", replay)
+  router.change("POST /contests/:id/certification", certify)
 }
 
 data NewDraw is Json { seed: Seed }
@@ -31,4 +32,10 @@ fn replay(_: Anyone, edit tx: Tx, id: Int) -> Replay {
   })
 
   Replay { seed: ballot.seed, candidate_ids: ballot.drawn_from, replayed }
+}
+
+data Certification is Json { version: Int }
+
+fn certify(staff: Staff<Text>, edit tx: Tx, id: Int, checked: Certification) -> Created<Outcome> {
+  Created(ballots.certify(edit tx, staff, id, checked.version))
 }

@@ -60,3 +60,17 @@ test "when two draws and a filing race, one draw counts, and has everyone who wa
     expect statuses[filing_at] == if office.published(race.id, 1).size == 6 { 201 } else { 409 }
   })
 }
+
+test "staff certify once, and only the latest version" {
+  with_server(() => {
+    race = office.race_of_five()
+    expect refusal(office.certify(race.staff, race.id, 0)) == "not_drawn"
+    _ = office.draw(race.staff, race.id)
+    expect office.withdraw(race.agent, race.id, 3).int_at("version") == 2
+    expect refusal(office.certify(race.staff, race.id, 1)) == "not_latest"
+    expect office.certify(race.agent, race.id, 2).status() == 403
+    expect office.certify(race.staff, race.id, 2).body == `{"stage":"certified","version":3}`
+    expect refusal(office.certify(race.staff, race.id, 3)) == "already_certified"
+    expect office.published(race.id, 3) == ["1 Ben", "2 Eve", "3 Di", "4 Ada"]
+  })
+}

@@ -1,8 +1,8 @@
 import keys
 import tasks
-import server/scenarios { anonymous }
+import server/scenarios { anonymous, kill, start }
 import server/test_db
-import ./office { with_server }
+import ./office { published, refusal, with_server }
 
 with scenarios
 with Keys, keys.KeyChecks = office.fake_keys()
@@ -22,7 +22,7 @@ test "an agent files only for a candidate they represent now" {
     expect office.file(ann, mayor, ada).status() == 403
     _ = office.appoint(staff, ada, bo)
     expect office.file(bo, mayor, ada).status() == 201
-    expect office.refusal(office.file(bo, mayor, ada)) == "already_filed"
+    expect refusal(office.file(bo, mayor, ada)) == "already_filed"
   })
 }
 
@@ -45,5 +45,97 @@ test "a retry gets the first reply, even if that was lost" {
     _ = simulate(only: [:lost_reply], () => office.file(retrying, mayor, ada))
     expect office.file(retrying, mayor, ada).status() == 201
     expect test_db.rows("select id from filing").size == 1
+  })
+}
+
+// ## Withdrawals
+test "a withdrawal after certification closes its gap, and earlier versions stay as they were" {
+  with_server(() => {
+    race = office.certified_race()
+    replay = anonymous().get("/contests/{race.id}/draw").body
+    expect office.withdraw(race.agent, race.id, 5).body == `{"stage":"certified","version":3}`
+    expect refusal(office.withdraw(race.agent, race.id, 5)) == "not_standing"
+    expect refusal(office.file(race.agent, race.id, 5)) == "filing_closed"
+    expect office.withdraw(race.agent, race.id, 3).status() == 201
+
+    kill()
+    start([])
+    expect published(race.id, 1) == ["1 Cy", "2 Ben", "3 Eve", "4 Di", "5 Ada"]
+    expect published(race.id, 2) == published(race.id, 1)
+    expect published(race.id, 3) == ["1 Cy", "2 Ben", "3 Di", "4 Ada"]
+    expect published(race.id, 4) == ["1 Ben", "2 Di", "3 Ada"]
+    expect anonymous().get("/contests/{race.id}/draw").body == replay
+
+    list = anonymous().get("/contests/{race.id}/versions")
+    events = List.filled_by(list.int_at("items.size"), i => list.text_at("items.{i}.event"))
+    expect events == ["draw", "certification", "withdrawal", "withdrawal"]
+    expect list.int_at("items.2.withdrawn_candidate_id") == 5
+    expect list.json_at("items.0.is_certified") == "false"
+    expect list.json_at("items.3.is_certified") == "true"
+  })
+}
+
+test "an agent withdraws only a candidate they represent now, whoever filed" {
+  with_server(() => {
+    (race, bo) = (office.certified_race(), office.sign_up("bo"))
+    _ = office.appoint(race.staff, 2, bo)
+    _ = office.dismiss(race.staff, 2, race.agent)
+    expect office.withdraw(bo, race.id, 3).status() == 403
+    expect office.withdraw(race.staff, race.id, 2).status() == 403
+    expect office.withdraw(race.agent, race.id, 2).status() == 403
+    expect office.withdraw(bo, race.id, 2).int_at("version") == 3
+  })
+}
+
+test "a withdrawal leaves the candidate's other contests alone" {
+  with_server(() => {
+    race = office.certified_race()
+    sheriff = office.add_contest(race.staff, "Sheriff")
+    expect refusal(office.withdraw(race.agent, sheriff, 2)) == "not_standing"
+    _ = office.file(race.agent, sheriff, 2)
+    _ = office.draw(race.staff, sheriff)
+    expect office.withdraw(race.agent, sheriff, 2).status() == 201
+    expect published(sheriff, 2).is_empty()
+    expect anonymous().get("/contests/{race.id}").int_at("candidates.size") == 5
+  })
+}
+
+test "before the draw, a candidate may withdraw and file again, up to 20 filings" {
+  with_server(() => {
+    race = office.race_of_five()
+    for _ in 1..20 {
+      expect office.withdraw(race.agent, race.id, 2).int_at("version") == 0
+      expect office.file(race.agent, race.id, 2).status() == 201
+    }
+
+    _ = office.withdraw(race.agent, race.id, 2)
+    expect refusal(office.file(race.agent, race.id, 2)) == "too_many_filings"
+    _ = office.draw(race.staff, race.id)
+    expect published(race.id, 1) == ["1 Cy", "2 Eve", "3 Di", "4 Ada"]
+  })
+}
+
+test "withdrawals that arrive together each get a version of their own" {
+  with_server(() => {
+    race = office.certified_race()
+    leavers = [3, 5, 1, 5]
+    replies = tasks.map_index(4, i => office.withdraw(race.agent, race.id, leavers[i]))
+    expect replies.map(reply => reply.status()).sorted() == [201, 201, 201, 409]
+    accepted = replies.filter(reply => reply.status() == 201)
+    expect accepted.map(reply => reply.int_at("version")).sorted() == [3, 4, 5]
+    expect [3, 4].map(version => published(race.id, version).size) == [4, 3]
+    expect published(race.id, 5) == ["1 Ben", "2 Di"]
+  })
+}
+
+test "whatever fails, a retried withdrawal is published once" {
+  set_time_limit(5m)
+  with_server(() => {
+    race = office.certified_race()
+    retrying = race.agent.with_key("k")
+    _ = simulate(() => office.withdraw(retrying, race.id, 2))
+    expect office.withdraw(retrying, race.id, 2).body == `{"stage":"certified","version":3}`
+    expect anonymous().get("/contests/{race.id}/versions").int_at("items.size") == 3
+    expect published(race.id, 3) == ["1 Cy", "2 Eve", "3 Di", "4 Ada"]
   })
 }

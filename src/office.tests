@@ -98,3 +98,21 @@ pub fn published(contest: Int, version: Int) -> List<Text> {
     "{reply.int_at("order.{i}.position")} {reply.text_at("order.{i}.name")}"
   })
 }
+
+pub fn certify(staff: Person, contest: Int, version: Int) -> Reply {
+  body = json.object().put("version", version).finish()
+  staff.client.post("/contests/{contest}/certification", body)
+}
+
+// Its certified order is version 2.
+pub fn certified_race() -> Race {
+  race = race_of_five()
+  expect draw(race.staff, race.id).status() == 201
+  expect certify(race.staff, race.id, 1).status() == 201
+  race
+}
+
+pub fn withdraw(agent: Person, contest: Int, candidate: Int) -> Reply {
+  body = json.object().put("candidate_id", candidate).finish()
+  agent.client.post("/contests/{contest}/withdrawals", body)
+}
