@@ -77,6 +77,13 @@ pub fn filings_under(mandate: Mandate) -> sql.Writable<Filings, sql.Everyone> {
   Filings.rows().restrict_to("candidate_id = {mandate.candidate_id}")
 }
 
+// Papers go with the candidate, so a new agent can read them and a dismissed one can't.
+pub fn visible_filings(user: MaybeStaff<Text>) -> sql.Rows<Filings> {
+  Filings.rows()
+    .read_only()
+    .where("candidate_id in (select candidate.id from {visible_candidates(user)})")
+}
+
 // ## Contests
 pub type Contests {}
 

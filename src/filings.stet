@@ -1,17 +1,23 @@
-// Agents file papers for the candidates they represent, and withdraw them.
+// Agents file papers for the candidates they represent, see where they were drawn, and withdraw
+// them.
 import error
+import format
 import json { Json }
 import sql { Row }
-import server/db { Tx }
-import server/http { Created, SignedIn }
+import server/db { Page, Tx }
+import server/http { Created, MaybeStaff, SignedIn }
+import server/owned
 import server/row
 import server/verbs { Verbs }
 import ./access
+import ./ballot { Stage }
 import ./ballots { Outcome }
 
 pub fn add_routes(edit router: http.Router<Text>) {
   router.change("POST /contests/:id/filings", file)
   router.change("POST /contests/:id/withdrawals", withdraw)
+  router.read("GET /filings", list_filings)
+  router.read("GET /filings/:id", show_papers)
 }
 
 type Papers = Text
@@ -48,4 +54,60 @@ fn withdraw(agent: SignedIn<Text>, edit tx: Tx, id: Int, leaving: Withdrawal) ->
     where contest_id = {id} and withdrawn_at is null
     """)
   Created(outcome)
+}
+
+data Filing is Json, Row {
+  id: Int,
+  contest_id: Int,
+  contest: Text,
+  candidate_id: Int,
+  candidate: Text,
+  filed_at: Moment,
+  withdrawn_at: Moment?,
+}
+
+data WithBallot is Row { filing: Filing, stored: ballots.Stored }
+data FilingView is Json { filing: format.Flat<Filing>, stage: Stage, position: Int? }
+
+fn WithBallot.view(self) -> FilingView {
+  // A candidate who withdrew and filed again has a position only under their latest filing.
+  is_withdrawn = @filing.withdrawn_at is not none
+  position = if is_withdrawn { none } else { @stored.ballot().position(@filing.candidate_id) }
+  FilingView { filing: format.Flat(@filing), stage: @stored.stage, position }
+}
+
+data Filter is http.Query { contest_id: Int? = none }
+
+fn list_filings(
+  user: MaybeStaff<Text>,
+  filter: Filter,
+  paging: owned.Wanted<100>,
+) -> Page<FilingView> {
+  var rows: sql.Rows<WithBallot> = """
+    select filing.id, filing.contest_id, contest.name as contest,
+      filing.candidate_id, candidate.name as candidate, filing.filed_at, filing.withdrawn_at,
+      contest.stage, contest.standing, contest.version, contest.seed, contest.drawn_from
+    from {access.visible_filings(user)}
+    join {access.contests()} on contest.id = filing.contest_id
+    join {access.visible_candidates(user)} on candidate.id = filing.candidate_id
+    """
+  if filter.contest_id is some(contest_id) { rows = rows.where("contest_id = {contest_id}") }
+  page = db.page<WithBallot>(rows, "id", paging.page())
+  Page { items: page.items.map(found => found.view()), next: page.next }
+}
+
+data FiledPapers is Json, Row {
+  id: Int,
+  contest_id: Int,
+  candidate_id: Int,
+  papers: Text,
+  filed_by: Text,
+  filed_at: Moment,
+  withdrawn_by: Text?,
+  withdrawn_at: Moment?,
+}
+
+// Another candidate's papers get 404, as if they didn't exist.
+fn show_papers(user: MaybeStaff<Text>, id: Int) -> FiledPapers {
+  error.found(db.one<FiledPapers>("select * from {access.visible_filings(user)} where id = {id}"))
 }

@@ -139,3 +139,42 @@ test "whatever fails, a retried withdrawal is published once" {
     expect published(race.id, 3) == ["1 Cy", "2 Eve", "3 Di", "4 Ada"]
   })
 }
+
+// ## What an agent sees
+test "an agent sees their candidates' positions as they change" {
+  with_server(() => {
+    (race, bo) = (office.race_of_five(), office.sign_up("bo"))
+    _ = office.appoint(race.staff, 4, bo)
+    filed = bo.client.get("/filings")
+    expect filed.int_at("items.size") == 1 and not filed.contains("position")
+    expect filed.text_at("items.0.candidate") == "Di"
+      and filed.text_at("items.0.contest") == "Mayor"
+
+    _ = office.withdraw(bo, race.id, 4)
+    _ = office.file(bo, race.id, 4)
+    _ = office.draw(race.staff, race.id)
+    drawn = bo.client.get("/filings")
+    expect not drawn.json_at("items.0").contains("position")
+      and drawn.int_at("items.1.position") == 4
+
+    _ = office.withdraw(race.agent, race.id, 3)
+    expect bo.client.get("/filings?contest_id={race.id}").int_at("items.1.position") == 3
+    expect bo.client.get("/filings?contest_id=99").int_at("items.size") == 0
+    expect race.staff.client.get("/filings").int_at("items.size") == 6
+  })
+}
+
+test "only staff and the candidate's present agents read their papers" {
+  with_server(() => {
+    (race, bo) = (office.race_of_five(), office.sign_up("bo"))
+    expect race.agent.client.get("/filings/1").text_at("papers") == "From ann"
+    expect race.staff.client.get("/filings/1").text_at("filed_by") == race.agent.id
+    expect bo.client.get("/filings/1").status() == 404
+    expect anonymous().get("/filings/1").status() == 401
+
+    _ = office.appoint(race.staff, 1, bo)
+    _ = office.dismiss(race.staff, 1, race.agent)
+    expect bo.client.get("/filings/1").status() == 200
+    expect race.agent.client.get("/filings/1").status() == 404
+  })
+}
