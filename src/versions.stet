@@ -1,20 +1,24 @@
-// The published versions of each contest's order, which anyone may read.
+// The published versions of each contest's order, which anyone may read and download.
+import csv
 import error
 import format
 import json { Json }
 import sql { Row }
 import server/db { Page, Tx }
-import server/http { Anyone }
+import server/http { Anyone, Response }
 import server/owned
+import server/sheets
 import server/verbs { Verbs }
 import ./access
 import ./ballots { Event, Ids }
-import ./contests
+import ./contests { Contest }
 import ./places { Place }
 
 pub fn add_routes(edit router: http.Router<Text>) {
   router.query("GET /contests/:id/versions", list_versions)
   router.query("GET /contests/:id/versions/:number", show_version)
+  router.query("GET /contests/:id/versions/:number/certified.csv", download_version)
+  router.query("GET /contests/:id/certified.csv", download_latest)
 }
 
 data Summary is Json, Row {
@@ -46,4 +50,38 @@ fn show_version(_: Anyone, edit tx: Tx, id: Int, number: Int) -> VersionView {
     summary: format.Flat(found.summary),
     order: places.of(edit tx, found.standing.value),
   }
+}
+
+fn download_version(_: Anyone, edit tx: Tx, id: Int, number: Int) -> Response {
+  download(edit tx, contests.find(edit tx, id), number)
+}
+
+fn download_latest(_: Anyone, edit tx: Tx, id: Int) -> Response {
+  contest = contests.find(edit tx, id)
+  if contest.stored.stage != :certified { fail not_certified() }
+  download(edit tx, contest, contest.stored.version)
+}
+
+fn not_certified() -> error.Error {
+  error.conflict("That order isn't certified.", code: "not_certified")
+}
+
+// A file may go on to a printer, so there's none for an order that isn't certified.
+fn download(edit tx: Tx, contest: Contest, number: Int) -> Response {
+  found = find(edit tx, contest.id, number)
+  if not found.summary.is_certified { fail not_certified() }
+
+  var sheet = csv.Writer.for_people(',')
+  sheet.write_row(["contest", "version", "position", "candidate_id", "candidate"])
+  for place in places.of(edit tx, found.standing.value) {
+    sheet.write_row([
+      contest.name,
+      "{number}",
+      "{place.position}",
+      "{place.candidate_id}",
+      place.name,
+    ])
+  }
+
+  sheets.download("contest-{contest.id}-version-{number}.csv", sheet)
 }
