@@ -1,6 +1,6 @@
 import keys
 import tasks
-import server/scenarios { anonymous, kill, start }
+import server/scenarios { anonymous, kill, start, wait }
 import server/test_db
 import ./office { published, refusal, with_server }
 
@@ -176,5 +176,21 @@ test "only staff and the candidate's present agents read their papers" {
     _ = office.dismiss(race.staff, 1, race.agent)
     expect bo.client.get("/filings/1").status() == 200
     expect race.agent.client.get("/filings/1").status() == 404
+  })
+}
+
+test "once staff hear that an agent is dismissed, nothing more of theirs is saved" {
+  with_server(() => {
+    race = office.certified_race()
+    head_start = each(0ms, 1ms, 2ms, 5ms)
+    seen = tasks.map_index(2, i => {
+      if i == 0 { return office.withdraw(race.agent, race.id, 2).status() }
+      wait(head_start)
+      expect office.dismiss(race.staff, 2, race.agent).status() == 204
+      anonymous().get("/contests/{race.id}").int_at("version")
+    })
+
+    // The withdrawal was either saved before the dismissal was answered, or refused.
+    expect seen == [201, 3] or seen == [403, 2]
   })
 }

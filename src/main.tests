@@ -1,0 +1,68 @@
+// Tests of every route at once, including any that are added later.
+import json
+import keys
+import server/access_test { Customer }
+import server/request_search
+import server/scenarios
+import ./office { with_server }
+
+with scenarios
+with Keys, keys.KeyChecks = office.fake_keys()
+
+// An agent with a contest at each stage. The names of contests and candidates are public once
+// they're on a ballot, so `name` is only in what's private: the account, the papers, and a
+// candidate who hasn't filed.
+fn set_up_agent(name: Str) -> Customer {
+  password = "the password of {name}"
+  unchanged = json.object().put("old_password", password).put("password", password).finish()
+  expect office.sign_up(name).client.post("/password", unchanged).status() == 200
+
+  (staff, agent) = (office.log_in("admin"), office.log_in(name))
+  _ = office.add_candidate(staff, "{name}'s hopeful", agent)
+  (ada, ben) =
+    (office.add_candidate(staff, "Ada", agent), office.add_candidate(staff, "Ben", agent))
+  for steps in reverse 0..3 {
+    contest = office.add_contest(staff, "Ward {ada}.{steps}")
+    _ = office.file(agent, contest, ada)
+    if steps >= 1 {
+      _ = office.file(agent, contest, ben)
+      _ = office.draw(staff, contest)
+    }
+
+    if steps >= 2 {
+      _ = office.certify(staff, contest, 1)
+      _ = office.withdraw(agent, contest, ben)
+      for path in ["versions/2", "versions/2/certified.csv", "certified.csv"] {
+        expect agent.client.get("/contests/{contest}/{path}").status() == 200
+      }
+    }
+  }
+
+  Customer {
+    people: [agent.client],
+    staff: [staff.client],
+    staff_only: [
+      "PUT /accounts/:id/role",
+      "POST /candidates",
+      "/candidates/:id/agents/*",
+      "POST /contests",
+      "POST /contests/:id/draw",
+      "POST /contests/:id/certification",
+    ],
+  }
+}
+
+test "each route keeps agents apart" {
+  set_time_limit(5m)
+  access_test.run(with_server, set_up_agent, [
+    // Contests are public, and any agent may file in one for their own candidate.
+    :shared("GET /contests/*"),
+    :shared_input("POST /contests/:id/filings", "id"),
+    :shared_input("POST /contests/:id/withdrawals", "id"),
+  ])
+}
+
+test "no sequence of requests breaks a rule or gets a 500" (seed: request_search.Seed) {
+  set_time_limit(5m)
+  request_search.run(with_server, seed, set_up_agent, requests: 200)
+}
