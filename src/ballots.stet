@@ -75,6 +75,8 @@ fn Group.is_valid(self) -> Bool { @stored.ballot().is_valid() }
 
 // Fails with 404 if there's no such contest, and with 409 if the ballot refuses the action.
 fn change(edit tx: Tx, contest_id: Int, action: Action, by: Str) -> Outcome {
+  claim if succeeds { publish(contest_id: contest_id) returned _ }
+
   key = db_group.key(["{contest_id}"])
   (_, saved) = db_group.update(edit tx, key, Group {}, Group.tables, Group.is_valid, group => {
     var next = group.stored.ballot()

@@ -14,12 +14,21 @@ import server/session
 import server/session_sql
 import ./access { Role }
 import ./accounts
+import ./ballot
 import ./candidates
 import ./contests
 import ./database
 import ./draws
 import ./filings
 import ./versions
+
+// Whatever the route, a candidate is filed or withdrawn only after the same transaction has found
+// an agent's mandate for that candidate.
+claim before ballot.Ballot.apply(_, action) inside db.change {
+  if action is :file(candidate) | :withdraw(candidate) {
+    any access.mandate(_, _, _) returned found { found.candidate_id == candidate }
+  }
+}
 
 fn add_routes(edit router: http.Router<Text>) {
   accounts.add_routes(edit router)
