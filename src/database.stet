@@ -62,14 +62,16 @@ pub Migrations is db.Schema {
         create index filing_by_candidate on filing (candidate_id, contest_id)
         """,
     ),
+    // This compares the two as sets, which is far quicker than searching the list for each filing.
     db_rules.always(
       "ballot_lists_each_filing_once",
       "contest",
       """
         jsonb_array_length(standing)
           = (select count(*) from filing where contest_id = contest.id and withdrawn_at is null)
-        and not exists (select 1 from filing where contest_id = contest.id
-          and withdrawn_at is null and not contest.standing @> to_jsonb(candidate_id))
+        and not exists (
+          select candidate_id from filing where contest_id = contest.id and withdrawn_at is null
+          except select jsonb_array_elements_text(contest.standing)::bigint)
         """,
     ),
     db.step(

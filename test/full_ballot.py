@@ -1,0 +1,134 @@
+#!/usr/bin/env python3
+"""Runs the largest contest through two copies of the built server that share a database.
+
+The draw is replayed here from its published record, with none of the server's code.
+"""
+import csv
+import hashlib
+import io
+import json
+import os
+import subprocess
+import time
+import urllib.error
+import urllib.request
+from concurrent.futures import ThreadPoolExecutor
+
+CANDIDATES = 1000
+WITHDRAWALS = 60
+PORTS = [int(os.environ["PORT"]), int(os.environ["PORT"]) + 1]
+ADMIN = {"name": "clerk", "password": "a password for this test"}
+opener = urllib.request.build_opener(urllib.request.ProxyHandler({}))
+
+
+def call(method, path, body=None, token=None, status=200, copy=0):
+    headers = {"content-type": "application/json"}
+    if token:
+        headers["authorization"] = f"Bearer {token}"
+    data = None if body is None else json.dumps(body).encode()
+    url = f"http://127.0.0.1:{PORTS[copy % 2]}{path}"
+    try:
+        reply = opener.open(urllib.request.Request(url, data, headers, method=method), timeout=60)
+    except urllib.error.HTTPError as refusal:
+        reply = refusal
+    text = reply.read().decode("utf-8-sig")
+    assert reply.status == status, (method, path, reply.status, text)
+    return json.loads(text) if "json" in reply.headers.get("content-type", "") else text
+
+
+def start(port):
+    settings = {"PORT": str(port), "ADMIN_NAME": ADMIN["name"], "ADMIN_PASSWORD": ADMIN["password"]}
+    with open(f"server-{port}.log", "w") as log:
+        return subprocess.Popen(
+            [os.environ["PROGRAM"]], env=os.environ | settings, stdout=log, stderr=log
+        )
+
+
+def wait_until_ready(copy):
+    for _ in range(600):
+        try:
+            return call("GET", "/healthz", copy=copy)
+        except OSError:
+            time.sleep(0.1)
+    raise AssertionError("the server didn't start")
+
+
+def at_once(label, action, items):
+    began = time.monotonic()
+    with ThreadPoolExecutor(16) as pool:
+        results = list(pool.map(action, items))
+    print(f"{label}: {len(results)} in {time.monotonic() - began:.1f} s")
+    return results
+
+
+def run_contest():
+    staff = call("POST", "/login", ADMIN)["token"]
+    agent = call("POST", "/sign-up", {"name": "ann", "password": "ann's own password"}, status=201)
+    contest = f"/contests/{call('POST', '/contests', {'name': '𠮷' * 200}, staff, 201)['id']}"
+
+    def register(number):
+        name = f"No. {number} ".ljust(200, "𠮷")
+        candidate = call("POST", "/candidates", {"name": name}, staff, 201, number)["id"]
+        call("PUT", f"/candidates/{candidate}/agents/{agent['id']}", None, staff, 204, number)
+        return candidate, name
+
+    def file(candidate, status=201):
+        # The largest papers, each byte of which takes six in JSON.
+        body = {"candidate_id": candidate, "papers": "\x01" * 20_000}
+        return call("POST", f"{contest}/filings", body, agent["token"], status, candidate)
+
+    def withdraw(candidate):
+        body = {"candidate_id": candidate}
+        reply = call("POST", f"{contest}/withdrawals", body, agent["token"], 201, candidate)
+        return reply["version"], candidate
+
+    def check_version(number, order, is_certified=True):
+        places = [(position, id, names[id]) for position, id in enumerate(order, 1)]
+        shown = call("GET", f"{contest}/versions/{number}")["order"]
+        assert [(p["position"], p["candidate_id"], p["name"]) for p in shown] == places
+        if is_certified:
+            sheet = call("GET", f"{contest}/versions/{number}/certified.csv", copy=1)
+            rows = list(csv.reader(io.StringIO(sheet)))[1:]
+            assert [(int(row[2]), int(row[3]), row[4]) for row in rows] == places
+
+    names = dict(at_once("registrations", register, range(CANDIDATES + 1)))
+    *filed, one_too_many = names
+    at_once("filings", file, filed)
+    assert file(one_too_many, 409)["code"] == "contest_full"
+
+    seed = "".join(chr(32 + (n + 1) % 95) for n in range(200))
+    call("POST", f"{contest}/draw", {"seed": seed}, staff, 201)
+    record = call("GET", f"{contest}/draw")
+    assert record["seed"] == seed and sorted(record["candidate_ids"]) == sorted(filed)
+    order = sorted(filed, key=lambda id: hashlib.sha256(f"{seed}:{id}".encode()).digest())
+    assert [ticket["candidate_id"] for ticket in record["replayed"]] == order
+
+    call("POST", f"{contest}/certification", {"version": 1}, staff, 201)
+    leavers = [order[0], order[-1]] + order[100 : 100 + 7 * (WITHDRAWALS - 2) : 7]
+    revisions = sorted(at_once("withdrawals", withdraw, leavers))
+    assert [number for number, _ in revisions] == list(range(3, 3 + WITHDRAWALS))
+
+    check_version(1, order, is_certified=False)
+    check_version(2, order)
+    for number, leaver in revisions:
+        order.remove(leaver)
+        check_version(number, order)
+
+    assert [c["candidate_id"] for c in call("GET", contest)["candidates"]] == order
+    filings = call("GET", "/filings", token=agent["token"])["items"]
+    positions = {id: position for position, id in enumerate(order, 1)}
+    assert len(filings) == 100
+    assert all(f.get("position") == positions.get(f["candidate_id"]) for f in filings)
+
+
+servers = []
+try:
+    for copy, port in enumerate(PORTS):
+        servers.append(start(port))
+        wait_until_ready(copy)
+    run_contest()
+finally:
+    for server in servers:
+        server.terminate()
+    for server in servers:
+        server.wait()
