@@ -21,3 +21,19 @@
 4. An agent can file or withdraw only for candidates they represent.
 5. Once the lot is drawn, nobody joins the ballot, and nobody overtakes anyone.
 6. Every version of an order is published, and a published version never changes.
+
+## Other rules that a user would notice
+- Filing stays open until the draw, and a contest that nobody is standing in can't be drawn.
+- Who has filed in a contest is public at once, so the list is known before the seed is.
+- Before the draw, a candidate who withdrew may file again, up to 20 filings in a contest. Their
+  earlier papers are kept. After the draw, a withdrawal is final.
+- The last candidate may withdraw too, which publishes an empty order.
+- The draw is version 1. Certification and each later withdrawal add one, and a revision of a
+  certified order counts as certified with no further step.
+- A candidate may file in several contests. Two candidates may share a name, but two contests may not.
+- Staff can't file or withdraw for a candidate, unless they've been appointed as that candidate's agent.
+- A dismissed agent loses the candidate's papers at once. What they filed still stands.
+- There's no password reset. An agent who forgets theirs makes a new account, which staff appoint.
+- A contest holds up to 1,000 candidates, and papers are up to 20,000 bytes of text. A name is up to
+  200 printable characters, and a seed up to 200 printable ASCII ones, with no space at either end.
+- A download puts a ' before a name that a spreadsheet would run as a formula.
