@@ -109,5 +109,12 @@ pub Migrations is db.Schema {
       "contest",
       "old.stage = 'filing' or (new.seed = old.seed and new.drawn_from = old.drawn_from)",
     ),
+    // The rule above lets off a contest that's still filing, so these close the ways back to that.
+    db_rules.on_update(
+      "stage_never_goes_back",
+      "contest",
+      "new.stage = old.stage or old.stage = 'filing' or new.stage = 'certified'",
+    ),
+    db_rules.on_delete("contest_is_never_deleted", "contest", "false"),
   ]
 }

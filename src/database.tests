@@ -2,21 +2,27 @@
 import keys
 import sql
 import server/db { Db }
-import server/scenarios
+import server/scenarios { anonymous }
 import server/test_db
 import ./office { with_server }
 
 with scenarios
 with Keys, keys.KeyChecks = office.fake_keys()
 
-// Returns the name of the rule that refused the write.
-fn refused_by(write: sql.Statement) -> Text? {
+// Sends the writes in one transaction, and returns the name of the rule that refused it.
+fn all_refused_by(writes: [sql.Statement]) -> Text? {
   with db.Pool = db.new_pool(), Db = test_db.of_scene() {
-    db.transaction(tx => tx.execute(write)) catch e { return "{e.log_tag()}" }
+    db.transaction(tx => {
+      for write in writes { tx.execute(write) }
+    }) catch e {
+      return "{e.log_tag()}"
+    }
   }
 
   none
 }
+
+fn refused_by(write: sql.Statement) -> Text? { all_refused_by([write]) }
 
 test "the database keeps what has been published" {
   with_server(() => {
@@ -49,5 +55,44 @@ test "the database lists each standing candidate once, and nobody else" {
     expect refused_by("update contest set standing = '[1,2,3,4,6]'") == rule
     expect refused_by("update filing set withdrawn_at = now() where id = 1") == rule
     expect refused_by("update contest set standing = '[5,4,3,2,1]'") is none
+  })
+}
+
+test "a draw's record can't be changed by reopening its contest, or replacing it" {
+  with_server(() => {
+    race = office.race_of_five()
+    _ = office.draw(race.staff, race.id)
+    if each(false, true) { _ = office.certify(race.staff, race.id, 1) }
+    replay = anonymous().get("/contests/{race.id}/draw").body
+
+    expect refused_by("update contest set stage = 'filing'") == "stage_never_goes_back"
+    expect all_refused_by([
+      "update contest set stage = 'filing'",
+      """
+        update contest set seed = 'other', stage = case version when 1 then 'drawn' else 'certified' end
+        """,
+    ]) == "stage_never_goes_back"
+
+    // A foreign key doesn't mind if the same statement puts another row in its place.
+    expect refused_by("""
+      with gone as (delete from contest returning *)
+      insert into contest (id, name, stage, standing, version, seed, drawn_from)
+      select id, name, stage, standing, version, 'other', drawn_from from gone
+      """)
+      == "contest_is_never_deleted"
+    expect anonymous().get("/contests/{race.id}/draw").body == replay
+  })
+}
+
+test "a certification can't be taken back by publishing another version" {
+  with_server(() => {
+    _ = office.certified_race()
+    expect all_refused_by([
+      "update contest set stage = 'drawn', version = 3",
+      """
+        insert into ballot_version (contest_id, version, event, is_certified, standing, published_by)
+        select contest_id, 3, event, false, standing, published_by from ballot_version where version = 1
+        """,
+    ]) == "stage_never_goes_back"
   })
 }
