@@ -116,5 +116,13 @@ pub Migrations is db.Schema {
       "new.stage = old.stage or old.stage = 'filing' or new.stage = 'certified'",
     ),
     db_rules.on_delete("contest_is_never_deleted", "contest", "false"),
+    // A version only has ids, and its names are looked up as it's read. So an id keeps its name.
+    db_rules.on_update(
+      "candidate_keeps_name",
+      "candidate",
+      "new.id = old.id and new.name = old.name",
+    ),
+    db_rules.on_delete("candidate_is_never_deleted", "candidate", "false"),
+    db_rules.on_update("contest_keeps_name", "contest", "new.id = old.id and new.name = old.name"),
   ]
 }

@@ -96,3 +96,25 @@ test "a certification can't be taken back by publishing another version" {
     ]) == "stage_never_goes_back"
   })
 }
+
+test "the names in a published version can't be changed" {
+  with_server(() => {
+    race = office.certified_race()
+    download = "/contests/{race.id}/versions/2/certified.csv"
+    sheet = anonymous().get(download).body
+
+    expect refused_by("update candidate set name = 'Bea' where id = 2") == "candidate_keeps_name"
+    expect refused_by("update contest set name = 'Sheriff'") == "contest_keeps_name"
+    expect refused_by("""
+      with gone as (delete from candidate where id = 2 returning id)
+      insert into candidate (id, name) select id, 'Bea' from gone
+      """)
+      == "candidate_is_never_deleted"
+    expect refused_by("""
+      with moved as (update candidate set id = 99 where id = 2 returning id)
+      insert into candidate (id, name) select 2, 'Bea' from moved
+      """)
+      == "candidate_keeps_name"
+    expect anonymous().get(download).body == sheet
+  })
+}
