@@ -124,5 +124,49 @@ pub Migrations is db.Schema {
     ),
     db_rules.on_delete("candidate_is_never_deleted", "candidate", "false"),
     db_rules.on_update("contest_keeps_name", "contest", "new.id = old.id and new.name = old.name"),
+    // These three work each new version out again, with none of the server's code. A version never
+    // changes, so it's only checked as it's added, and a long history doesn't slow a write.
+    db_rules.on_insert(
+      "version_is_the_current_order",
+      "ballot_version",
+      """
+        exists (select 1 from contest
+          where contest.id = new.contest_id and contest.version = new.version
+            and contest.stage <> 'filing')
+        """,
+    ),
+    db_rules.on_insert(
+      "first_version_replays_the_draw",
+      "ballot_version",
+      """
+        new.version > 1 or (
+          new.event = 'draw' and new.withdrawn_candidate_id is null and not new.is_certified
+          and new.standing = (
+            select (
+              select jsonb_agg(entrant::bigint
+                order by sha256(convert_to(contest.seed || ':' || entrant, 'UTF8')))
+              from jsonb_array_elements_text(contest.drawn_from) entrant)
+            from contest where contest.id = new.contest_id))
+        """,
+    ),
+    db_rules.on_insert(
+      "version_follows_the_last",
+      "ballot_version",
+      """
+        new.version = 1 or exists (select 1 from ballot_version previous
+          where previous.contest_id = new.contest_id and previous.version = new.version - 1
+            and case new.event
+              when 'certification' then
+                new.is_certified and not previous.is_certified
+                and new.withdrawn_candidate_id is null and new.standing = previous.standing
+              when 'withdrawal' then
+                new.is_certified = previous.is_certified
+                and previous.standing @> to_jsonb(new.withdrawn_candidate_id)
+                and new.standing = jsonb_path_query_array(previous.standing, '$[*] ? (@ != $leaver)',
+                  jsonb_build_object('leaver', new.withdrawn_candidate_id))
+              else false
+            end)
+        """,
+    ),
   ]
 }

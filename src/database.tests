@@ -118,3 +118,127 @@ test "the names in a published version can't be changed" {
     expect anonymous().get(download).body == sheet
   })
 }
+
+// ## Each new version
+// The writes that publish the next version of the only contest, and make it the contest's order.
+fn publishing(event: Str, order: [Int], stage: Str, withdrawn: Int? = none) -> List<sql.Statement> {
+  [
+    "update contest set stage = {stage}, version = version + 1, standing = to_jsonb({order}::bigint[])",
+    """
+      insert into ballot_version
+        (contest_id, version, event, withdrawn_candidate_id, is_certified, standing, published_by)
+      select id, version, {event}, {withdrawn}::bigint, stage = 'certified', standing,
+        (select id from st_member where name = 'admin')
+      from contest
+      """,
+  ]
+}
+
+fn recording_draw() -> List<sql.Statement> {
+  ["update contest set seed = '4 1 6 6 2 5', drawn_from = standing"]
+}
+
+fn withdrawing(candidate: Int) -> List<sql.Statement> {
+  [
+    """
+      update filing set withdrawn_at = now(), withdrawn_by = filed_by where candidate_id = {candidate}
+      """,
+  ]
+}
+
+test "the database accepts only the order that a draw's seed and list give" {
+  with_server(() => {
+    race = office.race_of_five()
+    drawn: List<Int> = [3, 2, 5, 4, 1]
+    for wrong in [
+      publishing("draw", [2, 3, 5, 4, 1], "drawn"),
+      publishing("draw", [1, 2, 3, 4, 5], "drawn"),
+      publishing("draw", drawn, "certified"),
+      publishing("certification", drawn, "drawn"),
+      publishing("draw", drawn, "drawn", withdrawn: 1),
+    ] {
+      expect all_refused_by(recording_draw() + wrong) == "first_version_replays_the_draw"
+    }
+
+    expect all_refused_by(publishing("draw", drawn, "drawn")) == "first_version_replays_the_draw"
+    expect all_refused_by(recording_draw() + publishing("draw", drawn, "filing"))
+      == "version_is_the_current_order"
+
+    // Candidate 5 is listed twice in version 1, and the next version hides it.
+    expect all_refused_by(
+      recording_draw()
+        + ["update contest set drawn_from = '[1,2,3,4,5,5]'"]
+        + publishing("draw", [3, 2, 5, 5, 4, 1], "drawn")
+        + withdrawing(5)
+        + publishing("withdrawal", [3, 2, 4, 1], "drawn", withdrawn: 5)
+    ) == "version_is_the_current_order"
+
+    expect all_refused_by(recording_draw() + publishing("draw", drawn, "drawn")) is none
+    expect office.published(race.id, 1) == ["1 Cy", "2 Ben", "3 Eve", "4 Di", "5 Ada"]
+  })
+}
+
+test "the database accepts a withdrawal only if the others keep their order" {
+  with_server(() => {
+    race = office.certified_race()
+    rest: List<Int> = [3, 5, 4, 1]
+    for wrong in [
+      publishing("withdrawal", [5, 3, 4, 1], "certified", withdrawn: 2),
+      publishing("withdrawal", [3, 1, 5, 4], "certified", withdrawn: 2),
+      publishing("withdrawal", rest, "certified", withdrawn: 5),
+      publishing("withdrawal", rest, "certified"),
+      publishing("certification", rest, "certified"),
+      publishing("draw", rest, "certified"),
+    ] {
+      expect all_refused_by(withdrawing(2) + wrong) == "version_follows_the_last"
+    }
+
+    expect all_refused_by(
+      withdrawing(2) + publishing("withdrawal", rest, "certified", withdrawn: 2)
+    ) is none
+    expect office.published(race.id, 3) == ["1 Cy", "2 Eve", "3 Di", "4 Ada"]
+
+    // Nobody withdraws twice, and an order is only certified once.
+    expect all_refused_by(publishing("withdrawal", rest, "certified", withdrawn: 2))
+      == "version_follows_the_last"
+    expect all_refused_by(publishing("certification", rest, "certified"))
+      == "version_follows_the_last"
+  })
+}
+
+test "the database accepts a certification only of the order that was last published" {
+  with_server(() => {
+    race = office.race_of_five()
+    _ = office.draw(race.staff, race.id)
+    drawn: List<Int> = [3, 2, 5, 4, 1]
+    for wrong in [
+      publishing("certification", [2, 3, 5, 4, 1], "certified"),
+      publishing("certification", drawn, "drawn"),
+      publishing("certification", drawn, "certified", withdrawn: 2),
+      publishing("draw", [2, 3, 5, 4, 1], "drawn"),
+      withdrawing(2) + publishing("withdrawal", [3, 5, 4, 1], "certified", withdrawn: 2),
+    ] {
+      expect all_refused_by(wrong) == "version_follows_the_last"
+    }
+
+    expect all_refused_by(publishing("certification", drawn, "certified")) is none
+  })
+}
+
+test "the database lets nobody join after the draw" {
+  with_server(() => {
+    race = office.certified_race()
+    late = office.add_candidate(race.staff, "Flo", race.agent)
+    filing: List<sql.Statement> = [
+      """
+        insert into filing (contest_id, candidate_id, papers, filed_by)
+        values ({race.id}, {late}, 'Late', {race.agent.id})
+        """,
+    ]
+    expect all_refused_by(
+      filing
+        + withdrawing(1)
+        + publishing("withdrawal", [3, 2, 5, 4, late], "certified", withdrawn: 1)
+    ) == "version_follows_the_last"
+  })
+}
