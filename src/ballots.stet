@@ -73,18 +73,68 @@ fn Group.tables(edit self, edit tables: db_group.Tables) {
 
 fn Group.is_valid(self) -> Bool { @stored.ballot().is_valid() }
 
+fn Group.apply(edit self, action: Action) {
+  // What's left to be saved is the loaded ballot, after this one action.
+  claim before Ballot.apply(loaded, applied) {
+    loaded == (old @stored).ballot() and applied == action
+  }
+
+  claim if succeeds {
+    any Ballot.apply(next, _) returned _ { next == @stored.ballot() }
+  }
+
+  var next = @stored.ballot()
+  next.apply(action)
+  @stored = Stored.of(next)
+}
+
 // Fails with 404 if there's no such contest, and with 409 if the ballot refuses the action.
 fn change(edit tx: Tx, contest_id: Int, action: Action, by: Str) -> Outcome {
-  claim if succeeds { publish(contest_id: contest_id) returned _ }
+  // It changes this contest, by this action alone.
+  claim db_group.update.calls.size <= 1
+  claim before db_group.key(values) { values.size == 1 and values[0] == "{contest_id}" }
+  claim before Group.apply(_, applied) { applied == action }
+
+  // From the draw on, each change publishes one version, which is the ballot that it saved.
+  claim if succeeds {
+    last db_group.update<Group, ()> returned (_, saved)
+      and result.stage == saved.stored.stage
+      and result.version == saved.stored.version
+      and publish.calls.size == if saved.stored.stage == :filing { 0 } else { 1 }
+  }
+
+  claim before publish(_, version) {
+    last db_group.update<Group, ()> returned (_, saved)
+      and version.contest_id == contest_id
+      and version.version == saved.stored.version
+      and version.standing.value == saved.stored.standing.value
+      and version.is_certified == (saved.stored.stage == :certified)
+  }
+
+  // The version says what made it.
+  claim before publish(_, version) {
+    match version.event {
+      :draw => action is :draw(_) and version.withdrawn_candidate_id is none
+      :certification => action is :certify(_) and version.withdrawn_candidate_id is none
+      :withdrawal => action is :withdraw(leaver) and version.withdrawn_candidate_id == leaver
+    }
+  }
 
   key = db_group.key(["{contest_id}"])
   (_, saved) = db_group.update(edit tx, key, Group {}, Group.tables, Group.is_valid, group => {
-    var next = group.stored.ballot()
-    next.apply(action)
-    group.stored = Stored.of(next)
+    claim before Group.apply(loaded, _) { loaded == old group }
+    claim if succeeds {
+      any Group.apply(next, _) returned _ { next == group }
+    }
+
+    group.apply(action)
   })
 
-  publish(edit tx, contest_id, saved.stored, action, by)
+  // There's no order until the draw.
+  if saved.stored.stage != :filing {
+    publish(edit tx, Version.of(contest_id, saved.stored, action, by))
+  }
+
   Outcome { stage: saved.stored.stage, version: saved.stored.version }
 }
 
@@ -92,19 +142,37 @@ fn change(edit tx: Tx, contest_id: Int, action: Action, by: Str) -> Outcome {
 pub type Event = draw | certification | withdrawal
 pub Event is Json, sql.Row
 
-fn publish(edit tx: Tx, contest_id: Int, stored: Stored, action: Action, by: Str) {
-  if stored.stage is :filing { return }  // There's no order until the draw.
-  (event, withdrawn): (Event, Int?) = match action {
+data Version is sql.Row {
+  contest_id: Int,
+  version: Int,
+  event: Event,
+  withdrawn_candidate_id: Int?,
+  is_certified: Bool,
+  standing: Ids,
+  published_by: Text,
+}
+
+fn Version.of(contest_id: Int, stored: Stored, action: Action, by: Str) -> Version {
+  (event, withdrawn_candidate_id): (Event, Int?) = match action {
     :draw(_) => (:draw, none)
     :certify(_) => (:certification, none)
     :withdraw(candidate) => (:withdrawal, candidate)
     :file(_) => panic("nobody files after the draw")
   }
 
-  tx.execute("""
-    insert into {access.versions_to_publish()}
-      (contest_id, version, event, withdrawn_candidate_id, is_certified, standing, published_by)
-    values ({contest_id}, {stored.version}, {event}, {withdrawn}, {stored.stage == :certified},
-      {stored.standing}, {by})
-    """)
+  Version {
+    contest_id,
+    version: stored.version,
+    event,
+    withdrawn_candidate_id,
+    is_certified: stored.stage == :certified,
+    standing: stored.standing,
+    published_by: by,
+  }
+}
+
+fn publish(edit tx: Tx, version: Version) {
+  claim Tx.insert<access.Versions, sql.Everyone, Version>(record: version) called
+
+  tx.insert(access.versions_to_publish(), version)
 }

@@ -7,6 +7,7 @@ import system
 import server/account
 import server/config
 import server/db { Db }
+import server/db_group
 import server/http
 import server/members
 import server/members_sql
@@ -15,6 +16,7 @@ import server/session_sql
 import ./access { Role }
 import ./accounts
 import ./ballot
+import ./ballots
 import ./candidates
 import ./contests
 import ./database
@@ -29,6 +31,11 @@ claim before ballot.Ballot.apply(_, action) inside db.change {
     any access.mandate(_, _, _) returned found { found.candidate_id == candidate }
   }
 }
+
+// There's one way to save a ballot or publish a version, so its claims cover every route.
+claim never uses db_group.update except [ballots.change]
+claim never uses access.versions_to_publish except [ballots.publish]
+claim never uses ballots.publish except [ballots.change]
 
 fn add_routes(edit router: http.Router<Text>) {
   accounts.add_routes(edit router)
