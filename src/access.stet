@@ -54,15 +54,35 @@ pub fn candidates_on_ballot(standing: [Int]) -> sql.Rows<Candidates> {
 // `mandate` can make it.
 pub check Mandate { pub readonly agent_id: Text, pub readonly candidate_id: Int }
 
+data Appointment is sql.Row { agent_id: Text, candidate_id: Int }
+
 // The appointment stays locked until the commit. So once staff have been told that an agent is
 // dismissed, nothing more of that agent's is saved.
 pub fn mandate(edit tx: Tx, agent: SignedIn<Text>, candidate_id: Int) -> Mandate {
-  represented = tx.one<Int>("""
-    select candidate_id from {Appointments.rows()}
+  // It's this agent's mandate for this candidate, and the database had an appointment of just
+  // those two.
+  claim if succeeds {
+    result.agent_id == agent.id and result.candidate_id == candidate_id
+  }
+
+  claim if succeeds {
+    last Tx.one<Appointment> returned some(found)
+      and found.agent_id == agent.id
+      and found.candidate_id == candidate_id
+  }
+
+  appointment = tx.one<Appointment>("""
+    select agent_id, candidate_id from {Appointments.rows()}
     where candidate_id = {candidate_id} and agent_id = {agent.id} for share
     """)
     else fail error.forbidden("You don't represent that candidate.", code: "not_your_candidate")
-  Mandate { agent_id: agent.id, candidate_id: represented }
+
+  // A proof can't see what the query does, so its answer is checked.
+  if appointment.agent_id != agent.id or appointment.candidate_id != candidate_id {
+    panic("the query finds only this agent's appointment for this candidate")
+  }
+
+  Mandate { agent_id: appointment.agent_id, candidate_id: appointment.candidate_id }
 }
 
 // ## Filings

@@ -32,6 +32,16 @@ claim before ballot.Ballot.apply(_, action) inside db.change {
   }
 }
 
+// That agent is the one whom the server library found to have sent the request.
+claim before access.mandate(_, agent, _) inside http.run_route {
+  any http.Call<http.SignedIn<Text>>.verified(_) returned caller { caller.id == agent.id }
+}
+
+// Only a request from staff draws or certifies.
+claim before ballot.Ballot.apply(_, action) inside http.run_route {
+  if action is :draw(_) | :certify(_) { http.Call<http.Staff<Text>>.verified returned _ }
+}
+
 // There's one way to save a ballot or publish a version, so its claims cover every route.
 claim never uses db_group.update except [ballots.change]
 claim never uses access.versions_to_publish except [ballots.publish]
