@@ -168,5 +168,33 @@ pub Migrations is db.Schema {
             end)
         """,
     ),
+    // A ballot lists just the standing filings, so these cover every way to join or leave one.
+    db_rules.on_insert(
+      "filing_is_by_an_agent",
+      "filing",
+      """
+        new.withdrawn_at is null and new.withdrawn_by is null
+        and exists (select 1 from appointment
+          where candidate_id = new.candidate_id and agent_id = new.filed_by)
+        """,
+    ),
+    db_rules.on_update(
+      "withdrawal_is_by_an_agent",
+      "filing",
+      """
+        exists (select 1 from appointment
+          where candidate_id = new.candidate_id and agent_id = new.withdrawn_by)
+        """,
+    ),
+    db_rules.on_update(
+      "filing_only_changes_to_withdraw",
+      "filing",
+      """
+        old.withdrawn_at is null and new.withdrawn_at is not null
+        and (new.id, new.contest_id, new.candidate_id, new.papers, new.filed_by, new.filed_at)
+          = (old.id, old.contest_id, old.candidate_id, old.papers, old.filed_by, old.filed_at)
+        """,
+    ),
+    db_rules.on_delete("filing_is_never_deleted", "filing", "false"),
   ]
 }

@@ -242,3 +242,66 @@ test "the database lets nobody join after the draw" {
     ) == "version_follows_the_last"
   })
 }
+
+// ## Who files and withdraws
+fn filing_sixth(candidate: Int, filer: Str) -> List<sql.Statement> {
+  [
+    "update contest set standing = '[1,2,3,4,5,6]'",
+    """
+      insert into filing (contest_id, candidate_id, papers, filed_by)
+      select id, {candidate}, 'I accept.', {filer} from contest
+      """,
+  ]
+}
+
+// Here and below, Bo is an agent too, but for another candidate.
+test "the database accepts a filing only in the name of the candidate's agent" {
+  with_server(() => {
+    (race, bo) = (office.race_of_five(), office.sign_up("bo"))
+    flo = office.add_candidate(race.staff, "Flo", race.agent)
+    _ = office.appoint(race.staff, 1, bo)
+    expect all_refused_by(filing_sixth(flo, bo.id)) == "filing_is_by_an_agent"
+    expect all_refused_by(filing_sixth(flo, race.agent.id)) is none
+    expect refused_by("""
+      insert into filing (contest_id, candidate_id, papers, filed_by, withdrawn_by, withdrawn_at)
+      values ({race.id}, {flo}, 'I accept.', {race.agent.id}, {bo.id}, now())
+      """)
+      == "filing_is_by_an_agent"
+  })
+}
+
+test "the database accepts a withdrawal only in the name of the candidate's agent" {
+  with_server(() => {
+    (race, bo) = (office.race_of_five(), office.sign_up("bo"))
+    _ = office.appoint(race.staff, 1, bo)
+    leave: sql.Statement = "update contest set standing = '[1,2,3,4]'"
+    for withdrawer in [some(bo.id), none] {
+      expect all_refused_by([
+        leave,
+        "update filing set withdrawn_at = now(), withdrawn_by = {withdrawer} where id = 5",
+      ]) == "withdrawal_is_by_an_agent"
+    }
+
+    expect all_refused_by([leave, "delete from filing where id = 5"]) == "filing_is_never_deleted"
+    expect all_refused_by([leave] + withdrawing(5)) is none
+  })
+}
+
+test "the database keeps a filing as it was filed, and a withdrawal as it was made" {
+  with_server(() => {
+    race = office.race_of_five()
+    rule = "filing_only_changes_to_withdraw"
+    expect all_refused_by([
+      "update contest set standing = '[1,2,3,4]'",
+      """
+        update filing set withdrawn_at = now(), withdrawn_by = filed_by, papers = 'Forged' where id = 5
+        """,
+    ]) == rule
+
+    _ = office.withdraw(race.agent, race.id, 5)
+    expect all_refused_by([
+      "update contest set standing = '[1,2,3,4,5]'",
+      "update filing set withdrawn_at = null where id = 5",
+    ]) == rule
+  })
+}
