@@ -5,6 +5,7 @@ import sql { Row }
 import server/db { Page, Tx }
 import server/http { Anyone, Created, Staff }
 import server/owned
+import server/tables
 import server/verbs { Verbs }
 import ./access
 import ./ballot { Stage }
@@ -13,6 +14,13 @@ import ./names { Name }
 import ./places
 
 pub fn add_routes(edit router: http.Router<Text>) {
+  // None of these routes reaches papers or appointments.
+  claim never uses tables.Shared.rows except [
+    access.contests,
+    access.contests_for_staff,
+    access.candidates_on_ballot,
+  ]
+
   router.change("POST /contests", add_contest)
   router.read("GET /contests", list_contests)
   router.query("GET /contests/:id", show_contest)

@@ -3,12 +3,17 @@ import error
 import json { Json }
 import server/db { Tx }
 import server/http { Anyone, Created, Staff }
+import server/tables
 import server/verbs { Verbs }
+import ./access
 import ./ballots { Outcome }
 import ./contests
 import ./lot { Seed }
 
 pub fn add_routes(edit router: http.Router<Text>) {
+  // None of these routes reaches papers or appointments.
+  claim never uses tables.Shared.rows except [access.contests, access.versions_to_publish]
+
   router.change("POST /contests/:id/draw", draw)
   router.query("GET /contests/:id/draw", replay)
   router.change("POST /contests/:id/certification", certify)

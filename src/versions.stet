@@ -8,6 +8,7 @@ import server/db { Page, Tx }
 import server/http { Anyone, Response }
 import server/owned
 import server/sheets
+import server/tables
 import server/verbs { Verbs }
 import ./access
 import ./ballots { Event, Ids }
@@ -15,6 +16,13 @@ import ./contests { Contest }
 import ./places { Place }
 
 pub fn add_routes(edit router: http.Router<Text>) {
+  // None of these routes reaches papers or appointments.
+  claim never uses tables.Shared.rows except [
+    access.contests,
+    access.versions_of,
+    access.candidates_on_ballot,
+  ]
+
   router.query("GET /contests/:id/versions", list_versions)
   router.query("GET /contests/:id/versions/:number", show_version)
   router.query("GET /contests/:id/versions/:number/certified.csv", download_version)
