@@ -45,6 +45,10 @@ pub fn position_in(order: [Int], candidate: Int) -> Int? {
 
 // Returns none if the candidate isn't on the ballot, or it hasn't been drawn.
 pub fn Ballot.position(self, candidate: Int) -> Int? {
+  // The claims about who moves are in terms of this, so they'd say nothing if it were always none.
+  claim (result is not none) == (@stage != :filing and @standing.has(candidate))
+  claim if result is some(at) { 1 <= at <= @standing.size and @standing[at - 1] == candidate }
+
   if @stage is :filing { none } else { position_in(@standing, candidate) }
 }
 
@@ -58,12 +62,22 @@ fn has_no_repeat(ids: [Int]) -> Bool {
   }
 }
 
-pub fn Ballot.is_valid(self) -> Bool { has_no_repeat(@standing) }
+pub fn Ballot.is_valid(self) -> Bool {
+  claim result == every i in 0..@standing.size { not @standing[..i].has(@standing[i]) }
+
+  has_no_repeat(@standing)
+}
 
 pub fn Ballot.apply(edit self, action: Action) {
   // Nobody is listed twice, and a refusal changes nothing.
   claim if (old self).is_valid() { @is_valid() }
   claim if fails { self == old self }
+
+  // Whoever is standing may always withdraw, and a contest that has a candidate can be drawn.
+  claim if action is :withdraw(id) { succeeds == (old @standing).has(id) }
+  claim if action is :draw(_) and old @stage == :filing and old @standing.size > 0 {
+    succeeds and @stage == :drawn
+  }
 
   // Nobody joins or leaves, except by their own filing or withdrawal.
   claim every id: Int {

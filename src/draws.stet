@@ -30,6 +30,17 @@ data Replay is Json { seed: Text, candidate_ids: List<Int>, replayed: List<Ticke
 
 // This draws the lot afresh from its record, so that the reader can compare it with version 1.
 fn replay(_: Anyone, edit tx: Tx, id: Int) -> Replay {
+  // It gives the recorded seed and list, and the order that those two give.
+  claim if succeeds {
+    last contests.find(_, id) returned contest
+      and result.seed == contest.stored.seed
+      and result.candidate_ids == contest.stored.drawn_from.value
+  }
+
+  claim if succeeds {
+    result.replayed.map(each => each.candidate_id) == lot.draw(result.seed, result.candidate_ids)
+  }
+
   ballot = contests.find(edit tx, id).stored.ballot()
   if ballot.stage is :filing { fail error.not_found("The lot hasn't been drawn.") }
   replayed = lot.draw(ballot.seed, ballot.drawn_from).map(candidate_id => {

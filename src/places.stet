@@ -9,7 +9,16 @@ pub Place is Json
 
 data Named is Row { id: Int, name: Text }
 
+// The places are those of just this order, numbered from 1.
+pub spec fn shows(places: [Place], order: [Int]) -> Bool {
+  places.size == order.size and every i in 0..order.size {
+    places[i].position == i + 1 and places[i].candidate_id == order[i]
+  }
+}
+
 pub fn of(edit tx: Tx, order: [Int]) -> List<Place> {
+  claim if succeeds { shows(result, order) }
+
   found = tx.all<Named>("select id, name from {access.candidates_on_ballot(order)}")
   numbered(order, Map.of(found, candidate => (candidate.id, candidate.name)))
 }

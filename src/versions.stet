@@ -53,6 +53,10 @@ fn find(edit tx: Tx, contest_id: Int, number: Int) -> Version {
 data VersionView is Json { summary: format.Flat<Summary>, order: List<Place> }
 
 fn show_version(_: Anyone, edit tx: Tx, id: Int, number: Int) -> VersionView {
+  claim if succeeds {
+    last find(_, id, number) returned saved and places.shows(result.order, saved.standing.value)
+  }
+
   found = find(edit tx, id, number)
   VersionView {
     summary: format.Flat(found.summary),
