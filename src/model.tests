@@ -1,0 +1,189 @@
+// Runs generated requests on the server and on a model from the spec's words, and compares each
+// reply and everything that's published. The model shares no code with the server.
+import csv
+import keys
+import sha256
+import server/scenarios { Reply, anonymous, kill, start }
+import ./ballot
+import ./office { Person, with_server }
+
+with scenarios
+with Keys, keys.KeyChecks = office.fake_keys()
+
+type Agent = ann | bo
+type ContestId = Int where 1 <= it <= 2
+type CandidateId = Int where 1 <= it <= 4
+
+type Step =
+  | file(Agent, ContestId, CandidateId)
+  | withdraw(Agent, ContestId, CandidateId)
+  | draw(ContestId, u8)
+  | certify(ContestId)
+  | appoint(Agent, CandidateId)
+  | dismiss(Agent, CandidateId)
+  | restart
+
+type Steps = List<Step> where it.size <= 16
+
+data Version { order: List<Int>, is_certified: Bool }
+data Contest { filed: List<Int> = [], versions: List<Version> = [] }
+data Model { contests: List<Contest>, represents: Set<(Agent, Int)> }
+
+// Returns the status that the server should reply with.
+fn Model.take_step(edit self, step: Step) -> Int {
+  match step {
+    :file(agent, id, candidate) => {
+      edit contest = @contests[id - 1]
+      if not @represents.has((agent, candidate)) { return 403 }
+      if contest.filed.has(candidate) or not contest.versions.is_empty() { return 409 }
+      contest.filed.push(candidate)
+    }
+    :withdraw(agent, id, candidate) => {
+      edit contest = @contests[id - 1]
+      if not @represents.has((agent, candidate)) { return 403 }
+      if not contest.filed.has(candidate) { return 409 }
+      contest.filed.retain(other => other != candidate)
+      if contest.versions.last() is some(latest) {
+        order = latest.order.filter(other => other != candidate)
+        contest.versions.push(Version { order, is_certified: latest.is_certified })
+      }
+    }
+    :draw(id, seed) => {
+      edit contest = @contests[id - 1]
+      if contest.filed.is_empty() or not contest.versions.is_empty() { return 409 }
+      order = contest.filed.sorted_by(each => copy sha256.sha256("{seed}:{each}".bytes)[..])
+      contest.versions.push(Version { order, is_certified: false })
+    }
+    :certify(id) => {
+      edit contest = @contests[id - 1]
+      latest = contest.versions.last() else return 409
+      if latest.is_certified { return 409 }
+      contest.versions.push(Version { order: latest.order, is_certified: true })
+    }
+    :appoint(agent, candidate) => {
+      @represents.add((agent, candidate))
+      return 204
+    }
+    :dismiss(agent, candidate) => {
+      if not @represents.has((agent, candidate)) { return 404 }
+      @represents.swap_remove((agent, candidate))
+      return 204
+    }
+    :restart => return 200
+  }
+
+  201
+}
+
+fn send(step: Step, staff: Person, agents: [Person], model: Model) -> Reply {
+  match step {
+    :file(agent, id, candidate) => office.file(agents[Int(agent)], id, candidate)
+    :withdraw(agent, id, candidate) => office.withdraw(agents[Int(agent)], id, candidate)
+    :draw(id, seed) => office.draw(staff, id, "{seed}")
+    :certify(id) => office.certify(staff, id, model.contests[id - 1].versions.size)
+    :appoint(agent, candidate) => office.appoint(staff, candidate, agents[Int(agent)])
+    :dismiss(agent, candidate) => office.dismiss(staff, candidate, agents[Int(agent)])
+    :restart => {
+      kill()
+      start([])
+      anonymous().get("/healthz")
+    }
+  }
+}
+
+fn one_to(n: Size) -> List<Int> { List.filled_by(n, i => i + 1) }
+
+fn column(reply: Reply, list: Str, field: Str) -> List<Int> {
+  List.filled_by(reply.int_at("{list}.size"), i => reply.int_at("{list}.{i}.{field}"))
+}
+
+fn expect_download(path: Str, version: Version) {
+  reply = anonymous().get(path)
+  expect reply.status() == if version.is_certified { 200 } else { 409 }
+  if not version.is_certified { return }
+  rows = csv.rows(reply.body.trim_prefix("\u{feff}"), ',')[1..].map(cells => cells[2..].join("|"))
+  expect rows == List.filled_by(version.order.size, i => {
+    "{i + 1}|{version.order[i]}|No. {version.order[i]}"
+  })
+}
+
+fn expect_published(id: Int, contest: Contest) {
+  shown = anonymous().get("/contests/{id}")
+  expect shown.int_at("version") == contest.versions.size
+  latest = contest.versions.last() else {
+    expect column(shown, "candidates", "candidate_id") == contest.filed
+    return
+  }
+
+  expect column(shown, "candidates", "candidate_id") == latest.order
+  expect column(shown, "candidates", "position") == one_to(latest.order.size)
+  expect_download("/contests/{id}/certified.csv", latest)
+  replay = anonymous().get("/contests/{id}/draw")
+  expect column(replay, "replayed", "candidate_id") == contest.versions[0].order
+
+  for i, version in contest.versions {
+    path = "/contests/{id}/versions/{i + 1}"
+    page = anonymous().get(path)
+    expect column(page, "order", "candidate_id") == version.order
+    expect column(page, "order", "position") == one_to(version.order.size)
+    expect_download("{path}/certified.csv", version)
+  }
+}
+
+// An agent is shown a position for each of their candidates who is in the latest order, and no
+// other.
+fn expect_positions(agent: Agent, person: Person, id: Int, model: Model) {
+  var expected = Map<Int, Int>(), shown = Map<Int, Int>()
+  if model.contests[id - 1].versions.last() is some(latest) {
+    for i, candidate in latest.order {
+      if model.represents.has((agent, candidate)) { expected[candidate] = i + 1 }
+    }
+  }
+
+  filings = person.client.get("/filings?contest_id={id}")
+  for i, candidate in column(filings, "items", "candidate_id") {
+    expect model.represents.has((agent, candidate))
+    if filings.json_at("items.{i}").contains("position") {
+      shown[candidate] = filings.int_at("items.{i}.position")
+    }
+  }
+
+  expect shown == expected
+}
+
+// Ann represents all four candidates, and Bo the last two.
+fn compare(steps: [Step]) {
+  with_server(() => {
+    (staff, agents) = (office.log_in("admin"), [office.sign_up("ann"), office.sign_up("bo")])
+    var model = Model { contests: [Contest {}, Contest {}], represents: Set() }
+    for name in ["Mayor", "Sheriff"] { _ = office.add_contest(staff, name) }
+    for id in 1..=4 {
+      model.represents.add((:ann, office.add_candidate(staff, "No. {id}", agents[0])))
+    }
+
+    opening: List<Step> = [:appoint(:bo, 3), :appoint(:bo, 4)]
+    for step in opening + steps {
+      expect Int(send(step, staff, agents, model).status()) == model.take_step(step)
+    }
+
+    for id in 1..=2 {
+      expect_published(id, model.contests[id - 1])
+      for agent in Agent.all { expect_positions(agent, agents[Int(agent)], id, model) }
+    }
+  })
+}
+
+// Few random steps get as far as a certified order, so the first contest starts at each stage.
+test "the server agrees with the model" (steps: Steps, seed: u8, stage: ballot.Stage) {
+  set_time_limit(5m)
+  var opening: List<Step> = [
+    :file(:ann, 1, 2),
+    :file(:bo, 1, 4),
+    :file(:ann, 1, 1),
+    :file(:bo, 1, 3),
+  ]
+  opening += [:file(:ann, 2, 3), :file(:ann, 2, 1)]
+  if stage != :filing { opening.push(:draw(1, seed)) }
+  if stage == :certified { opening.push(:certify(1)) }
+  compare(opening + steps)
+}
