@@ -20,7 +20,9 @@
 3. Replaying a draw with its recorded seed and candidate list gives the same order.
 4. An agent can file or withdraw only for candidates they represent.
 5. Once the lot is drawn, nobody joins the ballot, and nobody overtakes anyone.
-6. Every version of an order is published, and a published version never changes.
+6. Every version of an order is published, and a published version never changes. Nor do the names
+   that it shows.
+7. Only staff and a candidate's present agents learn anything of that candidate's papers or agents.
 
 ## Other rules that a user would notice
 - Filing stays open until the draw, and a contest that nobody is standing in can't be drawn.
@@ -33,6 +35,9 @@
 - A candidate may file in several contests. Two candidates may share a name, but two contests may not.
 - Staff can't file or withdraw for a candidate, unless they've been appointed as that candidate's agent.
 - A dismissed agent loses the candidate's papers at once. What they filed still stands.
+- Nobody can delete a contest, a candidate or a filing, or rename a contest, even by SQL.
+- Signing up shows whether an account's name is taken, but not whom that account represents. Ids
+  count up, so a gap in them shows that a candidate or a filing exists, but nothing more of it.
 - There's no password reset. An agent who forgets theirs makes a new account, which staff appoint.
 - A contest holds up to 1,000 candidates, and papers are up to 20,000 bytes of text. A name is up to
   200 printable characters, and a seed up to 200 printable ASCII ones, with no space at either end.

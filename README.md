@@ -70,24 +70,62 @@ candidate may have an `Idempotency-Key` header, so that a retry gets the first r
 | `GET /healthz` | Anyone | Whether it's ready |
 
 ## What's proved, and what isn't
-**Proved** of the code that changes and numbers an order (src/ballot.stet, lot.stet, places.stet):
+### Proved
+Of the code that changes and numbers an order (src/ballot.stet, lot.stet, places.stet):
 - No change lists a candidate twice, and an order of n candidates is numbered exactly 1 to n.
-- A withdrawal removes that candidate alone. Those below move up by one, and nobody else moves.
+- A standing candidate's withdrawal is accepted, and removes that candidate alone. Those below move
+  up by one, and nobody else moves.
 - After the draw, nobody joins and nobody overtakes anyone. Certification is final and moves nobody.
 - A draw puts exactly the standing candidates in order of their tickets. It records the seed and the
   list that give that order, and no later change alters them. That a ticket is the SHA-256 described
-  above is only tested.
+  above is only tested, and checked by the database at each draw.
 - From the draw on, each change takes the next version number.
 
-It's also proved that, whatever the route, a candidate is filed or withdrawn only after a check in the
-same transaction that the agent represents that candidate. The SQL of that check, and that the agent
-is the caller, are only tested.
+Of saving and publishing (src/ballots.stet, versions.stet, draws.stet):
+- Whatever the route, the ballot that's handed over to be saved is the one that was loaded, after
+  one of those changes.
+- From the draw on, each change publishes one version. It has the saved ballot's order, number and
+  certification, and says what happened and who withdrew.
+- A version's page numbers just the order that was read for it. A replay gives the seed and the list
+  that were read for its contest, and the order that those give.
 
-**Checked by the database at each commit:** a ballot lists each standing filing once and nobody else,
-every version is published, a published version is never changed or deleted, and a draw's seed and
-list never change.
+These stop at the database. Locking, loading and saving a ballot are the server library's, which
+reads each one back to compare it. That a query finds the right row is only tested.
 
-**Only tested:** saving and locking, what the replies and downloads hold, signing in, who may read
-papers, what only staff may do, and that the lot is even. The tests include a model of the rules,
-races, retries after crashes, and generated requests to every route. test/full_ballot.py runs a
-contest of 1,000 through two real servers, and replays its draw independently.
+Of who may do what, whatever the route (src/main.stet, access.stet):
+- A candidate is filed or withdrawn only after the same transaction has read an appointment of the
+  request's own caller for that candidate. A proof can't see what a query does, so that the row names
+  just those two is checked on every call.
+- Only a request from staff draws or certifies.
+- Papers and lists of candidates are asked for as the request's own caller, in that caller's role.
+  The SQL that narrows them to that caller is only tested.
+
+These trust the server library to say who the caller is. The compiler also checks that the routes
+which list contests, replay draws and publish versions take no rows but those of contests, versions
+and the names on a ballot.
+
+### Checked by the database at each commit
+These hold for SQL sent by hand too, unless it turns the rules off (src/database.stet):
+- A ballot lists each standing filing once and nobody else, and every version of it is published.
+- Version 1 is the order that the recorded seed and list give. Each later version is the one before
+  it, either certified or with just its withdrawn candidate taken out.
+- A published version is never changed or deleted, and nor is a candidate's or a contest's name.
+- A contest never goes back a stage and is never deleted, and a draw's seed and list never change.
+- A filing or a withdrawal is in the name of an agent who is appointed for that candidate. A filing
+  is never deleted, and only changes by being withdrawn.
+
+A version or a filing is checked as it's written, so one that was saved before its rule was added
+hasn't been.
+
+### Only tested
+- **That papers and agents are private.** src/access.tests runs the server twice with one secret
+  different, and compares the replies that another agent and the public get from every route. The
+  secrets are a candidate's papers, whether they have an agent, which agent acted, and a candidate
+  who hasn't filed. It doesn't compare how long a reply takes.
+- Signing in, what else only staff may do, that a request acts on the contest and the candidate that
+  it names, what the other replies and the downloads hold, and that the lot is even.
+
+The tests include models of the ballot and of the whole server, races, retries after crashes,
+generated requests to every route, and good and bad SQL for the database's rules.
+test/full_ballot.py runs a contest of 1,000 through two real servers, and replays its draw
+independently.
