@@ -194,3 +194,24 @@ test "once staff hear that an agent is dismissed, nothing more of theirs is save
     expect seen == [201, 3] or seen == [403, 2]
   })
 }
+
+test "a dismissal that has to wait isn't overtaken by the agent's later requests" {
+  with_server(() => {
+    race = office.certified_race()
+    sheriff = office.add_contest(race.staff, "Sheriff")
+    statuses = tasks.map_index(4, i => {
+      wait(200ms * i)
+      match i {
+        0 => {
+          office.keep_busy(race.id, 1s)
+          none
+        }
+        1 => some(office.withdraw(race.agent, race.id, 2).status())
+        2 => some(office.dismiss(race.staff, 2, race.agent).status())
+        else => some(office.file(race.agent, sheriff, 2).status())
+      }
+    })
+
+    expect statuses[1..] == [201, 204, 403]
+  })
+}

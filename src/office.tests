@@ -2,8 +2,8 @@
 // and clock.
 import json
 import keys { FakeKeys }
-import server/db { Schema }
-import server/scenarios { Reply, TestClient, anonymous, as_user }
+import server/db { Db, Schema }
+import server/scenarios { Reply, TestClient, anonymous, as_user, set_peer }
 import server/test_db
 import ./database
 import ./main
@@ -115,4 +115,20 @@ pub fn certified_race() -> Race {
 pub fn withdraw(agent: Person, contest: Int, candidate: Int) -> Reply {
   body = json.object().put("candidate_id", candidate).finish()
   agent.client.post("/contests/{contest}/withdrawals", body)
+}
+
+// Holds up every change to a contest for this long, as a queue of earlier ones would. A transaction
+// can't sleep, so it passes the time by asking a slow database again and again.
+pub fn keep_busy(contest: Int, span: Duration) {
+  set_peer("sql", :slow(10ms))
+  end = Clock.monotonic() + span
+  with db.Pool = db.new_pool(), Db = test_db.of_scene() {
+    db.transaction(tx => {
+      while Clock.monotonic() < end {
+        _ = tx.one<Int>("select id from contest where id = {contest} for update")
+      }
+    })
+  }
+
+  set_peer("sql", :ok)
 }
