@@ -1,0 +1,119 @@
+#!/usr/bin/env python3
+"""Nobody can hold off another's change by sending their own requests over and over.
+
+Under a flood of each kind of write, everyone else's changes to the same contest have to succeed,
+and then so does taking the flooder's rights away. One that's held off gets 503 after 30 s.
+"""
+import http.client
+import itertools
+import json
+import os
+import subprocess
+import threading
+import time
+from concurrent.futures import ThreadPoolExecutor
+
+CONNECTIONS = 32  # Twice as many as the server has to its database.
+PASSWORD = "a password for this test"
+numbers = itertools.count()
+
+
+def connect():
+    return http.client.HTTPConnection("127.0.0.1", int(os.environ["PORT"]), timeout=60)
+
+
+def send(connection, who, method, path, body=None):
+    headers = {"content-type": "application/json"}
+    if who:
+        headers["authorization"] = f"Bearer {who['token']}"
+    connection.request(method, path, None if body is None else json.dumps(body), headers)
+    reply = connection.getresponse()
+    return reply.status, reply.read()
+
+
+def call(who, *request):
+    status, text = send(connect(), who, *request)
+    assert 200 <= status < 300, (request, status, text)
+    return json.loads(text) if text.startswith(b"{") else None
+
+
+def sign_up():
+    return call(None, "POST", "/sign-up", {"name": f"user{next(numbers)}", "password": PASSWORD})
+
+
+def under_flood(who, request, changes):
+    is_over = threading.Event()
+    has_begun = threading.Barrier(CONNECTIONS + 1, timeout=60)
+
+    def flood():
+        connection = connect()
+        send(connection, who, *request)
+        has_begun.wait()
+        while not is_over.is_set():
+            status, text = send(connection, who, *request)
+            assert status < 500, (request, status, text)
+
+    with ThreadPoolExecutor(CONNECTIONS) as pool:
+        floods = [pool.submit(flood) for _ in range(CONNECTIONS)]
+        try:
+            has_begun.wait()
+            for change in changes:
+                call(*change)
+        finally:
+            is_over.set()
+    for each in floods:
+        each.result()
+
+
+def try_flood(admin, route):
+    flooder, rival = sign_up(), sign_up()
+    role = f"/accounts/{flooder['id']}/role"
+    call(admin, "PUT", role, {"role": "staff"})
+    contest = f"/contests/{call(admin, 'POST', '/contests', {'name': route})['id']}"
+    own, other = (call(admin, "POST", "/candidates", {"name": name})["id"] for name in "AB")
+    appointment = f"/candidates/{own}/agents/{flooder['id']}"
+    call(admin, "PUT", appointment)
+    call(admin, "PUT", f"/candidates/{other}/agents/{rival['id']}")
+    call(flooder, "POST", f"{contest}/filings", {"candidate_id": own, "papers": "I accept."})
+
+    if route == "draw":
+        call(admin, "POST", f"{contest}/draw", {"seed": "1"})
+        changes = [(admin, "POST", f"{contest}/certification", {"version": 1})]
+    else:
+        changes = [
+            (rival, "POST", f"{contest}/filings", {"candidate_id": other, "papers": "I accept."}),
+            (admin, "POST", f"{contest}/draw", {"seed": "1"}),
+            (admin, "POST", f"{contest}/certification", {"version": 1}),
+            (rival, "POST", f"{contest}/withdrawals", {"candidate_id": other}),
+        ]
+    body = {
+        "filings": {"candidate_id": own, "papers": "I accept."},
+        "withdrawals": {"candidate_id": own},
+        "draw": {"seed": "2"},
+        "certification": {"version": 0},
+    }[route]
+    changes += [(admin, "DELETE", appointment), (admin, "PUT", role, {"role": "agent"})]
+    under_flood(flooder, ("POST", f"{contest}/{route}", body), changes)
+
+
+def log_in_when_ready():
+    for _ in range(600):
+        try:
+            return call(None, "POST", "/login", {"name": "clerk", "password": PASSWORD})
+        except OSError:
+            time.sleep(0.1)
+    raise AssertionError("the server didn't start")
+
+
+settings = {"ADMIN_NAME": "clerk", "ADMIN_PASSWORD": PASSWORD}
+with open("server.log", "w") as log:
+    server = subprocess.Popen(
+        [os.environ["PROGRAM"]], env=os.environ | settings, stdout=log, stderr=log
+    )
+try:
+    admin = log_in_when_ready()
+    for route in ["filings", "withdrawals", "draw", "certification"]:
+        try_flood(admin, route)
+finally:
+    server.terminate()
+    server.wait()
