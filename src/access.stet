@@ -57,7 +57,9 @@ pub check Mandate { pub readonly agent_id: Text, pub readonly candidate_id: Int 
 data Appointment is sql.Row { agent_id: Text, candidate_id: Int }
 
 // The appointment stays locked until the commit. So once staff have been told that an agent is
-// dismissed, nothing more of that agent's is saved.
+// dismissed, nothing more of that agent's is saved. The lock mustn't be a shared one, since
+// Postgres grants those ahead of a waiting delete, and the agent could hold off their own
+// dismissal.
 pub fn mandate(edit tx: Tx, agent: SignedIn<Text>, candidate_id: Int) -> Mandate {
   // It's this agent's mandate for this candidate, and the database had an appointment of just
   // those two.
@@ -73,7 +75,7 @@ pub fn mandate(edit tx: Tx, agent: SignedIn<Text>, candidate_id: Int) -> Mandate
 
   appointment = tx.one<Appointment>("""
     select agent_id, candidate_id from {Appointments.rows()}
-    where candidate_id = {candidate_id} and agent_id = {agent.id} for share
+    where candidate_id = {candidate_id} and agent_id = {agent.id} for update
     """)
     else fail error.forbidden("You don't represent that candidate.", code: "not_your_candidate")
 
