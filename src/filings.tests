@@ -1,5 +1,6 @@
 import keys
 import tasks
+import time
 import server/scenarios { anonymous, kill, start, wait }
 import server/test_db
 import ./office { published, refusal, with_server }
@@ -213,5 +214,30 @@ test "a dismissal that has to wait isn't overtaken by the agent's later requests
     })
 
     expect statuses[1..] == [201, 204, 403]
+  })
+}
+
+// ## Dates
+fn moment(text: Str) -> Moment { time.parse(text) else panic("it's a time") }
+
+test "a withdrawal isn't dated before the filing that it withdraws" {
+  with_server(() => {
+    (race, bo) = (office.race_of_five(), office.sign_up("bo"))
+    sheriff = office.add_contest(race.staff, "Sheriff")
+    _ = office.appoint(race.staff, 2, bo)
+
+    // Ann's second withdrawal waits behind her first, and meanwhile Bo files.
+    _ = tasks.map_index(4, i => {
+      wait(200ms * i)
+      match i {
+        0 => office.keep_busy(race.id, 1s)
+        1 => expect office.withdraw(race.agent, race.id, 2).status() == 201
+        2 => expect office.withdraw(race.agent, sheriff, 2).status() == 201
+        else => expect office.file(bo, sheriff, 2).status() == 201
+      }
+    })
+
+    filing = bo.client.get("/filings/6")
+    expect moment(filing.text_at("filed_at")) <= moment(filing.text_at("withdrawn_at"))
   })
 }
