@@ -1,0 +1,48 @@
+import keys
+import tasks
+import server/scenarios { wait }
+import server/test_db
+import ./office { with_server }
+
+with scenarios
+with Keys, keys.KeyChecks = office.fake_keys()
+
+// Counts the dates before `limit`, in every column of the filings and versions that has one.
+fn count_dates_before(limit: Moment) -> Int {
+  test_db.rows("""
+    select floor(extract(epoch from value::timestamptz) * 1000)
+    from (select to_jsonb(filing) from filing union all select to_jsonb(ballot_version) from ballot_version)
+      saved (columns), jsonb_each_text(columns)
+    where key ~ '_at$' and value is not null
+    """)
+    .count(cells => cells[0]?.to_int() is some(ms) and ms < limit.ms())
+}
+
+type Change = file | withdraw_early | draw | withdraw | certify
+
+// So a contest's dates are in the order that its changes were made.
+test "a change that waits for its contest is dated after the wait" {
+  with_server(() => {
+    (race, change) = (office.race_of_five(), each(Change.all))
+    flo = office.add_candidate(race.staff, "Flo", race.agent)
+    if change is :withdraw | :certify { _ = office.draw(race.staff, race.id) }
+    free_at = Clock.now() + 1s
+    earlier = count_dates_before(free_at)
+
+    _ = tasks.map_index(2, i => {
+      if i == 0 { return office.keep_busy(race.id, 1s) }
+      wait(200ms)
+      reply = match change {
+        :file => office.file(race.agent, race.id, flo)
+        :withdraw_early | :withdraw => office.withdraw(race.agent, race.id, 2)
+        :draw => office.draw(race.staff, race.id)
+        :certify => office.certify(race.staff, race.id, 1)
+      }
+
+      expect reply.status() == 201
+    })
+
+    expect count_dates_before(free_at) == earlier
+    expect count_dates_before(free_at + 1m) > earlier
+  })
+}
