@@ -196,5 +196,10 @@ pub Migrations is db.Schema {
         """,
     ),
     db_rules.on_delete("filing_is_never_deleted", "filing", "false"),
+    // As with a version, this dates a filing after its wait for the contest's lock.
+    db.step(
+      "date_filing_after_its_wait",
+      "alter table filing alter filed_at set default clock_timestamp()",
+    ).ignorable(),
   ]
 }

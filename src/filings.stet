@@ -50,7 +50,8 @@ fn withdraw(agent: SignedIn<Text>, edit tx: Tx, id: Int, leaving: Withdrawal) ->
   mandate = access.mandate(edit tx, agent, leaving.candidate_id)
   outcome = ballots.withdraw(edit tx, mandate, id)
   tx.must_change("""
-    update {access.filings_under(mandate)} set withdrawn_by = {mandate.agent_id}, withdrawn_at = now()
+    update {access.filings_under(mandate)}
+    set withdrawn_by = {mandate.agent_id}, withdrawn_at = clock_timestamp()
     where contest_id = {id} and withdrawn_at is null
     """)
   Created(outcome)
