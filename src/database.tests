@@ -178,6 +178,16 @@ test "the database accepts only the order that a draw's seed and list give" {
   })
 }
 
+// A ticket comes from how the id is spelled, and this spelling takes Ada from last to first.
+test "a draw can't be rigged by respelling an id in its list" {
+  with_server(() => {
+    _ = office.race_of_five()
+    respelling: List<sql.Statement> = [`update contest set drawn_from = '["01",2,3,4,5]'`]
+    rigged = recording_draw() + respelling + publishing("draw", [1, 3, 2, 5, 4], "drawn")
+    expect all_refused_by(rigged) is not none
+  })
+}
+
 test "the database accepts a withdrawal only if the others keep their order" {
   with_server(() => {
     race = office.certified_race()
