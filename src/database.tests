@@ -188,6 +188,33 @@ test "a draw can't be rigged by respelling an id in its list" {
   })
 }
 
+type ListColumn = standing | drawn_from | published
+
+// Postgres takes most of these for 1, by a cast or by jsonb's equality.
+test "wherever candidates are listed, the database accepts only plain ids" {
+  with_server(() => {
+    (race, column) = (office.race_of_five(), each(ListColumn.all))
+    for id in [`"1"`, `"01"`, `" 1"`, `"+1"`, "1.0", "[1]", "null", "1".repeat(20), "1"] {
+      list = "[3,2,5,4,{id}]"
+      writes: List<sql.Statement> = match column {
+        :standing => ["update contest set standing = {list}::text::jsonb"]
+        :drawn_from => ["update contest set drawn_from = {list}::text::jsonb"]
+        :published => recording_draw() + [
+          "update contest set stage = 'drawn', version = 1, standing = '[3,2,5,4,1]'",
+          """
+            insert into ballot_version (contest_id, version, event, is_certified, standing, published_by)
+            values ({race.id}, 1, 'draw', false, {list}::text::jsonb, {race.staff.id})
+            """,
+        ]
+      }
+
+      expect (all_refused_by(writes) is none) == (id == "1")
+    }
+
+    expect anonymous().get("/contests/{race.id}").status() == 200
+  })
+}
+
 test "the database accepts a withdrawal only if the others keep their order" {
   with_server(() => {
     race = office.certified_race()
