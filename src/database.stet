@@ -201,5 +201,22 @@ pub Migrations is db.Schema {
       "date_filing_after_its_wait",
       "alter table filing alter filed_at set default clock_timestamp()",
     ).ignorable(),
+    // The rules would take "01" or 1.0 for candidate 1, but a ticket depends on the spelling, and
+    // the server reads only integers. Like the rules above, these check rows as they're written.
+    db.step(
+      "contest_lists_plain_ids",
+      """
+        alter table contest add constraint contest_lists_plain_ids check (
+          standing::text ~ '^[[]([0-9]\{1,18}(, [0-9]\{1,18})*)?[]]$'
+          and drawn_from::text ~ '^[[]([0-9]\{1,18}(, [0-9]\{1,18})*)?[]]$') not valid
+        """,
+    ).ignorable(),
+    db.step(
+      "version_lists_plain_ids",
+      """
+        alter table ballot_version add constraint version_lists_plain_ids check (
+          standing::text ~ '^[[]([0-9]\{1,18}(, [0-9]\{1,18})*)?[]]$') not valid
+        """,
+    ).ignorable(),
   ]
 }
