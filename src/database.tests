@@ -280,6 +280,22 @@ test "the database lets nobody join after the draw" {
   })
 }
 
+fn refiling(candidate: Int, filer: Str) -> List<sql.Statement> {
+  [
+    """
+      insert into filing (contest_id, candidate_id, papers, filed_by)
+      select id, {candidate}, 'Other papers', {filer} from contest
+      """,
+  ]
+}
+
+test "a certified candidate's papers can't be replaced by withdrawing and filing at once" {
+  with_server(() => {
+    race = office.certified_race()
+    expect all_refused_by(withdrawing(2) + refiling(2, race.agent.id)) is not none
+  })
+}
+
 // ## Who files and withdraws
 fn filing_sixth(candidate: Int, filer: Str) -> List<sql.Statement> {
   [
