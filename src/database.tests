@@ -296,6 +296,31 @@ test "a certified candidate's papers can't be replaced by withdrawing and filing
   })
 }
 
+test "after the draw, the filings change only by a withdrawal that's published" {
+  with_server(() => {
+    race = office.race_of_five()
+    late = office.add_candidate(race.staff, "Flo", race.agent)
+    _ = office.draw(race.staff, race.id)
+    stage = each("drawn", "certified")
+    if stage == "certified" { _ = office.certify(race.staff, race.id, 1) }
+
+    for joiner in [2, late] {
+      filing = refiling(joiner, race.agent.id)
+      for writes in [withdrawing(2), withdrawing(2) + filing, filing] {
+        expect all_refused_by(writes) is not none
+        expect all_refused_by(writes + publishing("withdrawal", [3, 5, 4, 1, joiner], stage, 2))
+          is not none
+      }
+
+      expect all_refused_by(
+        withdrawing(2) + filing + publishing("withdrawal", [3, 5, 4, 1], stage, 2)
+      ) is not none
+    }
+
+    expect all_refused_by(withdrawing(2) + publishing("withdrawal", [3, 5, 4, 1], stage, 2)) is none
+  })
+}
+
 // ## Who files and withdraws
 fn filing_sixth(candidate: Int, filer: Str) -> List<sql.Statement> {
   [
