@@ -218,5 +218,11 @@ pub Migrations is db.Schema {
           standing::text ~ '^[[]([0-9]\{1,18}(, [0-9]\{1,18})*)?[]]$') not valid
         """,
     ).ignorable(),
+    // The ballot alone wouldn't show a candidate who withdrew and filed again in one transaction.
+    db_rules.on_insert(
+      "filing_closes_at_the_draw",
+      "filing",
+      "exists (select 1 from contest where id = new.contest_id and stage = 'filing')",
+    ).ignorable(),
   ]
 }
