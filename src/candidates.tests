@@ -48,3 +48,10 @@ test "an appointment needs a real candidate and a real account" {
     expect staff.client.post("/candidates", office.named(" ")).status() == 400
   })
 }
+
+test "a candidate's name can't be invisible" {
+  with_server(() => {
+    staff = office.log_in("admin")
+    expect staff.client.post("/candidates", office.named("\u{200b}")).status() == 400
+  })
+}
