@@ -5,9 +5,22 @@ pub type Name = Text
   where is_name(it), "must be 1 to 200 printable characters, with no space at either end"
 
 fn is_name(text: Str) -> Bool {
-  1 <= text.char_count() <= 200
-    and unicode.trim(text) == text
+  if text.char_count() > 200 { return false }
+  seen = visible(text)
+  not seen.is_empty()
+    and unicode.trim(seen) == seen
     and text.char_list().all(char => not char.is_unsafe_to_print())
+}
+
+// Leaves out invisible characters. A name keeps them, since some scripts need them for spelling.
+fn visible(text: Str) -> Text {
+  var seen = ""
+  for char in text.chars {
+    // U+2800 is a Braille cell with no dots.
+    if not unicode.is_default_ignorable(char) and char != '\u{2800}' { seen.push_char(char) }
+  }
+
+  seen
 }
 
 expect is_name("José O'Neill-Nguyễn, Jr.")
