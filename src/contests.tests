@@ -24,3 +24,12 @@ test "only staff add a contest, and each has its own name" {
     expect office.refusal(staff.client.post("/contests", office.named("Mayor"))) == "name_taken"
   })
 }
+
+test "an invisible character doesn't make a contest's name its own" {
+  with_server(() => {
+    staff = office.log_in("admin")
+    _ = office.add_contest(staff, "Mayor")
+    expect office.refusal(staff.client.post("/contests", office.named("Mayor\u{200b}")))
+      == "name_taken"
+  })
+}
