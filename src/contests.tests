@@ -1,5 +1,6 @@
 import keys
-import server/scenarios { anonymous }
+import tasks
+import server/scenarios { anonymous, set_peer, wait }
 import ./office { with_server }
 
 with scenarios
@@ -31,5 +32,32 @@ test "an invisible character doesn't make a contest's name its own" {
     _ = office.add_contest(staff, "Mayor")
     expect office.refusal(staff.client.post("/contests", office.named("Mayor\u{200b}")))
       == "name_taken"
+  })
+}
+
+test "of names that read the same, just one is accepted, even if they arrive together" {
+  with_server(() => {
+    staff = office.log_in("admin")
+    spellings = [
+      "Cañon Ward 1",
+      "Can\u{303}on Ward 1",
+      "CAÑON WARD 1",
+      "Cañon Ward\u{a0}1",
+      "Cañon  Ward 1",
+      "\u{feff}Cañon Ward 1",
+      "Ca\u{ad}ñon Ward 1",
+      "Cañon \u{200b} Ward 1",
+    ]
+    gap = each(0s, 1s)
+    set_peer("sql", :slow(10ms))
+    statuses = tasks.map_index(spellings.size, i => {
+      wait(gap * i)
+      staff.client.post("/contests", office.named(spellings[i])).status()
+    })
+
+    expect statuses.sorted() == [201, 409, 409, 409, 409, 409, 409, 409]
+    for other in ["Canon Ward 1", "Cañon Ward 11", "Cañon Ward 1 1", "Cañon Ward-1"] {
+      expect staff.client.post("/contests", office.named(other)).status() == 201
+    }
   })
 }
