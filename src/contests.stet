@@ -5,6 +5,7 @@ import sql { Row }
 import server/db { Page, Tx }
 import server/http { Anyone, Created, Staff }
 import server/owned
+import server/row
 import server/tables
 import server/verbs { Verbs }
 import ./access
@@ -30,11 +31,16 @@ data NewContest is Json { name: Name }
 data Added is Json, Row { id: Int }
 
 fn add_contest(staff: Staff<Text>, edit tx: Tx, new: NewContest) -> Created<Added> {
-  added = tx.execute_one<Added>("""
-    insert into {access.contests_for_staff(staff)} (name) values ({new.name})
-    on conflict (name) do nothing returning id
-    """)
-  Created(added else fail error.conflict("Another contest has that name.", code: "name_taken"))
+  // The database can't work out a name's key, so new contests take turns to compare theirs.
+  tx.execute("select pg_advisory_xact_lock(hashtext(current_schema() || '.contest_names'))")
+  key = names.key(new.name)
+  if tx.all<Text>("select name from {access.contests()}").any(taken => names.key(taken) == key) {
+    fail error.conflict("Another contest has that name.", code: "name_taken")
+  }
+
+  Created(row.required(tx.execute_one<Added>("""
+    insert into {access.contests_for_staff(staff)} (name) values ({new.name}) returning id
+    """)))
 }
 
 data Summary is Json, Row { id: Int, name: Text, stage: Stage, version: Int }

@@ -23,5 +23,9 @@ fn visible(text: Str) -> Text {
   seen
 }
 
+// Two names have the same key if they differ only in case, spacing, invisible characters or how
+// their accents are encoded.
+pub fn key(name: Str) -> Text { unicode.name_key(unicode.words(visible(name)).join(" ")) }
+
 expect is_name("José O'Neill-Nguyễn, Jr.")
 expect not is_name(each("", " ", "Ada ", "Ada\nLovelace", "Ada\u{202e}", "x".repeat(201)))
