@@ -44,6 +44,9 @@ claim before ballot.Ballot.apply(_, action) inside http.run_route {
 
 // There's one way to save a ballot or publish a version, so its claims cover every route.
 claim never uses db_group.update except [ballots.change]
+claim never uses db_group.update_several except [db_group.update]
+claim never uses db_group.update_each
+claim never uses db.unchecked except [db_group.key]
 claim never uses access.versions_to_publish except [ballots.publish]
 claim never uses ballots.publish except [ballots.change]
 
