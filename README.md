@@ -67,7 +67,7 @@ candidate may have an `Idempotency-Key` header, so that a retry gets the first r
 | `GET /contests/:id/versions`, `…/versions/:number` | Anyone | Every version, and one version's order |
 | `GET /contests/:id/certified.csv` | Anyone | The latest certified order |
 | `GET /contests/:id/versions/:number/certified.csv` | Anyone | The order as certified, or any revision since |
-| `GET /healthz` | Anyone | Whether it's ready |
+| `GET /healthz` | Anyone | Whether the server is up. It doesn't ask the database |
 
 ## What's proved, and what isn't
 ### Proved
@@ -90,7 +90,8 @@ Of saving and publishing (src/ballots.stet, versions.stet, draws.stet):
   that were read for its contest, and the order that those give.
 
 These stop at the database. Locking, loading and saving a ballot are the server library's, which
-reads each one back to compare it. That a query finds the right row is only tested.
+reads each one back to compare it. That a query finds the right row is only tested, and so is that
+each part of a ballot is kept in its own column.
 
 Of who may do what, whatever the route (src/main.stet, access.stet):
 - A candidate is filed or withdrawn only after the same transaction has read an appointment of the
@@ -100,22 +101,24 @@ Of who may do what, whatever the route (src/main.stet, access.stet):
 - Papers and lists of candidates are asked for as the request's own caller, in that caller's role.
   The SQL that narrows them to that caller is only tested.
 
-These trust the server library to say who the caller is. The compiler also checks that the routes
-which list contests, replay draws and publish versions take no rows but those of contests, versions
-and the names on a ballot.
+These trust the server library to say who the caller is, and which roles count as staff is only
+tested. The compiler also checks that the routes which list contests, replay draws and publish
+versions take no rows but those of contests, versions and candidates. That they show only the names
+on a ballot, and not who published a version, is only tested.
 
 ### Checked by the database at each commit
 These hold for SQL sent by hand too, unless it turns the rules off (src/database.stet):
 - A ballot lists each standing filing once and nobody else, and every version of it is published.
+  Every list of candidates has only plain ids.
 - Version 1 is the order that the recorded seed and list give. Each later version is the one before
   it, either certified or with just its withdrawn candidate taken out.
 - A published version is never changed or deleted, and nor is a candidate's or a contest's name.
 - A contest never goes back a stage and is never deleted, and a draw's seed and list never change.
 - A filing or a withdrawal is in the name of an agent who is appointed for that candidate. A filing
-  is never deleted, and only changes by being withdrawn.
+  is only added before the draw, is never deleted, and only changes by being withdrawn.
 
-A version or a filing is checked as it's written, so one that was saved before its rule was added
-hasn't been.
+A list, a version or a filing is checked as it's written, so one that was saved before its rule was
+added hasn't been.
 
 ### Only tested
 - **That papers and agents are private.** src/access.tests runs the server twice with one secret
@@ -123,9 +126,11 @@ hasn't been.
   secrets are a candidate's papers, whether they have an agent, which agent acted, and a candidate
   who hasn't filed. It doesn't compare how long a reply takes.
 - Signing in, what else only staff may do, that a request acts on the contest and the candidate that
-  it names, what the other replies and the downloads hold, and that the lot is even.
+  it names, what the other replies and the downloads hold, which names are accepted, that a
+  contest's dates are in order, and that the lot is even.
 
 The tests include models of the ballot and of the whole server, races, retries after crashes,
 generated requests to every route, and good and bad SQL for the database's rules.
 test/full_ballot.py runs a contest of 1,000 through two real servers, and replays its draw
-independently.
+independently. test/floods.py checks that one caller's flood of writes doesn't hold off anyone else's
+change, or the caller's own dismissal.
