@@ -27,6 +27,18 @@ test "an agent files only for a candidate they represent now" {
   })
 }
 
+test "papers with a NUL are refused by name, and nothing is filed" {
+  with_server(() => {
+    race = office.race_of_three()
+    body = `{"candidate_id":4,"papers":"a\u0000b"}`
+    reply = race.agent.client.post("/contests/{race.id}/filings", body)
+    expect reply.status() == 400 and reply.text_at("field") == "papers"
+    expect reply.text_at("error").contains("NUL")
+    expect not anonymous().get("/contests/{race.id}").body.contains("Di")
+    expect office.file(race.agent, race.id, 4).status() == 201
+  })
+}
+
 test "filings that arrive together are all kept, and each candidate files once" {
   with_server(() => {
     (staff, ann) = (office.log_in("admin"), office.sign_up("ann"))

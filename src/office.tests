@@ -86,6 +86,18 @@ pub fn race_of_five() -> Race {
   Race { id, staff, agent }
 }
 
+// The clerk is staff, and Ann represents Ada, Ben, Cy and Di, who are
+// candidates 1 to 4. She has filed all but Di.
+pub fn race_of_three() -> Race {
+  (admin, clerk, ann) = (log_in("admin"), sign_up("clerk"), sign_up("ann"))
+  expect set_role(admin, clerk, "staff").status() == 204
+  staff = log_in("clerk")
+  id = add_contest(staff, "Mayor")
+  for name in ["Ada", "Ben", "Cy", "Di"] { _ = add_candidate(staff, name, ann) }
+  for candidate in 1..=3 { expect file(ann, id, candidate).status() == 201 }
+  Race { id, staff, agent: ann }
+}
+
 // The usual seed draws them as Cy (3), Ben (2), Eve (5), Di (4) and Ada (1).
 pub fn draw(staff: Person, contest: Int, seed: Str = "4 1 6 6 2 5") -> Reply {
   staff.client.post("/contests/{contest}/draw", json.object().put("seed", seed).finish())
