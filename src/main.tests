@@ -1,10 +1,10 @@
-// Tests of every route at once, including any that are added later.
+// Tests of many routes at once. The first two include any that are added later.
 import json
 import keys
 import server/access_test { Customer }
 import server/request_search
-import server/scenarios
-import ./office { with_server }
+import server/scenarios { Reply }
+import ./office { Person, with_server }
 
 with scenarios
 with Keys, keys.KeyChecks = office.fake_keys()
@@ -65,4 +65,47 @@ test "each route keeps agents apart" {
 test "no sequence of requests breaks a rule or gets a 500" (seed: request_search.Seed) {
   set_time_limit(5m)
   request_search.run(with_server, seed, set_up_agent, requests: 200)
+}
+
+// ## Text that's stored
+table TextInput  | field: Str {
+  contest_name   | "name"
+  candidate_name | "name"
+  papers         | "papers"
+  seed           | "seed"
+}
+
+// Sends `text` in a request that's otherwise good.
+fn TextInput.send(self, staff: Person, text: Str) -> Reply {
+  if self is :contest_name { return staff.client.post("/contests", office.named(text)) }
+  if self is :candidate_name { return staff.client.post("/candidates", office.named(text)) }
+
+  candidate = office.add_candidate(staff, "Ada", staff)
+  contest = office.add_contest(staff, "Ward {candidate}")
+  if self is :papers {
+    body = json.object().put("candidate_id", candidate).put("papers", text).finish()
+    return staff.client.post("/contests/{contest}/filings", body)
+  }
+
+  _ = office.file(staff, contest, candidate)
+  office.draw(staff, contest, text)
+}
+
+// Every control character, and those at the edges of UTF-8.
+fn odd_characters() -> List<Char> {
+  List.filled_by(32, i => Char(u8(i)))
+    + ['\u{7f}', '\u{80}', '\u{d7ff}', '\u{e000}', '\u{fffd}', '\u{ffff}', '\u{10ffff}']
+}
+
+test "whatever character a text has, it's accepted, or else refused by its field's name" {
+  set_time_limit(5m)
+  with_server(() => {
+    (staff, input) = (office.log_in("admin"), each(TextInput.all))
+    expect input.send(staff, "plain").status() == 201
+    for i, char in odd_characters() {
+      reply = input.send(staff, "a{char}{i}")
+      if reply.status() == 201 { continue }
+      expect reply.status() == 400 and reply.text_at("field") == input.field
+    }
+  })
 }
