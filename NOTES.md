@@ -62,9 +62,9 @@ None.
 - Two candidates may share a name, but two contests may not, even in different elections. Case,
   spacing and invisible characters don't make a name different.
 - Nobody can delete a contest, a candidate or a filing, or rename a contest or a candidate, even by SQL.
-- A contest holds up to 1,000 candidates, and papers are up to 20,000 bytes of text. A name is up to
-  200 printable characters, and a seed up to 200 printable ASCII ones, with no space at either end.
-  A name has to have something that can be seen.
+- A contest holds up to 1,000 candidates, and papers are up to 20,000 bytes of text, with no NUL.
+- A name is up to 200 printable characters, and a seed up to 200 printable ASCII ones, with no space
+  at either end. A name has to have something that can be seen.
 - A download puts a ' before a name that a spreadsheet would run as a formula.
 - A row that broke one of the database's rules before that rule was added is left as it is. It's still
   served, or gives 500, and can't be mended without dropping a rule.

@@ -21,7 +21,8 @@ pub fn add_routes(edit router: http.Router<Text>) {
 }
 
 type Papers = Text
-  where not it.is_blank() and it.size <= 20_000, "must be 1 to 20,000 bytes of text"
+  where not it.is_blank() and it.size <= 20_000, "must be 1 to 20,000 bytes of text",
+    not it.has(0), "can't have a NUL character"  // Postgres can't store one.
 
 // Withdrawn papers are kept, so this bounds what an agent can store by filing again and again.
 const max_filings_per_contest = 20
