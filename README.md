@@ -1,9 +1,9 @@
 # Candidate Filing Order Portal
 
 An HTTP service on Postgres, where a county election office sets the order of each contest's ballot
-by public lot. Candidates' agents sign in to file papers and see the drawn positions. Staff record
-the seed of each draw and certify its order. A withdrawal closes its gap and leaves the others in
-their order, and every version is published. NOTES.md has the rules and the open questions.
+by public lot. Candidates' agents sign in to file papers and see the drawn positions. Staff close
+filing, record the seed of each draw and certify its order. A withdrawal closes its gap and leaves
+the others in their order, and every version is published. NOTES.md has the rules.
 
 ## Running it
 It needs Postgres 14 or later. Any number of copies can share the database.
@@ -30,12 +30,16 @@ This takes a contest from filing to a revised order, on a new database:
       api $staff /candidates/$id/agents/$agent_id -X PUT
       api $agent /contests/1/filings --json "{\"candidate_id\": $id, \"papers\": \"I accept.\"}"
     done
+    api $staff /contests/1/closing -X POST
     api $staff /contests/1/draw --json '{"seed": "4 1 6 6 2 5"}'
     api $staff /contests/1/certification --json '{"version": 1}'
     api $agent /contests/1/withdrawals --json '{"candidate_id": 2}'
     curl -s 127.0.0.1:8080/contests/1/certified.csv
 
-## Replaying a draw
+## Drawing a lot, and replaying it
+Staff type in the seed, and the service can't tell whether they chose it. About 1,000 tries find one
+that gives six candidates any order. **So roll the dice in public, after filing has closed.**
+
 A candidate's ticket is the SHA-256 of `SEED:ID`, and the lowest ticket goes first.
 `GET /contests/:id/draw` has the seed and the ids. This prints the order above, which is 3, 2, 1:
 
@@ -60,7 +64,8 @@ candidate may have an `Idempotency-Key` header, so that a retry gets the first r
 | `POST /contests/:id/withdrawals` | The candidate's agent | `candidate_id` |
 | `GET /filings`, optionally `?contest_id=` | Signed in | Those candidates' filings, with positions once drawn |
 | `GET /filings/:id` | Its candidate's agent, or staff | The papers |
-| `POST /contests/:id/draw` | Staff | `seed` |
+| `POST /contests/:id/closing` | Staff | No body. Closes filing |
+| `POST /contests/:id/draw` | Staff | `seed`. Filing has to have closed |
 | `POST /contests/:id/certification` | Staff | `version`, which has to be the latest |
 | `GET /contests`, `GET /contests/:id` | Anyone | Each contest's stage, and one contest's candidates |
 | `GET /contests/:id/draw` | Anyone | The seed, the candidate list and the draw replayed |

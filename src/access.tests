@@ -24,6 +24,7 @@ fn County.outsiders(self) -> List<TestClient> { [@bo.client, anonymous()] }
 
 // Takes the mayor's race to a certified order, so that every public route has something to show.
 fn County.certify(self) {
+  expect office.close(@staff, @mayor).status() == 201
   expect office.draw(@staff, @mayor).status() == 201
   expect office.certify(@staff, @mayor, 1).status() == 201
 }

@@ -7,8 +7,12 @@ import ./lot { Seed }
 // Far more than any real contest has had. It bounds the work that a change does under its lock.
 pub const max_candidates = 1000
 
-pub type Stage = filing | drawn | certified
+// In the order that a contest goes through them.
+pub type Stage = filing | closed | drawn | certified
 pub Stage is Json, Row
+
+// Until the draw there's no order, and so there are no positions or versions.
+pub fn Stage.has_order(self) -> Bool { self is :drawn | :certified }
 
 pub data Ballot {
   stage: Stage = :filing,
@@ -28,6 +32,7 @@ pub data Ballot {
 pub type Action =
   | file(candidate: Int)
   | withdraw(candidate: Int)
+  | close
   | draw(seed: Seed)
   | certify(version: Int)
 
@@ -46,10 +51,10 @@ pub fn position_in(order: [Int], candidate: Int) -> Int? {
 // Returns none if the candidate isn't on the ballot, or it hasn't been drawn.
 pub fn Ballot.position(self, candidate: Int) -> Int? {
   // The claims about who moves are in terms of this, so they'd say nothing if it were always none.
-  claim (result is not none) == (@stage != :filing and @standing.has(candidate))
+  claim (result is not none) == (@stage is :drawn | :certified and @standing.has(candidate))
   claim if result is some(at) { 1 <= at <= @standing.size and @standing[at - 1] == candidate }
 
-  if @stage is :filing { none } else { position_in(@standing, candidate) }
+  if @stage.has_order() { position_in(@standing, candidate) } else { none }
 }
 
 spec fn Ballot.is_above(self, upper: Int, lower: Int) -> Bool {
@@ -73,11 +78,22 @@ pub fn Ballot.apply(edit self, action: Action) {
   claim if (old self).is_valid() { @is_valid() }
   claim if fails { self == old self }
 
-  // Whoever is standing may always withdraw, and a contest that has a candidate can be drawn.
+  // Whoever is standing may always withdraw, and a contest that has a candidate can be closed, and
+  // then drawn.
   claim if action is :withdraw(id) { succeeds == (old @standing).has(id) }
-  claim if action is :draw(_) and old @stage == :filing and old @standing.size > 0 {
+  claim if action is :close and old @stage == :filing and old @standing.size > 0 {
+    succeeds and @stage == :closed
+  }
+
+  claim if action is :draw(_) and old @stage == :closed and old @standing.size > 0 {
     succeeds and @stage == :drawn
   }
+
+  // A contest never goes back a stage or skips one. Filing ends only by being closed, and no lot is
+  // drawn before then.
+  claim Int(old @stage) <= Int(@stage) <= Int(old @stage) + 1
+  claim if old @stage == :filing and @stage != :filing { action is :close }
+  claim if old @stage == :filing and action is :draw(_) { fails }
 
   // Nobody joins or leaves, except by their own filing or withdrawal.
   claim every id: Int {
@@ -89,8 +105,13 @@ pub fn Ballot.apply(edit self, action: Action) {
   claim if succeeds and action is :file(id) { @standing.has(id) }
   claim if succeeds and action is :withdraw(id) and (old self).is_valid() { not @standing.has(id) }
 
+  // Once filing has closed, nobody joins.
+  claim every id: Int {
+    if old @stage != :filing and @standing.has(id) { (old @standing).has(id) }
+  }
+
   // A draw records a seed and a list that give its order.
-  claim if old @stage == :filing and @stage != :filing {
+  claim if not (old @stage).has_order() and @stage.has_order() {
     action is :draw(seed)
       and @seed == seed
       and @drawn_from == old @standing
@@ -98,18 +119,14 @@ pub fn Ballot.apply(edit self, action: Action) {
       and @stage == :drawn
   }
 
-  // After the draw, that record is final, nobody joins, and nobody overtakes anyone.
-  claim if old @stage != :filing {
-    @stage != :filing and @seed == old @seed and @drawn_from == old @drawn_from
-  }
-
-  claim every id: Int {
-    if old @stage != :filing and @standing.has(id) { (old @standing).has(id) }
+  // After the draw, that record is final, and nobody overtakes anyone.
+  claim if (old @stage).has_order() {
+    @stage.has_order() and @seed == old @seed and @drawn_from == old @drawn_from
   }
 
   claim every a: Int {
     every b: Int {
-      if old @stage != :filing and (old self).is_valid() and @is_above(a, b) {
+      if (old @stage).has_order() and (old self).is_valid() and @is_above(a, b) {
         (old self).is_above(a, b)
       }
     }
@@ -123,12 +140,13 @@ pub fn Ballot.apply(edit self, action: Action) {
 
   // From the draw on, each change has the next version number.
   claim if succeeds {
-    @version == old @version + if @stage == :filing { 0 } else { 1 }
+    @version == old @version + if @stage is :filing | :closed { 0 } else { 1 }
   }
 
   match action {
     :file(candidate) => @file(candidate)
     :withdraw(candidate) => @withdraw(candidate)
+    :close => @close()
     :draw(seed) => @draw(seed)
     :certify(version) => @certify(version)
   }
@@ -144,7 +162,7 @@ fn Ballot.file(edit self, candidate: Int) {
   }
 
   if @stage != :filing {
-    fail error.conflict("Filing closed at the draw.", code: "filing_closed")
+    fail error.conflict("Filing has closed.", code: "filing_closed")
   }
 
   if @standing.has(candidate) {
@@ -177,19 +195,35 @@ fn Ballot.withdraw(edit self, candidate: Int) {
   at = @standing.find(candidate)
     else fail error.conflict("That candidate isn't standing in this contest.", code: "not_standing")
   @standing.remove(at)
-  if @stage != :filing { @version += 1 }
+  if @stage.has_order() { @version += 1 }
 }
 
-fn Ballot.draw(edit self, seed: Seed) {
+// This is a step of its own so that nobody can watch the dice, and then choose whether to file.
+fn Ballot.close(edit self) {
   claim succeeds == (old @stage == :filing and not (old @standing).is_empty())
 
   if @stage != :filing {
+    fail error.conflict("Filing has already closed.", code: "already_closed")
+  }
+
+  if @standing.is_empty() { fail no_candidates() }
+  @stage = :closed
+}
+
+fn no_candidates() -> error.Error { error.conflict("Nobody is standing.", code: "no_candidates") }
+
+fn Ballot.draw(edit self, seed: Seed) {
+  claim succeeds == (old @stage == :closed and not (old @standing).is_empty())
+
+  if @stage is :filing {
+    fail error.conflict("Filing is still open.", code: "filing_open")
+  }
+
+  if @stage.has_order() {
     fail error.conflict("The lot has already been drawn.", code: "already_drawn")
   }
 
-  if @standing.is_empty() {
-    fail error.conflict("Nobody has filed.", code: "no_candidates")
-  }
+  if @standing.is_empty() { fail no_candidates() }
 
   @seed = seed
   @drawn_from = @standing
@@ -203,7 +237,7 @@ fn Ballot.certify(edit self, version: Int) {
   claim succeeds == (old @stage == :drawn and version == old @version)
 
   match @stage {
-    :filing => fail error.conflict("The lot hasn't been drawn.", code: "not_drawn")
+    :filing | :closed => fail error.conflict("The lot hasn't been drawn.", code: "not_drawn")
     :certified => fail error.conflict("The order is already certified.", code: "already_certified")
     :drawn => {}
   }

@@ -2,6 +2,7 @@
 fn certified() -> Ballot {
   var ballot = Ballot {}
   for candidate in 1..=5 { ballot.apply(:file(candidate)) }
+  ballot.apply(:close)
   ballot.apply(:draw("4 1 6 6 2 5"))
   ballot.apply(:certify(1))
   ballot
@@ -32,12 +33,17 @@ test "a full contest refuses another candidate" {
 
 // ## A model from the spec's words, which keeps a number for each candidate
 type Id = Int where 1 <= it <= 5
-type Step = file(Id) | file_all | withdraw(Id) | draw(u8) | certify
+type Step = file(Id) | file_all | withdraw(Id) | close | draw(u8) | certify
 
-type Model { filed: Set<Int> = Set(), positions: Map<Int, Int>? = none, is_certified: Bool = false }
+type Model {
+  filed: Set<Int> = Set(),
+  is_closed: Bool = false,
+  positions: Map<Int, Int>? = none,
+  is_certified: Bool = false,
+}
 
 fn Model.file(edit self, id: Int) -> Bool {
-  if @positions is not none or @filed.has(id) { return false }
+  if @is_closed or @filed.has(id) { return false }
   @filed.add(id)
   true
 }
@@ -54,8 +60,14 @@ fn Model.withdraw(edit self, id: Int) -> Bool {
   true
 }
 
+fn Model.close(edit self) -> Bool {
+  if @is_closed or @filed.is_empty() { return false }
+  @is_closed = true
+  true
+}
+
 fn Model.draw(edit self, seed: Str) -> Bool {
-  if @positions is not none or @filed.is_empty() { return false }
+  if not @is_closed or @positions is not none or @filed.is_empty() { return false }
   @positions = Map.of(@filed.keys(), id => {
     (id, 1 + @filed.count(other => lot.ticket(seed, other) < lot.ticket(seed, id)))
   })
@@ -81,11 +93,13 @@ test "a ballot agrees with the model" (steps: List<Step>) {
       :file(id) => expect ballot.accepts(:file(id)) == model.file(id)
       :file_all => for id in 1..=5 { expect ballot.accepts(:file(id)) == model.file(id) }
       :withdraw(id) => expect ballot.accepts(:withdraw(id)) == model.withdraw(id)
+      :close => expect ballot.accepts(:close) == model.close()
       :draw(seed) => expect ballot.accepts(:draw("{seed}")) == model.draw("{seed}")
       :certify => expect ballot.accepts(:certify(ballot.version)) == model.certify()
     }
 
     expect Set.of(ballot.standing) == model.filed
+    expect (ballot.stage != :filing) == model.is_closed
     expect (ballot.stage == :certified) == model.is_certified
     for id in 1..=5 { expect ballot.position(id) == model.positions?.get(id) }
   }

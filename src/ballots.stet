@@ -21,6 +21,10 @@ pub fn withdraw(edit tx: Tx, mandate: Mandate, contest_id: Int) -> Outcome {
   change(edit tx, contest_id, :withdraw(mandate.candidate_id), mandate.agent_id)
 }
 
+pub fn close(edit tx: Tx, staff: Staff<Text>, contest_id: Int) -> Outcome {
+  change(edit tx, contest_id, :close, staff.id)
+}
+
 pub fn draw(edit tx: Tx, staff: Staff<Text>, contest_id: Int, seed: Seed) -> Outcome {
   change(edit tx, contest_id, :draw(seed), staff.id)
 }
@@ -100,7 +104,7 @@ fn change(edit tx: Tx, contest_id: Int, action: Action, by: Str) -> Outcome {
     last db_group.update<Group, ()> returned (_, saved)
       and result.stage == saved.stored.stage
       and result.version == saved.stored.version
-      and publish.calls.size == if saved.stored.stage == :filing { 0 } else { 1 }
+      and publish.calls.size == if saved.stored.stage is :filing | :closed { 0 } else { 1 }
   }
 
   claim before publish(_, version) {
@@ -130,8 +134,7 @@ fn change(edit tx: Tx, contest_id: Int, action: Action, by: Str) -> Outcome {
     group.apply(action)
   })
 
-  // There's no order until the draw.
-  if saved.stored.stage != :filing {
+  if saved.stored.stage.has_order() {
     publish(edit tx, Version.of(contest_id, saved.stored, action, by))
   }
 
@@ -157,7 +160,7 @@ fn Version.of(contest_id: Int, stored: Stored, action: Action, by: Str) -> Versi
     :draw(_) => (:draw, none)
     :certify(_) => (:certification, none)
     :withdraw(candidate) => (:withdrawal, candidate)
-    :file(_) => panic("nobody files after the draw")
+    :file(_) | :close => panic("filing has closed before the draw")
   }
 
   Version {

@@ -25,6 +25,7 @@ test "a change that waits for its contest is dated after the wait" {
   with_server(() => {
     (race, change) = (office.race_of_five(), each(Change.all))
     flo = office.add_candidate(race.staff, "Flo", race.agent)
+    if change is :draw | :withdraw | :certify { _ = office.close(race.staff, race.id) }
     if change is :withdraw | :certify { _ = office.draw(race.staff, race.id) }
     free_at = Clock.now() + 1s
     earlier = count_dates_before(free_at)

@@ -224,5 +224,57 @@ pub Migrations is db.Schema {
       "filing",
       "exists (select 1 from contest where id = new.contest_id and stage = 'filing')",
     ).ignorable(),
+    // An older build can't read a closed contest. The rule above holds from the closing on.
+    db.step(
+      "add_closed_stage",
+      """
+        alter table contest
+          drop constraint contest_stage_check,
+          add constraint contest_stage_check check (stage in ('filing', 'closed', 'drawn', 'certified'))
+        """,
+    ).block_rollback(),
+    // These four replace rules that took any stage after filing for a drawn one.
+    db_rules.always(
+      "every_order_is_published",
+      "contest",
+      """
+        version = (select count(*) from ballot_version where contest_id = contest.id)
+        and (stage in ('filing', 'closed') or exists (select 1 from ballot_version latest
+          where latest.contest_id = contest.id and latest.version = contest.version
+            and latest.standing = contest.standing
+            and latest.is_certified = (contest.stage = 'certified')))
+        """,
+    ),
+    db_rules.drop("every_version_is_published"),
+    db_rules.on_update(
+      "draw_record_never_changes",
+      "contest",
+      "old.stage in ('filing', 'closed') or (new.seed = old.seed and new.drawn_from = old.drawn_from)",
+    ),
+    db_rules.drop("draw_record_is_final"),
+    db_rules.on_update(
+      "stage_only_goes_forward",
+      "contest",
+      """
+        array_position(array['filing', 'closed', 'drawn', 'certified'], new.stage)
+          >= array_position(array['filing', 'closed', 'drawn', 'certified'], old.stage)
+        """,
+    ),
+    db_rules.drop("stage_never_goes_back"),
+    db_rules.on_insert(
+      "version_is_the_drawn_order",
+      "ballot_version",
+      """
+        exists (select 1 from contest
+          where contest.id = new.contest_id and contest.version = new.version
+            and contest.stage in ('drawn', 'certified'))
+        """,
+    ),
+    db_rules.drop("version_is_the_current_order"),
+    db_rules.on_update(
+      "lot_waits_for_closing",
+      "contest",
+      "old.stage <> 'filing' or new.stage in ('filing', 'closed')",
+    ),
   ]
 }

@@ -9,7 +9,8 @@ import ./office { with_server }
 with scenarios
 with Keys, keys.KeyChecks = office.fake_keys()
 
-// Sends the writes in one transaction, and returns the name of the rule that refused it.
+// Sends the writes in one transaction, and returns the name of the rule that refused it. If it
+// breaks several, that's the one that was added first.
 fn all_refused_by(writes: [sql.Statement]) -> Text? {
   with db.Pool = db.new_pool(), Db = test_db.of_scene() {
     db.transaction(tx => {
@@ -29,13 +30,12 @@ test "the database keeps what has been published" {
     _ = office.certified_race()
     expect refused_by("update ballot_version set standing = '[1]' where version = 1")
       == "version_never_changes"
-    expect refused_by("delete from ballot_version where version = 1")
-      == "every_version_is_published"
-    expect refused_by("update contest set seed = 'another'") == "draw_record_is_final"
-    expect refused_by("update contest set drawn_from = '[1]'") == "draw_record_is_final"
-    expect refused_by("update contest set standing = '[1,2,3,4,5]'") == "every_version_is_published"
-    expect refused_by("update contest set version = 3") == "every_version_is_published"
-    expect refused_by("update contest set stage = 'drawn'") == "every_version_is_published"
+    expect refused_by("delete from ballot_version where version = 1") == "version_is_never_deleted"
+    expect refused_by("update contest set seed = 'another'") == "draw_record_never_changes"
+    expect refused_by("update contest set drawn_from = '[1]'") == "draw_record_never_changes"
+    expect refused_by("update contest set standing = '[1,2,3,4,5]'") == "every_order_is_published"
+    expect refused_by("update contest set version = 3") == "every_order_is_published"
+    expect refused_by("update contest set stage = 'drawn'") == "every_order_is_published"
 
     // This takes back the certification and leaves no sign of it, so only one rule can notice.
     expect refused_by("""
@@ -60,18 +60,19 @@ test "the database lists each standing candidate once, and nobody else" {
 
 test "a draw's record can't be changed by reopening its contest, or replacing it" {
   with_server(() => {
-    race = office.race_of_five()
+    race = office.closed_race()
     _ = office.draw(race.staff, race.id)
     if each(false, true) { _ = office.certify(race.staff, race.id, 1) }
     replay = anonymous().get("/contests/{race.id}/draw").body
 
-    expect refused_by("update contest set stage = 'filing'") == "stage_never_goes_back"
+    earlier = each("filing", "closed")
+    expect refused_by("update contest set stage = {earlier}") == "stage_only_goes_forward"
     expect all_refused_by([
-      "update contest set stage = 'filing'",
+      "update contest set stage = {earlier}",
       """
         update contest set seed = 'other', stage = case version when 1 then 'drawn' else 'certified' end
         """,
-    ]) == "stage_never_goes_back"
+    ]) == "stage_only_goes_forward"
 
     // A foreign key doesn't mind if the same statement puts another row in its place.
     expect refused_by("""
@@ -93,7 +94,11 @@ test "a certification can't be taken back by publishing another version" {
         insert into ballot_version (contest_id, version, event, is_certified, standing, published_by)
         select contest_id, 3, event, false, standing, published_by from ballot_version where version = 1
         """,
-    ]) == "stage_never_goes_back"
+    ]) == "version_follows_the_last"
+    expect all_refused_by([
+      "update contest set stage = 'drawn'",
+      "update contest set stage = 'certified'",
+    ]) == "stage_only_goes_forward"
   })
 }
 
@@ -148,7 +153,7 @@ fn withdrawing(candidate: Int) -> List<sql.Statement> {
 
 test "the database accepts only the order that a draw's seed and list give" {
   with_server(() => {
-    race = office.race_of_five()
+    race = office.closed_race()
     drawn: List<Int> = [3, 2, 5, 4, 1]
     for wrong in [
       publishing("draw", [2, 3, 5, 4, 1], "drawn"),
@@ -161,8 +166,8 @@ test "the database accepts only the order that a draw's seed and list give" {
     }
 
     expect all_refused_by(publishing("draw", drawn, "drawn")) == "first_version_replays_the_draw"
-    expect all_refused_by(recording_draw() + publishing("draw", drawn, "filing"))
-      == "version_is_the_current_order"
+    expect all_refused_by(recording_draw() + publishing("draw", drawn, "closed"))
+      == "version_is_the_drawn_order"
 
     // Candidate 5 is listed twice in version 1, and the next version hides it.
     expect all_refused_by(
@@ -171,17 +176,28 @@ test "the database accepts only the order that a draw's seed and list give" {
         + publishing("draw", [3, 2, 5, 5, 4, 1], "drawn")
         + withdrawing(5)
         + publishing("withdrawal", [3, 2, 4, 1], "drawn", withdrawn: 5)
-    ) == "version_is_the_current_order"
+    ) == "version_is_the_drawn_order"
 
     expect all_refused_by(recording_draw() + publishing("draw", drawn, "drawn")) is none
     expect office.published(race.id, 1) == ["1 Cy", "2 Ben", "3 Eve", "4 Di", "5 Ada"]
   })
 }
 
+test "the database accepts no draw while filing is open" {
+  with_server(() => {
+    _ = office.race_of_five()
+    drawn: List<Int> = [3, 2, 5, 4, 1]
+    expect all_refused_by(recording_draw() + publishing("draw", drawn, "drawn"))
+      == "lot_waits_for_closing"
+    expect all_refused_by(recording_draw() + publishing("draw", drawn, "filing"))
+      == "version_is_the_drawn_order"
+  })
+}
+
 // A ticket comes from how the id is spelled, and this spelling takes Ada from last to first.
 test "a draw can't be rigged by respelling an id in its list" {
   with_server(() => {
-    _ = office.race_of_five()
+    _ = office.closed_race()
     respelling: List<sql.Statement> = [`update contest set drawn_from = '["01",2,3,4,5]'`]
     rigged = recording_draw() + respelling + publishing("draw", [1, 3, 2, 5, 4], "drawn")
     expect all_refused_by(rigged) is not none
@@ -193,7 +209,7 @@ type ListColumn = standing | drawn_from | published
 // Postgres takes most of these for 1, by a cast or by jsonb's equality.
 test "wherever candidates are listed, the database accepts only plain ids" {
   with_server(() => {
-    (race, column) = (office.race_of_five(), each(ListColumn.all))
+    (race, column) = (office.closed_race(), each(ListColumn.all))
     for id in [`"1"`, `"01"`, `" 1"`, `"+1"`, "1.0", "[1]", "null", "1".repeat(20), "1"] {
       list = "[3,2,5,4,{id}]"
       writes: List<sql.Statement> = match column {
@@ -245,7 +261,7 @@ test "the database accepts a withdrawal only if the others keep their order" {
 
 test "the database accepts a certification only of the order that was last published" {
   with_server(() => {
-    race = office.race_of_five()
+    race = office.closed_race()
     _ = office.draw(race.staff, race.id)
     drawn: List<Int> = [3, 2, 5, 4, 1]
     for wrong in [
@@ -298,7 +314,7 @@ test "a certified candidate's papers can't be replaced by withdrawing and filing
 
 test "after the draw, the filings change only by a withdrawal that's published" {
   with_server(() => {
-    race = office.race_of_five()
+    race = office.closed_race()
     late = office.add_candidate(race.staff, "Flo", race.agent)
     _ = office.draw(race.staff, race.id)
     stage = each("drawn", "certified")
@@ -330,6 +346,17 @@ fn filing_sixth(candidate: Int, filer: Str) -> List<sql.Statement> {
       select id, {candidate}, 'I accept.', {filer} from contest
       """,
   ]
+}
+
+test "once filing has closed, the database lets nobody join, file again or reopen it" {
+  with_server(() => {
+    race = office.closed_race()
+    flo = office.add_candidate(race.staff, "Flo", race.agent)
+    expect all_refused_by(filing_sixth(flo, race.agent.id)) == "filing_closes_at_the_draw"
+    expect all_refused_by(withdrawing(2) + refiling(2, race.agent.id))
+      == "filing_closes_at_the_draw"
+    expect refused_by("update contest set stage = 'filing'") == "stage_only_goes_forward"
+  })
 }
 
 // Here and below, Bo is an agent too, but for another candidate.

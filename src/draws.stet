@@ -1,4 +1,4 @@
-// Staff draw a contest's lot and certify its order. Anyone may replay the draw.
+// Staff close a contest's filing, draw its lot and certify its order. Anyone may replay the draw.
 import error
 import json { Json }
 import server/db { Tx }
@@ -14,9 +14,14 @@ pub fn add_routes(edit router: http.Router<Text>) {
   // None of these routes reaches papers or appointments.
   claim never uses tables.Shared.rows except [access.contests, access.versions_to_publish]
 
+  router.change("POST /contests/:id/closing", close)
   router.change("POST /contests/:id/draw", draw)
   router.query("GET /contests/:id/draw", replay)
   router.change("POST /contests/:id/certification", certify)
+}
+
+fn close(staff: Staff<Text>, edit tx: Tx, id: Int) -> Created<Outcome> {
+  Created(ballots.close(edit tx, staff, id))
 }
 
 data NewDraw is Json { seed: Seed }
@@ -42,7 +47,7 @@ fn replay(_: Anyone, edit tx: Tx, id: Int) -> Replay {
   }
 
   ballot = contests.find(edit tx, id).stored.ballot()
-  if ballot.stage is :filing { fail error.not_found("The lot hasn't been drawn.") }
+  if not ballot.stage.has_order() { fail error.not_found("The lot hasn't been drawn.") }
   replayed = lot.draw(ballot.seed, ballot.drawn_from).map(candidate_id => {
     Ticket { candidate_id, ticket: lot.ticket(ballot.seed, candidate_id) }
   })

@@ -6,6 +6,67 @@ import ./office { refusal, with_server }
 with scenarios
 with Keys, keys.KeyChecks = office.fake_keys()
 
+// ## Closing
+test "only staff close filing, only once, and the lot waits for that" {
+  with_server(() => {
+    race = office.race_of_three()
+    expect refusal(office.draw(race.staff, race.id, "6 3 1 4 4 2")) == "filing_open"
+    expect office.close(race.agent, race.id).status() == 403
+    expect office.close(race.staff, 99).status() == 404
+
+    closing = office.close(race.staff, race.id)
+    expect closing.status() == 201 and closing.body == `{"stage":"closed","version":0}`
+    expect refusal(office.close(race.staff, race.id)) == "already_closed"
+    expect refusal(office.file(race.agent, race.id, 4)) == "filing_closed"
+
+    expect office.draw(race.staff, race.id, "6 3 1 4 4 2").int_at("version") == 1
+    expect office.published(race.id, 1) == ["1 Cy", "2 Ada", "3 Ben"]
+    expect refusal(office.close(race.staff, race.id)) == "already_closed"
+    _ = office.certify(race.staff, race.id, 1)
+    expect refusal(office.close(race.staff, race.id)) == "already_closed"
+  })
+}
+
+test "a closed contest has no order yet, and whoever withdraws from it isn't drawn" {
+  with_server(() => {
+    race = office.race_of_three()
+    _ = office.close(race.staff, race.id)
+    page = anonymous().get("/contests/{race.id}")
+    expect page.text_at("stage") == "closed" and page.int_at("candidates.size") == 3
+    expect not page.contains("position")
+    filings = race.agent.client.get("/filings")
+    expect filings.text_at("items.0.stage") == "closed" and not filings.contains("position")
+    expect anonymous().get("/contests/{race.id}/draw").status() == 404
+    expect refusal(office.certify(race.staff, race.id, 0)) == "not_drawn"
+
+    withdrawal = office.withdraw(race.agent, race.id, 3)
+    expect withdrawal.status() == 201 and withdrawal.body == `{"stage":"closed","version":0}`
+    expect anonymous().get("/contests/{race.id}/versions").int_at("items.size") == 0
+    expect refusal(office.file(race.agent, race.id, 3)) == "filing_closed"
+
+    _ = office.draw(race.staff, race.id, "6 3 1 4 4 2")
+    expect office.published(race.id, 1) == ["1 Ada", "2 Ben"]
+    expect anonymous().get("/contests/{race.id}/draw").json_at("candidate_ids") == "[1,2]"
+  })
+}
+
+test "a contest that nobody is standing in can't be closed or drawn" {
+  with_server(() => {
+    race = office.race_of_three()
+    sheriff = office.add_contest(race.staff, "Sheriff")
+    expect refusal(office.close(race.staff, sheriff)) == "no_candidates"
+    expect refusal(office.draw(race.staff, sheriff)) == "filing_open"
+
+    _ = office.file(race.agent, sheriff, 4)
+    expect office.close(race.staff, sheriff).status() == 201
+    expect office.withdraw(race.agent, sheriff, 4).status() == 201
+    expect refusal(office.draw(race.staff, sheriff)) == "no_candidates"
+    expect refusal(office.close(race.staff, sheriff)) == "already_closed"
+    expect anonymous().get("/contests/{sheriff}").text_at("stage") == "closed"
+  })
+}
+
+// ## Drawing and certifying
 test "a draw is published with the seed and the list that replay it" {
   with_server(() => {
     race = office.race_of_five()
@@ -14,6 +75,7 @@ test "a draw is published with the seed and the list that replay it" {
     expect anonymous().get("/contests/{race.id}").json_at("candidates.0")
       == `{"candidate_id":1,"name":"Ada"}`
 
+    _ = office.close(race.staff, race.id)
     expect office.draw(race.staff, race.id).int_at("version") == 1
     expect office.published(race.id, 1) == ["1 Cy", "2 Ben", "3 Eve", "4 Di", "5 Ada"]
     expect anonymous().get("/contests/{race.id}").json_at("candidates.0")
@@ -27,14 +89,12 @@ test "a draw is published with the seed and the list that replay it" {
   })
 }
 
-test "only staff draw, only once, and filing then closes" {
+test "only staff draw, only once, and filing stays closed" {
   with_server(() => {
-    race = office.race_of_five()
+    race = office.closed_race()
     expect office.draw(race.agent, race.id).status() == 403
     expect office.draw(race.staff, 99).status() == 404
     expect office.draw(race.staff, race.id, "").status() == 400
-    empty = office.add_contest(race.staff, "Sheriff")
-    expect refusal(office.draw(race.staff, empty)) == "no_candidates"
 
     expect office.draw(race.staff, race.id).status() == 201
     expect refusal(office.draw(race.staff, race.id, "a luckier seed")) == "already_drawn"
@@ -50,6 +110,7 @@ test "when two draws and a filing race, one draw counts, and has everyone who wa
     filing_at = each(0, 2)
     statuses = tasks.map_index(3, i => {
       if i == filing_at { return office.file(race.agent, race.id, late).status() }
+      _ = office.close(race.staff, race.id)
       office.draw(race.staff, race.id, "seed {i}").status()
     })
 
@@ -65,6 +126,7 @@ test "staff certify once, and only the latest version" {
   with_server(() => {
     race = office.race_of_five()
     expect refusal(office.certify(race.staff, race.id, 0)) == "not_drawn"
+    _ = office.close(race.staff, race.id)
     _ = office.draw(race.staff, race.id)
     expect office.withdraw(race.agent, race.id, 3).int_at("version") == 2
     expect refusal(office.certify(race.staff, race.id, 1)) == "not_latest"

@@ -106,6 +106,7 @@ test "a withdrawal leaves the candidate's other contests alone" {
     sheriff = office.add_contest(race.staff, "Sheriff")
     expect refusal(office.withdraw(race.agent, sheriff, 2)) == "not_standing"
     _ = office.file(race.agent, sheriff, 2)
+    _ = office.close(race.staff, sheriff)
     _ = office.draw(race.staff, sheriff)
     expect office.withdraw(race.agent, sheriff, 2).status() == 201
     expect published(sheriff, 2).is_empty()
@@ -113,7 +114,7 @@ test "a withdrawal leaves the candidate's other contests alone" {
   })
 }
 
-test "before the draw, a candidate may withdraw and file again, up to 20 filings" {
+test "while filing is open, a candidate may withdraw and file again, up to 20 filings" {
   with_server(() => {
     race = office.race_of_five()
     for _ in 1..20 {
@@ -123,6 +124,7 @@ test "before the draw, a candidate may withdraw and file again, up to 20 filings
 
     _ = office.withdraw(race.agent, race.id, 2)
     expect refusal(office.file(race.agent, race.id, 2)) == "too_many_filings"
+    _ = office.close(race.staff, race.id)
     _ = office.draw(race.staff, race.id)
     expect published(race.id, 1) == ["1 Cy", "2 Eve", "3 Di", "4 Ada"]
   })
@@ -165,6 +167,7 @@ test "an agent sees their candidates' positions as they change" {
 
     _ = office.withdraw(bo, race.id, 4)
     _ = office.file(bo, race.id, 4)
+    _ = office.close(race.staff, race.id)
     _ = office.draw(race.staff, race.id)
     drawn = bo.client.get("/filings")
     expect not drawn.json_at("items.0").contains("position")

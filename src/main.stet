@@ -37,9 +37,9 @@ claim before access.mandate(_, agent, _) inside http.run_route {
   any http.Call<http.SignedIn<Text>>.verified(_) returned caller { caller.id == agent.id }
 }
 
-// Only a request from staff draws or certifies.
+// Only a request from staff closes filing, draws or certifies.
 claim before ballot.Ballot.apply(_, action) inside http.run_route {
-  if action is :draw(_) | :certify(_) { http.Call<http.Staff<Text>>.verified returned _ }
+  if action is :close | :draw(_) | :certify(_) { http.Call<http.Staff<Text>>.verified returned _ }
 }
 
 // There's one way to save a ballot or publish a version, so its claims cover every route.

@@ -21,15 +21,16 @@ fn set_up_agent(name: Str) -> Customer {
   _ = office.add_candidate(staff, "{name}'s hopeful", agent)
   (ada, ben) =
     (office.add_candidate(staff, "Ada", agent), office.add_candidate(staff, "Ben", agent))
-  for steps in reverse 0..3 {
+  for steps in reverse 0..4 {
     contest = office.add_contest(staff, "Ward {ada}.{steps}")
     _ = office.file(agent, contest, ada)
     if steps >= 1 {
       _ = office.file(agent, contest, ben)
-      _ = office.draw(staff, contest)
+      _ = office.close(staff, contest)
     }
 
-    if steps >= 2 {
+    if steps >= 2 { _ = office.draw(staff, contest) }
+    if steps >= 3 {
       _ = office.certify(staff, contest, 1)
       _ = office.withdraw(agent, contest, ben)
       for path in ["versions/2", "versions/2/certified.csv", "certified.csv"] {
@@ -46,6 +47,7 @@ fn set_up_agent(name: Str) -> Customer {
       "POST /candidates",
       "/candidates/:id/agents/*",
       "POST /contests",
+      "POST /contests/:id/closing",
       "POST /contests/:id/draw",
       "POST /contests/:id/certification",
     ],
@@ -88,6 +90,7 @@ fn TextInput.send(self, staff: Person, text: Str) -> Reply {
   }
 
   _ = office.file(staff, contest, candidate)
+  _ = office.close(staff, contest)
   office.draw(staff, contest, text)
 }
 

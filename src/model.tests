@@ -17,6 +17,7 @@ type CandidateId = Int where 1 <= it <= 4
 type Step =
   | file(Agent, ContestId, CandidateId)
   | withdraw(Agent, ContestId, CandidateId)
+  | close(ContestId)
   | draw(ContestId, u8)
   | certify(ContestId)
   | appoint(Agent, CandidateId)
@@ -26,7 +27,7 @@ type Step =
 type Steps = List<Step> where it.size <= 16
 
 data Version { order: List<Int>, is_certified: Bool }
-data Contest { filed: List<Int> = [], versions: List<Version> = [] }
+data Contest { filed: List<Int> = [], is_closed: Bool = false, versions: List<Version> = [] }
 data Model { contests: List<Contest>, represents: Set<(Agent, Int)> }
 
 // Returns the status that the server should reply with.
@@ -35,7 +36,7 @@ fn Model.take_step(edit self, step: Step) -> Int {
     :file(agent, id, candidate) => {
       edit contest = @contests[id - 1]
       if not @represents.has((agent, candidate)) { return 403 }
-      if contest.filed.has(candidate) or not contest.versions.is_empty() { return 409 }
+      if contest.filed.has(candidate) or contest.is_closed { return 409 }
       contest.filed.push(candidate)
     }
     :withdraw(agent, id, candidate) => {
@@ -48,8 +49,14 @@ fn Model.take_step(edit self, step: Step) -> Int {
         contest.versions.push(Version { order, is_certified: latest.is_certified })
       }
     }
+    :close(id) => {
+      edit contest = @contests[id - 1]
+      if contest.is_closed or contest.filed.is_empty() { return 409 }
+      contest.is_closed = true
+    }
     :draw(id, seed) => {
       edit contest = @contests[id - 1]
+      if not contest.is_closed { return 409 }
       if contest.filed.is_empty() or not contest.versions.is_empty() { return 409 }
       order = contest.filed.sorted_by(each => copy sha256.sha256("{seed}:{each}".bytes)[..])
       contest.versions.push(Version { order, is_certified: false })
@@ -79,6 +86,7 @@ fn send(step: Step, staff: Person, agents: [Person], model: Model) -> Reply {
   match step {
     :file(agent, id, candidate) => office.file(agents[Int(agent)], id, candidate)
     :withdraw(agent, id, candidate) => office.withdraw(agents[Int(agent)], id, candidate)
+    :close(id) => office.close(staff, id)
     :draw(id, seed) => office.draw(staff, id, "{seed}")
     :certify(id) => office.certify(staff, id, model.contests[id - 1].versions.size)
     :appoint(agent, candidate) => office.appoint(staff, candidate, agents[Int(agent)])
@@ -112,6 +120,7 @@ fn expect_published(id: Int, contest: Contest) {
   expect shown.int_at("version") == contest.versions.size
   latest = contest.versions.last() else {
     expect column(shown, "candidates", "candidate_id") == contest.filed
+    expect shown.text_at("stage") == if contest.is_closed { "closed" } else { "filing" }
     return
   }
 
@@ -183,7 +192,8 @@ test "the server agrees with the model" (steps: Steps, seed: u8, stage: ballot.S
     :file(:bo, 1, 3),
   ]
   opening += [:file(:ann, 2, 3), :file(:ann, 2, 1)]
-  if stage != :filing { opening.push(:draw(1, seed)) }
+  if stage != :filing { opening.push(:close(1)) }
+  if stage is :drawn | :certified { opening.push(:draw(1, seed)) }
   if stage == :certified { opening.push(:certify(1)) }
   compare(opening + steps)
 }

@@ -98,6 +98,17 @@ pub fn race_of_three() -> Race {
   Race { id, staff, agent: ann }
 }
 
+pub fn close(staff: Person, contest: Int) -> Reply {
+  staff.client.post("/contests/{contest}/closing", "")
+}
+
+// A race of five that's ready to be drawn.
+pub fn closed_race() -> Race {
+  race = race_of_five()
+  expect close(race.staff, race.id).status() == 201
+  race
+}
+
 // The usual seed draws them as Cy (3), Ben (2), Eve (5), Di (4) and Ada (1).
 pub fn draw(staff: Person, contest: Int, seed: Str = "4 1 6 6 2 5") -> Reply {
   staff.client.post("/contests/{contest}/draw", json.object().put("seed", seed).finish())
@@ -118,7 +129,7 @@ pub fn certify(staff: Person, contest: Int, version: Int) -> Reply {
 
 // Its certified order is version 2.
 pub fn certified_race() -> Race {
-  race = race_of_five()
+  race = closed_race()
   expect draw(race.staff, race.id).status() == 201
   expect certify(race.staff, race.id, 1).status() == 201
   race

@@ -34,6 +34,9 @@ test "an order that isn't certified can't be downloaded" {
   with_server(() => {
     race = office.race_of_five()
     expect refusal(anonymous().get("/contests/{race.id}/certified.csv")) == "not_certified"
+    _ = office.close(race.staff, race.id)
+    expect refusal(anonymous().get("/contests/{race.id}/certified.csv")) == "not_certified"
+    expect anonymous().get("/contests/{race.id}/versions/1/certified.csv").status() == 404
     _ = office.draw(race.staff, race.id)
     expect refusal(anonymous().get("/contests/{race.id}/certified.csv")) == "not_certified"
     _ = office.certify(race.staff, race.id, 1)
@@ -49,6 +52,7 @@ test "a name keeps its commas and quotes, and can't run as a formula" {
     (staff, ann) = (office.log_in("admin"), office.sign_up("ann"))
     mayor = office.add_contest(staff, "=1+1")
     _ = office.file(ann, mayor, office.add_candidate(staff, `José "Pepe" Díaz, Jr.`, ann))
+    _ = office.close(staff, mayor)
     _ = office.draw(staff, mayor)
     _ = office.certify(staff, mayor, 1)
     expect rows_of(anonymous().get("/contests/{mayor}/certified.csv"))[1]

@@ -76,12 +76,20 @@ def try_flood(admin, route):
     call(admin, "PUT", f"/candidates/{other}/agents/{rival['id']}")
     call(flooder, "POST", f"{contest}/filings", {"candidate_id": own, "papers": "I accept."})
 
-    if route == "draw":
+    if route == "closing":
+        call(rival, "POST", f"{contest}/filings", {"candidate_id": other, "papers": "I accept."})
+        changes = [
+            (admin, "POST", f"{contest}/draw", {"seed": "1"}),
+            (rival, "POST", f"{contest}/withdrawals", {"candidate_id": other}),
+        ]
+    elif route == "draw":
+        call(admin, "POST", f"{contest}/closing")
         call(admin, "POST", f"{contest}/draw", {"seed": "1"})
         changes = [(admin, "POST", f"{contest}/certification", {"version": 1})]
     else:
         changes = [
             (rival, "POST", f"{contest}/filings", {"candidate_id": other, "papers": "I accept."}),
+            (admin, "POST", f"{contest}/closing"),
             (admin, "POST", f"{contest}/draw", {"seed": "1"}),
             (admin, "POST", f"{contest}/certification", {"version": 1}),
             (rival, "POST", f"{contest}/withdrawals", {"candidate_id": other}),
@@ -89,6 +97,7 @@ def try_flood(admin, route):
     body = {
         "filings": {"candidate_id": own, "papers": "I accept."},
         "withdrawals": {"candidate_id": own},
+        "closing": None,
         "draw": {"seed": "2"},
         "certification": {"version": 0},
     }[route]
@@ -112,7 +121,7 @@ with open("server.log", "w") as log:
     )
 try:
     admin = log_in_when_ready()
-    for route in ["filings", "withdrawals", "draw", "certification"]:
+    for route in ["filings", "withdrawals", "closing", "draw", "certification"]:
         try_flood(admin, route)
 finally:
     server.terminate()

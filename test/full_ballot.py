@@ -96,6 +96,7 @@ def run_contest():
     at_once("filings", file, filed)
     assert file(one_too_many, 409)["code"] == "contest_full"
 
+    call("POST", f"{contest}/closing", None, staff, 201)
     seed = "".join(chr(32 + (n + 1) % 95) for n in range(200))
     call("POST", f"{contest}/draw", {"seed": seed}, staff, 201)
     record = call("GET", f"{contest}/draw")
