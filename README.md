@@ -67,7 +67,7 @@ candidate may have an `Idempotency-Key` header, so that a retry gets the first r
 | `POST /contests/:id/closing` | Staff | No body. Closes filing |
 | `POST /contests/:id/draw` | Staff | `seed`. Filing has to have closed |
 | `POST /contests/:id/certification` | Staff | `version`, which has to be the latest |
-| `GET /contests`, `GET /contests/:id` | Anyone | Each contest's stage, and one contest's candidates |
+| `GET /contests`, `GET /contests/:id` | Anyone | Each contest's stage, and one contest's `closed_at` and candidates |
 | `GET /contests/:id/draw` | Anyone | The seed, the candidate list and the draw replayed |
 | `GET /contests/:id/versions`, `…/versions/:number` | Anyone | Every version, and one version's order |
 | `GET /contests/:id/certified.csv` | Anyone | The latest certified order |

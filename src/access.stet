@@ -109,7 +109,7 @@ pub fn visible_filings(user: MaybeStaff<Text>) -> sql.Rows<Filings> {
 // ## Contests
 pub type Contests {}
 
-// A statement may only add a contest. Its ballot is changed by ballots.stet.
+// A statement may only add a contest, or date its closing. Its ballot is changed by ballots.stet.
 Contests is tables.Shared {
   name = "contest"
   fixed = ["name", "stage", "standing", "version", "seed", "drawn_from"]

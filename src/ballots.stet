@@ -22,7 +22,14 @@ pub fn withdraw(edit tx: Tx, mandate: Mandate, contest_id: Int) -> Outcome {
 }
 
 pub fn close(edit tx: Tx, staff: Staff<Text>, contest_id: Int) -> Outcome {
-  change(edit tx, contest_id, :close, staff.id)
+  outcome = change(edit tx, contest_id, :close, staff.id)
+
+  // It's dated under the contest's lock, so no filing has a later date.
+  tx.must_change("""
+    update {access.contests_for_staff(staff)} set closed_at = clock_timestamp()
+    where id = {contest_id}
+    """)
+  outcome
 }
 
 pub fn draw(edit tx: Tx, staff: Staff<Text>, contest_id: Int, seed: Seed) -> Outcome {

@@ -7,18 +7,20 @@ import ./office { with_server }
 with scenarios
 with Keys, keys.KeyChecks = office.fake_keys()
 
-// Counts the dates before `limit`, in every column of the filings and versions that has one.
+// Counts the dates before `limit`, in every column of the contests, filings and versions that has
+// one.
 fn count_dates_before(limit: Moment) -> Int {
   test_db.rows("""
     select floor(extract(epoch from value::timestamptz) * 1000)
-    from (select to_jsonb(filing) from filing union all select to_jsonb(ballot_version) from ballot_version)
+    from (select to_jsonb(contest) from contest union all select to_jsonb(filing) from filing
+        union all select to_jsonb(ballot_version) from ballot_version)
       saved (columns), jsonb_each_text(columns)
     where key ~ '_at$' and value is not null
     """)
     .count(cells => cells[0]?.to_int() is some(ms) and ms < limit.ms())
 }
 
-type Change = file | withdraw_early | draw | withdraw | certify
+type Change = file | withdraw_early | close | draw | withdraw | certify
 
 // So a contest's dates are in the order that its changes were made.
 test "a change that waits for its contest is dated after the wait" {
@@ -36,6 +38,7 @@ test "a change that waits for its contest is dated after the wait" {
       reply = match change {
         :file => office.file(race.agent, race.id, flo)
         :withdraw_early | :withdraw => office.withdraw(race.agent, race.id, 2)
+        :close => office.close(race.staff, race.id)
         :draw => office.draw(race.staff, race.id)
         :certify => office.certify(race.staff, race.id, 1)
       }

@@ -49,7 +49,7 @@ fn list_contests(_: Anyone, paging: owned.Wanted<100>) -> Page<Summary> {
   db.page<Summary>(access.contests(), "id", paging.page())
 }
 
-pub data Contest { id: Int, name: Text, stored: ballots.Stored }
+pub data Contest { id: Int, name: Text, closed_at: Moment?, stored: ballots.Stored }
 pub Contest is Row
 
 pub fn find(edit tx: Tx, id: Int) -> Contest {
@@ -63,6 +63,7 @@ data ContestView is Json {
   name: Text,
   stage: Stage,
   version: Int,
+  closed_at: Moment?,
   candidates: List<Listed>,
 }
 
@@ -78,5 +79,12 @@ fn show_contest(_: Anyone, edit tx: Tx, id: Int) -> ContestView {
     }
   })
 
-  ContestView { id, name: contest.name, stage: ballot.stage, version: ballot.version, candidates }
+  ContestView {
+    id,
+    name: contest.name,
+    stage: ballot.stage,
+    version: ballot.version,
+    closed_at: contest.closed_at,
+    candidates,
+  }
 }

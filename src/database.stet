@@ -276,5 +276,23 @@ pub Migrations is db.Schema {
       "contest",
       "old.stage <> 'filing' or new.stage in ('filing', 'closed')",
     ),
+    // A contest that was drawn before there was a closed stage has no date.
+    db.step("add_closed_at", "alter table contest add closed_at timestamptz"),
+    db_rules.on_update(
+      "closing_is_dated",
+      "contest",
+      """
+        old.stage <> 'filing' or exists (select 1 from contest
+          where id = new.id and (stage = 'filing') = (closed_at is null))
+        """,
+    ),
+    db_rules.on_update(
+      "closing_keeps_its_date",
+      "contest",
+      """
+        new.closed_at is not distinct from old.closed_at
+        or (old.closed_at is null and new.stage = 'closed')
+        """,
+    ),
   ]
 }

@@ -359,6 +359,20 @@ test "once filing has closed, the database lets nobody join, file again or reope
   })
 }
 
+test "the database dates a closing once, and for good" {
+  with_server(() => {
+    race = office.race_of_five()
+    expect refused_by("update contest set stage = 'closed'") == "closing_is_dated"
+    expect refused_by("update contest set closed_at = now()") == "closing_is_dated"
+    expect refused_by("update contest set stage = 'closed', closed_at = now()") is none
+
+    if each(false, true) { expect office.draw(race.staff, race.id).status() == 201 }
+    expect refused_by("update contest set closed_at = null") == "closing_keeps_its_date"
+    expect refused_by("update contest set closed_at = closed_at + interval '1 hour'")
+      == "closing_keeps_its_date"
+  })
+}
+
 // Here and below, Bo is an agent too, but for another candidate.
 test "the database accepts a filing only in the name of the candidate's agent" {
   with_server(() => {

@@ -12,7 +12,11 @@ import ./lot { Seed }
 
 pub fn add_routes(edit router: http.Router<Text>) {
   // None of these routes reaches papers or appointments.
-  claim never uses tables.Shared.rows except [access.contests, access.versions_to_publish]
+  claim never uses tables.Shared.rows except [
+    access.contests,
+    access.contests_for_staff,
+    access.versions_to_publish,
+  ]
 
   router.change("POST /contests/:id/closing", close)
   router.change("POST /contests/:id/draw", draw)

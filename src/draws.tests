@@ -1,6 +1,6 @@
 import keys
 import tasks
-import server/scenarios { anonymous }
+import server/scenarios { anonymous, set_peer, wait }
 import ./office { refusal, with_server }
 
 with scenarios
@@ -63,6 +63,60 @@ test "a contest that nobody is standing in can't be closed or drawn" {
     expect refusal(office.draw(race.staff, sheriff)) == "no_candidates"
     expect refusal(office.close(race.staff, sheriff)) == "already_closed"
     expect anonymous().get("/contests/{sheriff}").text_at("stage") == "closed"
+  })
+}
+
+test "a contest's page says when it closed, from then on" {
+  with_server(() => {
+    race = office.race_of_three()
+    sheriff = office.add_contest(race.staff, "Sheriff")
+    expect not anonymous().get("/contests/{race.id}").contains("closed_at")
+
+    wait(1m)
+    sent_at = Clock.now()
+    _ = office.close(race.staff, race.id)
+    closed_at = office.date(anonymous().get("/contests/{race.id}"), "closed_at")
+    expect sent_at <= closed_at <= Clock.now()
+    expect not anonymous().get("/contests/{sheriff}").contains("closed_at")
+
+    wait(1m)
+    expect refusal(office.close(race.staff, race.id)) == "already_closed"
+    expect office.draw(race.staff, race.id).status() == 201
+    expect office.certify(race.staff, race.id, 1).status() == 201
+    expect office.date(anonymous().get("/contests/{race.id}"), "closed_at") == closed_at
+  })
+}
+
+test "a filing that races the closing is either in time and drawn, or refused and left out" {
+  with_server(() => {
+    race = office.race_of_three()
+    late = List.filled_by(20, i => office.add_candidate(race.staff, "No. {i}", race.agent))
+    gap = each(0ms, 20ms)
+    set_peer("sql", :slow(10ms))
+    replies = tasks.map_index(21, i => {
+      wait(gap * i)
+      if i == 10 { return office.close(race.staff, race.id) }
+      office.file(race.agent, race.id, late[if i < 10 { i } else { i - 1 }])
+    })
+
+    set_peer("sql", :ok)
+    expect replies[10].status() == 201 and office.draw(race.staff, race.id).status() == 201
+    closed_at = office.date(anonymous().get("/contests/{race.id}"), "closed_at")
+    var accepted: List<Int> = [1, 2, 3]
+    for i, reply in replies[..10] + replies[11..] {
+      if reply.status() != 201 {
+        expect refusal(reply) == "filing_closed"
+        continue
+      }
+
+      accepted.push(late[i])
+      filing = race.agent.client.get("/filings/{reply.int_at("id")}")
+      expect office.date(filing, "filed_at") <= closed_at
+    }
+
+    drawn = anonymous().get("/contests/{race.id}/draw").json_at("candidate_ids")
+    expect json.decode<List<Int>>(drawn).sorted() == accepted
+    if gap > 0ms { expect 3 < accepted.size < 23 }
   })
 }
 

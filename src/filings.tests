@@ -1,6 +1,5 @@
 import keys
 import tasks
-import time
 import server/scenarios { anonymous, kill, start, wait }
 import server/test_db
 import ./office { published, refusal, with_server }
@@ -233,8 +232,6 @@ test "a dismissal that has to wait isn't overtaken by the agent's later requests
 }
 
 // ## Dates
-fn moment(text: Str) -> Moment { time.parse(text) else panic("it's a time") }
-
 test "a withdrawal isn't dated before the filing that it withdraws" {
   with_server(() => {
     (race, bo) = (office.race_of_five(), office.sign_up("bo"))
@@ -253,6 +250,6 @@ test "a withdrawal isn't dated before the filing that it withdraws" {
     })
 
     filing = bo.client.get("/filings/6")
-    expect moment(filing.text_at("filed_at")) <= moment(filing.text_at("withdrawn_at"))
+    expect office.date(filing, "filed_at") <= office.date(filing, "withdrawn_at")
   })
 }

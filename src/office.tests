@@ -2,6 +2,7 @@
 // and clock.
 import json
 import keys { FakeKeys }
+import time
 import server/db { Db, Schema }
 import server/scenarios { Reply, TestClient, anonymous, as_user, set_peer }
 import server/test_db
@@ -62,6 +63,10 @@ pub fn Person.with_key(self, key: Str) -> Person {
 pub fn refusal(reply: Reply) -> Text {
   expect reply.status() == 409
   reply.text_at("code")
+}
+
+pub fn date(reply: Reply, field: Str) -> Moment {
+  time.parse(reply.text_at(field)) else panic("it's a time")
 }
 
 pub fn add_contest(staff: Person, name: Str) -> Int {
