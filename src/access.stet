@@ -24,8 +24,18 @@ Candidates is tables.Shared {
   fixed = ["name"]
 }
 
+// Every appointment that has been made, including those that have ended.
 pub type Appointments {}
-Appointments is tables.Shared { name = "appointment" }
+
+Appointments is tables.Shared {
+  name = "appointment"
+  fixed = ["candidate_id", "number", "agent_id", "appointed_by", "appointed_at"]
+}
+
+// Only these give an agent any rights.
+fn in_force() -> sql.Writable<Appointments, sql.Everyone> {
+  Appointments.rows().where("dismissed_at is null")
+}
 
 pub fn candidates_for_staff(_: Staff<Text>) -> sql.Writable<Candidates, sql.Everyone> {
   Candidates.rows()
@@ -35,12 +45,14 @@ pub fn appointments_for_staff(_: Staff<Text>) -> sql.Writable<Appointments, sql.
   Appointments.rows()
 }
 
+pub fn in_force_for_staff(_: Staff<Text>) -> sql.Writable<Appointments, sql.Everyone> { in_force() }
+
 // Staff see every candidate, and an agent sees those they represent.
 pub fn visible_candidates(user: MaybeStaff<Text>) -> sql.Rows<Candidates> {
   all = Candidates.rows().read_only()
   if user.staff is not none { return all }
   all.where("""
-    id in (select appointment.candidate_id from {Appointments.rows()}
+    id in (select appointment.candidate_id from {in_force()}
       where appointment.agent_id = {user.caller.id})
     """)
 }
@@ -58,8 +70,7 @@ data Appointment is sql.Row { agent_id: Text, candidate_id: Int }
 
 // The appointment stays locked until the commit. So once staff have been told that an agent is
 // dismissed, nothing more of that agent's is saved. The lock mustn't be a shared one, since
-// Postgres grants those ahead of a waiting delete, and the agent could hold off their own
-// dismissal.
+// Postgres grants those ahead of a waiting dismissal, and the agent could hold off their own.
 pub fn mandate(edit tx: Tx, agent: SignedIn<Text>, candidate_id: Int) -> Mandate {
   // It's this agent's mandate for this candidate, and the database had an appointment of just
   // those two.
@@ -74,7 +85,7 @@ pub fn mandate(edit tx: Tx, agent: SignedIn<Text>, candidate_id: Int) -> Mandate
   }
 
   appointment = tx.one<Appointment>("""
-    select agent_id, candidate_id from {Appointments.rows()}
+    select agent_id, candidate_id from {in_force()}
     where candidate_id = {candidate_id} and agent_id = {agent.id} for update
     """)
     else fail error.forbidden("You don't represent that candidate.", code: "not_your_candidate")

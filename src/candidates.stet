@@ -1,4 +1,5 @@
-// Staff register each candidate, and say which agents represent them.
+// Staff register each candidate, and say which agents represent them. Every appointment stays on
+// record.
 import error
 import json { Json }
 import sql { Row }
@@ -43,25 +44,43 @@ data Agent is Json, Row { id: Text, name: Text }
 fn list_agents(staff: Staff<Text>, edit tx: Tx, id: Int, paging: owned.Wanted<100>) -> Page<Agent> {
   candidate = find_candidate(staff, edit tx, id)
   agents: sql.Rows<Agent> = """
-    select member.id, member.name from {access.appointments_for_staff(staff)}
+    select member.id, member.name from {access.in_force_for_staff(staff)}
     join {access.accounts_for_staff(staff)} member on member.id = appointment.agent_id
     where appointment.candidate_id = {candidate.id}
     """
   tx.page<Agent>(agents, "id", paging.page())
 }
 
+// A candidate's appointments and dismissals take turns, so they're numbered and dated in order.
+fn lock_candidate(staff: Staff<Text>, edit tx: Tx, id: Int) -> Candidate {
+  error.found(tx.find_for_update<Candidate>(access.candidates_for_staff(staff), id))
+}
+
 fn appoint_agent(staff: Staff<Text>, edit tx: Tx, id: Int, agent_id: Str) {
-  candidate = find_candidate(staff, edit tx, id)
+  candidate = lock_candidate(staff, edit tx, id)
   agent = error.found(tx.find<Agent>(access.accounts_for_staff(staff), agent_id))
+  record = access.appointments_for_staff(staff)
+  last_number = row.required(tx.one<Int>("""
+    select coalesce(max(number), 0) from {record} where candidate_id = {candidate.id}
+    """))
   tx.execute("""
-    insert into {access.appointments_for_staff(staff)} (candidate_id, agent_id)
-    values ({candidate.id}, {agent.id}) on conflict do nothing
+    insert into {record} (candidate_id, number, agent_id, appointed_by, appointed_at)
+    values ({candidate.id}, {last_number + 1}, {agent.id}, {staff.id}, clock_timestamp())
+    on conflict (candidate_id, agent_id) where dismissed_at is null do nothing
     """)
 }
 
 fn dismiss_agent(staff: Staff<Text>, edit tx: Tx, id: Int, agent_id: Str) {
+  candidate = lock_candidate(staff, edit tx, id)
+  in_force = access.in_force_for_staff(staff)
+
+  // This waits for what the agent is doing. An update would too, but only after reading the clock.
+  number = error.found(tx.one<Int>("""
+    select number from {in_force}
+    where candidate_id = {candidate.id} and agent_id = {agent_id} for update
+    """))
   tx.must_change("""
-    delete from {access.appointments_for_staff(staff)}
-    where candidate_id = {id} and agent_id = {agent_id}
+    update {in_force} set dismissed_by = {staff.id}, dismissed_at = clock_timestamp()
+    where candidate_id = {candidate.id} and number = {number}
     """)
 }

@@ -294,5 +294,67 @@ pub Migrations is db.Schema {
         or (old.closed_at is null and new.stage = 'closed')
         """,
     ),
+    // An older build would take an ended appointment for one that's in force. Each candidate's are
+    // numbered by themselves, since a list's `next` would show the gaps that others' left. Those
+    // from before the record have no date, so the order that they're stored in stands for their
+    // age.
+    db.step(
+      "keep_ended_appointments",
+      """
+        alter table appointment
+          add number bigint,
+          add appointed_by text references st_member,
+          add appointed_at timestamptz,
+          add dismissed_by text references st_member,
+          add dismissed_at timestamptz;
+        update appointment set number = stored.number
+          from (select candidate_id, agent_id,
+              row_number() over (partition by candidate_id order by ctid) as number
+            from appointment) stored
+          where stored.candidate_id = appointment.candidate_id and stored.agent_id = appointment.agent_id;
+        alter table appointment drop constraint appointment_pkey, add primary key (candidate_id, number);
+        create unique index appointed_once on appointment (candidate_id, agent_id)
+          where dismissed_at is null
+        """,
+    ).block_rollback(),
+    db_rules.on_insert(
+      "appointment_says_who_and_when",
+      "appointment",
+      """
+        new.appointed_by is not null and new.appointed_at is not null
+        and new.dismissed_by is null and new.dismissed_at is null
+        """,
+    ),
+    db_rules.on_update(
+      "appointment_only_changes_to_end",
+      "appointment",
+      """
+        old.dismissed_at is null and new.dismissed_by is not null and new.dismissed_at is not null
+        and (new.candidate_id, new.number, new.agent_id, new.appointed_by, new.appointed_at)
+          is not distinct from
+          (old.candidate_id, old.number, old.agent_id, old.appointed_by, old.appointed_at)
+        """,
+    ),
+    db_rules.on_delete("appointment_is_never_deleted", "appointment", "false"),
+    // These two replace rules that took any appointment for one that's in force.
+    db_rules.on_insert(
+      "filing_is_by_a_present_agent",
+      "filing",
+      """
+        new.withdrawn_at is null and new.withdrawn_by is null
+        and exists (select 1 from appointment
+          where candidate_id = new.candidate_id and agent_id = new.filed_by and dismissed_at is null)
+        """,
+    ),
+    db_rules.drop("filing_is_by_an_agent"),
+    db_rules.on_update(
+      "withdrawal_is_by_a_present_agent",
+      "filing",
+      """
+        exists (select 1 from appointment
+          where candidate_id = new.candidate_id and agent_id = new.withdrawn_by and dismissed_at is null)
+        """,
+    ),
+    db_rules.drop("withdrawal_is_by_an_agent"),
   ]
 }

@@ -4,7 +4,7 @@ import sql
 import server/db { Db }
 import server/scenarios { anonymous }
 import server/test_db
-import ./office { with_server }
+import ./office { Person, with_server }
 
 with scenarios
 with Keys, keys.KeyChecks = office.fake_keys()
@@ -373,19 +373,25 @@ test "the database dates a closing once, and for good" {
   })
 }
 
-// Here and below, Bo is an agent too, but for another candidate.
+fn appoint_and_dismiss(staff: Person, candidate: Int, agent: Person) {
+  expect office.appoint(staff, candidate, agent).status() == 204
+  expect office.dismiss(staff, candidate, agent).status() == 204
+}
+
+// Here and below, Bo is another candidate's agent, and may have been this one's.
 test "the database accepts a filing only in the name of the candidate's agent" {
   with_server(() => {
     (race, bo) = (office.race_of_five(), office.sign_up("bo"))
     flo = office.add_candidate(race.staff, "Flo", race.agent)
     _ = office.appoint(race.staff, 1, bo)
-    expect all_refused_by(filing_sixth(flo, bo.id)) == "filing_is_by_an_agent"
+    if each(false, true) { appoint_and_dismiss(race.staff, flo, bo) }
+    expect all_refused_by(filing_sixth(flo, bo.id)) == "filing_is_by_a_present_agent"
     expect all_refused_by(filing_sixth(flo, race.agent.id)) is none
     expect refused_by("""
       insert into filing (contest_id, candidate_id, papers, filed_by, withdrawn_by, withdrawn_at)
       values ({race.id}, {flo}, 'I accept.', {race.agent.id}, {bo.id}, now())
       """)
-      == "filing_is_by_an_agent"
+      == "filing_is_by_a_present_agent"
   })
 }
 
@@ -393,12 +399,13 @@ test "the database accepts a withdrawal only in the name of the candidate's agen
   with_server(() => {
     (race, bo) = (office.race_of_five(), office.sign_up("bo"))
     _ = office.appoint(race.staff, 1, bo)
+    if each(false, true) { appoint_and_dismiss(race.staff, 5, bo) }
     leave: sql.Statement = "update contest set standing = '[1,2,3,4]'"
     for withdrawer in [some(bo.id), none] {
       expect all_refused_by([
         leave,
         "update filing set withdrawn_at = now(), withdrawn_by = {withdrawer} where id = 5",
-      ]) == "withdrawal_is_by_an_agent"
+      ]) == "withdrawal_is_by_a_present_agent"
     }
 
     expect all_refused_by([leave, "delete from filing where id = 5"]) == "filing_is_never_deleted"
@@ -422,5 +429,65 @@ test "the database keeps a filing as it was filed, and a withdrawal as it was ma
       "update contest set standing = '[1,2,3,4,5]'",
       "update filing set withdrawn_at = null where id = 5",
     ]) == rule
+  })
+}
+
+// ## The record of appointments
+test "the database accepts an appointment only if it says who made it and when" {
+  with_server(() => {
+    (race, bo) = (office.race_of_five(), office.sign_up("bo"))
+    for by in [none, some(race.staff.id)] {
+      for at in [none, some(Clock.now())] {
+        expect refused_by("""
+          insert into appointment (candidate_id, number, agent_id, appointed_by, appointed_at)
+          values (1, 2, {bo.id}, {by}, {at})
+          """)
+          == if by is none or at is none { some("appointment_says_who_and_when") } else { none }
+      }
+    }
+
+    expect refused_by("""
+      insert into appointment (candidate_id, number, agent_id, appointed_by, appointed_at, dismissed_at)
+      values (2, 2, {bo.id}, {race.staff.id}, now(), now())
+      """)
+      == "appointment_says_who_and_when"
+  })
+}
+
+type Columns {}
+
+test "the database lets an appointment be ended once, and never otherwise changed or deleted" {
+  with_server(() => {
+    (race, bo) = (office.race_of_five(), office.sign_up("bo"))
+    _ = office.appoint(race.staff, 1, bo)
+    rule = "appointment_only_changes_to_end"
+    expect refused_by("update appointment set dismissed_at = now()") == rule
+    expect refused_by("update appointment set dismissed_by = appointed_by") == rule
+
+    ending: sql.Fragment<Columns> = "dismissed_by = appointed_by, dismissed_at = now()"
+    forgeries: List<sql.Fragment<Columns>> = [
+      "candidate_id = 2",
+      "number = 3",
+      "agent_id = appointed_by",
+      "appointed_by = agent_id",
+      "appointed_by = null",
+      "appointed_at = appointed_at - interval '1 day'",
+    ]
+    for forgery in forgeries {
+      expect refused_by("update appointment set {ending}, {forgery} where number = 2") == rule
+    }
+
+    expect refused_by("update appointment set {ending} where number = 2") is none
+    expect refused_by("update appointment set {ending} where number = 2") == rule
+    expect refused_by(
+      "update appointment set dismissed_by = null, dismissed_at = null where number = 2"
+    ) == rule
+
+    for number in [1, 2] {
+      expect refused_by("delete from appointment where number = {number}")
+        == "appointment_is_never_deleted"
+    }
+
+    expect refused_by("delete from st_member where id = {bo.id}") == "appointment_is_never_deleted"
   })
 }
