@@ -59,6 +59,7 @@ candidate may have an `Idempotency-Key` header, so that a retry gets the first r
 | `POST /contests`, `POST /candidates` | Staff | `name` |
 | `PUT`, `DELETE /candidates/:id/agents/:agent_id` | Staff | Appoints or dismisses an agent |
 | `GET /candidates/:id/agents` | Staff | Who represents a candidate |
+| `GET /candidates/:id/appointments` | Staff, or the candidate's agent | Every appointment, oldest first, with who made it and who ended it, and when |
 | `GET /candidates` | Signed in | An agent's candidates, or everyone's for staff |
 | `POST /contests/:id/filings` | The candidate's agent | `candidate_id`, `papers` |
 | `POST /contests/:id/withdrawals` | The candidate's agent | `candidate_id` |

@@ -57,6 +57,19 @@ pub fn visible_candidates(user: MaybeStaff<Text>) -> sql.Rows<Candidates> {
     """)
 }
 
+// The record goes with the candidate, so a new agent can read it and a dismissed one can't.
+pub fn visible_appointments(user: MaybeStaff<Text>) -> sql.Rows<Appointments> {
+  Appointments.rows()
+    .read_only()
+    .where("candidate_id in (select candidate.id from {visible_candidates(user)})")
+}
+
+// The accounts that those records have as agents.
+pub fn visible_agents(user: MaybeStaff<Text>) -> sql.Rows<members_sql.MemberName> {
+  members_sql.member_names()
+    .where("id in (select appointment.agent_id from {visible_appointments(user)})")
+}
+
 // A candidate's name is public once they've filed.
 pub fn candidates_on_ballot(standing: [Int]) -> sql.Rows<Candidates> {
   Candidates.rows().read_only().where("id = any({standing})")

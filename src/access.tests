@@ -51,7 +51,7 @@ fn County.file_papers(self, papers: Str) -> Reply {
 fn pages() -> List<Text> {
   [
     "/filings?limit=1", "/filings?contest_id=1", "/filings?contest_id=1&limit=1",
-    "/candidates?limit=1",
+    "/candidates?limit=1", "/candidates/1/appointments", "/candidates/2/appointments?limit=2",
   ]
 }
 
@@ -101,6 +101,26 @@ test "no outsider learns whether a candidate has an agent" {
       outsiders: c.outsiders(),
       () => office.dismiss(c.staff, c.ada, c.ann),
     )
+    c.certify()
+    c.pry()
+    worlds.also_get(pages())
+  })
+}
+
+// Bo used to represent Ada. His own candidate's record grows afterward, and has a second page.
+test "no outsider learns of an appointment, even from their own candidate's record" {
+  set_time_limit(5m)
+  two_worlds.run(with_server, worlds => {
+    (c, cy) = (county(), office.sign_up("cy"))
+    _ = office.appoint(c.staff, c.ada, c.bo)
+    _ = office.dismiss(c.staff, c.ada, c.bo)
+    _ = worlds.secretly(
+      owner: c.ann.client,
+      outsiders: c.outsiders(),
+      () => office.appoint(c.staff, c.ada, cy),
+    )
+    for agent in [cy, c.staff] { expect office.appoint(c.staff, c.ben, agent).status() == 204 }
+    _ = c.file_papers("I accept.")
     c.certify()
     c.pry()
     worlds.also_get(pages())

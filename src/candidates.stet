@@ -17,6 +17,7 @@ pub fn add_routes(edit router: http.Router<Text>) {
   router.query("GET /candidates/:id/agents", list_agents)
   router.change("PUT /candidates/:id/agents/:agent_id", appoint_agent)
   router.change("DELETE /candidates/:id/agents/:agent_id", dismiss_agent)
+  router.query("GET /candidates/:id/appointments", list_appointments)
 }
 
 data NewCandidate is Json { name: Name }
@@ -83,4 +84,35 @@ fn dismiss_agent(staff: Staff<Text>, edit tx: Tx, id: Int, agent_id: Str) {
     update {in_force} set dismissed_by = {staff.id}, dismissed_at = clock_timestamp()
     where candidate_id = {candidate.id} and number = {number}
     """)
+}
+
+data Appointment is Row {
+  number: Int = 0,
+  agent_id: Text,
+  agent: Text,
+  appointed_by: Text?,
+  appointed_at: Moment?,
+  dismissed_by: Text?,
+  dismissed_at: Moment?,
+}
+
+Appointment is Json { skip number }
+
+// Another agent's candidate gets 404, as if they didn't exist.
+fn list_appointments(
+  user: MaybeStaff<Text>,
+  edit tx: Tx,
+  id: Int,
+  paging: owned.Wanted<100>,
+) -> Page<Appointment> {
+  candidate = error.found(tx.find<Candidate>(access.visible_candidates(user), id))
+  record: sql.Rows<Appointment> = """
+    select appointment.number, appointment.agent_id, member.name as agent,
+      appointment.appointed_by, appointment.appointed_at,
+      appointment.dismissed_by, appointment.dismissed_at
+    from {access.visible_appointments(user)}
+    join {access.visible_agents(user)} member on member.id = appointment.agent_id
+    where appointment.candidate_id = {candidate.id}
+    """
+  tx.page<Appointment>(record, "number", paging.page())
 }

@@ -1,6 +1,7 @@
 import keys
-import server/scenarios { anonymous }
-import ./office { with_server }
+import tasks
+import server/scenarios { Reply, anonymous, set_peer, wait }
+import ./office { Person, date, with_server }
 
 with scenarios
 with Keys, keys.KeyChecks = office.fake_keys()
@@ -53,5 +54,132 @@ test "a candidate's name can't be invisible" {
   with_server(() => {
     staff = office.log_in("admin")
     expect staff.client.post("/candidates", office.named("\u{200b}")).status() == 400
+  })
+}
+
+// ## The record of appointments
+fn record(reader: Person, candidate: Int) -> Reply {
+  reader.client.get("/candidates/{candidate}/appointments")
+}
+
+// Returns a line for each entry, such as "ann" or "bob, ended".
+fn entries(page: Reply) -> List<Text> {
+  List.filled_by(page.int_at("items.size"), i => {
+    is_ended = page.json_at("items.{i}").contains("dismissed")
+    "{page.text_at("items.{i}.agent")}{if is_ended { ", ended" } else { "" }}"
+  })
+}
+
+test "staff who appoint themselves to withdraw a candidate stay on the record" {
+  with_server(() => {
+    (race, bob) = (office.race_of_three(), office.sign_up("bob"))
+    clerk = race.staff
+    _ = office.close(clerk, race.id)
+    _ = office.draw(clerk, race.id, "6 3 1 4 4 2")
+    _ = office.certify(clerk, race.id, 1)
+    _ = office.appoint(clerk, 1, clerk)
+    _ = office.withdraw(clerk, race.id, 1)
+    _ = office.dismiss(clerk, 1, clerk)
+    expect office.published(race.id, 3) == ["1 Cy", "2 Ben"]
+
+    page = record(race.agent, 1)
+    expect entries(page) == ["ann", "clerk, ended"]
+    expect page.text_at("items.0.agent_id") == race.agent.id
+    for field in ["agent_id", "appointed_by", "dismissed_by"] {
+      expect page.text_at("items.1.{field}") == clerk.id
+    }
+
+    (hidden, missing) = (record(bob, 1), record(bob, 99))
+    expect hidden.status() == 404 and missing.status() == 404 and hidden.body == missing.body
+    expect record(clerk, 99).status() == 404
+    expect anonymous().get("/candidates/1/appointments").status() == 401
+  })
+}
+
+test "only a dismissed agent gets a new entry, and an entry is ended just once" {
+  with_server(() => {
+    (race, bob) = (office.race_of_three(), office.sign_up("bob"))
+    clerk = race.staff
+    for _ in 0..2 { expect office.appoint(clerk, 2, bob).status() == 204 }
+    _ = office.dismiss(clerk, 2, bob)
+    _ = office.appoint(clerk, 2, bob)
+    expect entries(record(bob, 2)) == ["ann", "bob, ended", "bob"]
+    agents = clerk.client.get("/candidates/2/agents")
+    expect agents.int_at("items.size") == 2
+    expect [0, 1].map(i => agents.text_at("items.{i}.name")).sorted() == ["ann", "bob"]
+
+    expect office.dismiss(clerk, 2, race.agent).status() == 204
+    expect record(race.agent, 2).status() == 404
+    ended = record(clerk, 2)
+    expect entries(ended) == ["ann, ended", "bob, ended", "bob"]
+    wait(1m)
+    expect office.dismiss(office.log_in("admin"), 2, race.agent).status() == 404
+    expect record(clerk, 2).body == ended.body
+
+    first = bob.client.get("/candidates/2/appointments?limit=2")
+    expect entries(first) == ["ann, ended", "bob, ended"]
+    expect entries(bob.client.get("/candidates/2/appointments?after={first.text_at("next")}"))
+      == ["bob"]
+  })
+}
+
+test "an entry says who appointed, who dismissed, and when each did" {
+  with_server(() => {
+    (race, admin, bob) = (office.race_of_three(), office.log_in("admin"), office.sign_up("bob"))
+    began = Clock.now()
+    _ = office.appoint(race.staff, 1, bob)
+    wait(1m)
+    _ = office.appoint(admin, 1, bob)
+    _ = office.dismiss(admin, 1, bob)
+
+    page = record(race.agent, 1)
+    (appointed_at, dismissed_at) =
+      (date(page, "items.1.appointed_at"), date(page, "items.1.dismissed_at"))
+    expect began <= appointed_at < began + 1m <= dismissed_at <= Clock.now()
+    expect page.json_at("items.1")
+      == json.object()
+        .put("agent_id", bob.id)
+        .put("agent", "bob")
+        .put("appointed_by", race.staff.id)
+        .put("appointed_at", appointed_at)
+        .put("dismissed_by", admin.id)
+        .put("dismissed_at", dismissed_at)
+        .finish()
+  })
+}
+
+test "appointments and dismissals that arrive together are each kept once, in order" {
+  with_server(() => {
+    (race, bob, cat) = (office.race_of_three(), office.sign_up("bob"), office.sign_up("cat"))
+    set_peer("sql", :slow(10ms))
+    appointed = tasks.map_index(6, i => office.appoint(race.staff, 1, [bob, cat][i % 2]).status())
+    expect appointed.all(status => status == 204)
+    dismissed = tasks.map_index(3, _ => office.dismiss(race.staff, 1, bob).status())
+    expect dismissed.sorted() == [204, 404, 404]
+
+    page = record(race.agent, 1)
+    expect entries(page).sorted() == ["ann", "bob, ended", "cat"]
+    expect [0, 1, 2].map(i => date(page, "items.{i}.appointed_at")).is_sorted()
+  })
+}
+
+test "what an agent did is dated within their appointment, even if its end had to wait" {
+  with_server(() => {
+    race = office.race_of_three()
+    _ = tasks.map_index(4, i => {
+      wait(200ms * i)
+      match i {
+        0 => office.keep_busy(race.id, 1s)
+        1 => expect office.withdraw(race.agent, race.id, 2).status() == 201
+        2 => expect office.dismiss(race.staff, 2, race.agent).status() == 204
+        else => expect office.appoint(race.staff, 2, race.agent).status() == 204
+      }
+    })
+
+    page = record(race.agent, 2)
+    expect entries(page) == ["ann, ended", "ann"]
+    expect date(race.agent.client.get("/filings/2"), "withdrawn_at")
+      <= date(page, "items.0.dismissed_at")
+      <= date(page, "items.1.appointed_at")
   })
 }

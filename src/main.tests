@@ -21,6 +21,11 @@ fn set_up_agent(name: Str) -> Customer {
   _ = office.add_candidate(staff, "{name}'s hopeful", agent)
   (ada, ben) =
     (office.add_candidate(staff, "Ada", agent), office.add_candidate(staff, "Ben", agent))
+  _ = office.dismiss(staff, ada, agent)
+  _ = office.appoint(staff, ada, agent)
+  next = agent.client.get("/candidates/{ada}/appointments?limit=1").text_at("next")
+  expect agent.client.get("/candidates/{ada}/appointments?after={next}").status() == 200
+
   for steps in reverse 0..4 {
     contest = office.add_contest(staff, "Ward {ada}.{steps}")
     _ = office.file(agent, contest, ada)

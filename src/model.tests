@@ -28,7 +28,8 @@ type Steps = List<Step> where it.size <= 16
 
 data Version { order: List<Int>, is_certified: Bool }
 data Contest { filed: List<Int> = [], is_closed: Bool = false, versions: List<Version> = [] }
-data Model { contests: List<Contest>, represents: Set<(Agent, Int)> }
+data Entry { agent: Agent, candidate: Int, is_ended: Bool = false }
+data Model { contests: List<Contest>, represents: Set<(Agent, Int)>, record: List<Entry> = [] }
 
 // Returns the status that the server should reply with.
 fn Model.take_step(edit self, step: Step) -> Int {
@@ -68,12 +69,17 @@ fn Model.take_step(edit self, step: Step) -> Int {
       contest.versions.push(Version { order: latest.order, is_certified: true })
     }
     :appoint(agent, candidate) => {
+      if not @represents.has((agent, candidate)) { @record.push(Entry { agent, candidate }) }
       @represents.add((agent, candidate))
       return 204
     }
     :dismiss(agent, candidate) => {
       if not @represents.has((agent, candidate)) { return 404 }
       @represents.swap_remove((agent, candidate))
+      for edit entry in @record {
+        if entry.agent == agent and entry.candidate == candidate { entry.is_ended = true }
+      }
+
       return 204
     }
     :restart => return 200
@@ -160,6 +166,18 @@ fn expect_positions(agent: Agent, person: Person, id: Int, model: Model) {
   expect shown == expected
 }
 
+fn expect_record(reader: Person, may_read: Bool, candidate: Int, model: Model) {
+  page = reader.client.get("/candidates/{candidate}/appointments")
+  expect page.status() == if may_read { 200 } else { 404 }
+  if not may_read { return }
+  entries = model.record.filter(entry => entry.candidate == candidate)
+  expect page.int_at("items.size") == entries.size
+  for i, entry in entries {
+    expect page.text_at("items.{i}.agent") == entry.agent.name
+    expect page.json_at("items.{i}").contains("dismissed_at") == entry.is_ended
+  }
+}
+
 // Ann represents all four candidates, and Bo the last two.
 fn compare(steps: [Step]) {
   with_server(() => {
@@ -167,7 +185,7 @@ fn compare(steps: [Step]) {
     var model = Model { contests: [Contest {}, Contest {}], represents: Set() }
     for name in ["Mayor", "Sheriff"] { _ = office.add_contest(staff, name) }
     for id in 1..=4 {
-      model.represents.add((:ann, office.add_candidate(staff, "No. {id}", agents[0])))
+      _ = model.take_step(:appoint(:ann, office.add_candidate(staff, "No. {id}", agents[0])))
     }
 
     opening: List<Step> = [:appoint(:bo, 3), :appoint(:bo, 4)]
@@ -178,6 +196,13 @@ fn compare(steps: [Step]) {
     for id in 1..=2 {
       expect_published(id, model.contests[id - 1])
       for agent in Agent.all { expect_positions(agent, agents[Int(agent)], id, model) }
+    }
+
+    for id in 1..=4 {
+      expect_record(staff, true, id, model)
+      for agent in Agent.all {
+        expect_record(agents[Int(agent)], model.represents.has((agent, id)), id, model)
+      }
     }
   })
 }
