@@ -24,8 +24,9 @@ type Papers = Text
   where not it.is_blank() and it.size <= 20_000, "must be 1 to 20,000 bytes of text",
     not it.has(0), "can't have a NUL character"  // Postgres can't store one.
 
-// Withdrawn papers are kept, so this bounds what an agent can store by filing again and again.
-const max_filings_per_contest = 20
+// For one candidate in one contest. Withdrawn papers are kept, so this bounds what an agent can
+// store by filing again and again.
+const max_filings_per_agent = 20
 
 data NewFiling is Json { candidate_id: Int, papers: Papers }
 data Filed is Json, Row { id: Int }
@@ -34,9 +35,11 @@ fn file(agent: SignedIn<Text>, edit tx: Tx, id: Int, new: NewFiling) -> Created<
   mandate = access.mandate(edit tx, agent, new.candidate_id)
   _ = ballots.file(edit tx, mandate, id)
   filings = access.filings_under(mandate)
-  earlier = row.required(tx.one<Int>("select count(*) from {filings} where contest_id = {id}"))
-  if earlier >= max_filings_per_contest {
-    fail error.conflict("That candidate has filed too many times.", code: "too_many_filings")
+  earlier = row.required(tx.one<Int>("""
+    select count(*) from {filings} where contest_id = {id} and filed_by = {mandate.agent_id}
+    """))
+  if earlier >= max_filings_per_agent {
+    fail error.conflict("You've filed that candidate too many times.", code: "too_many_filings")
   }
 
   Created(row.required(tx.execute_one<Filed>("""

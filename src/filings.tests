@@ -129,6 +129,26 @@ test "while filing is open, a candidate may withdraw and file again, up to 20 fi
   })
 }
 
+test "each agent has 20 filings of their own, and being appointed again gives no more" {
+  with_server(() => {
+    (race, bob) = (office.race_of_three(), office.sign_up("bob"))
+    for agent in [race.agent, bob] {
+      _ = office.appoint(race.staff, 4, agent)
+      for _ in 0..20 {
+        expect office.file(agent, race.id, 4).status() == 201
+        expect office.withdraw(race.agent, race.id, 4).status() == 201
+      }
+
+      expect refusal(office.file(agent, race.id, 4)) == "too_many_filings"
+      expect office.dismiss(race.staff, 4, agent).status() == 204
+      _ = office.appoint(race.staff, 4, agent)
+      expect refusal(office.file(agent, race.id, 4)) == "too_many_filings"
+    }
+
+    expect office.file(race.agent, office.add_contest(race.staff, "Sheriff"), 4).status() == 201
+  })
+}
+
 test "withdrawals that arrive together each get a version of their own" {
   with_server(() => {
     race = office.certified_race()
