@@ -15,6 +15,9 @@ It needs Postgres 14 or later. Any number of copies can share the database.
 That serves http://127.0.0.1:8080 on a development database. To use your own, set `DATABASE_URL`.
 `HOST` and `PORT` say where to listen, and `HOSTS` lists the names that it answers to.
 
+A build upgrades the database as it starts. To upgrade from one that has no closing step, **stop every
+old copy first.** One that's left running would show papers to agents who are dismissed afterward.
+
 This takes a contest from filing to a revised order, on a new database:
 
     api() { curl -s "127.0.0.1:8080$2" -H "Authorization: Bearer $1" "${@:3}"; echo; }

@@ -2,6 +2,7 @@
 // and clock.
 import json
 import keys { FakeKeys }
+import sql
 import time
 import server/db { Db, Schema }
 import server/scenarios { Reply, TestClient, anonymous, as_user, set_peer }
@@ -12,9 +13,13 @@ import ./main
 // The test database accepts any client, so its password is empty.
 pub fn fake_keys() -> FakeKeys { FakeKeys.with_keys([("DATABASE_URL", "".bytes)]) }
 
-pub fn with_server(scene: fn()) {
+pub fn with_server(scene: fn()) { with_old_database(database.Migrations.steps.size, [], scene) }
+
+// The database has had only its first `steps` migrations, and then `inserts`.
+pub fn with_old_database(steps: Size, inserts: [Sql], scene: fn()) {
   settings: [Str] = ["ADMIN_NAME=admin", "ADMIN_PASSWORD=the password of admin"]
-  test_db.run(main.main, database.Migrations.steps, settings: settings, scene)
+  migrations = database.Migrations.steps[..steps]
+  test_db.run(main.main, migrations, settings: settings, inserts: inserts, scene)
 }
 
 pub data Person { id: Text, client: TestClient }
