@@ -1,8 +1,8 @@
 #!/usr/bin/env python3
 """Nobody can hold off another's change by sending their own requests over and over.
 
-Under a flood of each kind of write, everyone else's changes to the same contest have to succeed,
-and then so does taking the flooder's rights away. One that's held off gets 503 after 30 s.
+Under a flood of each kind of write, everyone else's changes to the same contest or candidate have to
+succeed, and then so does taking the flooder's rights away. One that's held off gets 503 after 30 s.
 """
 import http.client
 import itertools
@@ -105,6 +105,19 @@ def try_flood(admin, route):
     under_flood(flooder, ("POST", f"{contest}/{route}", body), changes)
 
 
+def try_appointment_flood(admin, method):
+    flooder, rival = sign_up(), sign_up()
+    role = f"/accounts/{flooder['id']}/role"
+    call(admin, "PUT", role, {"role": "staff"})
+    agents = f"/candidates/{call(admin, 'POST', '/candidates', {'name': 'A'})['id']}/agents"
+    changes = [
+        (admin, "PUT", f"{agents}/{rival['id']}"),
+        (admin, "DELETE", f"{agents}/{rival['id']}"),
+        (admin, "PUT", role, {"role": "agent"}),
+    ]
+    under_flood(flooder, (method, f"{agents}/{flooder['id']}"), changes)
+
+
 def log_in_when_ready():
     for _ in range(600):
         try:
@@ -123,6 +136,8 @@ try:
     admin = log_in_when_ready()
     for route in ["filings", "withdrawals", "closing", "draw", "certification"]:
         try_flood(admin, route)
+    for method in ["PUT", "DELETE"]:
+        try_appointment_flood(admin, method)
 finally:
     server.terminate()
     server.wait()
