@@ -57,17 +57,32 @@ pub fn visible_candidates(user: MaybeStaff<Text>) -> sql.Rows<Candidates> {
     """)
 }
 
-// The record goes with the candidate, so a new agent can read it and a dismissed one can't.
-pub fn visible_appointments(user: MaybeStaff<Text>) -> sql.Rows<Appointments> {
-  Appointments.rows()
-    .read_only()
-    .where("candidate_id in (select candidate.id from {visible_candidates(user)})")
+// An appointment as its candidate's record shows it. `number` puts the entries in order.
+pub data Entry {
+  candidate_id: Int = 0,
+  number: Int = 0,
+  agent_id: Text,
+  agent: Text,
+  appointed_by: Text?,
+  appointed_at: Moment?,
+  dismissed_by: Text?,
+  dismissed_at: Moment?,
 }
 
-// The accounts that those records have as agents.
-pub fn visible_agents(user: MaybeStaff<Text>) -> sql.Rows<members_sql.MemberName> {
-  members_sql.member_names()
-    .where("id in (select appointment.agent_id from {visible_appointments(user)})")
+pub Entry is sql.Row
+
+pub Entry is Json {
+  skip candidate_id
+  skip number
+}
+
+// The record goes with the candidate, so a new agent can read it and a dismissed one can't.
+pub fn visible_appointments(user: MaybeStaff<Text>) -> sql.Rows<Entry> {
+  """
+    select appointment.*, member.name as agent from {Appointments.rows()}
+    join {members_sql.member_names()} member on member.id = appointment.agent_id
+    where appointment.candidate_id in (select candidate.id from {visible_candidates(user)})
+    """
 }
 
 // A candidate's name is public once they've filed.

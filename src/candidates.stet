@@ -8,7 +8,7 @@ import server/http { Created, MaybeStaff, Staff }
 import server/owned
 import server/row
 import server/verbs { Verbs }
-import ./access
+import ./access { Entry }
 import ./names { Name }
 
 pub fn add_routes(edit router: http.Router<Text>) {
@@ -86,33 +86,14 @@ fn dismiss_agent(staff: Staff<Text>, edit tx: Tx, id: Int, agent_id: Str) {
     """)
 }
 
-data Appointment is Row {
-  number: Int = 0,
-  agent_id: Text,
-  agent: Text,
-  appointed_by: Text?,
-  appointed_at: Moment?,
-  dismissed_by: Text?,
-  dismissed_at: Moment?,
-}
-
-Appointment is Json { skip number }
-
 // Another agent's candidate gets 404, as if they didn't exist.
 fn list_appointments(
   user: MaybeStaff<Text>,
   edit tx: Tx,
   id: Int,
   paging: owned.Wanted<100>,
-) -> Page<Appointment> {
+) -> Page<Entry> {
   candidate = error.found(tx.find<Candidate>(access.visible_candidates(user), id))
-  record: sql.Rows<Appointment> = """
-    select appointment.number, appointment.agent_id, member.name as agent,
-      appointment.appointed_by, appointment.appointed_at,
-      appointment.dismissed_by, appointment.dismissed_at
-    from {access.visible_appointments(user)}
-    join {access.visible_agents(user)} member on member.id = appointment.agent_id
-    where appointment.candidate_id = {candidate.id}
-    """
-  tx.page<Appointment>(record, "number", paging.page())
+  record = access.visible_appointments(user).where("candidate_id = {candidate.id}")
+  tx.page<Entry>(record, "number", paging.page())
 }

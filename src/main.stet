@@ -61,7 +61,6 @@ spec fn is_caller(user: http.MaybeStaff<Text>) -> Bool {
 claim before access.visible_filings(user) inside http.run_route { is_caller(user) }
 claim before access.visible_candidates(user) inside http.run_route { is_caller(user) }
 claim before access.visible_appointments(user) inside http.run_route { is_caller(user) }
-claim before access.visible_agents(user) inside http.run_route { is_caller(user) }
 
 fn add_routes(edit router: http.Router<Text>) {
   accounts.add_routes(edit router)
