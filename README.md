@@ -84,11 +84,14 @@ Of the code that changes and numbers an order (src/ballot.stet, lot.stet, places
 - No change lists a candidate twice, and an order of n candidates is numbered exactly 1 to n.
 - A standing candidate's withdrawal is accepted, and removes that candidate alone. Those below move
   up by one, and nobody else moves.
-- After the draw, nobody joins and nobody overtakes anyone. Certification is final and moves nobody.
+- A contest never goes back a stage or skips one. Filing ends only by being closed, and no lot is
+  drawn before then. A contest in which someone is standing can be closed, and then drawn.
+- Once filing has closed, nobody joins. After the draw, nobody overtakes anyone. Certification is
+  final and moves nobody.
 - A draw puts exactly the standing candidates in order of their tickets. It records the seed and the
   list that give that order, and no later change alters them. That a ticket is the SHA-256 described
   above is only tested, and checked by the database at each draw.
-- From the draw on, each change takes the next version number.
+- From the draw on, each change takes the next version number, and before it none does.
 
 Of saving and publishing (src/ballots.stet, versions.stet, draws.stet):
 - Whatever the route, the ballot that's handed over to be saved is the one that was loaded, after
@@ -105,10 +108,10 @@ each part of a ballot is kept in its own column.
 Of who may do what, whatever the route (src/main.stet, access.stet):
 - A candidate is filed or withdrawn only after the same transaction has read an appointment of the
   request's own caller for that candidate. A proof can't see what a query does, so that the row names
-  just those two is checked on every call.
-- Only a request from staff draws or certifies.
-- Papers and lists of candidates are asked for as the request's own caller, in that caller's role.
-  The SQL that narrows them to that caller is only tested.
+  just those two is checked on every call. That it hasn't ended is tested, and checked by the database.
+- Only a request from staff closes filing, draws or certifies.
+- Papers, lists of candidates and records of appointments are asked for as the request's own caller,
+  in that caller's role. The SQL that narrows them to that caller is only tested.
 
 These trust the server library to say who the caller is, and which roles count as staff is only
 tested. The compiler also checks that the routes which list contests, replay draws and publish
@@ -123,23 +126,30 @@ These hold for SQL sent by hand too, unless it turns the rules off (src/database
   it, either certified or with just its withdrawn candidate taken out.
 - A published version is never changed or deleted, and nor is a candidate's or a contest's name.
 - A contest never goes back a stage and is never deleted, and a draw's seed and list never change.
-- A filing or a withdrawal is in the name of an agent who is appointed for that candidate. A filing
-  is only added before the draw, is never deleted, and only changes by being withdrawn.
+- No lot is drawn while filing is open. A closing is dated, and its date never changes.
+- A filing or a withdrawal is in the name of one of that candidate's present agents. A filing is only
+  added while filing is open, is never deleted, and only changes by being withdrawn.
+- An appointment says who made it and when. It's never deleted, and only changes by being ended, once,
+  which says who ended it and when.
 
-A list, a version or a filing is checked as it's written, so one that was saved before its rule was
-added hasn't been.
+A list, a version, a filing or an appointment is checked as it's written, so one that was saved
+before its rule was added hasn't been.
 
 ### Only tested
-- **That papers and agents are private.** src/access.tests runs the server twice with one secret
-  different, and compares the replies that another agent and the public get from every route. The
-  secrets are a candidate's papers, whether they have an agent, which agent acted, and a candidate
-  who hasn't filed. It doesn't compare how long a reply takes.
+- **That papers, agents and records of appointments are private.** src/access.tests runs the server
+  twice with one secret different, and compares the replies that another agent and the public get
+  from every route. The secrets are a candidate's papers, whether they have an agent, a new
+  appointment, which agent acted, and a candidate who hasn't filed. It doesn't compare how long a
+  reply takes.
+- That the record names the member of staff who really sent each appointment and dismissal, and that
+  its dates and a contest's are in order.
 - Signing in, what else only staff may do, that a request acts on the contest and the candidate that
-  it names, what the other replies and the downloads hold, which names are accepted, that a
-  contest's dates are in order, and that the lot is even.
+  it names, what the other replies and the downloads hold, which names and papers are accepted, each
+  agent's limit of filings, and that the lot is even.
 
 The tests include models of the ballot and of the whole server, races, retries after crashes,
-generated requests to every route, and good and bad SQL for the database's rules.
+generated requests to every route, good and bad SQL for the database's rules, and the upgrade of an
+older database.
 test/full_ballot.py runs a contest of 1,000 through two real servers, and replays its draw
 independently. test/floods.py checks that one caller's flood of writes doesn't hold off anyone else's
 change, or the caller's own dismissal.
