@@ -17,22 +17,43 @@ None.
    record of appointments.
 8. Every appointment and dismissal stays on record, with who made it and when. An entry is never
    deleted, and changes only by being ended, once.
+9. An election moves as one. Its contests are always at its stage, and each of its versions shows the
+   orders that they all had at one moment.
+10. A published version of an election never changes, and no withdrawal after the draw is missing from
+    its versions.
+
+Rules 1 to 8 hold in an election too.
 
 ## Other rules that a user would notice
 ### Contests
 - The stages are filing, closed, drawn and certified, and never go back. Staff close filing in a step
   of its own, which publishes no version.
-- A contest that nobody is standing in can't be closed or drawn. So if everyone withdraws from a
-  closed contest, it stays closed for good.
+- Outside an election, a contest that nobody is standing in can't be closed or drawn. So if everyone
+  withdraws from such a contest once it's closed, it stays closed for good.
 - Until a closed contest is drawn, nobody has a position, and its replay, certification and downloads
   answer as they do during filing.
 - A contest's page has `closed_at` from its closing on. One that was drawn before closing was a step
   of its own has none.
 - Staff type in the seed. A contest is drawn only once, so a mistyped seed can't be put right, except
-  by starting a new contest.
+  by starting a new contest, or a new election.
 - The draw is version 1. Certification and each later withdrawal add one, and a revision of a
   certified order counts as certified with no further step.
 - Who has filed is public at once. Versions, replays and downloads need no sign-in either.
+
+### Elections
+- A contest is put in an election as it's added, or never. It can't be moved or taken out, so one
+  that's added by mistake is still printed.
+- An election takes up to 500 contests, until it closes. A new contest is refused first for an unknown
+  election, then a closed one, then a full one, and last for its name.
+- Staff close, draw and certify all of an election's contests or none, and never one by itself. The
+  contests share its `closed_at` and its seed.
+- An election with no contests can't be closed. A contest that nobody is standing in holds nothing up,
+  even if they're all like that, and is drawn with an empty order.
+- An election's draw is its version 1. Certification adds one, and so does each withdrawal from any
+  of its contests after the draw. A revision of a certified election counts as certified.
+- Each contest keeps its own versions, and the reply to a withdrawal has the contest's number.
+- An election's contests are always shown in the order that they were added.
+- A contest with an empty order has one row in the election's file, and none in its own.
 
 ### Filing and withdrawing
 - A candidate may withdraw at any stage. The last may too, which after the draw publishes an empty
@@ -59,9 +80,9 @@ None.
 
 ### Names, dates and limits
 - Every change is dated when it takes effect, and not when it was sent.
-- Two candidates may share a name, but two contests may not, even in different elections. Case,
-  spacing and invisible characters don't make a name different.
-- Nobody can delete a contest, a candidate or a filing, or rename a contest or a candidate, even by SQL.
+- Two candidates may share a name. Two elections may not, nor two contests of one election, nor two
+  contests that have no election. Case, spacing and invisible characters don't make a name different.
+- Nobody can delete an election, a contest, a candidate or a filing, or rename any of them, even by SQL.
 - A contest holds up to 1,000 candidates, and papers are up to 20,000 bytes of text, with no NUL.
 - A name is up to 200 printable characters, and a seed up to 200 printable ASCII ones, with no space
   at either end. A name has to have something that can be seen.
