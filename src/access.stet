@@ -151,13 +151,27 @@ pub type Contests {}
 // A statement may only add a contest, or date its closing. Its ballot is changed by ballots.stet.
 Contests is tables.Shared {
   name = "contest"
-  fixed = ["name", "stage", "standing", "version", "seed", "drawn_from"]
+  fixed = ["name", "election_id", "stage", "standing", "version", "seed", "drawn_from"]
 }
 
 pub fn contests() -> sql.Rows<Contests> { Contests.rows().read_only() }
 
 pub fn contests_for_staff(_: Staff<Text>) -> sql.Writable<Contests, sql.Everyone> {
   Contests.rows()
+}
+
+// ## Elections
+pub type Elections {}
+
+Elections is tables.Shared {
+  name = "election"
+  fixed = ["name"]
+}
+
+pub fn elections() -> sql.Rows<Elections> { Elections.rows().read_only() }
+
+pub fn elections_for_staff(_: Staff<Text>) -> sql.Writable<Elections, sql.Everyone> {
+  Elections.rows()
 }
 
 // ## Published versions

@@ -161,10 +161,7 @@ fn Ballot.file(edit self, candidate: Int) {
     self == Ballot { ..old self, standing: old @standing + [candidate] }
   }
 
-  if @stage != :filing {
-    fail error.conflict("Filing has closed.", code: "filing_closed")
-  }
-
+  if @stage != :filing { fail filing_closed() }
   if @standing.has(candidate) {
     fail error.conflict("That candidate has already filed.", code: "already_filed")
   }
@@ -174,6 +171,10 @@ fn Ballot.file(edit self, candidate: Int) {
   }
 
   @standing.push(candidate)
+}
+
+pub fn filing_closed() -> error.Error {
+  error.conflict("Filing has closed.", code: "filing_closed")
 }
 
 fn Ballot.withdraw(edit self, candidate: Int) {

@@ -356,5 +356,42 @@ pub Migrations is db.Schema {
         """,
     ),
     db_rules.drop("withdrawal_is_by_an_agent"),
+    db.step(
+      "create_election",
+      """
+        create table election (
+          id bigserial primary key,
+          name text not null unique,
+          stage text not null default 'filing' check (stage in ('filing', 'closed', 'drawn', 'certified')),
+          version bigint not null default 0,
+          closed_at timestamptz,
+          seed text,
+          constraint election_fits_its_stage check (
+            (closed_at is null) = (stage = 'filing')
+            and (seed is null) = (stage in ('filing', 'closed'))
+            and (version = 0) = (stage in ('filing', 'closed'))))
+        """,
+    ),
+    // An older build would take an election's contest for one that stands alone.
+    db.step(
+      "add_election_id",
+      """
+        alter table contest add election_id bigint references election, drop constraint contest_name_key;
+        create unique index contest_name_key on contest (name) where election_id is null;
+        create unique index contest_name_in_election on contest (election_id, name)
+          where election_id is not null
+        """,
+    ).block_rollback(),
+    db_rules.on_update(
+      "election_keeps_name",
+      "election",
+      "new.id = old.id and new.name = old.name",
+    ),
+    db_rules.on_delete("election_is_never_deleted", "election", "false"),
+    db_rules.on_update(
+      "contest_keeps_its_election",
+      "contest",
+      "new.election_id is not distinct from old.election_id",
+    ),
   ]
 }

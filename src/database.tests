@@ -555,3 +555,21 @@ test "appointments that were already in force are listed first, undated, and can
     expect staff.client.get("/candidates/2/agents").int_at("items.size") == 1
   })
 }
+
+// ## Elections
+test "an election keeps its name and its contests" {
+  with_server(() => {
+    staff = office.general_election().staff
+    (primary, judge) = (office.add_election(staff, "Primary"), office.add_contest(staff, "Judge"))
+    expect refused_by("update election set name = 'Other' where id = 1") == "election_keeps_name"
+    expect refused_by("delete from election where id = {primary}") == "election_is_never_deleted"
+    for (contest, election) in [(1, none), (1, some(primary)), (judge, some(1))] {
+      expect refused_by("update contest set election_id = {election} where id = {contest}")
+        == "contest_keeps_its_election"
+    }
+
+    expect refused_by("insert into contest (name) values ('Judge')") is not none
+    expect refused_by("insert into contest (name, election_id) values ('Mayor', 1)") is not none
+    expect refused_by("insert into contest (name) values ('Mayor')") is none
+  })
+}

@@ -65,6 +65,7 @@ data Filing is Json, Row {
   id: Int,
   contest_id: Int,
   contest: Text,
+  election_id: Int?,
   candidate_id: Int,
   candidate: Text,
   filed_at: Moment,
@@ -89,7 +90,7 @@ fn list_filings(
   paging: owned.Wanted<100>,
 ) -> Page<FilingView> {
   var rows: sql.Rows<WithBallot> = """
-    select filing.id, filing.contest_id, contest.name as contest,
+    select filing.id, filing.contest_id, contest.name as contest, contest.election_id,
       filing.candidate_id, candidate.name as candidate, filing.filed_at, filing.withdrawn_at,
       contest.stage, contest.standing, contest.version, contest.seed, contest.drawn_from
     from {access.visible_filings(user)}

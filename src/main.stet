@@ -21,6 +21,7 @@ import ./candidates
 import ./contests
 import ./database
 import ./draws
+import ./elections
 import ./filings
 import ./versions
 
@@ -65,6 +66,7 @@ claim before access.visible_appointments(user) inside http.run_route { is_caller
 fn add_routes(edit router: http.Router<Text>) {
   accounts.add_routes(edit router)
   candidates.add_routes(edit router)
+  elections.add_routes(edit router)
   contests.add_routes(edit router)
   filings.add_routes(edit router)
   draws.add_routes(edit router)

@@ -44,6 +44,9 @@ fn set_up_agent(name: Str) -> Customer {
     }
   }
 
+  election = office.add_election(staff, "General {ada}")
+  _ = office.file(agent, office.add_to(staff, election, "Mayor").int_at("id"), ada)
+
   Customer {
     people: [agent.client],
     staff: [staff.client],
@@ -51,6 +54,7 @@ fn set_up_agent(name: Str) -> Customer {
       "PUT /accounts/:id/role",
       "POST /candidates",
       "/candidates/:id/agents/*",
+      "POST /elections",
       "POST /contests",
       "POST /contests/:id/closing",
       "POST /contests/:id/draw",
@@ -62,7 +66,9 @@ fn set_up_agent(name: Str) -> Customer {
 test "each route keeps agents apart" {
   set_time_limit(5m)
   access_test.run(with_server, set_up_agent, [
-    // Contests are public, and any agent may file in one for their own candidate.
+    // Elections and contests are public, and any agent may file in a contest for their own
+    // candidate.
+    :shared("GET /elections/*"),
     :shared("GET /contests/*"),
     :shared_input("POST /contests/:id/filings", "id"),
     :shared_input("POST /contests/:id/withdrawals", "id"),
@@ -76,6 +82,7 @@ test "no sequence of requests breaks a rule or gets a 500" (seed: request_search
 
 // ## Text that's stored
 table TextInput  | field: Str {
+  election_name  | "name"
   contest_name   | "name"
   candidate_name | "name"
   papers         | "papers"
@@ -84,6 +91,7 @@ table TextInput  | field: Str {
 
 // Sends `text` in a request that's otherwise good.
 fn TextInput.send(self, staff: Person, text: Str) -> Reply {
+  if self is :election_name { return staff.client.post("/elections", office.named(text)) }
   if self is :contest_name { return staff.client.post("/contests", office.named(text)) }
   if self is :candidate_name { return staff.client.post("/candidates", office.named(text)) }
 

@@ -1,4 +1,4 @@
-// The name of a contest or a candidate, as it's printed on the ballot.
+// The name of an election, a contest or a candidate, as it's printed on the ballot.
 import unicode
 
 pub type Name = Text
@@ -26,6 +26,11 @@ fn visible(text: Str) -> Text {
 // Two names have the same key if they differ only in case, spacing, invisible characters or how
 // their accents are encoded.
 pub fn key(name: Str) -> Text { unicode.name_key(unicode.words(visible(name)).join(" ")) }
+
+pub fn is_among(name: Str, taken: [Text]) -> Bool {
+  wanted = key(name)
+  taken.any(other => key(other) == wanted)
+}
 
 expect is_name("José O'Neill-Nguyễn, Jr.")
 expect not is_name(each("", " ", "Ada ", "Ada\nLovelace", "Ada\u{202e}", "x".repeat(201)))

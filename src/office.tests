@@ -165,3 +165,31 @@ pub fn keep_busy(contest: Int, span: Duration) {
 
   set_peer("sql", :ok)
 }
+
+// ## Elections
+pub fn add_election(staff: Person, name: Str) -> Int {
+  staff.client.post("/elections", named(name)).int_at("id")
+}
+
+// Adds a contest to an election.
+pub fn add_to(staff: Person, election: Int, name: Str) -> Reply {
+  body = json.object().put("name", name).put("election_id", election).finish()
+  staff.client.post("/contests", body)
+}
+
+// Election 1 has Mayor, Sheriff and Coroner as contests 1 to 3. The clerk is staff, and Ann
+// represents Ada, Ben, Cy, Di, Ed and Flo, who are candidates 1 to 6. She has filed the first three
+// for Mayor, and Ed and then Di for Sheriff.
+pub fn general_election() -> Race {
+  (admin, clerk, ann) = (log_in("admin"), sign_up("clerk"), sign_up("ann"))
+  expect set_role(admin, clerk, "staff").status() == 204
+  staff = log_in("clerk")
+  id = add_election(staff, "General 2027")
+  for name in ["Mayor", "Sheriff", "Coroner"] { expect add_to(staff, id, name).status() == 201 }
+  for name in ["Ada", "Ben", "Cy", "Di", "Ed", "Flo"] { _ = add_candidate(staff, name, ann) }
+  for (contest, candidate) in [(1, 1), (1, 2), (1, 3), (2, 5), (2, 4)] {
+    expect file(ann, contest, candidate).status() == 201
+  }
+
+  Race { id, staff, agent: ann }
+}

@@ -1,0 +1,91 @@
+import keys
+import tasks
+import server/scenarios { anonymous, set_peer }
+import ./office { named, refusal, with_server }
+import ./database
+
+with scenarios
+with Keys, keys.KeyChecks = office.fake_keys()
+
+test "only staff add an election, and each has its own name" {
+  with_server(() => {
+    race = office.general_election()
+    expect race.agent.client.post("/elections", named("Primary 2028")).status() == 403
+    expect refusal(race.staff.client.post("/elections", named("general  2027"))) == "name_taken"
+    expect race.staff.client.post("/elections", named(" Primary 2028")).status() == 400
+
+    added = race.staff.client.post("/elections", named("Primary 2028"))
+    expect added.status() == 201 and added.body == `{"id":2}`
+    first = anonymous().get("/elections?limit=1")
+    expect first.json_at("items") == `[{"id":1,"name":"General 2027","stage":"filing","version":0}]`
+    expect anonymous().get("/elections?after={first.text_at("next")}").json_at("items")
+      == `[{"id":2,"name":"Primary 2028","stage":"filing","version":0}]`
+  })
+}
+
+test "a contest's name need only be its own in its election, or among those that have none" {
+  with_server(() => {
+    staff = office.general_election().staff
+    primary = office.add_election(staff, "Primary 2028")
+    expect office.add_to(staff, primary, "Mayor").status() == 201
+    expect refusal(office.add_to(staff, 1, "MAYOR")) == "name_taken"
+    expect office.add_to(staff, 99, "MAYOR").status() == 404
+    expect staff.client.post("/contests", named("Mayor")).status() == 201
+    expect refusal(staff.client.post("/contests", named("Mayor"))) == "name_taken"
+
+    _ = office.add_contest(staff, "Judge")
+    expect office.add_to(staff, 1, "Judge").status() == 201
+  })
+}
+
+test "of names that read the same and arrive together, just one is accepted" {
+  with_server(() => {
+    (staff, is_contest) = (office.general_election().staff, each(false, true))
+    spellings = ["Cañon 1", "Can\u{303}on 1", "CAÑON 1", "Cañon  1"]
+    set_peer("sql", :slow(10ms))
+    statuses = tasks.map_index(spellings.size, i => {
+      if is_contest { return office.add_to(staff, 1, spellings[i]).status() }
+      staff.client.post("/elections", named(spellings[i])).status()
+    })
+
+    expect statuses.sorted() == [201, 409, 409, 409]
+  })
+}
+
+test "an election lists its own contests, and they and their filings show its id" {
+  with_server(() => {
+    race = office.general_election()
+    _ = office.file(race.agent, office.add_contest(race.staff, "Judge"), 6)
+    expect anonymous().get("/elections/1").body
+      == `{"id":1,"name":"General 2027","stage":"filing","version":0,"contests":[`
+        + `{"id":1,"name":"Mayor","stage":"filing","version":0},`
+        + `{"id":2,"name":"Sheriff","stage":"filing","version":0},`
+        + `{"id":3,"name":"Coroner","stage":"filing","version":0}]}`
+    expect anonymous().get("/elections/2").status() == 404
+
+    expect anonymous().get("/contests/3").int_at("election_id") == 1
+    expect not anonymous().get("/contests/4").contains("election_id")
+    contests = anonymous().get("/contests")
+    expect contests.int_at("items.2.election_id") == 1
+    expect contests.json_at("items.3") == `{"id":4,"name":"Judge","stage":"filing","version":0}`
+    filings = race.agent.client.get("/filings")
+    expect filings.int_at("items.4.election_id") == 1
+    expect not filings.json_at("items.5").contains("election_id")
+  })
+}
+
+test "an election takes 500 contests and no more, even if the last ones arrive together" {
+  nearly_full: [Sql] = [
+    "insert into election (name) values ('General 2027')",
+    "insert into contest (name, election_id) select 'Ward ' || n, 1 from generate_series(1, 499) n",
+  ]
+  office.with_old_database(database.Migrations.steps.size, nearly_full, () => {
+    staff = office.log_in("admin")
+    set_peer("sql", :slow(10ms))
+    replies = tasks.map_index(3, i => office.add_to(staff, 1, "Judge {i}"))
+    expect replies.filter(reply => reply.status() != 201).map(reply => refusal(reply))
+      == ["election_full", "election_full"]
+    expect anonymous().get("/elections/1").int_at("contests.size") == 500
+    expect office.add_to(staff, office.add_election(staff, "Primary 2028"), "Judge").status() == 201
+  })
+}
