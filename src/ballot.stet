@@ -14,7 +14,16 @@ pub Stage is Json, Row
 // Until the draw there's no order, and so there are no positions or versions.
 pub fn Stage.has_order(self) -> Bool { self is :drawn | :certified }
 
+// A step that's out of turn is refused in the same way for a contest and for a whole election.
+pub fn Stage.check_close(self) {
+  if self != :filing {
+    fail error.conflict("Filing has already closed.", code: "already_closed")
+  }
+}
+
 pub data Ballot {
+  // It's none if the contest stands alone.
+  election_id: Int? = none,
   stage: Stage = :filing,
 
   // The ids of the candidates who are standing. Until the draw they're in the order of filing, and
@@ -61,6 +70,8 @@ spec fn Ballot.is_above(self, upper: Int, lower: Int) -> Bool {
   @position(upper) is some(first) and @position(lower) is some(second) and first < second
 }
 
+spec fn Ballot.is_printed(self) -> Bool { @standing.size > 0 or @election_id is not none }
+
 fn has_no_repeat(ids: [Int]) -> Bool {
   every i in 0..ids.size {
     every j in 0..i { ids[i] != ids[j] }
@@ -78,16 +89,18 @@ pub fn Ballot.apply(edit self, action: Action) {
   claim if (old self).is_valid() { @is_valid() }
   claim if fails { self == old self }
 
-  // Whoever is standing may always withdraw, and a contest that has a candidate can be closed, and
-  // then drawn.
+  // Whoever is standing may always withdraw. A contest that has a candidate can be closed, and then
+  // drawn, and so can any contest of an election.
   claim if action is :withdraw(id) { succeeds == (old @standing).has(id) }
-  claim if action is :close and old @stage == :filing and old @standing.size > 0 {
+  claim if action is :close and old @stage == :filing and (old self).is_printed() {
     succeeds and @stage == :closed
   }
 
-  claim if action is :draw(_) and old @stage == :closed and old @standing.size > 0 {
+  claim if action is :draw(_) and old @stage == :closed and (old self).is_printed() {
     succeeds and @stage == :drawn
   }
+
+  claim @election_id == old @election_id
 
   // A contest never goes back a stage or skips one. Filing ends only by being closed, and no lot is
   // drawn before then.
@@ -201,20 +214,22 @@ fn Ballot.withdraw(edit self, candidate: Int) {
 
 // This is a step of its own so that nobody can watch the dice, and then choose whether to file.
 fn Ballot.close(edit self) {
-  claim succeeds == (old @stage == :filing and not (old @standing).is_empty())
+  claim succeeds == (old @stage == :filing and (old self).is_printed())
 
-  if @stage != :filing {
-    fail error.conflict("Filing has already closed.", code: "already_closed")
-  }
-
-  if @standing.is_empty() { fail no_candidates() }
+  @stage.check_close()
+  @check_not_empty()
   @stage = :closed
 }
 
-fn no_candidates() -> error.Error { error.conflict("Nobody is standing.", code: "no_candidates") }
+// An election's contest is printed even if nobody is standing, so it mustn't hold up the others.
+fn Ballot.check_not_empty(self) {
+  if @standing.is_empty() and @election_id is none {
+    fail error.conflict("Nobody is standing.", code: "no_candidates")
+  }
+}
 
 fn Ballot.draw(edit self, seed: Seed) {
-  claim succeeds == (old @stage == :closed and not (old @standing).is_empty())
+  claim succeeds == (old @stage == :closed and (old self).is_printed())
 
   if @stage is :filing {
     fail error.conflict("Filing is still open.", code: "filing_open")
@@ -224,7 +239,7 @@ fn Ballot.draw(edit self, seed: Seed) {
     fail error.conflict("The lot has already been drawn.", code: "already_drawn")
   }
 
-  if @standing.is_empty() { fail no_candidates() }
+  @check_not_empty()
 
   @seed = seed
   @drawn_from = @standing

@@ -1,5 +1,7 @@
 // Saves changes to a contest's ballot. Each takes the contest's lock and keeps it until the commit,
-// so a contest's changes take turns, on however many copies of the server.
+// so a contest's changes take turns, on however many copies of the server. A change that needs an
+// election's lock too takes that one first.
+import error
 import json { Json }
 import sql
 import server/db { Tx }
@@ -7,9 +9,11 @@ import server/db_group
 import server/http { Staff }
 import ./access { Mandate }
 import ./ballot { Action, Ballot, Stage }
+import ./election { Election, Step }
+import ./elections
 import ./lot { Seed }
 
-// Where a change has left the contest.
+// Where a change has left the contest, or the election.
 pub data Outcome { stage: Stage, version: Int }
 pub Outcome is Json
 
@@ -22,7 +26,7 @@ pub fn withdraw(edit tx: Tx, mandate: Mandate, contest_id: Int) -> Outcome {
 }
 
 pub fn close(edit tx: Tx, staff: Staff<Text>, contest_id: Int) -> Outcome {
-  outcome = change(edit tx, contest_id, :close, staff.id)
+  outcome = change_alone(edit tx, staff, contest_id, :close)
 
   // It's dated under the contest's lock, so no filing has a later date.
   tx.must_change("""
@@ -33,11 +37,30 @@ pub fn close(edit tx: Tx, staff: Staff<Text>, contest_id: Int) -> Outcome {
 }
 
 pub fn draw(edit tx: Tx, staff: Staff<Text>, contest_id: Int, seed: Seed) -> Outcome {
-  change(edit tx, contest_id, :draw(seed), staff.id)
+  change_alone(edit tx, staff, contest_id, :draw(seed))
 }
 
 pub fn certify(edit tx: Tx, staff: Staff<Text>, contest_id: Int, version: Int) -> Outcome {
-  change(edit tx, contest_id, :certify(version), staff.id)
+  change_alone(edit tx, staff, contest_id, :certify(version))
+}
+
+fn change_alone(edit tx: Tx, staff: Staff<Text>, contest_id: Int, action: Action) -> Outcome {
+  claim before change(_, changed, applied, _) {
+    changed == contest_id and applied == action and last election_of(_, contest_id) returned none
+  }
+
+  if election_of(edit tx, contest_id) is not none {
+    fail error.conflict("That contest moves with its election.", code: "in_election")
+  }
+
+  change(edit tx, contest_id, action, staff.id)
+}
+
+data Membership is sql.Row { id: Int, election_id: Int? }
+
+// This never changes, so it needs no lock. Fails with 404 if there's no such contest.
+fn election_of(edit tx: Tx, contest_id: Int) -> Int? {
+  error.found(tx.find<Membership>(access.contests(), contest_id)).election_id
 }
 
 // A list of candidates' ids in a jsonb column, since db_group can't save an array.
@@ -45,6 +68,7 @@ pub type Ids = json.AsText<List<Int>>
 
 // A ballot, as the columns of its contest's row.
 pub data Stored {
+  election_id: Int? = none,
   stage: Stage = :filing,
   standing: Ids = json.AsText([]),
   version: Int = 0,
@@ -56,6 +80,7 @@ pub Stored is sql.Row
 
 pub fn Stored.ballot(self) -> Ballot {
   Ballot {
+    election_id: @election_id,
     stage: @stage,
     standing: @standing.value,
     version: @version,
@@ -68,6 +93,7 @@ fn Stored.of(ballot: Ballot) -> Stored {
   claim result.ballot() == ballot
 
   Stored {
+    election_id: ballot.election_id,
     stage: ballot.stage,
     standing: json.AsText(ballot.standing),
     version: ballot.version,
@@ -185,4 +211,33 @@ fn publish(edit tx: Tx, version: Version) {
   claim Tx.insert<access.Versions, sql.Everyone, Version>(record: version) called
 
   tx.insert(access.versions_to_publish(), version)
+}
+
+// ## A whole election
+pub fn close_election(edit tx: Tx, staff: Staff<Text>, id: Int) -> Outcome {
+  outcome = change_all(edit tx, staff, id, :close)
+  tx.must_change("""
+    update {access.contests_for_staff(staff)}
+    set closed_at = (select election.closed_at from {access.elections()} where election.id = {id})
+    where election_id = {id}
+    """)
+  outcome
+}
+
+// Takes a step in an election and in each of its contests.
+fn change_all(edit tx: Tx, staff: Staff<Text>, id: Int, step: Step) -> Outcome {
+  rows = access.elections_for_staff(staff)
+  var next = error.found(tx.find_for_update<Election>(rows, id))
+  contests = elections.contests_of(edit tx, id)
+  next.apply(step, contests.size)
+  for contest in contests {
+    _ = change(edit tx, contest.id, step.for_contest(), staff.id)
+  }
+
+  // The closing is dated under every contest's lock, so no filing has a later date.
+  tx.must_change("""
+    update {rows} set stage = {next.stage}, closed_at = coalesce(closed_at, clock_timestamp())
+    where id = {id}
+    """)
+  Outcome { stage: next.stage, version: next.version }
 }

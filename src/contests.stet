@@ -69,13 +69,7 @@ fn list_contests(_: Anyone, paging: owned.Wanted<100>) -> Page<Summary> {
   db.page<Summary>(access.contests(), "id", paging.page())
 }
 
-pub data Contest {
-  id: Int,
-  name: Text,
-  election_id: Int?,
-  closed_at: Moment?,
-  stored: ballots.Stored,
-}
+pub data Contest { id: Int, name: Text, closed_at: Moment?, stored: ballots.Stored }
 
 pub Contest is Row
 
@@ -110,7 +104,7 @@ fn show_contest(_: Anyone, edit tx: Tx, id: Int) -> ContestView {
   ContestView {
     id,
     name: contest.name,
-    election_id: contest.election_id,
+    election_id: ballot.election_id,
     stage: ballot.stage,
     version: ballot.version,
     closed_at: contest.closed_at,

@@ -393,5 +393,30 @@ pub Migrations is db.Schema {
       "contest",
       "new.election_id is not distinct from old.election_id",
     ),
+    db_rules.always(
+      "contest_moves_with_its_election",
+      "contest",
+      """
+        election_id is null or exists (select 1 from election
+          where election.id = contest.election_id and election.stage = contest.stage
+            and election.closed_at is not distinct from contest.closed_at
+            and coalesce(election.seed, '') = contest.seed)
+        """,
+    ),
+    // With this, the rules about a contest's stage, date and seed cover its election's too.
+    db_rules.on_update(
+      "closed_election_has_a_contest",
+      "election",
+      "new.stage = 'filing' or exists (select 1 from contest where election_id = new.id)",
+    ),
+    db_rules.on_insert("election_begins_with_filing", "election", "new.stage = 'filing'"),
+    db_rules.on_insert(
+      "contest_joins_before_closing",
+      "contest",
+      """
+        new.election_id is null
+        or exists (select 1 from election where id = new.election_id and stage = 'filing')
+        """,
+    ),
   ]
 }

@@ -573,3 +573,35 @@ test "an election keeps its name and its contests" {
     expect refused_by("insert into contest (name) values ('Mayor')") is none
   })
 }
+
+test "the database closes an election only with all of its contests, at one moment" {
+  with_server(() => {
+    race = office.general_election()
+    (rule, now) = ("contest_moves_with_its_election", Clock.now())
+    election: sql.Statement = "update election set stage = 'closed', closed_at = {now} where id = 1"
+    contests: sql.Statement = "update contest set stage = 'closed', closed_at = {now}"
+    expect refused_by(election) == rule
+    expect refused_by(contests) == rule
+    expect all_refused_by([
+      election,
+      "update contest set stage = 'closed', closed_at = {now} where id < 3",
+    ]) == rule
+    expect all_refused_by([election, "update contest set stage = 'closed', closed_at = {now + 1s}"])
+      == rule
+    expect all_refused_by([election, contests]) is none
+
+    expect refused_by("update election set stage = 'filing', closed_at = null") == rule
+    expect refused_by("update election set closed_at = {now + 1s}") == rule
+    expect refused_by("""
+      insert into contest (name, election_id, stage, closed_at) values ('Judge', 1, 'closed', {now})
+      """)
+      == "contest_joins_before_closing"
+
+    empty = office.add_election(race.staff, "Primary")
+    expect refused_by("update election set stage = 'closed', closed_at = {now} where id = {empty}")
+      == "closed_election_has_a_contest"
+    expect refused_by(
+      "insert into election (name, stage, closed_at) values ('Run-off', 'closed', {now})"
+    ) == "election_begins_with_filing"
+  })
+}

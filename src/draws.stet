@@ -1,4 +1,5 @@
-// Staff close a contest's filing, draw its lot and certify its order. Anyone may replay the draw.
+// Staff close filing, draw the lot and certify the order, for one contest or a whole election.
+// Anyone may replay a contest's draw.
 import error
 import json { Json }
 import server/db { Tx }
@@ -15,6 +16,8 @@ pub fn add_routes(edit router: http.Router<Text>) {
   claim never uses tables.Shared.rows except [
     access.contests,
     access.contests_for_staff,
+    access.elections,
+    access.elections_for_staff,
     access.versions_to_publish,
   ]
 
@@ -22,10 +25,15 @@ pub fn add_routes(edit router: http.Router<Text>) {
   router.change("POST /contests/:id/draw", draw)
   router.query("GET /contests/:id/draw", replay)
   router.change("POST /contests/:id/certification", certify)
+  router.change("POST /elections/:id/closing", close_election)
 }
 
 fn close(staff: Staff<Text>, edit tx: Tx, id: Int) -> Created<Outcome> {
   Created(ballots.close(edit tx, staff, id))
+}
+
+fn close_election(staff: Staff<Text>, edit tx: Tx, id: Int) -> Created<Outcome> {
+  Created(ballots.close_election(edit tx, staff, id))
 }
 
 data NewDraw is Json { seed: Seed }

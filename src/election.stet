@@ -2,7 +2,7 @@
 // anything.
 import error
 import sql { Row }
-import ./ballot { Stage }
+import ./ballot { Action, Stage }
 
 pub const max_contests = 500
 
@@ -26,5 +26,35 @@ pub fn Election.check_room(self, contests: Size) {
   if @stage != :filing { fail ballot.filing_closed() }
   if contests >= max_contests {
     fail error.conflict("The election has no room for another contest.", code: "election_full")
+  }
+}
+
+// What staff do to a whole election.
+pub type Step = close
+
+pub fn Election.apply(edit self, step: Step, contests: Size) {
+  claim if fails { self == old self }
+  claim @id == old @id
+
+  // An election closes once, and only if it has a contest. That publishes no version.
+  claim if step is :close { succeeds == (old @stage == :filing and contests > 0) }
+  claim if succeeds and step is :close { self == Election { ..old self, stage: :closed } }
+
+  match step {
+    :close => {
+      @stage.check_close()
+      if contests == 0 {
+        fail error.conflict("The election has no contests.", code: "no_contests")
+      }
+
+      @stage = :closed
+    }
+  }
+}
+
+// Returns what the step does to each of the election's contests.
+pub fn Step.for_contest(self) -> Action {
+  match self {
+    :close => :close
   }
 }

@@ -1,12 +1,13 @@
 import keys
 import tasks
-import server/scenarios { anonymous, set_peer }
-import ./office { named, refusal, with_server }
+import server/scenarios { anonymous, set_peer, wait }
+import ./office { Person, named, refusal, with_server }
 import ./database
 
 with scenarios
 with Keys, keys.KeyChecks = office.fake_keys()
 
+// ## Setting up
 test "only staff add an election, and each has its own name" {
   with_server(() => {
     race = office.general_election()
@@ -87,5 +88,64 @@ test "an election takes 500 contests and no more, even if the last ones arrive t
       == ["election_full", "election_full"]
     expect anonymous().get("/elections/1").int_at("contests.size") == 500
     expect office.add_to(staff, office.add_election(staff, "Primary 2028"), "Judge").status() == 201
+  })
+}
+
+test "a contest that has no election is closed, drawn and certified by itself" {
+  with_server(() => {
+    race = office.general_election()
+    primary = office.add_election(race.staff, "Primary 2028")
+    _ = office.add_to(race.staff, primary, "Mayor")
+    alone = office.add_contest(race.staff, "Mayor")
+    expect office.file(race.agent, alone, 6).status() == 201
+    expect office.close(race.staff, alone).status() == 201
+    expect office.draw(race.staff, alone, "6 3 1 4 4 2").status() == 201
+    expect office.certify(race.staff, alone, 1).body == `{"stage":"certified","version":2}`
+    expect office.stages(1) == List.filled(4, "filing 0")
+    expect office.stages(primary) == List.filled(2, "filing 0")
+  })
+}
+
+// ## Closing
+fn expect_no_step_alone(staff: Person) {
+  for contest in [1, 3] {
+    expect refusal(office.close(staff, contest)) == "in_election"
+    expect refusal(office.draw(staff, contest)) == "in_election"
+    expect refusal(office.certify(staff, contest, 1)) == "in_election"
+  }
+}
+
+test "staff close all of an election's contests at once, and no others" {
+  with_server(() => {
+    race = office.general_election()
+    primary = office.add_election(race.staff, "Primary 2028")
+    expect refusal(office.close_election(race.staff, primary)) == "no_contests"
+    _ = office.add_to(race.staff, primary, "Mayor")
+    expect_no_step_alone(race.staff)
+    expect office.close_election(race.agent, 1).status() == 403
+    expect office.close_election(race.staff, 99).status() == 404
+
+    wait(1m)
+    sent_at = Clock.now()
+    closing = office.close_election(race.staff, 1)
+    expect closing.status() == 201 and closing.body == `{"stage":"closed","version":0}`
+    expect refusal(office.close_election(race.staff, 1)) == "already_closed"
+    expect office.stages(1) == List.filled(4, "closed 0")
+    expect office.stages(primary) == List.filled(2, "filing 0")
+    closed_at = office.date(anonymous().get("/elections/1"), "closed_at")
+    expect sent_at <= closed_at <= Clock.now()
+    for contest in 1..=3 {
+      expect office.date(anonymous().get("/contests/{contest}"), "closed_at") == closed_at
+    }
+
+    expect_no_step_alone(race.staff)
+    expect refusal(office.file(race.agent, 3, 6)) == "filing_closed"
+    for name in ["Judge", "Mayor"] {
+      expect refusal(office.add_to(race.staff, 1, name)) == "filing_closed"
+    }
+
+    withdrawal = office.withdraw(race.agent, 1, 2)
+    expect withdrawal.status() == 201 and withdrawal.body == `{"stage":"closed","version":0}`
+    expect office.stages(1) == List.filled(4, "closed 0")
   })
 }

@@ -65,7 +65,6 @@ data Filing is Json, Row {
   id: Int,
   contest_id: Int,
   contest: Text,
-  election_id: Int?,
   candidate_id: Int,
   candidate: Text,
   filed_at: Moment,
@@ -73,13 +72,24 @@ data Filing is Json, Row {
 }
 
 data WithBallot is Row { filing: Filing, stored: ballots.Stored }
-data FilingView is Json { filing: format.Flat<Filing>, stage: Stage, position: Int? }
+
+data FilingView is Json {
+  filing: format.Flat<Filing>,
+  election_id: Int?,
+  stage: Stage,
+  position: Int?,
+}
 
 fn WithBallot.view(self) -> FilingView {
   // A candidate who withdrew and filed again has a position only under their latest filing.
   is_withdrawn = @filing.withdrawn_at is not none
   position = if is_withdrawn { none } else { @stored.ballot().position(@filing.candidate_id) }
-  FilingView { filing: format.Flat(@filing), stage: @stored.stage, position }
+  FilingView {
+    filing: format.Flat(@filing),
+    election_id: @stored.election_id,
+    stage: @stored.stage,
+    position,
+  }
 }
 
 data Filter is http.Query { contest_id: Int? = none }
@@ -90,9 +100,10 @@ fn list_filings(
   paging: owned.Wanted<100>,
 ) -> Page<FilingView> {
   var rows: sql.Rows<WithBallot> = """
-    select filing.id, filing.contest_id, contest.name as contest, contest.election_id,
+    select filing.id, filing.contest_id, contest.name as contest,
       filing.candidate_id, candidate.name as candidate, filing.filed_at, filing.withdrawn_at,
-      contest.stage, contest.standing, contest.version, contest.seed, contest.drawn_from
+      contest.election_id, contest.stage, contest.standing, contest.version,
+      contest.seed, contest.drawn_from
     from {access.visible_filings(user)}
     join {access.contests()} on contest.id = filing.contest_id
     join {access.visible_candidates(user)} on candidate.id = filing.candidate_id

@@ -55,6 +55,7 @@ fn set_up_agent(name: Str) -> Customer {
       "POST /candidates",
       "/candidates/:id/agents/*",
       "POST /elections",
+      "POST /elections/:id/closing",
       "POST /contests",
       "POST /contests/:id/closing",
       "POST /contests/:id/draw",

@@ -193,3 +193,16 @@ pub fn general_election() -> Race {
 
   Race { id, staff, agent: ann }
 }
+
+pub fn close_election(staff: Person, election: Int) -> Reply {
+  staff.client.post("/elections/{election}/closing", "")
+}
+
+// Returns the stage and version of an election, and then of each of its contests.
+pub fn stages(election: Int) -> List<Text> {
+  page = anonymous().get("/elections/{election}")
+  ["{page.text_at("stage")} {page.int_at("version")}"]
+    + List.filled_by(page.int_at("contests.size"), i => {
+      "{page.text_at("contests.{i}.stage")} {page.int_at("contests.{i}.version")}"
+    })
+}
