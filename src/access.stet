@@ -174,6 +174,10 @@ pub fn elections_for_staff(_: Staff<Text>) -> sql.Writable<Elections, sql.Everyo
   Elections.rows()
 }
 
+// An agent's withdrawal changes an election's version. package.stet lets only ballots.stet call
+// this.
+pub fn elections_to_revise() -> sql.Writable<Elections, sql.Everyone> { Elections.rows() }
+
 // ## Published versions
 pub type Versions {}
 Versions is tables.Shared { name = "ballot_version" }
@@ -184,3 +188,15 @@ pub fn versions_of(contest_id: Int) -> sql.Rows<Versions> {
 
 // package.stet lets only ballots.stet call this.
 pub fn versions_to_publish() -> sql.Writable<Versions, sql.Everyone> { Versions.rows() }
+
+pub type ElectionVersions {}
+ElectionVersions is tables.Shared { name = "election_version" }
+
+pub fn versions_of_election(election_id: Int) -> sql.Rows<ElectionVersions> {
+  ElectionVersions.rows().read_only().where("election_id = {election_id}")
+}
+
+// package.stet lets only ballots.stet call this.
+pub fn election_versions_to_publish() -> sql.Writable<ElectionVersions, sql.Everyone> {
+  ElectionVersions.rows()
+}

@@ -21,6 +21,16 @@ pub fn Stage.check_close(self) {
   }
 }
 
+pub fn Stage.check_draw(self) {
+  if self is :filing {
+    fail error.conflict("Filing is still open.", code: "filing_open")
+  }
+
+  if @has_order() {
+    fail error.conflict("The lot has already been drawn.", code: "already_drawn")
+  }
+}
+
 pub data Ballot {
   // It's none if the contest stands alone.
   election_id: Int? = none,
@@ -231,14 +241,7 @@ fn Ballot.check_not_empty(self) {
 fn Ballot.draw(edit self, seed: Seed) {
   claim succeeds == (old @stage == :closed and (old self).is_printed())
 
-  if @stage is :filing {
-    fail error.conflict("Filing is still open.", code: "filing_open")
-  }
-
-  if @stage.has_order() {
-    fail error.conflict("The lot has already been drawn.", code: "already_drawn")
-  }
-
+  @stage.check_draw()
   @check_not_empty()
 
   @seed = seed

@@ -22,6 +22,10 @@ pub fn file(edit tx: Tx, mandate: Mandate, contest_id: Int) -> Outcome {
 }
 
 pub fn withdraw(edit tx: Tx, mandate: Mandate, contest_id: Int) -> Outcome {
+  if election_of(edit tx, contest_id) is some(election_id) {
+    return withdraw_in(edit tx, mandate, election_id, contest_id)
+  }
+
   change(edit tx, contest_id, :withdraw(mandate.candidate_id), mandate.agent_id)
 }
 
@@ -45,7 +49,7 @@ pub fn certify(edit tx: Tx, staff: Staff<Text>, contest_id: Int, version: Int) -
 }
 
 fn change_alone(edit tx: Tx, staff: Staff<Text>, contest_id: Int, action: Action) -> Outcome {
-  claim before change(_, changed, applied, _) {
+  claim before change(_, changed, applied, _, _) {
     changed == contest_id and applied == action and last election_of(_, contest_id) returned none
   }
 
@@ -126,7 +130,14 @@ fn Group.apply(edit self, action: Action) {
 }
 
 // Fails with 404 if there's no such contest, and with 409 if the ballot refuses the action.
-fn change(edit tx: Tx, contest_id: Int, action: Action, by: Str) -> Outcome {
+// `election_version` is the version of the contest's election that the change is part of.
+fn change(
+  edit tx: Tx,
+  contest_id: Int,
+  action: Action,
+  by: Str,
+  election_version: Int? = none,
+) -> Outcome {
   // It changes this contest, by this action alone.
   claim db_group.update.calls.size <= 1
   claim before db_group.key(values) { values.size == 1 and values[0] == "{contest_id}" }
@@ -144,6 +155,7 @@ fn change(edit tx: Tx, contest_id: Int, action: Action, by: Str) -> Outcome {
     last db_group.update<Group, ()> returned (_, saved)
       and version.contest_id == contest_id
       and version.version == saved.stored.version
+      and version.election_version == election_version
       and version.standing.value == saved.stored.standing.value
       and version.is_certified == (saved.stored.stage == :certified)
   }
@@ -168,7 +180,7 @@ fn change(edit tx: Tx, contest_id: Int, action: Action, by: Str) -> Outcome {
   })
 
   if saved.stored.stage.has_order() {
-    publish(edit tx, Version.of(contest_id, saved.stored, action, by))
+    publish(edit tx, Version.of(contest_id, saved.stored, action, by, election_version))
   }
 
   Outcome { stage: saved.stored.stage, version: saved.stored.version }
@@ -181,6 +193,7 @@ pub Event is Json, sql.Row
 data Version is sql.Row {
   contest_id: Int,
   version: Int,
+  election_version: Int?,
   event: Event,
   withdrawn_candidate_id: Int?,
   is_certified: Bool,
@@ -188,7 +201,13 @@ data Version is sql.Row {
   published_by: Text,
 }
 
-fn Version.of(contest_id: Int, stored: Stored, action: Action, by: Str) -> Version {
+fn Version.of(
+  contest_id: Int,
+  stored: Stored,
+  action: Action,
+  by: Str,
+  election_version: Int?,
+) -> Version {
   (event, withdrawn_candidate_id): (Event, Int?) = match action {
     :draw(_) => (:draw, none)
     :certify(_) => (:certification, none)
@@ -199,6 +218,7 @@ fn Version.of(contest_id: Int, stored: Stored, action: Action, by: Str) -> Versi
   Version {
     contest_id,
     version: stored.version,
+    election_version,
     event,
     withdrawn_candidate_id,
     is_certified: stored.stage == :certified,
@@ -224,20 +244,84 @@ pub fn close_election(edit tx: Tx, staff: Staff<Text>, id: Int) -> Outcome {
   outcome
 }
 
+pub fn draw_election(edit tx: Tx, staff: Staff<Text>, id: Int, seed: Seed) -> Outcome {
+  change_all(edit tx, staff, id, :draw(seed))
+}
+
+// Steps, withdrawals and new contests all take this lock. So while it's held, the election has the
+// same contests, and none of them gets another version.
+fn lock_election(edit tx: Tx, id: Int) -> Election {
+  error.found(tx.find_for_update<Election>(access.elections_to_revise(), id))
+}
+
 // Takes a step in an election and in each of its contests.
 fn change_all(edit tx: Tx, staff: Staff<Text>, id: Int, step: Step) -> Outcome {
-  rows = access.elections_for_staff(staff)
-  var next = error.found(tx.find_for_update<Election>(rows, id))
+  var next = lock_election(edit tx, id)
   contests = elections.contests_of(edit tx, id)
   next.apply(step, contests.size)
   for contest in contests {
-    _ = change(edit tx, contest.id, step.for_contest(), staff.id)
+    _ = change(edit tx, contest.id, step.for_contest(), staff.id, next.version)
   }
 
   // The closing is dated under every contest's lock, so no filing has a later date.
   tx.must_change("""
-    update {rows} set stage = {next.stage}, closed_at = coalesce(closed_at, clock_timestamp())
+    update {access.elections_for_staff(staff)}
+    set stage = {next.stage}, version = {next.version}, seed = {next.seed},
+      closed_at = coalesce(closed_at, clock_timestamp())
     where id = {id}
     """)
+  match step {
+    :close => {}
+    :draw(_) => publish_election(edit tx, ElectionVersion.of(next, :draw, staff.id))
+  }
+
   Outcome { stage: next.stage, version: next.version }
+}
+
+// Returns where it has left the contest. It takes the election's lock even before the draw, since
+// that may be under way.
+fn withdraw_in(edit tx: Tx, mandate: Mandate, election_id: Int, contest_id: Int) -> Outcome {
+  var next = lock_election(edit tx, election_id)
+  next.count_withdrawal()
+  leaver = mandate.candidate_id
+  outcome = change(edit tx, contest_id, :withdraw(leaver), mandate.agent_id, next.version)
+  if next.stage.has_order() {
+    tx.must_change("""
+      update {access.elections_to_revise()} set version = {next.version} where id = {election_id}
+      """)
+    version = ElectionVersion.of(next, :withdrawal, mandate.agent_id)
+    publish_election(edit tx, ElectionVersion {
+      ..version,
+      contest_id,
+      withdrawn_candidate_id: leaver,
+    })
+  }
+
+  outcome
+}
+
+data ElectionVersion is sql.Row {
+  election_id: Int,
+  version: Int,
+  event: Event,
+  contest_id: Int? = none,
+  withdrawn_candidate_id: Int? = none,
+  is_certified: Bool,
+  published_by: Text,
+}
+
+fn ElectionVersion.of(saved: Election, event: Event, by: Str) -> ElectionVersion {
+  ElectionVersion {
+    election_id: saved.id,
+    version: saved.version,
+    event,
+    is_certified: saved.stage == :certified,
+    published_by: by,
+  }
+}
+
+fn publish_election(edit tx: Tx, version: ElectionVersion) {
+  claim Tx.insert<access.ElectionVersions, sql.Everyone, ElectionVersion>(record: version) called
+
+  tx.insert(access.election_versions_to_publish(), version)
 }

@@ -418,5 +418,81 @@ pub Migrations is db.Schema {
         or exists (select 1 from election where id = new.election_id and stage = 'filing')
         """,
     ),
+    // A contest's version says which of its election's versions first had it. So an election's
+    // version has no copy of the orders, and can't disagree with them.
+    db.step(
+      "create_election_version",
+      """
+        create table election_version (
+          election_id bigint not null references election,
+          version bigint not null check (version >= 1),
+          event text not null check (event in ('draw', 'certification', 'withdrawal')),
+          contest_id bigint references contest,
+          withdrawn_candidate_id bigint references candidate,
+          is_certified boolean not null,
+          published_by text not null references st_member,
+          published_at timestamptz not null default clock_timestamp(),
+          primary key (election_id, version),
+          constraint withdrawal_names_its_contest check ((contest_id is not null) = (event = 'withdrawal')));
+        alter table ballot_version add election_version bigint;
+        create unique index version_by_election on ballot_version (contest_id, election_version)
+          where election_version is not null
+        """,
+    ),
+    db_rules.on_update("election_version_never_changes", "election_version", "false"),
+    db_rules.on_delete("election_version_is_never_deleted", "election_version", "false"),
+    db_rules.on_update(
+      "election_publishes_each_version",
+      "election",
+      """
+        new.version = old.version or (new.version = old.version + 1
+          and exists (select 1 from election_version where election_id = new.id and version = new.version))
+        """,
+    ),
+    // An election's version is complete as it's added. With the index above, that leaves no room in
+    // it for a contest's later version.
+    db_rules.on_insert(
+      "election_version_is_complete",
+      "election_version",
+      """
+        exists (select 1 from election
+          where election.id = new.election_id and election.version = new.version
+            and new.is_certified = (election.stage = 'certified'))
+        and (select bool_and(exists (select 1 from ballot_version
+            where ballot_version.contest_id = contest.id and ballot_version.election_version = new.version))
+          from contest
+          where contest.election_id = new.election_id and (new.contest_id is null or contest.id = new.contest_id))
+        """,
+    ),
+    db_rules.on_insert(
+      "version_is_published_by_its_election",
+      "ballot_version",
+      """
+        exists (select 1 from contest where contest.id = new.contest_id and case
+          when contest.election_id is null then new.election_version is null
+          else exists (select 1 from election_version whole
+            where whole.election_id = contest.election_id and whole.version = new.election_version
+              and whole.event = new.event and coalesce(whole.contest_id, contest.id) = contest.id
+              and whole.withdrawn_candidate_id is not distinct from new.withdrawn_candidate_id)
+          end)
+        """,
+    ),
+    // This replaces a rule that refused an empty draw even in an election.
+    db_rules.on_insert(
+      "first_version_replays_the_lot",
+      "ballot_version",
+      """
+        new.version > 1 or (
+          new.event = 'draw' and new.withdrawn_candidate_id is null and not new.is_certified
+          and new.standing = (
+            select coalesce(
+              (select jsonb_agg(entrant::bigint
+                  order by sha256(convert_to(contest.seed || ':' || entrant, 'UTF8')))
+                from jsonb_array_elements_text(contest.drawn_from) entrant),
+              case when contest.election_id is not null then '[]'::jsonb end)
+            from contest where contest.id = new.contest_id))
+        """,
+    ),
+    db_rules.drop("first_version_replays_the_draw"),
   ]
 }

@@ -162,10 +162,10 @@ test "the database accepts only the order that a draw's seed and list give" {
       publishing("certification", drawn, "drawn"),
       publishing("draw", drawn, "drawn", withdrawn: 1),
     ] {
-      expect all_refused_by(recording_draw() + wrong) == "first_version_replays_the_draw"
+      expect all_refused_by(recording_draw() + wrong) == "first_version_replays_the_lot"
     }
 
-    expect all_refused_by(publishing("draw", drawn, "drawn")) == "first_version_replays_the_draw"
+    expect all_refused_by(publishing("draw", drawn, "drawn")) == "first_version_replays_the_lot"
     expect all_refused_by(recording_draw() + publishing("draw", drawn, "closed"))
       == "version_is_the_drawn_order"
 

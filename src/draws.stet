@@ -18,7 +18,9 @@ pub fn add_routes(edit router: http.Router<Text>) {
     access.contests_for_staff,
     access.elections,
     access.elections_for_staff,
+    access.elections_to_revise,
     access.versions_to_publish,
+    access.election_versions_to_publish,
   ]
 
   router.change("POST /contests/:id/closing", close)
@@ -26,6 +28,7 @@ pub fn add_routes(edit router: http.Router<Text>) {
   router.query("GET /contests/:id/draw", replay)
   router.change("POST /contests/:id/certification", certify)
   router.change("POST /elections/:id/closing", close_election)
+  router.change("POST /elections/:id/draw", draw_election)
 }
 
 fn close(staff: Staff<Text>, edit tx: Tx, id: Int) -> Created<Outcome> {
@@ -40,6 +43,10 @@ data NewDraw is Json { seed: Seed }
 
 fn draw(staff: Staff<Text>, edit tx: Tx, id: Int, new: NewDraw) -> Created<Outcome> {
   Created(ballots.draw(edit tx, staff, id, new.seed))
+}
+
+fn draw_election(staff: Staff<Text>, edit tx: Tx, id: Int, new: NewDraw) -> Created<Outcome> {
+  Created(ballots.draw_election(edit tx, staff, id, new.seed))
 }
 
 data Ticket is Json { candidate_id: Int, ticket: Text }

@@ -3,6 +3,7 @@
 import error
 import sql { Row }
 import ./ballot { Action, Stage }
+import ./lot { Seed }
 
 pub const max_contests = 500
 
@@ -30,7 +31,7 @@ pub fn Election.check_room(self, contests: Size) {
 }
 
 // What staff do to a whole election.
-pub type Step = close
+pub type Step = close | draw(seed: Seed)
 
 pub fn Election.apply(edit self, step: Step, contests: Size) {
   claim if fails { self == old self }
@@ -39,6 +40,12 @@ pub fn Election.apply(edit self, step: Step, contests: Size) {
   // An election closes once, and only if it has a contest. That publishes no version.
   claim if step is :close { succeeds == (old @stage == :filing and contests > 0) }
   claim if succeeds and step is :close { self == Election { ..old self, stage: :closed } }
+
+  // A closed election can always be drawn, whoever is left in it, and no other can.
+  claim if step is :draw(_) { succeeds == (old @stage == :closed) }
+  claim if succeeds and step is :draw(seed) {
+    @stage == :drawn and @version == old @version + 1 and @seed is some(kept) and kept == seed
+  }
 
   match step {
     :close => {
@@ -49,12 +56,28 @@ pub fn Election.apply(edit self, step: Step, contests: Size) {
 
       @stage = :closed
     }
+    :draw(seed) => {
+      @stage.check_draw()
+      @seed = seed
+      @stage = :drawn
+      @version += 1
+    }
   }
+}
+
+pub fn Election.count_withdrawal(edit self) {
+  claim self == Election {
+    ..old self,
+    version: old @version + if @stage is :filing | :closed { 0 } else { 1 },
+  }
+
+  if @stage.has_order() { @version += 1 }
 }
 
 // Returns what the step does to each of the election's contests.
 pub fn Step.for_contest(self) -> Action {
   match self {
     :close => :close
+    :draw(seed) => :draw(seed)
   }
 }

@@ -149,3 +149,91 @@ test "staff close all of an election's contests at once, and no others" {
     expect office.stages(1) == List.filled(4, "closed 0")
   })
 }
+
+// ## Drawing
+test "one seed draws every contest of a closed election, even one that nobody is standing in" {
+  with_server(() => {
+    race = office.general_election()
+    expect refusal(office.draw_election(race.staff, 1)) == "filing_open"
+    _ = office.close_election(race.staff, 1)
+    closed = anonymous().get("/elections/1")
+    expect not closed.contains("seed")
+    expect office.draw_election(race.agent, 1).status() == 403
+    expect office.draw_election(race.staff, 99).status() == 404
+    expect office.draw_election(race.staff, 1, "").status() == 400
+
+    wait(1m)
+    draw = office.draw_election(race.staff, 1)
+    expect draw.status() == 201 and draw.body == `{"stage":"drawn","version":1}`
+    expect office.stages(1) == List.filled(4, "drawn 1")
+    drawn = anonymous().get("/elections/1")
+    expect drawn.text_at("seed") == "6 3 1 4 4 2"
+    expect drawn.text_at("closed_at") == closed.text_at("closed_at")
+    expect office.published(1, 1) == ["1 Cy", "2 Ada", "3 Ben"]
+    expect office.published(2, 1) == ["1 Di", "2 Ed"] and office.published(3, 1) == []
+
+    replay = anonymous().get("/contests/2/draw")
+    expect replay.text_at("seed") == "6 3 1 4 4 2" and replay.json_at("candidate_ids") == "[5,4]"
+    expect anonymous().get("/contests/3/draw").body
+      == `{"seed":"6 3 1 4 4 2","candidate_ids":[],"replayed":[]}`
+
+    expect refusal(office.draw_election(race.staff, 1, "a luckier seed")) == "already_drawn"
+    expect refusal(office.close_election(race.staff, 1)) == "already_closed"
+    expect refusal(office.add_to(race.staff, 1, "Judge")) == "filing_closed"
+    expect_no_step_alone(race.staff)
+  })
+}
+
+test "a withdrawal after the draw adds a version to its contest and its election" {
+  with_server(() => {
+    race = office.drawn_election()
+    expect office.withdraw(race.agent, 1, 1).body == `{"stage":"drawn","version":2}`
+    expect office.withdraw(race.agent, 2, 4).body == `{"stage":"drawn","version":2}`
+    expect refusal(office.withdraw(race.agent, 3, 6)) == "not_standing"
+    expect office.withdraw(race.agent, 99, 6).status() == 404
+    expect office.stages(1) == ["drawn 3", "drawn 2", "drawn 2", "drawn 1"]
+  })
+}
+
+test "a filing or a contest that races the closing is either drawn with the election, or left out" {
+  with_server(() => {
+    race = office.general_election()
+    late = List.filled_by(20, i => office.add_candidate(race.staff, "No. {i}", race.agent))
+    gap = each(0ms, 20ms)
+    set_peer("sql", :slow(10ms))
+
+    // Every fifth request adds a contest, and the closing is sent halfway.
+    replies = tasks.map_index(26, i => {
+      wait(gap * if i == 25 { 10 } else { i })
+      if i == 25 { return office.close_election(race.staff, 1) }
+      if i % 5 == 0 { return office.add_to(race.staff, 1, "Ward {i}") }
+      office.file(race.agent, 1 + i % 3, late[i - i / 5 - 1])
+    })
+
+    set_peer("sql", :ok)
+    expect replies[25].status() == 201 and office.draw_election(race.staff, 1).status() == 201
+    page = anonymous().get("/elections/1")
+    var accepted = Map.of_pairs([(1, Set.of([1, 2, 3])), (2, Set.of([4, 5])), (3, Set<Int>())])
+    for i, reply in replies[..25] {
+      if reply.status() != 201 {
+        expect refusal(reply) == "filing_closed"
+      } else if i % 5 == 0 {
+        accepted[reply.int_at("id")] = Set()
+      } else {
+        accepted.get_or_insert(1 + i % 3, Set()).add(late[i - i / 5 - 1])
+        filing = race.agent.client.get("/filings/{reply.int_at("id")}")
+        expect office.date(filing, "filed_at") <= office.date(page, "closed_at")
+      }
+    }
+
+    expect office.stages(1) == List.filled(1 + accepted.size, "drawn 1")
+    for contest, candidates in accepted {
+      drawn = anonymous().get("/contests/{contest}/draw").json_at("candidate_ids")
+      expect Set.of(json.decode<List<Int>>(drawn)) == candidates
+    }
+
+    if gap > 0ms {
+      expect 1 < replies.count(reply => reply.status() == 201) < 26 and 3 < accepted.size < 8
+    }
+  })
+}

@@ -56,6 +56,7 @@ fn set_up_agent(name: Str) -> Customer {
       "/candidates/:id/agents/*",
       "POST /elections",
       "POST /elections/:id/closing",
+      "POST /elections/:id/draw",
       "POST /contests",
       "POST /contests/:id/closing",
       "POST /contests/:id/draw",

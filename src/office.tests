@@ -206,3 +206,15 @@ pub fn stages(election: Int) -> List<Text> {
       "{page.text_at("contests.{i}.stage")} {page.int_at("contests.{i}.version")}"
     })
 }
+
+// The usual seed draws Mayor as Cy, Ada and Ben, and Sheriff as Di and Ed.
+pub fn draw_election(staff: Person, election: Int, seed: Str = "6 3 1 4 4 2") -> Reply {
+  staff.client.post("/elections/{election}/draw", json.object().put("seed", seed).finish())
+}
+
+pub fn drawn_election() -> Race {
+  race = general_election()
+  expect close_election(race.staff, race.id).status() == 201
+  expect draw_election(race.staff, race.id).status() == 201
+  race
+}
