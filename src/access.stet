@@ -186,6 +186,10 @@ pub fn versions_of(contest_id: Int) -> sql.Rows<Versions> {
   Versions.rows().read_only().where("contest_id = {contest_id}")
 }
 
+pub fn versions_in_elections() -> sql.Rows<Versions> {
+  Versions.rows().read_only().where("election_version is not null")
+}
+
 // package.stet lets only ballots.stet call this.
 pub fn versions_to_publish() -> sql.Writable<Versions, sql.Everyone> { Versions.rows() }
 

@@ -21,6 +21,7 @@ import ./candidates
 import ./contests
 import ./database
 import ./draws
+import ./election_versions
 import ./elections
 import ./filings
 import ./versions
@@ -71,6 +72,7 @@ fn add_routes(edit router: http.Router<Text>) {
   filings.add_routes(edit router)
   draws.add_routes(edit router)
   versions.add_routes(edit router)
+  election_versions.add_routes(edit router)
   router.health("/healthz", () => true)
 }
 

@@ -9,9 +9,9 @@ import ./office { Person, with_server }
 with scenarios
 with Keys, keys.KeyChecks = office.fake_keys()
 
-// An agent with a contest at each stage. The names of contests and candidates are public once
-// they're on a ballot, so `name` is only in what's private: the account, the papers, and a
-// candidate who hasn't filed.
+// An agent with a contest and an election at each stage. The names of contests and candidates are
+// public once they're on a ballot, so `name` is only in what's private: the account, the papers,
+// and a candidate who hasn't filed.
 fn set_up_agent(name: Str) -> Customer {
   password = "the password of {name}"
   unchanged = json.object().put("old_password", password).put("password", password).finish()
@@ -44,8 +44,16 @@ fn set_up_agent(name: Str) -> Customer {
     }
   }
 
-  election = office.add_election(staff, "General {ada}")
-  _ = office.file(agent, office.add_to(staff, election, "Mayor").int_at("id"), ada)
+  for steps in reverse 0..3 {
+    election = office.add_election(staff, "General {ada}.{steps}")
+    contest = office.add_to(staff, election, "Mayor").int_at("id")
+    _ = office.file(agent, contest, ada)
+    if steps >= 1 { _ = office.close_election(staff, election) }
+    if steps >= 2 {
+      _ = office.draw_election(staff, election)
+      expect agent.client.get("/elections/{election}/versions/1").status() == 200
+    }
+  }
 
   Customer {
     people: [agent.client],

@@ -218,3 +218,17 @@ pub fn drawn_election() -> Race {
   expect draw_election(race.staff, race.id).status() == 201
   race
 }
+
+// Returns an election's version as the public sees it, with a line such as "Sheriff 1: Di, Ed" for
+// each contest and the version that it had.
+pub fn orders(election: Int, version: Int) -> List<Text> {
+  reply = anonymous().get("/elections/{election}/versions/{version}")
+  List.filled_by(reply.int_at("contests.size"), i => {
+    names = List.filled_by(reply.int_at("contests.{i}.order.size"), at => {
+      expect reply.int_at("contests.{i}.order.{at}.position") == at + 1
+      reply.text_at("contests.{i}.order.{at}.name")
+    })
+
+    "{reply.text_at("contests.{i}.name")} {reply.int_at("contests.{i}.version")}: {names.join(", ")}"
+  })
+}
