@@ -31,6 +31,18 @@ pub fn Stage.check_draw(self) {
   }
 }
 
+pub fn Stage.check_certify(self, version: Int, latest: Int) {
+  match self {
+    :filing | :closed => fail error.conflict("The lot hasn't been drawn.", code: "not_drawn")
+    :certified => fail error.conflict("The order is already certified.", code: "already_certified")
+    :drawn => {}
+  }
+
+  if version != latest {
+    fail error.conflict("That isn't the latest version.", code: "not_latest")
+  }
+}
+
 pub data Ballot {
   // It's none if the contest stands alone.
   election_id: Int? = none,
@@ -255,16 +267,7 @@ fn Ballot.draw(edit self, seed: Seed) {
 fn Ballot.certify(edit self, version: Int) {
   claim succeeds == (old @stage == :drawn and version == old @version)
 
-  match @stage {
-    :filing | :closed => fail error.conflict("The lot hasn't been drawn.", code: "not_drawn")
-    :certified => fail error.conflict("The order is already certified.", code: "already_certified")
-    :drawn => {}
-  }
-
-  if version != @version {
-    fail error.conflict("That isn't the latest version.", code: "not_latest")
-  }
-
+  @stage.check_certify(version, latest: @version)
   @stage = :certified
   @version += 1
 }

@@ -248,6 +248,10 @@ pub fn draw_election(edit tx: Tx, staff: Staff<Text>, id: Int, seed: Seed) -> Ou
   change_all(edit tx, staff, id, :draw(seed))
 }
 
+pub fn certify_election(edit tx: Tx, staff: Staff<Text>, id: Int, version: Int) -> Outcome {
+  change_all(edit tx, staff, id, :certify(version))
+}
+
 // Steps, withdrawals and new contests all take this lock. So while it's held, the election has the
 // same contests, and none of them gets another version.
 fn lock_election(edit tx: Tx, id: Int) -> Election {
@@ -260,7 +264,7 @@ fn change_all(edit tx: Tx, staff: Staff<Text>, id: Int, step: Step) -> Outcome {
   contests = elections.contests_of(edit tx, id)
   next.apply(step, contests.size)
   for contest in contests {
-    _ = change(edit tx, contest.id, step.for_contest(), staff.id, next.version)
+    _ = change(edit tx, contest.id, step.for_contest(contest.version), staff.id, next.version)
   }
 
   // The closing is dated under every contest's lock, so no filing has a later date.
@@ -273,6 +277,7 @@ fn change_all(edit tx: Tx, staff: Staff<Text>, id: Int, step: Step) -> Outcome {
   match step {
     :close => {}
     :draw(_) => publish_election(edit tx, ElectionVersion.of(next, :draw, staff.id))
+    :certify(_) => publish_election(edit tx, ElectionVersion.of(next, :certification, staff.id))
   }
 
   Outcome { stage: next.stage, version: next.version }

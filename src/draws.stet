@@ -29,6 +29,7 @@ pub fn add_routes(edit router: http.Router<Text>) {
   router.change("POST /contests/:id/certification", certify)
   router.change("POST /elections/:id/closing", close_election)
   router.change("POST /elections/:id/draw", draw_election)
+  router.change("POST /elections/:id/certification", certify_election)
 }
 
 fn close(staff: Staff<Text>, edit tx: Tx, id: Int) -> Created<Outcome> {
@@ -78,4 +79,13 @@ data Certification is Json { version: Int }
 
 fn certify(staff: Staff<Text>, edit tx: Tx, id: Int, checked: Certification) -> Created<Outcome> {
   Created(ballots.certify(edit tx, staff, id, checked.version))
+}
+
+fn certify_election(
+  staff: Staff<Text>,
+  edit tx: Tx,
+  id: Int,
+  checked: Certification,
+) -> Created<Outcome> {
+  Created(ballots.certify_election(edit tx, staff, id, checked.version))
 }

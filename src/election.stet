@@ -31,7 +31,7 @@ pub fn Election.check_room(self, contests: Size) {
 }
 
 // What staff do to a whole election.
-pub type Step = close | draw(seed: Seed)
+pub type Step = close | draw(seed: Seed) | certify(version: Int)
 
 pub fn Election.apply(edit self, step: Step, contests: Size) {
   claim if fails { self == old self }
@@ -45,6 +45,15 @@ pub fn Election.apply(edit self, step: Step, contests: Size) {
   claim if step is :draw(_) { succeeds == (old @stage == :closed) }
   claim if succeeds and step is :draw(seed) {
     @stage == :drawn and @version == old @version + 1 and @seed is some(kept) and kept == seed
+  }
+
+  // Staff certify once, and only the version that's the latest.
+  claim if step is :certify(version) {
+    succeeds == (old @stage == :drawn and version == old @version)
+  }
+
+  claim if succeeds and step is :certify(_) {
+    self == Election { ..old self, stage: :certified, version: old @version + 1 }
   }
 
   match step {
@@ -62,6 +71,11 @@ pub fn Election.apply(edit self, step: Step, contests: Size) {
       @stage = :drawn
       @version += 1
     }
+    :certify(version) => {
+      @stage.check_certify(version, latest: @version)
+      @stage = :certified
+      @version += 1
+    }
   }
 }
 
@@ -74,10 +88,12 @@ pub fn Election.count_withdrawal(edit self) {
   if @stage.has_order() { @version += 1 }
 }
 
-// Returns what the step does to each of the election's contests.
-pub fn Step.for_contest(self) -> Action {
+// Returns what the step does to one of the election's contests, which is at `contest_version`.
+// Staff who have seen the election's latest version have seen each contest's.
+pub fn Step.for_contest(self, contest_version: Int) -> Action {
   match self {
     :close => :close
     :draw(seed) => :draw(seed)
+    :certify(_) => :certify(contest_version)
   }
 }

@@ -237,3 +237,117 @@ test "a filing or a contest that races the closing is either drawn with the elec
     }
   })
 }
+
+// ## Certifying
+test "staff certify an election once, and only if they've seen every withdrawal" {
+  with_server(() => {
+    race = office.general_election()
+    expect refusal(office.certify_election(race.staff, 1, 0)) == "not_drawn"
+    _ = office.close_election(race.staff, 1)
+    expect refusal(office.certify_election(race.staff, 1, 0)) == "not_drawn"
+    _ = office.draw_election(race.staff, 1)
+    _ = office.withdraw(race.agent, 1, 1)
+    expect refusal(office.certify_election(race.staff, 1, 1)) == "not_latest"
+    expect office.certify_election(race.agent, 1, 2).status() == 403
+    expect office.certify_election(race.staff, 99, 2).status() == 404
+    expect office.stages(1) == ["drawn 2", "drawn 2", "drawn 1", "drawn 1"]
+
+    certification = office.certify_election(race.staff, 1, 2)
+    expect certification.status() == 201
+    expect certification.body == `{"stage":"certified","version":3}`
+    expect office.stages(1) == ["certified 3", "certified 3", "certified 2", "certified 2"]
+    expect office.orders(1, 3) == ["Mayor 3: Cy, Ben", "Sheriff 2: Di, Ed", "Coroner 2: "]
+    expect anonymous().get("/elections/1/versions/3").text_at("event") == "certification"
+    expect refusal(office.certify_election(race.staff, 1, 3)) == "already_certified"
+    expect_no_step_alone(race.staff)
+  })
+}
+
+// Returns the candidates of each contest in a version of election 1.
+fn ids_at(version: Int) -> List<List<Int>> {
+  page = anonymous().get("/elections/1/versions/{version}")
+  List.filled_by(3, i => {
+    List.filled_by(page.int_at("contests.{i}.order.size"), at => {
+      page.int_at("contests.{i}.order.{at}.candidate_id")
+    })
+  })
+}
+
+test "withdrawals that race a certification each get a version of their own" {
+  with_server(() => {
+    race = office.drawn_election()
+    head_start = each(-200ms, 0ms, 200ms)
+    set_peer("sql", :slow(10ms))
+    replies = tasks.map_index(6, i => {
+      wait(if i == 0 { 200ms - head_start } else { 200ms })
+      if i == 0 { return office.certify_election(race.staff, 1, 1) }
+      office.withdraw(race.agent, if i <= 3 { 1 } else { 2 }, i)
+    })
+
+    set_peer("sql", :ok)
+    expect replies[1..].all(reply => reply.status() == 201)
+    is_certified = replies[0].status() == 201
+    if head_start != 0ms { expect is_certified == (head_start > 0ms) }
+    expect if is_certified {
+      replies[0].int_at("version") == 2
+    } else {
+      refusal(replies[0]) == "not_latest"
+    }
+
+    versions = anonymous().get("/elections/1/versions")
+    count = versions.int_at("items.size")
+    expect count == if is_certified { 7 } else { 6 }
+    var orders = ids_at(1)
+    for i in 1..count {
+      if versions.text_at("items.{i}.event") == "withdrawal" {
+        edit order = orders[versions.int_at("items.{i}.contest_id") - 1]
+        leaver = versions.int_at("items.{i}.withdrawn_candidate_id")
+        order.remove(order.find(leaver) else panic("whoever withdraws was standing"))
+      }
+
+      expect ids_at(i + 1) == orders
+      expect office.date(versions, "items.{i - 1}.published_at")
+        <= office.date(versions, "items.{i}.published_at")
+    }
+
+    expect orders.all(order => order.is_empty())
+  })
+}
+
+test "a withdrawal that races the draw is either left out of it, or published after it" {
+  with_server(() => {
+    race = office.general_election()
+    _ = office.close_election(race.staff, 1)
+    delay = 40ms * each(0..6)
+    set_peer("sql", :slow(10ms))
+    replies = tasks.map_index(2, i => {
+      wait(if i == 0 { 80ms } else { delay })
+      if i == 0 { office.draw_election(race.staff, 1) } else { office.withdraw(race.agent, 2, 4) }
+    })
+
+    set_peer("sql", :ok)
+    expect replies.all(reply => reply.status() == 201)
+    if replies[1].text_at("stage") == "closed" {
+      expect office.stages(1) == List.filled(4, "drawn 1") and ids_at(1)[1] == [5]
+    } else {
+      expect office.stages(1) == ["drawn 2", "drawn 1", "drawn 2", "drawn 1"]
+      expect ids_at(1)[1] == [4, 5] and ids_at(2)[1] == [5]
+    }
+  })
+}
+
+test "whatever fails, a step is taken by all of the contests or by none, and a retry takes it once" {
+  set_time_limit(5m)
+  with_server(() => {
+    race = office.general_election()
+    _ = office.close_election(race.staff, 1)
+    staff = race.staff.with_key("the draw")
+    _ = simulate(() => office.draw_election(staff, 1))
+    stages = office.stages(1)
+    expect stages == List.filled(4, "closed 0") or stages == List.filled(4, "drawn 1")
+
+    expect office.draw_election(staff, 1).body == `{"stage":"drawn","version":1}`
+    expect office.stages(1) == List.filled(4, "drawn 1")
+    expect anonymous().get("/elections/1/versions").int_at("items.size") == 1
+  })
+}

@@ -44,13 +44,14 @@ fn set_up_agent(name: Str) -> Customer {
     }
   }
 
-  for steps in reverse 0..3 {
+  for steps in reverse 0..4 {
     election = office.add_election(staff, "General {ada}.{steps}")
     contest = office.add_to(staff, election, "Mayor").int_at("id")
     _ = office.file(agent, contest, ada)
     if steps >= 1 { _ = office.close_election(staff, election) }
-    if steps >= 2 {
-      _ = office.draw_election(staff, election)
+    if steps >= 2 { _ = office.draw_election(staff, election) }
+    if steps >= 3 {
+      _ = office.certify_election(staff, election, 1)
       expect agent.client.get("/elections/{election}/versions/1").status() == 200
     }
   }
@@ -65,6 +66,7 @@ fn set_up_agent(name: Str) -> Customer {
       "POST /elections",
       "POST /elections/:id/closing",
       "POST /elections/:id/draw",
+      "POST /elections/:id/certification",
       "POST /contests",
       "POST /contests/:id/closing",
       "POST /contests/:id/draw",

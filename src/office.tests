@@ -219,6 +219,11 @@ pub fn drawn_election() -> Race {
   race
 }
 
+pub fn certify_election(staff: Person, election: Int, version: Int) -> Reply {
+  body = json.object().put("version", version).finish()
+  staff.client.post("/elections/{election}/certification", body)
+}
+
 // Returns an election's version as the public sees it, with a line such as "Sheriff 1: Di, Ed" for
 // each contest and the version that it had.
 pub fn orders(election: Int, version: Int) -> List<Text> {
