@@ -1,18 +1,21 @@
-// The published versions of each election, which anyone may read. Each has the order that every
-// contest had at one moment.
+// The published versions of each election, which anyone may read and download. Each has the order
+// that every contest had at one moment.
+import csv
 import error
 import format
 import json { Json }
 import sql { Row }
 import server/db { Page, Tx }
-import server/http { Anyone }
+import server/http { Anyone, Response }
 import server/owned
+import server/sheets
 import server/tables
 import server/verbs { Verbs }
 import ./access
 import ./ballots { Event, Ids }
-import ./elections
+import ./elections { Details }
 import ./places { Place }
+import ./versions
 
 pub fn add_routes(edit router: http.Router<Text>) {
   // None of these routes reaches papers or appointments.
@@ -26,6 +29,8 @@ pub fn add_routes(edit router: http.Router<Text>) {
 
   router.query("GET /elections/:id/versions", list_versions)
   router.query("GET /elections/:id/versions/:number", show_version)
+  router.query("GET /elections/:id/versions/:number/certified.csv", download_version)
+  router.query("GET /elections/:id/certified.csv", download_latest)
 }
 
 data Summary is Json, Row {
@@ -78,4 +83,34 @@ fn show_version(_: Anyone, edit tx: Tx, id: Int, number: Int) -> VersionView {
   })
 
   VersionView { summary: format.Flat(summary), contests }
+}
+
+fn download_version(_: Anyone, edit tx: Tx, id: Int, number: Int) -> Response {
+  download(edit tx, elections.find(edit tx, id), number)
+}
+
+fn download_latest(_: Anyone, edit tx: Tx, id: Int) -> Response {
+  election = elections.find(edit tx, id)
+  if election.stage != :certified { fail versions.not_certified() }
+  download(edit tx, election, election.version)
+}
+
+fn download(edit tx: Tx, election: Details, number: Int) -> Response {
+  if not find(edit tx, election.id, number).is_certified { fail versions.not_certified() }
+
+  var sheet = csv.Writer.for_people(',')
+  sheet.write_row(["election", "election_version"] + versions.columns)
+  front: List<Text> = [election.name, "{number}"]
+  for saved in orders_at(edit tx, election.id, number) {
+    // The contest is still printed.
+    if saved.standing.value.is_empty() {
+      sheet.write_row(front + [saved.name, "{saved.version}", "", "", ""])
+    }
+
+    for place in places.of(edit tx, saved.standing.value) {
+      sheet.write_row(front + versions.cells(saved.name, saved.version, place))
+    }
+  }
+
+  sheets.download("election-{election.id}-version-{number}.csv", sheet)
 }

@@ -1,6 +1,6 @@
 import keys
 import server/scenarios { anonymous }
-import ./office { with_server }
+import ./office { refusal, with_server }
 
 with scenarios
 with Keys, keys.KeyChecks = office.fake_keys()
@@ -49,5 +49,88 @@ test "each version has the orders of that moment, and says who left which contes
     )
     rest = anonymous().get("/elections/1/versions?after={page.text_at("next")}")
     expect rest.int_at("items.size") == 2 and rest.int_at("items.0.contest_id") == 2
+  })
+}
+
+// ## The printer's file
+fn file_at(path: Str) -> Text {
+  reply = anonymous().get(path)
+  expect reply.status() == 200 and reply.header("content-type") == "text/csv; charset=utf-8"
+  reply.body
+}
+
+fn sheet_of(rows: [Str]) -> Text {
+  "\u{feff}election,election_version,contest,version,position,candidate_id,candidate\r\n"
+    + "{rows.join("\r\n")}\r\n"
+}
+
+test "the certified election and each revision are one file, which never changes" {
+  with_server(() => {
+    race = office.drawn_election()
+    _ = office.withdraw(race.agent, 1, 1)
+    _ = office.certify_election(race.staff, 1, 2)
+    (third, mayor) = (file_at("/elections/1/certified.csv"), file_at("/contests/1/certified.csv"))
+    expect third == sheet_of([
+      "General 2027,3,Mayor,3,1,3,Cy",
+      "General 2027,3,Mayor,3,2,2,Ben",
+      "General 2027,3,Sheriff,2,1,4,Di",
+      "General 2027,3,Sheriff,2,2,5,Ed",
+      "General 2027,3,Coroner,2,,,",
+    ])
+
+    withdrawal = office.withdraw(race.agent, 2, 4)
+    expect withdrawal.status() == 201 and withdrawal.body == `{"stage":"certified","version":3}`
+    expect office.withdraw(race.agent, 2, 5).status() == 201
+    expect office.stages(1)[0] == "certified 5"
+    expect file_at("/elections/1/certified.csv") == sheet_of([
+      "General 2027,5,Mayor,3,1,3,Cy",
+      "General 2027,5,Mayor,3,2,2,Ben",
+      "General 2027,5,Sheriff,4,,,",
+      "General 2027,5,Coroner,2,,,",
+    ])
+    expect anonymous()
+      .get("/elections/1/certified.csv")
+      .header("content-disposition")
+      .contains("election-1-version-5.csv")
+
+    expect file_at("/elections/1/versions/4/certified.csv") == sheet_of([
+      "General 2027,4,Mayor,3,1,3,Cy",
+      "General 2027,4,Mayor,3,2,2,Ben",
+      "General 2027,4,Sheriff,3,1,5,Ed",
+      "General 2027,4,Coroner,2,,,",
+    ])
+    expect file_at("/elections/1/versions/3/certified.csv") == third
+    expect file_at("/contests/1/certified.csv") == mayor
+    expect refusal(anonymous().get("/elections/1/versions/2/certified.csv")) == "not_certified"
+    expect anonymous().get("/elections/1/versions/6/certified.csv").status() == 404
+    expect file_at("/contests/3/certified.csv")
+      == "\u{feff}contest,version,position,candidate_id,candidate\r\n"
+  })
+}
+
+test "an election that isn't certified has no file" {
+  with_server(() => {
+    race = office.general_election()
+    expect refusal(anonymous().get("/elections/1/certified.csv")) == "not_certified"
+    _ = office.close_election(race.staff, 1)
+    expect refusal(anonymous().get("/elections/1/certified.csv")) == "not_certified"
+    expect anonymous().get("/elections/1/versions/1/certified.csv").status() == 404
+    _ = office.draw_election(race.staff, 1)
+    expect refusal(anonymous().get("/elections/1/certified.csv")) == "not_certified"
+    expect refusal(anonymous().get("/elections/1/versions/1/certified.csv")) == "not_certified"
+    expect anonymous().get("/elections/99/certified.csv").status() == 404
+  })
+}
+
+test "an election with nobody standing is printed, and its name can't run as a formula" {
+  with_server(() => {
+    staff = office.log_in("admin")
+    id = office.add_election(staff, "=1+1")
+    _ = office.add_to(staff, id, `Judge, "Place 2"`)
+    expect office.close_election(staff, id).status() == 201
+    expect office.draw_election(staff, id).status() == 201
+    expect office.certify_election(staff, id, 1).status() == 201
+    expect csv.rows(file_at("/elections/{id}/certified.csv"), ',')[1].join("|")
+      == `'=1+1|2|Judge, "Place 2"|2|||`
   })
 }

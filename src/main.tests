@@ -52,7 +52,9 @@ fn set_up_agent(name: Str) -> Customer {
     if steps >= 2 { _ = office.draw_election(staff, election) }
     if steps >= 3 {
       _ = office.certify_election(staff, election, 1)
-      expect agent.client.get("/elections/{election}/versions/1").status() == 200
+      for path in ["versions/2", "versions/2/certified.csv", "certified.csv"] {
+        expect agent.client.get("/elections/{election}/{path}").status() == 200
+      }
     }
   }
 

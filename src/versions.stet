@@ -74,8 +74,14 @@ fn download_latest(_: Anyone, edit tx: Tx, id: Int) -> Response {
   download(edit tx, contest, contest.stored.version)
 }
 
-fn not_certified() -> error.Error {
+pub fn not_certified() -> error.Error {
   error.conflict("That order isn't certified.", code: "not_certified")
+}
+
+pub const columns: List<Text> = ["contest", "version", "position", "candidate_id", "candidate"]
+
+pub fn cells(contest: Str, version: Int, place: Place) -> List<Text> {
+  [contest, "{version}", "{place.position}", "{place.candidate_id}", place.name]
 }
 
 // A file may go on to a printer, so there's none for an order that isn't certified.
@@ -84,15 +90,9 @@ fn download(edit tx: Tx, contest: Contest, number: Int) -> Response {
   if not found.summary.is_certified { fail not_certified() }
 
   var sheet = csv.Writer.for_people(',')
-  sheet.write_row(["contest", "version", "position", "candidate_id", "candidate"])
+  sheet.write_row(columns)
   for place in places.of(edit tx, found.standing.value) {
-    sheet.write_row([
-      contest.name,
-      "{number}",
-      "{place.position}",
-      "{place.candidate_id}",
-      place.name,
-    ])
+    sheet.write_row(cells(contest.name, number, place))
   }
 
   sheets.download("contest-{contest.id}-version-{number}.csv", sheet)
