@@ -155,6 +155,7 @@ fn change(
     last db_group.update<Group, ()> returned (_, saved)
       and version.contest_id == contest_id
       and version.version == saved.stored.version
+      and version.election_id == saved.stored.election_id
       and version.election_version == election_version
       and version.standing.value == saved.stored.standing.value
       and version.is_certified == (saved.stored.stage == :certified)
@@ -193,6 +194,7 @@ pub Event is Json, sql.Row
 data Version is sql.Row {
   contest_id: Int,
   version: Int,
+  election_id: Int?,
   election_version: Int?,
   event: Event,
   withdrawn_candidate_id: Int?,
@@ -218,6 +220,7 @@ fn Version.of(
   Version {
     contest_id,
     version: stored.version,
+    election_id: stored.election_id,
     election_version,
     event,
     withdrawn_candidate_id,
@@ -263,6 +266,10 @@ fn change_all(edit tx: Tx, staff: Staff<Text>, id: Int, step: Step) -> Outcome {
   var next = lock_election(edit tx, id)
   contests = elections.contests_of(edit tx, id)
   next.apply(step, contests.size)
+
+  // Unrelated contests can share a lock, so two elections' steps would deadlock unless they took
+  // turns.
+  tx.execute("select pg_advisory_xact_lock(hashtext(current_schema() || '.election_steps'))")
   for contest in contests {
     _ = change(edit tx, contest.id, step.for_contest(contest.version), staff.id, next.version)
   }

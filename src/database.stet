@@ -434,9 +434,11 @@ pub Migrations is db.Schema {
           published_at timestamptz not null default clock_timestamp(),
           primary key (election_id, version),
           constraint withdrawal_names_its_contest check ((contest_id is not null) = (event = 'withdrawal')));
-        alter table ballot_version add election_version bigint;
-        create unique index version_by_election on ballot_version (contest_id, election_version)
-          where election_version is not null
+        alter table ballot_version add election_id bigint, add election_version bigint;
+        create unique index version_once_per_election_version on ballot_version (contest_id, election_version)
+          where election_version is not null;
+        create index version_by_election on ballot_version (election_id, election_version)
+          where election_id is not null
         """,
     ),
     db_rules.on_update("election_version_never_changes", "election_version", "false"),
@@ -449,32 +451,46 @@ pub Migrations is db.Schema {
           and exists (select 1 from election_version where election_id = new.id and version = new.version))
         """,
     ),
-    // An election's version is complete as it's added. With the index above, that leaves no room in
-    // it for a contest's later version.
     db_rules.on_insert(
-      "election_version_is_complete",
+      "election_version_is_the_latest",
       "election_version",
       """
         exists (select 1 from election
           where election.id = new.election_id and election.version = new.version
             and new.is_certified = (election.stage = 'certified'))
-        and (select bool_and(exists (select 1 from ballot_version
-            where ballot_version.contest_id = contest.id and ballot_version.election_version = new.version))
-          from contest
-          where contest.election_id = new.election_id and (new.contest_id is null or contest.id = new.contest_id))
+        """,
+    ),
+    // An election's version is complete as it's added. With the unique index above, that leaves no
+    // room in it for a contest's later version.
+    db_rules.on_insert(
+      "election_version_is_complete",
+      "election_version",
+      """
+        (select count(*) from ballot_version
+          where election_id = new.election_id and election_version = new.version)
+        = case when new.contest_id is not null then 1
+          else (select count(*) from contest where election_id = new.election_id) end
+        """,
+    ),
+    // These are two rules so that each ties its tables to the row with =. As one, it would have all
+    // contests take turns to publish.
+    db_rules.on_insert(
+      "version_names_its_election",
+      "ballot_version",
+      """
+        (new.election_id is null) = (new.election_version is null)
+        and exists (select 1 from contest
+          where id = new.contest_id and election_id is not distinct from new.election_id)
         """,
     ),
     db_rules.on_insert(
       "version_is_published_by_its_election",
       "ballot_version",
       """
-        exists (select 1 from contest where contest.id = new.contest_id and case
-          when contest.election_id is null then new.election_version is null
-          else exists (select 1 from election_version whole
-            where whole.election_id = contest.election_id and whole.version = new.election_version
-              and whole.event = new.event and coalesce(whole.contest_id, contest.id) = contest.id
-              and whole.withdrawn_candidate_id is not distinct from new.withdrawn_candidate_id)
-          end)
+        new.election_id is null or exists (select 1 from election_version whole
+          where whole.election_id = new.election_id and whole.version = new.election_version
+            and whole.event = new.event and coalesce(whole.contest_id, new.contest_id) = new.contest_id
+            and whole.withdrawn_candidate_id is not distinct from new.withdrawn_candidate_id)
         """,
     ),
     // This replaces a rule that refused an empty draw even in an election.

@@ -100,15 +100,16 @@ fn download(edit tx: Tx, election: Details, number: Int) -> Response {
 
   var sheet = csv.Writer.for_people(',')
   sheet.write_row(["election", "election_version"] + versions.columns)
-  front: List<Text> = [election.name, "{number}"]
   for saved in orders_at(edit tx, election.id, number) {
     // The contest is still printed.
     if saved.standing.value.is_empty() {
-      sheet.write_row(front + [saved.name, "{saved.version}", "", "", ""])
+      sheet.write_row([election.name, "{number}", saved.name, "{saved.version}", "", "", ""])
     }
 
     for place in places.of(edit tx, saved.standing.value) {
-      sheet.write_row(front + versions.cells(saved.name, saved.version, place))
+      sheet.write_row(
+        [election.name, "{number}"] + versions.cells(saved.name, saved.version, place)
+      )
     }
   }
 

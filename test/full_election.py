@@ -1,0 +1,139 @@
+#!/usr/bin/env python3
+"""Runs elections of 500 contests through the built server.
+
+The first has 10 candidates in each contest, and each of its steps has to take less than 10 seconds.
+Its draws are replayed here from their published records, with none of the server's code. The
+others take their steps at the same time as each other.
+"""
+import csv
+import hashlib
+import io
+import json
+import os
+import subprocess
+import time
+import urllib.error
+import urllib.request
+from concurrent.futures import ThreadPoolExecutor
+
+CONTESTS = 500
+STANDING = 10
+CANDIDATES = 200
+SEED = "6 3 1 4 4 2"
+STEPS = [("closing", None), ("draw", {"seed": SEED}), ("certification", {"version": 1})]
+ADMIN = {"name": "clerk", "password": "a password for this test"}
+opener = urllib.request.build_opener(urllib.request.ProxyHandler({}))
+
+
+def call(method, path, body=None, token=None, status=200):
+    headers = {"content-type": "application/json"}
+    if token:
+        headers["authorization"] = f"Bearer {token}"
+    data = None if body is None else json.dumps(body).encode()
+    url = f"http://127.0.0.1:{os.environ['PORT']}{path}"
+    try:
+        reply = opener.open(urllib.request.Request(url, data, headers, method=method), timeout=60)
+    except urllib.error.HTTPError as refusal:
+        reply = refusal
+    text = reply.read().decode("utf-8-sig")
+    assert reply.status == status, (method, path, reply.status, text)
+    return json.loads(text) if "json" in reply.headers.get("content-type", "") else text
+
+
+def timed(method, path, *rest):
+    began = time.monotonic()
+    reply = call(method, path, *rest)
+    seconds = time.monotonic() - began
+    print(f"{method} {path}: {seconds:.2f} s")
+    assert seconds < 10, (method, path, seconds)
+    return reply
+
+
+def at_once(action, items):
+    with ThreadPoolExecutor(8) as pool:
+        return list(pool.map(action, items))
+
+
+def longest(name):
+    return f"{name} ".ljust(200, "𠮷")
+
+
+def add_election(staff, name, contest_names):
+    election = call("POST", "/elections", {"name": name}, staff, 201)["id"]
+    bodies = [{"name": each, "election_id": election} for each in contest_names]
+    return election, [call("POST", "/contests", body, staff, 201)["id"] for body in bodies]
+
+
+def run_election(staff):
+    agent = call("POST", "/sign-up", {"name": "ann", "password": "ann's own password"}, status=201)
+    title = longest("General")
+    wards = [longest(f"Ward {CONTESTS - n}") for n in range(CONTESTS)]
+    election, contests = add_election(staff, title, wards)
+    one_too_many = {"name": "Judge", "election_id": election}
+    assert call("POST", "/contests", one_too_many, staff, 409)["code"] == "election_full"
+
+    def register(number):
+        name = longest(f"No. {number}")
+        candidate = call("POST", "/candidates", {"name": name}, staff, 201)["id"]
+        call("PUT", f"/candidates/{candidate}/agents/{agent['id']}", None, staff, 204)
+        return candidate, name
+
+    names = dict(at_once(register, range(CANDIDATES)))
+    ids = list(names)
+
+    def fill(contest):
+        filed = [ids[(contest * 7 + n * 13) % CANDIDATES] for n in range(STANDING)]
+        for candidate in filed:
+            body = {"candidate_id": candidate, "papers": "I accept."}
+            call("POST", f"/contests/{contest}/filings", body, agent["token"], 201)
+        return filed
+
+    filings = at_once(fill, contests)
+    for step, body in STEPS:
+        timed("POST", f"/elections/{election}/{step}", body, staff, 201)
+    rows = list(csv.reader(io.StringIO(timed("GET", f"/elections/{election}/certified.csv"))))[1:]
+    shown = timed("GET", f"/elections/{election}/versions/2")["contests"]
+
+    expected = []
+    for contest, ward, filed, page in zip(contests, wards, filings, shown, strict=True):
+        record = call("GET", f"/contests/{contest}/draw")
+        assert record["seed"] == SEED and record["candidate_ids"] == filed
+        order = sorted(filed, key=lambda id: hashlib.sha256(f"{SEED}:{id}".encode()).digest())
+        assert [ticket["candidate_id"] for ticket in record["replayed"]] == order
+        assert [place["candidate_id"] for place in page["order"]] == order
+        for position, id in enumerate(order, 1):
+            expected.append([title, "2", ward, "2", str(position), str(id), names[id]])
+    assert len(rows) == 5000 and rows == expected
+
+
+# Unrelated contests can share a lock, so these could deadlock if each took its locks as it liked.
+def run_elections_together(staff):
+    wards = [f"Ward {n}" for n in range(CONTESTS)]
+    elections = at_once(lambda n: add_election(staff, f"Primary {n}", wards)[0], range(3))
+    for step, body in STEPS:
+        at_once(lambda id: call("POST", f"/elections/{id}/{step}", body, staff, 201), elections)
+
+
+def log_in_when_ready():
+    for _ in range(600):
+        try:
+            return call("POST", "/login", ADMIN)["token"]
+        except OSError:
+            time.sleep(0.1)
+    raise AssertionError("the server didn't start")
+
+
+settings = {"ADMIN_NAME": ADMIN["name"], "ADMIN_PASSWORD": ADMIN["password"]}
+with open("server.log", "w") as log:
+    server = subprocess.Popen(
+        [os.environ["PROGRAM"]], env=os.environ | settings, stdout=log, stderr=log
+    )
+try:
+    staff = log_in_when_ready()
+    run_election(staff)
+    run_elections_together(staff)
+    with open("server.log") as log:
+        assert "deadlock" not in log.read()
+finally:
+    server.terminate()
+    server.wait()
