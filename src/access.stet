@@ -186,8 +186,8 @@ pub fn versions_of(contest_id: Int) -> sql.Rows<Versions> {
   Versions.rows().read_only().where("contest_id = {contest_id}")
 }
 
-pub fn versions_in_elections() -> sql.Rows<Versions> {
-  Versions.rows().read_only().where("election_version is not null")
+pub fn contest_versions_in(election_id: Int) -> sql.Rows<Versions> {
+  Versions.rows().read_only().where("election_id = {election_id}")
 }
 
 // package.stet lets only ballots.stet call this.

@@ -2,11 +2,10 @@
 // that every contest had at one moment.
 import csv
 import error
-import format
 import json { Json }
 import sql { Row }
 import server/db { Page, Tx }
-import server/http { Anyone, Response }
+import server/http { Anyone, Stream }
 import server/owned
 import server/sheets
 import server/tables
@@ -23,14 +22,17 @@ pub fn add_routes(edit router: http.Router<Text>) {
     access.elections,
     access.versions_of_election,
     access.contests,
-    access.versions_in_elections,
+    access.contest_versions_in,
     access.candidates_on_ballot,
   ]
 
   router.query("GET /elections/:id/versions", list_versions)
-  router.query("GET /elections/:id/versions/:number", show_version)
-  router.query("GET /elections/:id/versions/:number/certified.csv", download_version)
-  router.query("GET /elections/:id/certified.csv", download_latest)
+
+  // A version can have 500,000 candidates, so these send a contest at a time. Nothing in it ever
+  // changes, so they needn't keep a snapshot open while a slow client reads.
+  router.stream("GET /elections/:id/versions/:number", show_version)
+  router.stream("GET /elections/:id/versions/:number/certified.csv", download_version)
+  router.stream("GET /elections/:id/certified.csv", download_latest)
 }
 
 data Summary is Json, Row {
@@ -61,7 +63,7 @@ fn orders_at(edit tx: Tx, election_id: Int, number: Int) -> List<Order> {
   tx.all<Order>("""
     select contest.id as contest_id, contest.name, latest.version, latest.standing
     from {access.contests()}, lateral (
-      select version, standing from {access.versions_in_elections()}
+      select version, standing from {access.contest_versions_in(election_id)}
       where ballot_version.contest_id = contest.id and election_version <= {number}
       order by election_version desc limit 1) latest
     where contest.election_id = {election_id} order by contest.id
@@ -69,49 +71,56 @@ fn orders_at(edit tx: Tx, election_id: Int, number: Int) -> List<Order> {
 }
 
 data ContestView is Json { contest_id: Int, name: Text, version: Int, order: List<Place> }
-data VersionView is Json { summary: format.Flat<Summary>, contests: List<ContestView> }
 
-fn show_version(_: Anyone, edit tx: Tx, id: Int, number: Int) -> VersionView {
-  summary = find(edit tx, id, number)
-  contests = orders_at(edit tx, id, number).map(saved => {
-    ContestView {
-      contest_id: saved.contest_id,
-      name: saved.name,
-      version: saved.version,
-      order: places.of(edit tx, saved.standing.value),
+fn Order.view(self) -> ContestView {
+  order = db.snapshot(tx => places.of(edit tx, @standing.value))
+  ContestView { contest_id: @contest_id, name: @name, version: @version, order }
+}
+
+fn show_version(_: Anyone, edit out: Stream, id: Int, number: Int) {
+  (summary, orders) = db.snapshot(tx => (find(edit tx, id, number), orders_at(edit tx, id, number)))
+  out.send_with(http.json(200, ""), to => {
+    to.add(json.encode(summary).trim_suffix("}"))
+    to.add(`,"contests":[`)
+    for i, saved in orders {
+      if i > 0 { to.add(",") }
+      to.add(json.encode(saved.view()))
     }
+
+    to.add("]}")
+  })
+}
+
+fn download_version(_: Anyone, edit out: Stream, id: Int, number: Int) {
+  download(edit out, db.snapshot(tx => elections.find(edit tx, id)), number)
+}
+
+fn download_latest(_: Anyone, edit out: Stream, id: Int) {
+  election = db.snapshot(tx => elections.find(edit tx, id))
+  if election.stage != :certified { fail versions.not_certified() }
+  download(edit out, election, election.version)
+}
+
+fn download(edit out: Stream, election: Details, number: Int) {
+  orders = db.snapshot(tx => {
+    if not find(edit tx, election.id, number).is_certified { fail versions.not_certified() }
+    orders_at(edit tx, election.id, number)
   })
 
-  VersionView { summary: format.Flat(summary), contests }
-}
-
-fn download_version(_: Anyone, edit tx: Tx, id: Int, number: Int) -> Response {
-  download(edit tx, elections.find(edit tx, id), number)
-}
-
-fn download_latest(_: Anyone, edit tx: Tx, id: Int) -> Response {
-  election = elections.find(edit tx, id)
-  if election.stage != :certified { fail versions.not_certified() }
-  download(edit tx, election, election.version)
-}
-
-fn download(edit tx: Tx, election: Details, number: Int) -> Response {
-  if not find(edit tx, election.id, number).is_certified { fail versions.not_certified() }
-
-  var sheet = csv.Writer.for_people(',')
-  sheet.write_row(["election", "election_version"] + versions.columns)
-  for saved in orders_at(edit tx, election.id, number) {
-    // The contest is still printed.
-    if saved.standing.value.is_empty() {
-      sheet.write_row([election.name, "{number}", saved.name, "{saved.version}", "", "", ""])
+  name = "election-{election.id}-version-{number}.csv"
+  out.send_with(http.bytes(200, sheets.content_type, []).as_attachment(name), to => {
+    to.add("\u{feff}")  // As in a contest's file, since Excel needs it.
+    var sheet = csv.Writer.for_people(',')
+    sheet.write_row(["election", "election_version"] + versions.columns)
+    for saved in orders {
+      for cells in saved.view().rows() { sheet.write_row([election.name, "{number}"] + cells) }
+      to.add(sheet.take_text())
     }
+  })
+}
 
-    for place in places.of(edit tx, saved.standing.value) {
-      sheet.write_row(
-        [election.name, "{number}"] + versions.cells(saved.name, saved.version, place)
-      )
-    }
-  }
-
-  sheets.download("election-{election.id}-version-{number}.csv", sheet)
+// A contest that nobody is standing in is still printed, so it has a row.
+fn ContestView.rows(self) -> List<List<Text>> {
+  if @order.is_empty() { return [[@name, "{@version}", "", "", ""]] }
+  @order.map(place => versions.cells(@name, @version, place))
 }
