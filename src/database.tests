@@ -605,3 +605,128 @@ test "the database closes an election only with all of its contests, at one mome
     ) == "election_begins_with_filing"
   })
 }
+
+// The writes that publish the next version of a contest, as part of this version of election 1.
+fn revising(
+  contest: Int,
+  event: Str,
+  order: [Int],
+  part_of: Int?,
+  withdrawn: Int? = none,
+) -> List<sql.Statement> {
+  [
+    """
+      update contest set version = version + 1, standing = to_jsonb({order}::bigint[]) where id = {contest}
+      """,
+    """
+      insert into ballot_version (contest_id, version, election_id, election_version, event,
+        withdrawn_candidate_id, is_certified, standing, published_by)
+      select id, version, case when {part_of}::bigint is not null then 1 end, {part_of}::bigint, {event},
+        {withdrawn}::bigint, stage = 'certified', standing, (select id from st_member where name = 'admin')
+      from contest where id = {contest}
+      """,
+  ]
+}
+
+fn announcing(event: Str, contest: Int? = none, withdrawn: Int? = none) -> List<sql.Statement> {
+  [
+    "update election set version = version + 1",
+    """
+      insert into election_version
+        (election_id, version, event, contest_id, withdrawn_candidate_id, is_certified, published_by)
+      select id, version, {event}, {contest}::bigint, {withdrawn}::bigint, stage = 'certified',
+        (select id from st_member where name = 'admin')
+      from election
+      """,
+  ]
+}
+
+test "the database accepts a withdrawal from an election only as a new version of it" {
+  with_server(() => {
+    race = office.drawn_election()
+    _ = office.withdraw(race.agent, 2, 5)
+    earlier = [1, 2].map(version => office.orders(1, version))
+
+    // Ada leaves Mayor. The election is at version 2.
+    expect all_refused_by(withdrawing(1) + revising(1, "withdrawal", [3, 2], none, 1))
+      == "version_names_its_election"
+    for part_of in [2, 3] {
+      expect all_refused_by(withdrawing(1) + revising(1, "withdrawal", [3, 2], part_of, 1))
+        == "version_is_published_by_its_election"
+    }
+
+    expect all_refused_by(withdrawing(1) + revising(1, "withdrawal", [3, 2], 1, 1)) is not none
+    leaving = withdrawing(1) + revising(1, "withdrawal", [3, 2], 3, 1)
+    for wrong in [
+      announcing("withdrawal", 2, 1),
+      announcing("withdrawal", 1, 2),
+      announcing("withdrawal", 1),
+    ] {
+      expect all_refused_by(leaving + wrong) == "version_is_published_by_its_election"
+    }
+
+    expect all_refused_by(announcing("withdrawal", 1, 1)) == "election_version_is_complete"
+    expect all_refused_by(leaving + announcing("withdrawal", 1, 1)[1..]) is not none
+    expect all_refused_by(leaving + announcing("withdrawal", 1, 1)) is none
+    expect office.orders(1, 3) == ["Mayor 2: Cy, Ben", "Sheriff 2: Di", "Coroner 1: "]
+    expect [1, 2].map(version => office.orders(1, version)) == earlier
+  })
+}
+
+test "the database certifies an election only with all of its contests, in one version" {
+  with_server(() => {
+    _ = office.drawn_election()
+    staging: List<sql.Statement> = [
+      "update election set stage = 'certified'",
+      "update contest set stage = 'certified'",
+    ]
+    two = revising(1, "certification", [3, 1, 2], 2) + revising(2, "certification", [4, 5], 2)
+    third = revising(3, "certification", [], 2)
+    announced = announcing("certification")
+
+    // An empty version would leave room to certify the contests in it later.
+    expect all_refused_by(announced) == "election_version_is_complete"
+    expect all_refused_by(staging[..1] + announced) == "contest_moves_with_its_election"
+    expect all_refused_by(staging + two + announced) == "every_order_is_published"
+    expect all_refused_by(staging + two + third) == "version_is_published_by_its_election"
+    expect all_refused_by(announced + staging + two + third) == "election_version_is_the_latest"
+    expect all_refused_by(staging + two + third + announced) is none
+    expect office.stages(1) == List.filled(4, "certified 2")
+  })
+}
+
+test "the database keeps what an election has published" {
+  with_server(() => {
+    race = office.drawn_election()
+    _ = office.withdraw(race.agent, 1, 1)
+    expect refused_by("update election_version set is_certified = true")
+      == "election_version_never_changes"
+    expect refused_by("delete from election_version where version = 2")
+      == "election_version_is_never_deleted"
+    expect refused_by("update ballot_version set election_version = 3 where version = 2")
+      == "version_never_changes"
+    expect refused_by("update election set seed = 'another'") == "contest_moves_with_its_election"
+    for version in [1, 3, 4] {
+      expect refused_by("update election set version = {version}")
+        == "election_publishes_each_version"
+    }
+  })
+}
+
+test "outside an election, the database accepts no draw of nobody" {
+  with_server(() => {
+    race = office.closed_race()
+    for candidate in 1..=5 { _ = office.withdraw(race.agent, race.id, candidate) }
+    expect all_refused_by(recording_draw() + publishing("draw", [], "drawn"))
+      == "first_version_replays_the_lot"
+  })
+}
+
+test "a contest from before elections has none, and keeps its name among those that have none" {
+  office.with_old_database(steps_before_closing, old_rows, () => {
+    staff = office.log_in("admin")
+    expect not anonymous().get("/contests").contains("election_id")
+    expect office.refusal(staff.client.post("/contests", office.named("MAYOR"))) == "name_taken"
+    expect office.add_to(staff, office.add_election(staff, "General 2027"), "Mayor").status() == 201
+  })
+}
