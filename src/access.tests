@@ -10,12 +10,19 @@ with scenarios
 with Keys, keys.KeyChecks = office.fake_keys()
 
 // Ann represents Ada, and Bo represents Ben. Both stand for mayor, and Ben for sheriff too.
+// The sheriff's race stands alone, and the mayor's may be in election 1.
 data County { staff: Person, ann: Person, bo: Person, ada: Int, ben: Int, mayor: Int, sheriff: Int }
 
-fn county() -> County {
+fn county(is_in_election: Bool = false) -> County {
   (staff, ann, bo) = (office.log_in("admin"), office.sign_up("ann"), office.sign_up("bo"))
   (ada, ben) = (office.add_candidate(staff, "Ada", ann), office.add_candidate(staff, "Ben", bo))
-  (mayor, sheriff) = (office.add_contest(staff, "Mayor"), office.add_contest(staff, "Sheriff"))
+  mayor = if is_in_election {
+    office.add_to(staff, office.add_election(staff, "General 2027"), "Mayor").int_at("id")
+  } else {
+    office.add_contest(staff, "Mayor")
+  }
+
+  sheriff = office.add_contest(staff, "Sheriff")
   for contest in [mayor, sheriff] { expect office.file(bo, contest, ben).status() == 201 }
   County { staff, ann, bo, ada, ben, mayor, sheriff }
 }
@@ -163,5 +170,30 @@ test "no outsider learns of a candidate who hasn't filed" {
     c.certify()
     c.pry()
     worlds.also_get(pages())
+  })
+}
+
+test "an election shows no outsider a candidate's papers, or which agent filed or withdrew" {
+  set_time_limit(5m)
+  two_worlds.run(with_server, worlds => {
+    (c, cy) = (county(is_in_election: true), office.sign_up("cy"))
+    _ = office.appoint(c.staff, c.ada, cy)
+    _ = worlds.secretly_either(
+      owner: c.ann.client,
+      outsiders: c.outsiders(),
+      () => office.file(c.ann, c.mayor, c.ada),
+      () => office.file(cy, c.mayor, c.ada),
+    )
+    expect office.close_election(c.staff, 1).status() == 201
+    expect office.draw_election(c.staff, 1).status() == 201
+    expect office.certify_election(c.staff, 1, 1).status() == 201
+    _ = worlds.secretly_either(
+      owner: c.ann.client,
+      outsiders: c.outsiders(),
+      () => office.withdraw(c.ann, c.mayor, c.ada),
+      () => office.withdraw(cy, c.mayor, c.ada),
+    )
+    c.pry()
+    worlds.also_get(pages() + ["/elections/1/versions/3", "/elections/1/versions/3/certified.csv"])
   })
 }

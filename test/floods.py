@@ -1,8 +1,9 @@
 #!/usr/bin/env python3
 """Nobody can hold off another's change by sending their own requests over and over.
 
-Under a flood of each kind of write, everyone else's changes to the same contest or candidate have to
-succeed, and then so does taking the flooder's rights away. One that's held off gets 503 after 30 s.
+Under a flood of each kind of write, everyone else's changes to the same contest, election or
+candidate have to succeed, and then so does taking the flooder's rights away. One that's held off gets
+503 after 30 s.
 """
 import http.client
 import itertools
@@ -65,11 +66,14 @@ def under_flood(who, request, changes):
         each.result()
 
 
-def try_flood(admin, route):
+def try_flood(admin, route, is_in_election):
     flooder, rival = sign_up(), sign_up()
     role = f"/accounts/{flooder['id']}/role"
     call(admin, "PUT", role, {"role": "staff"})
-    contest = f"/contests/{call(admin, 'POST', '/contests', {'name': route})['id']}"
+    election = call(admin, "POST", "/elections", {"name": route})["id"] if is_in_election else None
+    added = call(admin, "POST", "/contests", {"name": route, "election_id": election})
+    contest = f"/contests/{added['id']}"
+    whole = f"/elections/{election}" if is_in_election else contest
     own, other = (call(admin, "POST", "/candidates", {"name": name})["id"] for name in "AB")
     appointment = f"/candidates/{own}/agents/{flooder['id']}"
     call(admin, "PUT", appointment)
@@ -79,19 +83,19 @@ def try_flood(admin, route):
     if route == "closing":
         call(rival, "POST", f"{contest}/filings", {"candidate_id": other, "papers": "I accept."})
         changes = [
-            (admin, "POST", f"{contest}/draw", {"seed": "1"}),
+            (admin, "POST", f"{whole}/draw", {"seed": "1"}),
             (rival, "POST", f"{contest}/withdrawals", {"candidate_id": other}),
         ]
     elif route == "draw":
-        call(admin, "POST", f"{contest}/closing")
-        call(admin, "POST", f"{contest}/draw", {"seed": "1"})
-        changes = [(admin, "POST", f"{contest}/certification", {"version": 1})]
+        call(admin, "POST", f"{whole}/closing")
+        call(admin, "POST", f"{whole}/draw", {"seed": "1"})
+        changes = [(admin, "POST", f"{whole}/certification", {"version": 1})]
     else:
         changes = [
             (rival, "POST", f"{contest}/filings", {"candidate_id": other, "papers": "I accept."}),
-            (admin, "POST", f"{contest}/closing"),
-            (admin, "POST", f"{contest}/draw", {"seed": "1"}),
-            (admin, "POST", f"{contest}/certification", {"version": 1}),
+            (admin, "POST", f"{whole}/closing"),
+            (admin, "POST", f"{whole}/draw", {"seed": "1"}),
+            (admin, "POST", f"{whole}/certification", {"version": 1}),
             (rival, "POST", f"{contest}/withdrawals", {"candidate_id": other}),
         ]
     body = {
@@ -102,7 +106,8 @@ def try_flood(admin, route):
         "certification": {"version": 0},
     }[route]
     changes += [(admin, "DELETE", appointment), (admin, "PUT", role, {"role": "agent"})]
-    under_flood(flooder, ("POST", f"{contest}/{route}", body), changes)
+    target = contest if route in ["filings", "withdrawals"] else whole
+    under_flood(flooder, ("POST", f"{target}/{route}", body), changes)
 
 
 def try_appointment_flood(admin, method):
@@ -135,7 +140,8 @@ with open("server.log", "w") as log:
 try:
     admin = log_in_when_ready()
     for route in ["filings", "withdrawals", "closing", "draw", "certification"]:
-        try_flood(admin, route)
+        for is_in_election in [False, True]:
+            try_flood(admin, route, is_in_election)
     for method in ["PUT", "DELETE"]:
         try_appointment_flood(admin, method)
 finally:
