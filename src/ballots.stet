@@ -22,6 +22,16 @@ pub fn file(edit tx: Tx, mandate: Mandate, contest_id: Int) -> Outcome {
 }
 
 pub fn withdraw(edit tx: Tx, mandate: Mandate, contest_id: Int) -> Outcome {
+  // A withdrawal from an election's contest goes through that election.
+  claim if succeeds {
+    last election_of(_, contest_id) returned found
+      and if found is some(id) {
+        withdraw_in(_, _, id, contest_id) returned _
+      } else {
+        change returned _
+      }
+  }
+
   if election_of(edit tx, contest_id) is some(election_id) {
     return withdraw_in(edit tx, mandate, election_id, contest_id)
   }
@@ -263,6 +273,38 @@ fn lock_election(edit tx: Tx, id: Int) -> Election {
 
 // Takes a step in an election and in each of its contests.
 fn change_all(edit tx: Tx, staff: Staff<Text>, id: Int, step: Step) -> Outcome {
+  // Each contest that's found under the election's lock takes the step, once the election has.
+  claim before elections.contests_of(_, of) { of == id and lock_election(_, id) returned _ }
+  claim before Election.apply(loaded, applied, _) {
+    applied == step and last lock_election(_, id) returned locked and loaded == locked
+  }
+
+  claim before change(_, contest_id, action, _, part_of) {
+    last elections.contests_of(_, id) returned all
+      and change.calls.size < all.size
+      and contest_id == all[change.calls.size].id
+      and action == step.for_contest(all[change.calls.size].version)
+      and last Election.apply(saved, _, _) returned _
+      and part_of == saved.version
+  }
+
+  claim if succeeds {
+    last elections.contests_of(_, id) returned all and change.calls.size == all.size
+  }
+
+  // A draw or a certification publishes one version, which is the one that its contests were given.
+  claim if succeeds {
+    publish_election.calls.size == if step is :close { 0 } else { 1 }
+  }
+
+  claim before publish_election(_, version) {
+    last lock_election(_, id) returned locked
+      and version.election_id == locked.id
+      and version.version == locked.version + 1
+      and version.is_certified == (step is :certify(_))
+      and version.event == if step is :certify(_) { :certification } else { :draw }
+  }
+
   var next = lock_election(edit tx, id)
   contests = elections.contests_of(edit tx, id)
   next.apply(step, contests.size)
@@ -293,6 +335,31 @@ fn change_all(edit tx: Tx, staff: Staff<Text>, id: Int, step: Step) -> Outcome {
 // Returns where it has left the contest. It takes the election's lock even before the draw, since
 // that may be under way.
 fn withdraw_in(edit tx: Tx, mandate: Mandate, election_id: Int, contest_id: Int) -> Outcome {
+  // From the draw on, a withdrawal publishes the election's next version, and before it none.
+  claim if succeeds {
+    last lock_election(_, election_id) returned locked
+      and change.calls.size == 1
+      and publish_election.calls.size == if locked.stage is :filing | :closed { 0 } else { 1 }
+  }
+
+  claim before change(_, changed, action, _, part_of) {
+    last lock_election(_, election_id) returned locked
+      and changed == contest_id
+      and action == :withdraw(mandate.candidate_id)
+      and if locked.stage is :drawn | :certified { part_of == locked.version + 1 }
+  }
+
+  // That version says who left which contest, and is certified if the election is.
+  claim before publish_election(_, version) {
+    last lock_election(_, election_id) returned locked
+      and version.election_id == locked.id
+      and version.version == locked.version + 1
+      and version.event == :withdrawal
+      and version.contest_id == contest_id
+      and version.withdrawn_candidate_id == mandate.candidate_id
+      and version.is_certified == (locked.stage == :certified)
+  }
+
   var next = lock_election(edit tx, election_id)
   next.count_withdrawal()
   leaver = mandate.candidate_id

@@ -2,7 +2,7 @@
 // anything.
 import error
 import sql { Row }
-import ./ballot { Action, Stage }
+import ./ballot { Action, Ballot, Stage }
 import ./lot { Seed }
 
 pub const max_contests = 500
@@ -96,4 +96,20 @@ pub fn Step.for_contest(self, contest_version: Int) -> Action {
     :draw(seed) => :draw(seed)
     :certify(_) => :certify(contest_version)
   }
+}
+
+// No contest can hold up its election, or be left behind by it. Whoever is standing, a step that
+// the election accepts takes the contest to the same stage, and draws it with the same seed.
+pub fn moves_as_one(
+  take election: Election,
+  take contest: Ballot,
+  step: Step,
+  contests: Size,
+) -> Bool {
+  require contest.election_id == election.id and contest.stage == election.stage
+  claim succeeds and result
+
+  election.apply(step, contests) catch _ { return true }
+  contest.apply(step.for_contest(contest.version))
+  contest.stage == election.stage and (step is not :draw(_) or election.seed == contest.seed)
 }

@@ -73,6 +73,8 @@ fn orders_at(edit tx: Tx, election_id: Int, number: Int) -> List<Order> {
 data ContestView is Json { contest_id: Int, name: Text, version: Int, order: List<Place> }
 
 fn Order.view(self) -> ContestView {
+  claim if succeeds { places.shows(result.order, @standing.value) }
+
   order = db.snapshot(tx => places.of(edit tx, @standing.value))
   ContestView { contest_id: @contest_id, name: @name, version: @version, order }
 }

@@ -21,6 +21,7 @@ import ./candidates
 import ./contests
 import ./database
 import ./draws
+import ./election
 import ./election_versions
 import ./elections
 import ./filings
@@ -44,6 +45,10 @@ claim before ballot.Ballot.apply(_, action) inside http.run_route {
   if action is :close | :draw(_) | :certify(_) { http.Call<http.Staff<Text>>.verified returned _ }
 }
 
+claim before election.Election.apply(_, _, _) inside http.run_route {
+  http.Call<http.Staff<Text>>.verified returned _
+}
+
 // There's one way to save a ballot or publish a version, so its claims cover every route.
 claim never uses db_group.update except [ballots.change]
 claim never uses db_group.update_several except [db_group.update]
@@ -51,6 +56,8 @@ claim never uses db_group.update_each
 claim never uses db.unchecked except [db_group.key]
 claim never uses access.versions_to_publish except [ballots.publish]
 claim never uses ballots.publish except [ballots.change]
+claim never uses access.election_versions_to_publish except [ballots.publish_election]
+claim never uses ballots.publish_election except [ballots.change_all, ballots.withdraw_in]
 
 // Papers, candidates and appointments are looked up as the request's own caller, in the caller's
 // own role.
