@@ -2,8 +2,9 @@
 
 An HTTP service on Postgres, where a county election office sets the order of each contest's ballot
 by public lot. Candidates' agents sign in to file papers and see the drawn positions. Staff close
-filing, record the seed of each draw and certify its order. A withdrawal closes its gap and leaves
-the others in their order, and every version is published. NOTES.md has the rules.
+filing, record the seed of the draw and certify its order, for a whole election or for one contest. A
+withdrawal closes its gap and leaves the others in their order, and every version is published.
+NOTES.md has the rules.
 
 ## Running it
 It needs Postgres 14 or later. Any number of copies can share the database.
@@ -15,10 +16,11 @@ It needs Postgres 14 or later. Any number of copies can share the database.
 That serves http://127.0.0.1:8080 on a development database. To use your own, set `DATABASE_URL`.
 `HOST` and `PORT` say where to listen, and `HOSTS` lists the names that it answers to.
 
-A build upgrades the database as it starts. To upgrade from one that has no closing step, **stop every
-old copy first.** One that's left running would show papers to agents who are dismissed afterward.
+A build upgrades the database as it starts. To upgrade from one that has no elections, **stop every old
+copy first.** One that's left running would fail to change an election's contests after the draw. If
+it has no closing step either, it would show papers to agents who are dismissed afterward.
 
-This takes a contest from filing to a revised order, on a new database:
+This takes an election of two contests from filing to a revised file for the printer, on a new database:
 
     api() { curl -s "127.0.0.1:8080$2" -H "Authorization: Bearer $1" "${@:3}"; echo; }
     field() { python3 -c "import json, sys; print(json.load(sys.stdin)['$1'])"; }
@@ -27,31 +29,41 @@ This takes a contest from filing to a revised order, on a new database:
     account=$(curl -s 127.0.0.1:8080/sign-up --json '{"name": "ann", "password": "another long secret"}')
     agent=$(field token <<< "$account") agent_id=$(field id <<< "$account")
 
-    api $staff /contests --json '{"name": "Mayor"}'
-    for name in Ada Ben Cy; do
-      id=$(api $staff /candidates --json "{\"name\": \"$name\"}" | field id)
+    api $staff /elections --json '{"name": "General 2027"}'
+    api $staff /contests --json '{"name": "Mayor", "election_id": 1}'
+    api $staff /contests --json '{"name": "Sheriff", "election_id": 1}'
+    for entry in 1:Ada 1:Ben 1:Cy 2:Di 2:Ed; do
+      id=$(api $staff /candidates --json "{\"name\": \"${entry#*:}\"}" | field id)
       api $staff /candidates/$id/agents/$agent_id -X PUT
-      api $agent /contests/1/filings --json "{\"candidate_id\": $id, \"papers\": \"I accept.\"}"
+      api $agent /contests/${entry%:*}/filings --json "{\"candidate_id\": $id, \"papers\": \"I accept.\"}"
     done
-    api $staff /contests/1/closing -X POST
-    api $staff /contests/1/draw --json '{"seed": "4 1 6 6 2 5"}'
-    api $staff /contests/1/certification --json '{"version": 1}'
+    api $staff /elections/1/closing -X POST
+    api $staff /elections/1/draw --json '{"seed": "4 1 6 6 2 5"}'
+    api $staff /elections/1/certification --json '{"version": 1}'
     api $agent /contests/1/withdrawals --json '{"candidate_id": 2}'
-    curl -s 127.0.0.1:8080/contests/1/certified.csv
+    curl -s 127.0.0.1:8080/elections/1/certified.csv
+
+It ends by printing:
+
+    election,election_version,contest,version,position,candidate_id,candidate
+    General 2027,3,Mayor,3,1,3,Cy
+    General 2027,3,Mayor,3,2,1,Ada
+    General 2027,3,Sheriff,2,1,5,Ed
+    General 2027,3,Sheriff,2,2,4,Di
 
 ## Drawing a lot, and replaying it
 Staff type in the seed, and the service can't tell whether they chose it. About 1,000 tries find one
 that gives six candidates any order. **So roll the dice in public, after filing has closed.**
 
 A candidate's ticket is the SHA-256 of `SEED:ID`, and the lowest ticket goes first.
-`GET /contests/:id/draw` has the seed and the ids. This prints the order above, which is 3, 2, 1:
+`GET /contests/:id/draw` has the seed and the ids. This prints Mayor's draw above, which is 3, 2, 1:
 
     for id in 1 2 3; do echo "$(printf '%s' "4 1 6 6 2 5:$id" | sha256sum) $id"; done | sort
 
 ## Routes
 Bodies are JSON, and a session's token goes in `Authorization: Bearer`. A refusal has an `error`, and
-often a `code`. A list has `items`, and a `next` to pass as `?after=`. A change to a contest or a
-candidate may have an `Idempotency-Key` header, so that a retry gets the first reply.
+often a `code`. A list has `items`, and a `next` to pass as `?after=`. A change to an election, a
+contest or a candidate may have an `Idempotency-Key` header, so that a retry gets the first reply.
 
 | Route | Who | Body, or what it gives |
 |-|-|-|
@@ -59,7 +71,8 @@ candidate may have an `Idempotency-Key` header, so that a retry gets the first r
 | `POST /logout` | Signed in | |
 | `POST /password` | Signed in | `old_password`, `password` |
 | `PUT /accounts/:id/role` | The admin | `role`: `agent` or `staff` |
-| `POST /contests`, `POST /candidates` | Staff | `name` |
+| `POST /elections`, `POST /candidates` | Staff | `name` |
+| `POST /contests` | Staff | `name`, and optionally `election_id` |
 | `PUT`, `DELETE /candidates/:id/agents/:agent_id` | Staff | Appoints or dismisses an agent |
 | `GET /candidates/:id/agents` | Staff | Who represents a candidate |
 | `GET /candidates/:id/appointments` | Staff, or the candidate's agent | Every appointment, oldest first, with who made it and who ended it, and when |
@@ -71,12 +84,19 @@ candidate may have an `Idempotency-Key` header, so that a retry gets the first r
 | `POST /contests/:id/closing` | Staff | No body. Closes filing |
 | `POST /contests/:id/draw` | Staff | `seed`. Filing has to have closed |
 | `POST /contests/:id/certification` | Staff | `version`, which has to be the latest |
-| `GET /contests`, `GET /contests/:id` | Anyone | Each contest's stage, and one contest's `closed_at` and candidates |
+| `POST /elections/:id/closing`, `…/draw`, `…/certification` | Staff | The same, for all of an election's contests, which refuse those three with `in_election` |
+| `GET /contests`, `GET /contests/:id` | Anyone | Each contest's stage and any `election_id`, and one contest's `closed_at` and candidates |
 | `GET /contests/:id/draw` | Anyone | The seed, the candidate list and the draw replayed |
 | `GET /contests/:id/versions`, `…/versions/:number` | Anyone | Every version, and one version's order |
 | `GET /contests/:id/certified.csv` | Anyone | The latest certified order |
 | `GET /contests/:id/versions/:number/certified.csv` | Anyone | The order as certified, or any revision since |
+| `GET /elections`, `GET /elections/:id` | Anyone | Each election's stage, and one election's `closed_at`, `seed` and contests |
+| `GET /elections/:id/versions`, `…/versions/:number` | Anyone | Every version, and the order that each contest had in one |
+| `GET /elections/:id/certified.csv`, `…/versions/:number/certified.csv` | Anyone | The printer's file, which has every contest |
 | `GET /healthz` | Anyone | Whether the server is up. It doesn't ask the database |
+
+An election's file and the page of one of its versions are sent as they're read. If the server fails
+partway, the transfer breaks off, and the client reports that.
 
 ## What's proved, and what isn't
 ### Proved
@@ -93,17 +113,28 @@ Of the code that changes and numbers an order (src/ballot.stet, lot.stet, places
   above is only tested, and checked by the database at each draw.
 - From the draw on, each change takes the next version number, and before it none does.
 
-Of saving and publishing (src/ballots.stet, versions.stet, draws.stet):
+Of the code that changes an election (src/election.stet):
+- An election closes once, and only if it has a contest. It can then be drawn, once, and then
+  certified, once, at its latest version. It has room for a contest just while it's filing and has
+  fewer than 500.
+- A contest that's at its election's stage accepts any step that the election does, even if nobody is
+  standing in it. It ends at the election's new stage, and is drawn with the election's seed.
+
+Of saving and publishing (src/ballots.stet, versions.stet, election_versions.stet, draws.stet):
 - Whatever the route, the ballot that's handed over to be saved is the one that was loaded, after
   one of those changes.
 - From the draw on, each change publishes one version. It has the saved ballot's order, number and
   certification, and says what happened and who withdrew.
+- An election's step is given to each contest that was read for it, once. Its draw, its certification
+  and each withdrawal after the draw publish one version of it, with the next number. A withdrawal's
+  says who left which contest.
 - A version's page numbers just the order that was read for it. A replay gives the seed and the list
   that were read for its contest, and the order that those give.
 
 These stop at the database. Locking, loading and saving a ballot are the server library's, which
 reads each one back to compare it. That a query finds the right row is only tested, and so is that
-each part of a ballot is kept in its own column.
+each part of a ballot is kept in its own column. So is locking and saving an election, finding its
+contests, and putting their orders together in its pages and files.
 
 Of who may do what, whatever the route (src/main.stet, access.stet):
 - A candidate is filed or withdrawn only after the same transaction has read an appointment of the
@@ -114,9 +145,9 @@ Of who may do what, whatever the route (src/main.stet, access.stet):
   in that caller's role. The SQL that narrows them to that caller is only tested.
 
 These trust the server library to say who the caller is, and which roles count as staff is only
-tested. The compiler also checks that the routes which list contests, replay draws and publish
-versions take no rows but those of contests, versions and candidates. That they show only the names
-on a ballot, and not who published a version, is only tested.
+tested. The compiler also checks that the routes which list elections and contests, replay draws and
+publish versions take no rows but those of elections, contests, versions and candidates. That they
+show only the names on a ballot, and not who published a version, is only tested.
 
 ### Checked by the database at each commit
 These hold for SQL sent by hand too, unless it turns the rules off (src/database.stet):
@@ -124,9 +155,15 @@ These hold for SQL sent by hand too, unless it turns the rules off (src/database
   Every list of candidates has only plain ids.
 - Version 1 is the order that the recorded seed and list give. Each later version is the one before
   it, either certified or with just its withdrawn candidate taken out.
-- A published version is never changed or deleted, and nor is a candidate's or a contest's name.
+- A published version is never changed or deleted, and nor is the name of a candidate, a contest or an
+  election.
 - A contest never goes back a stage and is never deleted, and a draw's seed and list never change.
 - No lot is drawn while filing is open. A closing is dated, and its date never changes.
+- An election's contests have its stage, its `closed_at` and its seed. A contest joins one only as it's
+  added, before the closing, and never leaves.
+- Each version of an election's contest is published with a new version of the election, which says
+  the same thing happened. That has every contest for a draw or a certification, and one for a
+  withdrawal. Nothing is added to it later, and its numbers have no gap.
 - A filing or a withdrawal is in the name of one of that candidate's present agents. A filing is only
   added while filing is open, is never deleted, and only changes by being withdrawn.
 - An appointment says who made it and when. It's never deleted, and only changes by being ended, once,
@@ -147,9 +184,9 @@ before its rule was added hasn't been.
   it names, what the other replies and the downloads hold, which names and papers are accepted, each
   agent's limit of filings, and that the lot is even.
 
-The tests include models of the ballot and of the whole server, races, retries after crashes,
-generated requests to every route, good and bad SQL for the database's rules, and the upgrade of an
-older database.
-test/full_ballot.py runs a contest of 1,000 through two real servers, and replays its draw
-independently. test/floods.py checks that one caller's flood of writes doesn't hold off anyone else's
-change, or the caller's own dismissal.
+The tests include models of the ballot, of an election and of the whole server, races, retries after
+crashes, generated requests to every route, good and bad SQL for the database's rules, and the
+upgrade of an older database. test/full_ballot.py runs a contest of 1,000 through two real servers,
+and replays its draw independently. test/full_election.py does that for an election of 500 contests
+on one server, and times each step. test/floods.py checks that one caller's flood of writes doesn't
+hold off anyone else's change, or the caller's own dismissal.
