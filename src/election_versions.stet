@@ -109,9 +109,10 @@ fn download(edit out: Stream, election: Details, number: Int) {
     orders_at(edit tx, election.id, number)
   })
 
+  // An empty sheet for programs has a download's headers and no body, not even a byte-order mark.
   name = "election-{election.id}-version-{number}.csv"
-  out.send_with(http.bytes(200, sheets.content_type, []).as_attachment(name), to => {
-    to.add("\u{feff}")  // As in a contest's file, since Excel needs it.
+  out.send_with(sheets.download(name, csv.Writer.for_programs(',')), to => {
+    to.add("\u{feff}")  // Excel needs it.
     var sheet = csv.Writer.for_people(',')
     sheet.write_row(["election", "election_version"] + versions.columns)
     for saved in orders {

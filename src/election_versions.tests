@@ -56,6 +56,7 @@ test "each version has the orders of that moment, and says who left which contes
 fn file_at(path: Str) -> Text {
   reply = anonymous().get(path)
   expect reply.status() == 200 and reply.header("content-type") == "text/csv; charset=utf-8"
+  expect reply.header("cache-control") == "private, no-store"
   reply.body
 }
 
