@@ -1,7 +1,10 @@
 # Notes
 
 ## Open questions about the spec
-None.
+- **Is a new version the right way to correct a name after the draw?** The ticket wants the new name on
+  the printer's ballot, and rule 6 keeps the names in what's already published. So a correction
+  publishes a revision, as a withdrawal does, which counts as certified if the ballot was. Nothing says
+  when an election is over, so it revises a past one too, if the same candidate stood in it.
 
 ## Rules that must always hold
 1. In every contest, the positions are exactly 1 to n, with no gap, and nobody is listed twice.
@@ -21,8 +24,11 @@ None.
    orders that they all had at one moment.
 10. A published version of an election never changes, and no withdrawal after the draw is missing from
     its versions.
+11. Only staff can correct a name, and a correction changes no other candidate's.
+12. A correction never puts anyone on a ballot, takes anyone off one, or moves anyone.
+13. The latest version of a contest or an election shows the names that its candidates have now.
 
-Rules 1 to 8 hold in an election too.
+The rules about a contest hold in an election too.
 
 ## Other rules that a user would notice
 ### Contests
@@ -36,8 +42,8 @@ Rules 1 to 8 hold in an election too.
   of its own has none.
 - Staff type in the seed. A contest is drawn only once, so a mistyped seed can't be put right, except
   by starting a new contest, or a new election.
-- The draw is version 1. Certification and each later withdrawal add one, and a revision of a
-  certified order counts as certified with no further step.
+- The draw is version 1. Certification and each later withdrawal or correction add one, and a revision
+  of a certified order counts as certified with no further step.
 - Who has filed is public at once. Versions, replays and downloads need no sign-in either.
 
 ### Elections
@@ -49,8 +55,8 @@ Rules 1 to 8 hold in an election too.
   contests share its `closed_at` and its seed.
 - An election with no contests can't be closed. A contest that nobody is standing in holds nothing up,
   even if they're all like that, and is drawn with an empty order.
-- An election's draw is its version 1. Certification adds one, and so does each withdrawal from any
-  of its contests after the draw. A revision of a certified election counts as certified.
+- An election's draw is its version 1. Certification adds one, and so does each withdrawal or correction
+  in any of its contests after the draw. A revision of a certified election counts as certified.
 - Each contest keeps its own versions, and the reply to a withdrawal has the contest's number.
 - An election's contests are always shown in the order that they were added.
 - A contest with an empty order has one row in the election's file, and none in its own.
@@ -62,6 +68,16 @@ Rules 1 to 8 hold in an election too.
   Once it has closed, a withdrawal is final.
 - Each agent may file a candidate in a contest 20 times. Being appointed again doesn't reset that.
 - A candidate may file in several contests.
+
+### Correcting a name
+- Staff may correct a candidate's name at any stage, and any number of times. Any difference counts,
+  even one of case or of an accent. Sending the present name changes nothing, and publishes nothing.
+- A version shows the names that its candidates had when it was published. Lists and a contest's page
+  show the present ones, even for a filing that was withdrawn.
+- A correction publishes a version of each drawn contest that the candidate is standing in, and of no
+  other. Its `event` is `correction`, and it has a `corrected_candidate_id`.
+- An election gets one version for a correction, however many of its contests that's in.
+- Staff who checked a version before a correction have to check the new one to certify it.
 
 ### Agents and accounts
 - Anyone may make an account, but it can act for nobody until staff appoint it. A candidate may have
@@ -82,7 +98,8 @@ Rules 1 to 8 hold in an election too.
 - Every change is dated when it takes effect, and not when it was sent.
 - Two candidates may share a name. Two elections may not, nor two contests of one election, nor two
   contests that have no election. Case, spacing and invisible characters don't make a name different.
-- Nobody can delete an election, a contest, a candidate or a filing, or rename any of them, even by SQL.
+- Nobody can delete an election, a contest, a candidate or a filing, or rename an election or a contest,
+  even by SQL. A candidate's name changes only by a correction.
 - A contest holds up to 1,000 candidates, and papers are up to 20,000 bytes of text, with no NUL.
 - A name is up to 200 printable characters, and a seed up to 200 printable ASCII ones, with no space
   at either end. A name has to have something that can be seen.
