@@ -24,6 +24,34 @@ Candidates is tables.Shared {
   fixed = ["name"]
 }
 
+// Everyone's corrections of their names, numbered in the order that they were made.
+pub type Corrections {}
+
+Corrections is tables.Shared {
+  name = "correction"
+  fixed = ["number", "candidate_id", "name"]
+}
+
+pub fn corrections_for_staff(_: Staff<Text>) -> sql.Writable<Corrections, sql.Everyone> {
+  Corrections.rows()
+}
+
+pub data Candidate { id: Int, name: Text }
+pub Candidate is Json, sql.Row
+
+// Everyone, by the name that they had just after `last_correction`. With none, it's their present one.
+fn named_candidates(last_correction: Int? = none) -> sql.Rows<Candidate> {
+  """
+    select candidate.id, coalesce(
+      (select correction.name from {Corrections.rows()}
+        where correction.candidate_id = candidate.id
+          and correction.number <= {last_correction else Int.max_value()}
+        order by correction.number desc limit 1),
+      candidate.name) as name
+    from {Candidates.rows()}
+    """
+}
+
 // Every appointment that has been made, including those that have ended.
 pub type Appointments {}
 
@@ -37,9 +65,12 @@ fn in_force() -> sql.Writable<Appointments, sql.Everyone> {
   Appointments.rows().where("dismissed_at is null")
 }
 
+// These rows have the names that were registered, which may have been corrected since.
 pub fn candidates_for_staff(_: Staff<Text>) -> sql.Writable<Candidates, sql.Everyone> {
   Candidates.rows()
 }
+
+pub fn names_for_staff(_: Staff<Text>) -> sql.Rows<Candidate> { named_candidates() }
 
 pub fn appointments_for_staff(_: Staff<Text>) -> sql.Writable<Appointments, sql.Everyone> {
   Appointments.rows()
@@ -48,8 +79,8 @@ pub fn appointments_for_staff(_: Staff<Text>) -> sql.Writable<Appointments, sql.
 pub fn in_force_for_staff(_: Staff<Text>) -> sql.Writable<Appointments, sql.Everyone> { in_force() }
 
 // Staff see every candidate, and an agent sees those they represent.
-pub fn visible_candidates(user: MaybeStaff<Text>) -> sql.Rows<Candidates> {
-  all = Candidates.rows().read_only()
+pub fn visible_candidates(user: MaybeStaff<Text>) -> sql.Rows<Candidate> {
+  all = named_candidates()
   if user.staff is not none { return all }
   all.where("""
     id in (select appointment.candidate_id from {in_force()}
@@ -81,13 +112,13 @@ pub fn visible_appointments(user: MaybeStaff<Text>) -> sql.Rows<Entry> {
   """
     select appointment.*, member.name as agent from {Appointments.rows()}
     join {members_sql.member_names()} member on member.id = appointment.agent_id
-    where appointment.candidate_id in (select candidate.id from {visible_candidates(user)})
+    where appointment.candidate_id in (select candidate.id from {visible_candidates(user)} candidate)
     """
 }
 
 // A candidate's name is public once they've filed.
-pub fn candidates_on_ballot(standing: [Int]) -> sql.Rows<Candidates> {
-  Candidates.rows().read_only().where("id = any({standing})")
+pub fn candidates_on_ballot(standing: [Int], last_correction: Int?) -> sql.Rows<Candidate> {
+  named_candidates(last_correction).where("id = any({standing})")
 }
 
 // An agent's right to act for one candidate. Filing and withdrawing both need one, and only
@@ -142,7 +173,7 @@ pub fn filings_under(mandate: Mandate) -> sql.Writable<Filings, sql.Everyone> {
 pub fn visible_filings(user: MaybeStaff<Text>) -> sql.Rows<Filings> {
   Filings.rows()
     .read_only()
-    .where("candidate_id in (select candidate.id from {visible_candidates(user)})")
+    .where("candidate_id in (select candidate.id from {visible_candidates(user)} candidate)")
 }
 
 // ## Contests

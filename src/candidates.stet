@@ -8,7 +8,7 @@ import server/http { Created, MaybeStaff, Staff }
 import server/owned
 import server/row
 import server/verbs { Verbs }
-import ./access { Entry }
+import ./access { Candidate, Entry }
 import ./names { Name }
 
 pub fn add_routes(edit router: http.Router<Text>) {
@@ -30,14 +30,12 @@ fn add_candidate(staff: Staff<Text>, edit tx: Tx, new: NewCandidate) -> Created<
     """)))
 }
 
-data Candidate is Json, Row { id: Int, name: Text }
-
 fn list_candidates(user: MaybeStaff<Text>, paging: owned.Wanted<100>) -> Page<Candidate> {
   db.page<Candidate>(access.visible_candidates(user), "id", paging.page())
 }
 
 fn find_candidate(staff: Staff<Text>, edit tx: Tx, id: Int) -> Candidate {
-  error.found(tx.find<Candidate>(access.candidates_for_staff(staff), id))
+  error.found(tx.find<Candidate>(access.names_for_staff(staff), id))
 }
 
 data Agent is Json, Row { id: Text, name: Text }

@@ -93,7 +93,7 @@ data ContestView is Json {
 fn show_contest(_: Anyone, edit tx: Tx, id: Int) -> ContestView {
   contest = find(edit tx, id)
   ballot = contest.stored.ballot()
-  candidates = places.of(edit tx, ballot.standing).map(place => {
+  candidates = places.of(edit tx, ballot.standing, last_correction: none).map(place => {
     Listed {
       position: ballot.position(place.candidate_id),
       candidate_id: place.candidate_id,

@@ -116,7 +116,8 @@ pub Migrations is db.Schema {
       "new.stage = old.stage or old.stage = 'filing' or new.stage = 'certified'",
     ),
     db_rules.on_delete("contest_is_never_deleted", "contest", "false"),
-    // A version only has ids, and its names are looked up as it's read. So an id keeps its name.
+    // A version only has ids, and its names are looked up as it's read. So an id keeps the name
+    // that it was registered with, and a correction is a row of its own.
     db_rules.on_update(
       "candidate_keeps_name",
       "candidate",
@@ -510,5 +511,40 @@ pub Migrations is db.Schema {
         """,
     ),
     db_rules.drop("first_version_replays_the_draw"),
+    // A candidate's row keeps the name that they were registered with, and their latest correction
+    // overrides it. An older build would show the misspelling.
+    db.step(
+      "create_correction",
+      """
+        create table correction (
+          number bigint primary key check (number >= 1),
+          candidate_id bigint not null references candidate,
+          name text not null,
+          unique (candidate_id, number))
+        """,
+    ).block_rollback(),
+    db_rules.on_update("correction_never_changes", "correction", "false"),
+    db_rules.on_delete("correction_is_never_deleted", "correction", "false"),
+    db_rules.on_insert(
+      "corrections_have_no_gap",
+      "correction",
+      "new.number = 1 or exists (select 1 from correction where number = new.number - 1)",
+    ),
+    // A version is shown with the corrections that were made before it. The rules above leave no
+    // room for another among those, so its names never change. This is a trigger so that no writer
+    // can choose the number. A rule that checked it would have all contests take turns to publish.
+    db.step(
+      "add_last_correction",
+      """
+        alter table ballot_version add last_correction bigint not null default 0;
+        create function note_last_correction() returns trigger language plpgsql as $$
+          begin
+            new.last_correction := (select coalesce(max(number), 0) from correction);
+            return new;
+          end $$;
+        create trigger note_last_correction before insert on ballot_version
+          for each row execute function note_last_correction()
+        """,
+    ),
   ]
 }

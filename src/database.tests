@@ -124,6 +124,49 @@ test "the names in a published version can't be changed" {
   })
 }
 
+fn correcting(number: Int, candidate: Int, name: Str) -> List<sql.Statement> {
+  ["insert into correction (number, candidate_id, name) values ({number}, {candidate}, {name})"]
+}
+
+test "the corrections that a version was published with can't be changed, or added to" {
+  with_server(() => {
+    race = office.closed_race()
+    expect all_refused_by(correcting(1, 2, "Bea") + correcting(3, 3, "Sy"))
+      == "corrections_have_no_gap"
+    expect all_refused_by(correcting(1, 2, "Bea")) is none
+    _ = office.draw(race.staff, race.id)
+
+    expect refused_by("update correction set name = 'Bo'") == "correction_never_changes"
+    expect refused_by("delete from correction") == "correction_is_never_deleted"
+    for number in [0, 1] {
+      expect all_refused_by(correcting(number, 3, "Sy")) is not none
+    }
+
+    expect office.published(race.id, 1) == ["1 Cy", "2 Bea", "3 Eve", "4 Di", "5 Ada"]
+  })
+}
+
+test "a version can't choose to leave out a correction, or to take in a later one" {
+  with_server(() => {
+    race = office.closed_race()
+    expect all_refused_by(correcting(1, 2, "Bea")) is none
+    expect all_refused_by(
+      recording_draw() + [
+        "update contest set stage = 'drawn', version = 1, standing = '[3,2,5,4,1]'",
+        """
+          insert into ballot_version
+            (contest_id, version, event, is_certified, standing, published_by, last_correction)
+          values ({race.id}, 1, 'draw', false, '[3,2,5,4,1]', {race.staff.id}, {each(0, 2)})
+          """,
+      ]
+    ) is none
+
+    _ = office.withdraw(race.agent, race.id, 2)
+    expect all_refused_by(correcting(2, 2, "Bo")) is none
+    expect office.published(race.id, 1) == ["1 Cy", "2 Bea", "3 Eve", "4 Di", "5 Ada"]
+  })
+}
+
 // ## Each new version
 // The writes that publish the next version of the only contest, and make it the contest's order.
 fn publishing(event: Str, order: [Int], stage: Str, withdrawn: Int? = none) -> List<sql.Statement> {

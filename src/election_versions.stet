@@ -55,15 +55,16 @@ fn find(edit tx: Tx, election_id: Int, number: Int) -> Summary {
     """))
 }
 
-data Order is Row { contest_id: Int, name: Text, version: Int, standing: Ids }
+data Order is Row { contest_id: Int, name: Text, version: Int, standing: Ids, last_correction: Int }
 
 // Returns the latest version that each contest had at this version of its election. The contests
 // are in the order that they were added.
 fn orders_at(edit tx: Tx, election_id: Int, number: Int) -> List<Order> {
   tx.all<Order>("""
-    select contest.id as contest_id, contest.name, latest.version, latest.standing
+    select contest.id as contest_id, contest.name, latest.version, latest.standing,
+      latest.last_correction
     from {access.contests()}, lateral (
-      select version, standing from {access.contest_versions_in(election_id)}
+      select version, standing, last_correction from {access.contest_versions_in(election_id)}
       where ballot_version.contest_id = contest.id and election_version <= {number}
       order by election_version desc limit 1) latest
     where contest.election_id = {election_id} order by contest.id
@@ -75,7 +76,7 @@ data ContestView is Json { contest_id: Int, name: Text, version: Int, order: Lis
 fn Order.view(self) -> ContestView {
   claim if succeeds { places.shows(result.order, @standing.value) }
 
-  order = db.snapshot(tx => places.of(edit tx, @standing.value))
+  order = db.snapshot(tx => places.of(edit tx, @standing.value, @last_correction))
   ContestView { contest_id: @contest_id, name: @name, version: @version, order }
 }
 

@@ -106,7 +106,7 @@ fn list_filings(
       contest.seed, contest.drawn_from
     from {access.visible_filings(user)}
     join {access.contests()} on contest.id = filing.contest_id
-    join {access.visible_candidates(user)} on candidate.id = filing.candidate_id
+    join {access.visible_candidates(user)} candidate on candidate.id = filing.candidate_id
     """
   if filter.contest_id is some(contest_id) { rows = rows.where("contest_id = {contest_id}") }
   page = db.page<WithBallot>(rows, "id", paging.page())

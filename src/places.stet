@@ -1,13 +1,10 @@
 // Turns an order into what's shown to people: a position and a name for each candidate.
 import json { Json }
-import sql { Row }
 import server/db { Tx }
-import ./access
+import ./access { Candidate }
 
 pub data Place { position: Int, candidate_id: Int, name: Text }
 pub Place is Json
-
-data Named is Row { id: Int, name: Text }
 
 // The places are those of just this order, numbered from 1.
 pub spec fn shows(places: [Place], order: [Int]) -> Bool {
@@ -16,10 +13,14 @@ pub spec fn shows(places: [Place], order: [Int]) -> Bool {
   }
 }
 
-pub fn of(edit tx: Tx, order: [Int]) -> List<Place> {
+// A published version passes its `last_correction`, to have the names that it was published with.
+// With none, they're the present names.
+pub fn of(edit tx: Tx, order: [Int], last_correction: Int?) -> List<Place> {
   claim if succeeds { shows(result, order) }
 
-  found = tx.all<Named>("select id, name from {access.candidates_on_ballot(order)}")
+  found = tx.all<Candidate>("""
+    select id, name from {access.candidates_on_ballot(order, last_correction)} candidate
+    """)
   numbered(order, Map.of(found, candidate => (candidate.id, candidate.name)))
 }
 

@@ -42,7 +42,7 @@ fn list_versions(_: Anyone, edit tx: Tx, id: Int, paging: owned.Wanted<100>) -> 
   tx.page<Summary>(access.versions_of(contest.id), "version", paging.page())
 }
 
-data Version is Row { summary: Summary, standing: Ids }
+data Version is Row { summary: Summary, standing: Ids, last_correction: Int }
 
 fn find(edit tx: Tx, contest_id: Int, number: Int) -> Version {
   error.found(
@@ -60,7 +60,7 @@ fn show_version(_: Anyone, edit tx: Tx, id: Int, number: Int) -> VersionView {
   found = find(edit tx, id, number)
   VersionView {
     summary: format.Flat(found.summary),
-    order: places.of(edit tx, found.standing.value),
+    order: places.of(edit tx, found.standing.value, found.last_correction),
   }
 }
 
@@ -91,7 +91,7 @@ fn download(edit tx: Tx, contest: Contest, number: Int) -> Response {
 
   var sheet = csv.Writer.for_people(',')
   sheet.write_row(columns)
-  for place in places.of(edit tx, found.standing.value) {
+  for place in places.of(edit tx, found.standing.value, found.last_correction) {
     sheet.write_row(cells(contest.name, number, place))
   }
 
