@@ -73,6 +73,7 @@ contest or a candidate may have an `Idempotency-Key` header, so that a retry get
 | `PUT /accounts/:id/role` | The admin | `role`: `agent` or `staff` |
 | `POST /elections`, `POST /candidates` | Staff | `name` |
 | `POST /contests` | Staff | `name`, and optionally `election_id` |
+| `PUT /candidates/:id/name` | Staff | `name`. Corrects a candidate's name |
 | `PUT`, `DELETE /candidates/:id/agents/:agent_id` | Staff | Appoints or dismisses an agent |
 | `GET /candidates/:id/agents` | Staff | Who represents a candidate |
 | `GET /candidates/:id/appointments` | Staff, or the candidate's agent | Every appointment, oldest first, with who made it and who ended it, and when |

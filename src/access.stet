@@ -39,7 +39,8 @@ pub fn corrections_for_staff(_: Staff<Text>) -> sql.Writable<Corrections, sql.Ev
 pub data Candidate { id: Int, name: Text }
 pub Candidate is Json, sql.Row
 
-// Everyone, by the name that they had just after `last_correction`. With none, it's their present one.
+// Everyone, by the name that they had just after `last_correction`. With none, it's their present
+// one.
 fn named_candidates(last_correction: Int? = none) -> sql.Rows<Candidate> {
   """
     select candidate.id, coalesce(

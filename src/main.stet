@@ -19,6 +19,7 @@ import ./ballot
 import ./ballots
 import ./candidates
 import ./contests
+import ./corrections
 import ./database
 import ./draws
 import ./election
@@ -74,6 +75,7 @@ claim before access.visible_appointments(user) inside http.run_route { is_caller
 fn add_routes(edit router: http.Router<Text>) {
   accounts.add_routes(edit router)
   candidates.add_routes(edit router)
+  corrections.add_routes(edit router)
   elections.add_routes(edit router)
   contests.add_routes(edit router)
   filings.add_routes(edit router)

@@ -18,7 +18,8 @@ fn set_up_agent(name: Str) -> Customer {
   expect office.sign_up(name).client.post("/password", unchanged).status() == 200
 
   (staff, agent) = (office.log_in("admin"), office.log_in(name))
-  _ = office.add_candidate(staff, "{name}'s hopeful", agent)
+  hopeful = office.add_candidate(staff, "{name}'s hopful", agent)
+  _ = office.correct(staff, hopeful, "{name}'s hopeful")
   (ada, ben) =
     (office.add_candidate(staff, "Ada", agent), office.add_candidate(staff, "Ben", agent))
   _ = office.dismiss(staff, ada, agent)
@@ -64,6 +65,7 @@ fn set_up_agent(name: Str) -> Customer {
     staff_only: [
       "PUT /accounts/:id/role",
       "POST /candidates",
+      "PUT /candidates/:id/name",
       "/candidates/:id/agents/*",
       "POST /elections",
       "POST /elections/:id/closing",
@@ -99,6 +101,7 @@ table TextInput  | field: Str {
   election_name  | "name"
   contest_name   | "name"
   candidate_name | "name"
+  corrected_name | "name"
   papers         | "papers"
   seed           | "seed"
 }
@@ -110,6 +113,8 @@ fn TextInput.send(self, staff: Person, text: Str) -> Reply {
   if self is :candidate_name { return staff.client.post("/candidates", office.named(text)) }
 
   candidate = office.add_candidate(staff, "Ada", staff)
+  if self is :corrected_name { return office.correct(staff, candidate, text) }
+
   contest = office.add_contest(staff, "Ward {candidate}")
   if self is :papers {
     body = json.object().put("candidate_id", candidate).put("papers", text).finish()
@@ -131,10 +136,11 @@ test "whatever character a text has, it's accepted, or else refused by its field
   set_time_limit(5m)
   with_server(() => {
     (staff, input) = (office.log_in("admin"), each(TextInput.all))
-    expect input.send(staff, "plain").status() == 201
+    accepted = if input is :corrected_name { 204 } else { 201 }
+    expect input.send(staff, "plain").status() == accepted
     for i, char in odd_characters() {
       reply = input.send(staff, "a{char}{i}")
-      if reply.status() == 201 { continue }
+      if reply.status() == accepted { continue }
       expect reply.status() == 400 and reply.text_at("field") == input.field
     }
   })

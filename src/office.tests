@@ -60,6 +60,10 @@ pub fn add_candidate(staff: Person, name: Str, agent: Person) -> Int {
   id
 }
 
+pub fn correct(by: Person, candidate: Int, name: Str) -> Reply {
+  by.client.put("/candidates/{candidate}/name", named(name))
+}
+
 pub fn Person.with_key(self, key: Str) -> Person {
   Person { id: @id, client: @client.with_header("idempotency-key", key) }
 }

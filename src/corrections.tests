@@ -1,0 +1,133 @@
+import keys
+import tasks
+import server/scenarios { Reply, anonymous, set_peer }
+import ./office { Race, correct, with_server }
+
+with scenarios
+with Keys, keys.KeyChecks = office.fake_keys()
+
+// Election 1 has Mayor and Sheriff, and is still filing. Ann has filed Ada, "Ben Smiht" and Cy for
+// Mayor, and then Ben for Sheriff. The usual seed draws Mayor as Cy, Ada and Ben.
+fn misspelt_election() -> Race {
+  (admin, clerk, ann) = (office.log_in("admin"), office.sign_up("clerk"), office.sign_up("ann"))
+  expect office.set_role(admin, clerk, "staff").status() == 204
+  staff = office.log_in("clerk")
+  id = office.add_election(staff, "General 2027")
+  for name in ["Mayor", "Sheriff"] { expect office.add_to(staff, id, name).status() == 201 }
+  for name in ["Ada", "Ben Smiht", "Cy"] { _ = office.add_candidate(staff, name, ann) }
+  for (contest, candidate) in [(1, 1), (1, 2), (1, 3), (2, 2)] {
+    expect office.file(ann, contest, candidate).status() == 201
+  }
+
+  Race { id, staff, agent: ann }
+}
+
+fn column(reply: Reply, list: Str, field: Str) -> List<Text> {
+  List.filled_by(reply.int_at("{list}.size"), i => reply.text_at("{list}.{i}.{field}"))
+}
+
+fn on_page(contest: Int) -> List<Text> {
+  column(anonymous().get("/contests/{contest}"), "candidates", "name")
+}
+
+fn Race.candidates(self) -> List<Text> { column(@agent.client.get("/candidates"), "items", "name") }
+fn Race.filed(self) -> List<Text> { column(@agent.client.get("/filings"), "items", "candidate") }
+
+fn Race.bodies(self, paths: [Str]) -> List<Text> {
+  paths.map(path => {
+    reply = @staff.client.get(path)
+    expect reply.status() == 200
+    reply.body
+  })
+}
+
+test "a corrected candidate goes by the new name, and keeps everything else" {
+  with_server(() => {
+    race = misspelt_election()
+    kept: [Str] = ["/filings/2", "/filings/4", "/candidates/2/agents", "/candidates/2/appointments"]
+    (records, filings) = (race.bodies(kept), race.agent.client.get("/filings").body)
+
+    expect correct(race.staff, 2, "Ben Smith").status() == 204
+    expect race.candidates() == ["Ada", "Ben Smith", "Cy"]
+    expect on_page(1) == ["Ada", "Ben Smith", "Cy"] and on_page(2) == ["Ben Smith"]
+    expect race.filed() == ["Ada", "Ben Smith", "Cy", "Ben Smith"]
+    expect race.agent.client.get("/filings").body == filings.replace("Ben Smiht", "Ben Smith")
+    expect race.bodies(kept) == records
+  })
+}
+
+test "only staff can correct a name, and only to one that a new candidate could have" {
+  with_server(() => {
+    race = misspelt_election()
+    page = race.bodies(["/contests/1"])
+    expect anonymous().put("/candidates/2/name", office.named("Ben Smith")).status() == 401
+    expect correct(race.agent, 2, "Ben Smith").status() == 403
+    expect correct(race.staff, 99, "Ben Smith").status() == 404
+    for body in [
+      office.named(""),
+      office.named("Ben Smith "),
+      office.named("x".repeat(201)),
+      `{}`,
+    ] {
+      reply = race.staff.client.put("/candidates/2/name", body)
+      expect reply.status() == 400 and reply.text_at("field") == "name"
+    }
+
+    expect race.bodies(["/contests/1"]) == page
+  })
+}
+
+test "any difference is a correction, and two candidates may share a name" {
+  with_server(() => {
+    race = misspelt_election()
+    for name in ["Ben Smiht", "ben smith", "Ben Smíth", "Ben Smi\u{301}th", "Ada", "Ben Smiht"] {
+      expect correct(race.staff, 2, name).status() == 204
+      expect on_page(1) == ["Ada", name, "Cy"]
+    }
+  })
+}
+
+test "a name that's corrected after the closing is the one that's printed" {
+  with_server(() => {
+    race = misspelt_election()
+    _ = office.close_election(race.staff, 1)
+    expect correct(race.staff, 2, `Ben "Doc" Smith, Jr.`).status() == 204
+    _ = office.draw_election(race.staff, 1)
+    expect office.certify_election(race.staff, 1, 1).body == `{"stage":"certified","version":2}`
+    expect anonymous().get("/contests/1/draw").json_at("candidate_ids") == "[1,2,3]"
+    expect anonymous().get("/elections/1/certified.csv").body.trim_prefix("\u{feff}").lines() == [
+      "election,election_version,contest,version,position,candidate_id,candidate",
+      "General 2027,2,Mayor,2,1,3,Cy",
+      "General 2027,2,Mayor,2,2,1,Ada",
+      `General 2027,2,Mayor,2,3,2,"Ben ""Doc"" Smith, Jr."`,
+      `General 2027,2,Sheriff,2,1,2,"Ben ""Doc"" Smith, Jr."`,
+    ]
+  })
+}
+
+test "a withdrawn filing has the new name, and stays withdrawn" {
+  with_server(() => {
+    race = misspelt_election()
+    _ = office.withdraw(race.agent, 2, 2)
+    withdrawn_at = office.date(race.agent.client.get("/filings"), "items.3.withdrawn_at")
+    expect correct(race.staff, 2, "Ben Smith").status() == 204
+    expect race.filed()[3] == "Ben Smith"
+    expect office.date(race.agent.client.get("/filings"), "items.3.withdrawn_at") == withdrawn_at
+    expect on_page(2).is_empty()
+    expect office.refusal(office.file(race.agent, 1, 2)) == "already_filed"
+    expect office.file(race.agent, 2, 2).status() == 201
+  })
+}
+
+test "corrections that arrive together leave one name everywhere" {
+  with_server(() => {
+    race = misspelt_election()
+    names = List.filled_by(10, i => "Ben {i}")
+    set_peer("sql", :slow(10ms))
+    expect tasks.map_index(10, i => correct(race.staff, 2, names[i]).status()).all(it => it == 204)
+
+    name = race.candidates()[1]
+    expect names.has(name) and race.filed() == ["Ada", name, "Cy", name]
+    expect on_page(1) == ["Ada", name, "Cy"] and on_page(2) == [name]
+  })
+}
