@@ -192,6 +192,13 @@ pub fn contests_for_staff(_: Staff<Text>) -> sql.Writable<Contests, sql.Everyone
   Contests.rows()
 }
 
+pub fn contests_standing_in(_: Staff<Text>, candidate_id: Int) -> sql.Rows<Contests> {
+  contests().where("""
+    id in (select filing.contest_id from {Filings.rows()}
+      where filing.candidate_id = {candidate_id} and filing.withdrawn_at is null)
+    """)
+}
+
 // ## Elections
 pub type Elections {}
 

@@ -66,6 +66,7 @@ pub type Action =
   | close
   | draw(seed: Seed)
   | certify(version: Int)
+  | correct(candidate: Int)
 
 pub fn position_in(order: [Int], candidate: Int) -> Int? {
   // Everyone in the order has a position from 1 to n that's theirs alone, and each of those is
@@ -184,6 +185,7 @@ pub fn Ballot.apply(edit self, action: Action) {
     :close => @close()
     :draw(seed) => @draw(seed)
     :certify(version) => @certify(version)
+    :correct(candidate) => @correct(candidate)
   }
 }
 
@@ -269,5 +271,14 @@ fn Ballot.certify(edit self, version: Int) {
 
   @stage.check_certify(version, latest: @version)
   @stage = :certified
+  @version += 1
+}
+
+// A published version keeps its names, so a corrected one takes a new version of the same order.
+fn Ballot.correct(edit self, candidate: Int) {
+  if @position(candidate) is none {
+    fail error.conflict("That candidate isn't in this contest's order.", code: "not_standing")
+  }
+
   @version += 1
 }

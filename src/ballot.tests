@@ -33,7 +33,7 @@ test "a full contest refuses another candidate" {
 
 // ## A model from the spec's words, which keeps a number for each candidate
 type Id = Int where 1 <= it <= 5
-type Step = file(Id) | file_all | withdraw(Id) | close | draw(u8) | certify
+type Step = file(Id) | file_all | withdraw(Id) | close | draw(u8) | certify | correct(Id)
 
 type Model {
   filed: Set<Int> = Set(),
@@ -96,6 +96,7 @@ test "a ballot agrees with the model" (steps: List<Step>) {
       :close => expect ballot.accepts(:close) == model.close()
       :draw(seed) => expect ballot.accepts(:draw("{seed}")) == model.draw("{seed}")
       :certify => expect ballot.accepts(:certify(ballot.version)) == model.certify()
+      :correct(id) => expect ballot.accepts(:correct(id)) == (model.positions?.get(id) is not none)
     }
 
     expect Set.of(ballot.standing) == model.filed

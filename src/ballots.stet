@@ -1,6 +1,6 @@
 // Saves changes to a contest's ballot. Each takes the contest's lock and keeps it until the commit,
 // so a contest's changes take turns, on however many copies of the server. A change that needs an
-// election's lock too takes that one first.
+// election's lock too takes that one first, and the lock on names comes before both.
 import error
 import json { Json }
 import sql
@@ -32,6 +32,7 @@ pub fn withdraw(edit tx: Tx, mandate: Mandate, contest_id: Int) -> Outcome {
       }
   }
 
+  hold_names(edit tx)
   if election_of(edit tx, contest_id) is some(election_id) {
     return withdraw_in(edit tx, mandate, election_id, contest_id)
   }
@@ -63,6 +64,7 @@ fn change_alone(edit tx: Tx, staff: Staff<Text>, contest_id: Int, action: Action
     changed == contest_id and applied == action and last election_of(_, contest_id) returned none
   }
 
+  hold_names(edit tx)
   if election_of(edit tx, contest_id) is not none {
     fail error.conflict("That contest moves with its election.", code: "in_election")
   }
@@ -177,6 +179,7 @@ fn change(
       :draw => action is :draw(_) and version.withdrawn_candidate_id is none
       :certification => action is :certify(_) and version.withdrawn_candidate_id is none
       :withdrawal => action is :withdraw(leaver) and version.withdrawn_candidate_id == leaver
+      :correction => action is :correct(_) and version.withdrawn_candidate_id is none
     }
   }
 
@@ -198,7 +201,7 @@ fn change(
 }
 
 // What made a version.
-pub type Event = draw | certification | withdrawal
+pub type Event = draw | certification | withdrawal | correction
 pub Event is Json, sql.Row
 
 data Version is sql.Row {
@@ -208,6 +211,7 @@ data Version is sql.Row {
   election_version: Int?,
   event: Event,
   withdrawn_candidate_id: Int?,
+  corrected_candidate_id: Int?,
   is_certified: Bool,
   standing: Ids,
   published_by: Text,
@@ -220,10 +224,11 @@ fn Version.of(
   by: Str,
   election_version: Int?,
 ) -> Version {
-  (event, withdrawn_candidate_id): (Event, Int?) = match action {
-    :draw(_) => (:draw, none)
-    :certify(_) => (:certification, none)
-    :withdraw(candidate) => (:withdrawal, candidate)
+  (event, withdrawn_candidate_id, corrected_candidate_id): (Event, Int?, Int?) = match action {
+    :draw(_) => (:draw, none, none)
+    :certify(_) => (:certification, none, none)
+    :withdraw(candidate) => (:withdrawal, candidate, none)
+    :correct(candidate) => (:correction, none, candidate)
     :file(_) | :close => panic("filing has closed before the draw")
   }
 
@@ -234,6 +239,7 @@ fn Version.of(
     election_version,
     event,
     withdrawn_candidate_id,
+    corrected_candidate_id,
     is_certified: stored.stage == :certified,
     standing: stored.standing,
     published_by: by,
@@ -305,6 +311,7 @@ fn change_all(edit tx: Tx, staff: Staff<Text>, id: Int, step: Step) -> Outcome {
       and version.event == if step is :certify(_) { :certification } else { :draw }
   }
 
+  hold_names(edit tx)
   var next = lock_election(edit tx, id)
   contests = elections.contests_of(edit tx, id)
   next.apply(step, contests.size)
@@ -403,4 +410,36 @@ fn publish_election(edit tx: Tx, version: ElectionVersion) {
   claim Tx.insert<access.ElectionVersions, sql.Everyone, ElectionVersion>(record: version) called
 
   tx.insert(access.election_versions_to_publish(), version)
+}
+
+// ## Corrected names
+// A correction has this lock to itself, and every other change but a filing shares it. So until the
+// correction commits, nobody else can draw a contest or publish a version with the old name. Nor
+// can they hold one contest's lock and wait for another's.
+pub fn lock_names(edit tx: Tx) {
+  tx.execute("select pg_advisory_xact_lock(hashtext(current_schema() || '.candidate_names'))")
+}
+
+// Unlike a row's shared lock, this one isn't granted ahead of a correction that's waiting.
+fn hold_names(edit tx: Tx) {
+  tx.execute(
+    "select pg_advisory_xact_lock_shared(hashtext(current_schema() || '.candidate_names'))"
+  )
+}
+
+// Publishes a version of each order that the candidate is in. Their correction has to have been
+// saved, under `lock_names`.
+pub fn publish_correction(edit tx: Tx, staff: Staff<Text>, candidate_id: Int) {
+  for contest in drawn_contests_of(edit tx, staff, candidate_id) {
+    if contest.election_id is none {
+      _ = change(edit tx, contest.id, :correct(candidate_id), staff.id)
+    }
+  }
+}
+
+fn drawn_contests_of(edit tx: Tx, staff: Staff<Text>, candidate_id: Int) -> List<Membership> {
+  tx.all<Membership>("""
+    select id, election_id from {access.contests_standing_in(staff, candidate_id)}
+    where stage in ('drawn', 'certified') order by id
+    """)
 }

@@ -1,4 +1,5 @@
-// Staff correct a candidate's name. What's already published keeps the name that it had.
+// Staff correct a candidate's name. What's already published keeps the name that it had, so each
+// order that they're in is published again.
 import error
 import json { Json }
 import server/db { Tx }
@@ -6,6 +7,7 @@ import server/http { Staff }
 import server/row
 import server/verbs { Verbs }
 import ./access { Candidate }
+import ./ballots
 import ./names { Name }
 
 pub fn add_routes(edit router: http.Router<Text>) {
@@ -15,8 +17,7 @@ pub fn add_routes(edit router: http.Router<Text>) {
 data NewName is Json { name: Name }
 
 fn correct_name(staff: Staff<Text>, edit tx: Tx, id: Int, new: NewName) {
-  // Corrections take turns, so they're committed in the order of their numbers.
-  tx.execute("select pg_advisory_xact_lock(hashtext(current_schema() || '.candidate_names'))")
+  ballots.lock_names(edit tx)
   candidate = error.found(tx.find<Candidate>(access.names_for_staff(staff), id))
   if new.name == candidate.name { return }
 
@@ -26,4 +27,5 @@ fn correct_name(staff: Staff<Text>, edit tx: Tx, id: Int, new: NewName) {
     insert into {corrections} (number, candidate_id, name)
     values ({last_number + 1}, {candidate.id}, {new.name})
     """)
+  ballots.publish_correction(edit tx, staff, candidate.id)
 }

@@ -1,6 +1,6 @@
 import keys
 import tasks
-import server/scenarios { Reply, anonymous, set_peer }
+import server/scenarios { Reply, anonymous, set_peer, wait }
 import ./office { Race, correct, with_server }
 
 with scenarios
@@ -129,5 +129,78 @@ test "corrections that arrive together leave one name everywhere" {
     name = race.candidates()[1]
     expect names.has(name) and race.filed() == ["Ada", name, "Cy", name]
     expect on_page(1) == ["Ada", name, "Cy"] and on_page(2) == [name]
+  })
+}
+
+// ## After the draw
+test "a correction revises a certified order, and leaves what was published as it was" {
+  with_server(() => {
+    race = office.certified_race()
+    paths = ["versions/1", "versions/2", "versions/2/certified.csv", "draw"].map(
+      path => "/contests/1/{path}"
+    )
+    earlier = race.bodies(paths)
+
+    for _ in 0..2 { expect correct(race.staff, 2, "Bea").status() == 204 }
+    expect race.bodies(paths) == earlier
+    versions = anonymous().get("/contests/1/versions")
+    expect versions.int_at("items.size") == 3
+    expect versions.json_at("items.2").starts_with(
+      `{"version":3,"event":"correction","corrected_candidate_id":2,"is_certified":true,`
+    )
+    expect on_page(1) == ["Cy", "Bea", "Eve", "Di", "Ada"]
+    expect anonymous().get("/contests/1/certified.csv").body.lines()[1..] == [
+      "Mayor,3,1,3,Cy",
+      "Mayor,3,2,2,Bea",
+      "Mayor,3,3,5,Eve",
+      "Mayor,3,4,4,Di",
+      "Mayor,3,5,1,Ada",
+    ]
+  })
+}
+
+test "each version keeps its own names, even of someone who has since withdrawn" {
+  with_server(() => {
+    race = office.closed_race()
+    _ = correct(race.staff, 2, "Bea")
+    _ = office.draw(race.staff, 1)
+    _ = correct(race.staff, 2, "Ben")
+    _ = correct(race.staff, 3, "Sy")
+    _ = office.withdraw(race.agent, 1, 2)
+    expect correct(race.staff, 2, "Bo").status() == 204
+
+    expect anonymous().get("/contests/1").int_at("version") == 4
+    expect [1, 2, 3, 4].map(version => office.published(1, version)[..2].join(", "))
+      == ["1 Cy, 2 Bea", "1 Cy, 2 Ben", "1 Sy, 2 Ben", "1 Sy, 2 Eve"]
+  })
+}
+
+test "staff can't certify a name that they haven't seen" {
+  with_server(() => {
+    race = office.closed_race()
+    _ = office.draw(race.staff, 1)
+    _ = correct(race.staff, 2, "Bea")
+    expect office.refusal(anonymous().get("/contests/1/versions/2/certified.csv"))
+      == "not_certified"
+    expect office.refusal(office.certify(race.staff, 1, 1)) == "not_latest"
+    expect office.certify(race.staff, 1, 2).body == `{"stage":"certified","version":3}`
+    expect office.published(1, 3)[1] == "2 Bea"
+  })
+}
+
+test "a correction that races the draw is either in it, or published after it" {
+  with_server(() => {
+    race = office.closed_race()
+    delay = 20ms * each(0..10)
+    set_peer("sql", :slow(10ms))
+    replies = tasks.map_index(2, i => {
+      wait(if i == 0 { 80ms } else { delay })
+      if i == 0 { office.draw(race.staff, 1) } else { correct(race.staff, 2, "Bea") }
+    })
+
+    expect replies.map(reply => reply.status()) == [201, 204]
+    latest = anonymous().get("/contests/1").int_at("version")
+    expect List.filled_by(latest, i => office.published(1, i + 1)[1])
+      == if latest == 1 { ["2 Bea"] } else { ["2 Ben", "2 Bea"] }
   })
 }

@@ -546,5 +546,45 @@ pub Migrations is db.Schema {
           for each row execute function note_last_correction()
         """,
     ),
+    db.step(
+      "add_correction_event",
+      """
+        alter table ballot_version
+          add corrected_candidate_id bigint,
+          drop constraint ballot_version_event_check,
+          add constraint ballot_version_event_check
+            check (event in ('draw', 'certification', 'withdrawal', 'correction')),
+          add constraint correction_names_its_candidate
+            check ((corrected_candidate_id is not null) = (event = 'correction')),
+          add foreign key (corrected_candidate_id, last_correction)
+            references correction (candidate_id, number)
+        """,
+    ),
+    // This replaces a rule that had no case for a correction.
+    db_rules.on_insert(
+      "version_follows_the_one_before",
+      "ballot_version",
+      """
+        new.version = 1 or exists (select 1 from ballot_version previous
+          where previous.contest_id = new.contest_id and previous.version = new.version - 1
+            and case new.event
+              when 'certification' then
+                new.is_certified and not previous.is_certified
+                and new.withdrawn_candidate_id is null and new.standing = previous.standing
+              when 'withdrawal' then
+                new.is_certified = previous.is_certified
+                and previous.standing @> to_jsonb(new.withdrawn_candidate_id)
+                and new.standing = jsonb_path_query_array(previous.standing, '$[*] ? (@ != $leaver)',
+                  jsonb_build_object('leaver', new.withdrawn_candidate_id))
+              when 'correction' then
+                new.is_certified = previous.is_certified
+                and new.withdrawn_candidate_id is null and new.standing = previous.standing
+                and new.standing @> to_jsonb(new.corrected_candidate_id)
+                and new.last_correction > previous.last_correction
+              else false
+            end)
+        """,
+    ),
+    db_rules.drop("version_follows_the_last"),
   ]
 }

@@ -94,7 +94,7 @@ test "a certification can't be taken back by publishing another version" {
         insert into ballot_version (contest_id, version, event, is_certified, standing, published_by)
         select contest_id, 3, event, false, standing, published_by from ballot_version where version = 1
         """,
-    ]) == "version_follows_the_last"
+    ]) == "stage_only_goes_forward"
     expect all_refused_by([
       "update contest set stage = 'drawn'",
       "update contest set stage = 'certified'",
@@ -169,13 +169,19 @@ test "a version can't choose to leave out a correction, or to take in a later on
 
 // ## Each new version
 // The writes that publish the next version of the only contest, and make it the contest's order.
-fn publishing(event: Str, order: [Int], stage: Str, withdrawn: Int? = none) -> List<sql.Statement> {
+fn publishing(
+  event: Str,
+  order: [Int],
+  stage: Str,
+  withdrawn: Int? = none,
+  corrected: Int? = none,
+) -> List<sql.Statement> {
   [
     "update contest set stage = {stage}, version = version + 1, standing = to_jsonb({order}::bigint[])",
     """
-      insert into ballot_version
-        (contest_id, version, event, withdrawn_candidate_id, is_certified, standing, published_by)
-      select id, version, {event}, {withdrawn}::bigint, stage = 'certified', standing,
+      insert into ballot_version (contest_id, version, event, withdrawn_candidate_id,
+        corrected_candidate_id, is_certified, standing, published_by)
+      select id, version, {event}, {withdrawn}::bigint, {corrected}::bigint, stage = 'certified', standing,
         (select id from st_member where name = 'admin')
       from contest
       """,
@@ -286,7 +292,7 @@ test "the database accepts a withdrawal only if the others keep their order" {
       publishing("certification", rest, "certified"),
       publishing("draw", rest, "certified"),
     ] {
-      expect all_refused_by(withdrawing(2) + wrong) == "version_follows_the_last"
+      expect all_refused_by(withdrawing(2) + wrong) == "version_follows_the_one_before"
     }
 
     expect all_refused_by(
@@ -296,9 +302,9 @@ test "the database accepts a withdrawal only if the others keep their order" {
 
     // Nobody withdraws twice, and an order is only certified once.
     expect all_refused_by(publishing("withdrawal", rest, "certified", withdrawn: 2))
-      == "version_follows_the_last"
+      == "version_follows_the_one_before"
     expect all_refused_by(publishing("certification", rest, "certified"))
-      == "version_follows_the_last"
+      == "version_follows_the_one_before"
   })
 }
 
@@ -314,10 +320,43 @@ test "the database accepts a certification only of the order that was last publi
       publishing("draw", [2, 3, 5, 4, 1], "drawn"),
       withdrawing(2) + publishing("withdrawal", [3, 5, 4, 1], "certified", withdrawn: 2),
     ] {
-      expect all_refused_by(wrong) == "version_follows_the_last"
+      expect all_refused_by(wrong) == "version_follows_the_one_before"
     }
 
     expect all_refused_by(publishing("certification", drawn, "certified")) is none
+  })
+}
+
+test "the database accepts a correction's version only if nothing else changes" {
+  with_server(() => {
+    race = office.closed_race()
+    _ = office.draw(race.staff, race.id)
+    drawn: List<Int> = [3, 2, 5, 4, 1]
+    (rule, saving) = ("version_follows_the_one_before", correcting(1, 2, "Bea"))
+    for wrong in [
+      publishing("correction", [2, 3, 5, 4, 1], "drawn", corrected: 2),
+      publishing("correction", drawn, "certified", corrected: 2),
+      publishing("correction", drawn, "drawn", withdrawn: 1, corrected: 2),
+      withdrawing(1) + publishing("correction", [3, 2, 5, 4], "drawn", corrected: 2),
+    ] {
+      expect all_refused_by(saving + wrong) == rule
+    }
+
+    // It has to be for the latest correction, which is published once, and is of someone standing.
+    good = publishing("correction", drawn, "drawn", corrected: 2)
+    expect all_refused_by(good) is not none
+    for other in [none, some(3)] {
+      expect all_refused_by(saving + publishing("correction", drawn, "drawn", corrected: other))
+        is not none
+    }
+
+    expect all_refused_by(saving + good) is none
+    expect all_refused_by(good) == rule
+    flo = office.add_candidate(race.staff, "Flo", race.agent)
+    expect all_refused_by(
+      correcting(2, flo, "Flow") + publishing("correction", drawn, "drawn", corrected: flo)
+    ) == rule
+    expect office.published(race.id, 2) == ["1 Cy", "2 Bea", "3 Eve", "4 Di", "5 Ada"]
   })
 }
 
@@ -335,7 +374,7 @@ test "the database lets nobody join after the draw" {
       filing
         + withdrawing(1)
         + publishing("withdrawal", [3, 2, 5, 4, late], "certified", withdrawn: 1)
-    ) == "version_follows_the_last"
+    ) == "filing_closes_at_the_draw"
   })
 }
 
@@ -596,6 +635,14 @@ test "appointments that were already in force are listed first, undated, and can
     expect page.text_at("items.2.agent") == "Zoe"
     expect page.text_at("items.2.appointed_by") == staff.id
     expect staff.client.get("/candidates/2/agents").int_at("items.size") == 1
+  })
+}
+
+test "a version from before corrections keeps its names" {
+  office.with_old_database(steps_before_closing, old_rows, () => {
+    expect office.correct(office.log_in("admin"), 2, "Bea").status() == 204
+    expect office.published(1, 1) == ["1 Ben", "2 Ada"]
+    expect office.published(1, 2) == ["1 Bea", "2 Ada"]
   })
 }
 

@@ -33,6 +33,7 @@ data Summary is Json, Row {
   version: Int,
   event: Event,
   withdrawn_candidate_id: Int?,
+  corrected_candidate_id: Int?,
   is_certified: Bool,
   published_at: Moment,
 }
