@@ -213,8 +213,8 @@ pub fn elections_for_staff(_: Staff<Text>) -> sql.Writable<Elections, sql.Everyo
   Elections.rows()
 }
 
-// An agent's withdrawal changes an election's version. package.stet lets only ballots.stet call
-// this.
+// A withdrawal or a correction changes an election's version. package.stet lets only ballots.stet
+// call this.
 pub fn elections_to_revise() -> sql.Writable<Elections, sql.Everyone> { Elections.rows() }
 
 // ## Published versions

@@ -271,7 +271,7 @@ pub fn certify_election(edit tx: Tx, staff: Staff<Text>, id: Int, version: Int) 
   change_all(edit tx, staff, id, :certify(version))
 }
 
-// Steps, withdrawals and new contests all take this lock. So while it's held, the election has the
+// Steps, revisions and new contests all take this lock. So while it's held, the election has the
 // same contests, and none of them gets another version.
 fn lock_election(edit tx: Tx, id: Int) -> Election {
   error.found(tx.find_for_update<Election>(access.elections_to_revise(), id))
@@ -368,13 +368,11 @@ fn withdraw_in(edit tx: Tx, mandate: Mandate, election_id: Int, contest_id: Int)
   }
 
   var next = lock_election(edit tx, election_id)
-  next.count_withdrawal()
+  next.count_revision()
   leaver = mandate.candidate_id
   outcome = change(edit tx, contest_id, :withdraw(leaver), mandate.agent_id, next.version)
   if next.stage.has_order() {
-    tx.must_change("""
-      update {access.elections_to_revise()} set version = {next.version} where id = {election_id}
-      """)
+    save_version(edit tx, next)
     version = ElectionVersion.of(next, :withdrawal, mandate.agent_id)
     publish_election(edit tx, ElectionVersion {
       ..version,
@@ -386,12 +384,19 @@ fn withdraw_in(edit tx: Tx, mandate: Mandate, election_id: Int, contest_id: Int)
   outcome
 }
 
+fn save_version(edit tx: Tx, revised: Election) {
+  tx.must_change("""
+    update {access.elections_to_revise()} set version = {revised.version} where id = {revised.id}
+    """)
+}
+
 data ElectionVersion is sql.Row {
   election_id: Int,
   version: Int,
   event: Event,
   contest_id: Int? = none,
   withdrawn_candidate_id: Int? = none,
+  corrected_candidate_id: Int? = none,
   is_certified: Bool,
   published_by: Text,
 }
@@ -430,11 +435,34 @@ fn hold_names(edit tx: Tx) {
 // Publishes a version of each order that the candidate is in. Their correction has to have been
 // saved, under `lock_names`.
 pub fn publish_correction(edit tx: Tx, staff: Staff<Text>, candidate_id: Int) {
-  for contest in drawn_contests_of(edit tx, staff, candidate_id) {
-    if contest.election_id is none {
-      _ = change(edit tx, contest.id, :correct(candidate_id), staff.id)
+  drawn = drawn_contests_of(edit tx, staff, candidate_id)
+  for election_id, contests in drawn.group_by(contest => contest.election_id) {
+    match election_id {
+      some(id) => correct_in(edit tx, staff, id, contests, candidate_id)
+      none => for contest in contests {
+        _ = change(edit tx, contest.id, :correct(candidate_id), staff.id)
+      }
     }
   }
+}
+
+// The contests share one version of their election, so no file has the candidate under two names.
+fn correct_in(
+  edit tx: Tx,
+  staff: Staff<Text>,
+  election_id: Int,
+  contests: [Membership],
+  candidate_id: Int,
+) {
+  var next = lock_election(edit tx, election_id)
+  next.count_revision()
+  for contest in contests {
+    _ = change(edit tx, contest.id, :correct(candidate_id), staff.id, next.version)
+  }
+
+  save_version(edit tx, next)
+  version = ElectionVersion.of(next, :correction, staff.id)
+  publish_election(edit tx, ElectionVersion { ..version, corrected_candidate_id: candidate_id })
 }
 
 fn drawn_contests_of(edit tx: Tx, staff: Staff<Text>, candidate_id: Int) -> List<Membership> {

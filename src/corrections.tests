@@ -204,3 +204,103 @@ test "a correction that races the draw is either in it, or published after it" {
       == if latest == 1 { ["2 Bea"] } else { ["2 Ben", "2 Bea"] }
   })
 }
+
+// ## In an election
+fn Race.draw_and_certify(self, election: Int) {
+  expect office.close_election(@staff, election).status() == 201
+  expect office.draw_election(@staff, election).status() == 201
+  expect office.certify_election(@staff, election, 1).status() == 201
+}
+
+test "a correction revises a certified election once, in all of the candidate's contests" {
+  with_server(() => {
+    race = misspelt_election()
+    race.draw_and_certify(1)
+    paths = ["1", "2", "2/certified.csv"].map(path => "/elections/1/versions/{path}")
+    earlier = race.bodies(paths)
+
+    for _ in 0..2 { expect correct(race.staff, 2, "Ben Smith").status() == 204 }
+    expect race.bodies(paths) == earlier
+    expect office.stages(1) == List.filled(3, "certified 3")
+    expect anonymous()
+      .get("/elections/1/versions")
+      .json_at("items.2")
+      .starts_with(
+        `{"version":3,"event":"correction","corrected_candidate_id":2,"is_certified":true,`
+      )
+    expect anonymous().get("/elections/1/certified.csv").body.lines()[1..] == [
+      "General 2027,3,Mayor,3,1,3,Cy",
+      "General 2027,3,Mayor,3,2,1,Ada",
+      "General 2027,3,Mayor,3,3,2,Ben Smith",
+      "General 2027,3,Sheriff,3,1,2,Ben Smith",
+    ]
+  })
+}
+
+test "a correction reaches each drawn ballot that the candidate is on, and no other" {
+  with_server(() => {
+    race = misspelt_election()
+    for name in ["Primary", "Run-off"] {
+      contest = office.add_to(race.staff, office.add_election(race.staff, name), "Judge")
+      _ = office.file(race.agent, contest.int_at("id"), 2)
+    }
+
+    alone = office.add_contest(race.staff, "Coroner")
+    _ = office.file(race.agent, alone, 2)
+    _ = office.close(race.staff, alone)
+    _ = office.draw(race.staff, alone)
+    for election in [1, 2] { race.draw_and_certify(election) }
+    _ = office.close_election(race.staff, 3)
+    _ = office.withdraw(race.agent, 1, 2)
+
+    expect correct(race.staff, 2, "Ben Smith").status() == 204
+    expect office.orders(1, 2) == ["Mayor 2: Cy, Ada, Ben Smiht", "Sheriff 2: Ben Smiht"]
+    expect office.orders(1, 4) == ["Mayor 3: Cy, Ada", "Sheriff 3: Ben Smith"]
+    expect office.orders(2, 3) == ["Judge 3: Ben Smith"]
+    expect office.stages(3) == ["closed 0", "closed 0"]
+    expect office.published(alone, 2) == ["1 Ben Smith"]
+  })
+}
+
+test "whatever races a correction, no version of the election has a candidate under two names" {
+  with_server(() => {
+    race = misspelt_election()
+    _ = office.close_election(race.staff, 1)
+    delay = 40ms * each(0..6)
+    set_peer("sql", :slow(10ms))
+    replies = tasks.map_index(5, i => {
+      wait(if i == 0 { 80ms } else { delay })
+      match i {
+        0 => office.draw_election(race.staff, 1)
+        1 => office.withdraw(race.agent, 1, 1)
+        else => correct(race.staff, 2, "Ben {i}")
+      }
+    })
+
+    set_peer("sql", :ok)
+    expect replies.map(reply => reply.status()) == [201, 201, 204, 204, 204]
+    names = List.filled_by(anonymous().get("/elections/1").int_at("version"), i => {
+      page = anonymous().get("/elections/1/versions/{i + 1}")
+      name = page.text_at("contests.1.order.0.name")
+      expect column(page, "contests.0.order", "name").last() == name
+      name
+    })
+
+    expect names.last() == race.candidates()[1]
+  })
+}
+
+test "whatever fails, a correction is published everywhere or nowhere, and a retry makes it once" {
+  set_time_limit(5m)
+  with_server(() => {
+    race = misspelt_election()
+    race.draw_and_certify(1)
+    _ = simulate(() => correct(race.staff, 2, "Ben Smith"))
+    version = if race.candidates()[1] == "Ben Smith" { 3 } else { 2 }
+    expect office.stages(1) == List.filled(3, "certified {version}")
+
+    expect correct(race.staff, 2, "Ben Smith").status() == 204
+    expect office.stages(1) == List.filled(3, "certified 3")
+    expect office.orders(1, 3) == ["Mayor 3: Cy, Ada, Ben Smith", "Sheriff 3: Ben Smith"]
+  })
+}

@@ -586,5 +586,61 @@ pub Migrations is db.Schema {
         """,
     ),
     db_rules.drop("version_follows_the_last"),
+    db.step(
+      "add_election_correction_event",
+      """
+        alter table election_version
+          add corrected_candidate_id bigint references candidate,
+          drop constraint election_version_event_check,
+          add constraint election_version_event_check
+            check (event in ('draw', 'certification', 'withdrawal', 'correction')),
+          add constraint election_correction_names_its_candidate
+            check ((corrected_candidate_id is not null) = (event = 'correction')),
+          add unique (election_id, version, corrected_candidate_id);
+        alter table ballot_version add foreign key (election_id, election_version, corrected_candidate_id)
+          references election_version (election_id, version, corrected_candidate_id)
+          deferrable initially deferred
+        """,
+    ),
+    // This replaces a rule that would want every contest in a correction's version. It doesn't read
+    // contest.standing, since an election's filings would then take turns.
+    db_rules.on_insert(
+      "election_version_has_its_contests",
+      "election_version",
+      """
+        (select nullif(count(*), 0) from ballot_version
+          where election_id = new.election_id and election_version = new.version)
+        = case new.event
+          when 'withdrawal' then 1
+          when 'correction' then (select count(*) from contest
+            join ballot_version latest on latest.contest_id = contest.id and latest.version = contest.version
+            where contest.election_id = new.election_id and latest.election_id = new.election_id
+              and latest.standing @> to_jsonb(new.corrected_candidate_id))
+          else (select count(*) from contest where election_id = new.election_id) end
+        """,
+    ),
+    db_rules.drop("election_version_is_complete"),
+    // As one of db_rules', this would have all filings take turns. The server's own lock on names
+    // keeps it true when transactions overlap.
+    db.step(
+      "correction_is_published",
+      """
+        create function correction_is_published() returns trigger language plpgsql as $$
+          begin
+            if exists (select 1 from filing join contest on contest.id = filing.contest_id
+              where filing.candidate_id = new.candidate_id and filing.withdrawn_at is null
+                and contest.stage in ('drawn', 'certified')
+                and not exists (select 1 from ballot_version
+                  where contest_id = contest.id and last_correction >= new.number))
+            then
+              raise check_violation using constraint = 'correction_is_published',
+                message = 'a drawn contest has no version with the corrected name';
+            end if;
+            return null;
+          end $$;
+        create constraint trigger correction_is_published after insert on correction
+          deferrable initially deferred for each row execute function correction_is_published()
+        """,
+    ),
   ]
 }

@@ -703,6 +703,7 @@ fn revising(
   order: [Int],
   part_of: Int?,
   withdrawn: Int? = none,
+  corrected: Int? = none,
 ) -> List<sql.Statement> {
   [
     """
@@ -710,22 +711,28 @@ fn revising(
       """,
     """
       insert into ballot_version (contest_id, version, election_id, election_version, event,
-        withdrawn_candidate_id, is_certified, standing, published_by)
+        withdrawn_candidate_id, corrected_candidate_id, is_certified, standing, published_by)
       select id, version, case when {part_of}::bigint is not null then 1 end, {part_of}::bigint, {event},
-        {withdrawn}::bigint, stage = 'certified', standing, (select id from st_member where name = 'admin')
+        {withdrawn}::bigint, {corrected}::bigint, stage = 'certified', standing,
+        (select id from st_member where name = 'admin')
       from contest where id = {contest}
       """,
   ]
 }
 
-fn announcing(event: Str, contest: Int? = none, withdrawn: Int? = none) -> List<sql.Statement> {
+fn announcing(
+  event: Str,
+  contest: Int? = none,
+  withdrawn: Int? = none,
+  corrected: Int? = none,
+) -> List<sql.Statement> {
   [
     "update election set version = version + 1",
     """
-      insert into election_version
-        (election_id, version, event, contest_id, withdrawn_candidate_id, is_certified, published_by)
-      select id, version, {event}, {contest}::bigint, {withdrawn}::bigint, stage = 'certified',
-        (select id from st_member where name = 'admin')
+      insert into election_version (election_id, version, event, contest_id, withdrawn_candidate_id,
+        corrected_candidate_id, is_certified, published_by)
+      select id, version, {event}, {contest}::bigint, {withdrawn}::bigint, {corrected}::bigint,
+        stage = 'certified', (select id from st_member where name = 'admin')
       from election
       """,
   ]
@@ -755,7 +762,7 @@ test "the database accepts a withdrawal from an election only as a new version o
       expect all_refused_by(leaving + wrong) == "version_is_published_by_its_election"
     }
 
-    expect all_refused_by(announcing("withdrawal", 1, 1)) == "election_version_is_complete"
+    expect all_refused_by(announcing("withdrawal", 1, 1)) == "election_version_has_its_contests"
     expect all_refused_by(leaving + announcing("withdrawal", 1, 1)[1..]) is not none
     expect all_refused_by(leaving + announcing("withdrawal", 1, 1)) is none
     expect office.orders(1, 3) == ["Mayor 2: Cy, Ben", "Sheriff 2: Di", "Coroner 1: "]
@@ -775,13 +782,42 @@ test "the database certifies an election only with all of its contests, in one v
     announced = announcing("certification")
 
     // An empty version would leave room to certify the contests in it later.
-    expect all_refused_by(announced) == "election_version_is_complete"
+    expect all_refused_by(announced) == "election_version_has_its_contests"
     expect all_refused_by(staging[..1] + announced) == "contest_moves_with_its_election"
     expect all_refused_by(staging + two + announced) == "every_order_is_published"
     expect all_refused_by(staging + two + third) == "version_is_published_by_its_election"
     expect all_refused_by(announced + staging + two + third) == "election_version_is_the_latest"
     expect all_refused_by(staging + two + third + announced) is none
     expect office.stages(1) == List.filled(4, "certified 2")
+  })
+}
+
+test "the database accepts a correction only in one version of all the candidate's contests" {
+  with_server(() => {
+    race = office.general_election()
+    _ = office.file(race.agent, 3, 2)
+    _ = office.close_election(race.staff, 1)
+    _ = office.draw_election(race.staff, 1)
+
+    // Ben is standing for Mayor and for Coroner.
+    (saving, announced) = (correcting(1, 2, "Bea"), announcing("correction", corrected: 2))
+    mayor = revising(1, "correction", [3, 1, 2], 2, corrected: 2)
+    coroner = revising(3, "correction", [2], 2, corrected: 2)
+    for unpublished in [saving, saving + mayor + announced] {
+      expect all_refused_by(unpublished) == "constraint"
+    }
+
+    expect all_refused_by(saving + mayor + coroner) == "version_is_published_by_its_election"
+    for candidate in [2, 6] {
+      expect all_refused_by(announcing("correction", corrected: candidate))
+        == "election_version_has_its_contests"
+    }
+
+    // Ed is standing for Sheriff, and this would slip his correction into Ben's version.
+    slipping = correcting(2, 5, "Edd") + revising(2, "correction", [4, 5], 2, corrected: 5)
+    expect all_refused_by(saving + mayor + coroner + announced) is none
+    expect all_refused_by(slipping) is not none
+    expect office.orders(1, 2) == ["Mayor 2: Cy, Ada, Bea", "Sheriff 1: Di, Ed", "Coroner 2: Bea"]
   })
 }
 

@@ -79,7 +79,8 @@ pub fn Election.apply(edit self, step: Step, contests: Size) {
   }
 }
 
-pub fn Election.count_withdrawal(edit self) {
+// For a withdrawal, or a correction of a name.
+pub fn Election.count_revision(edit self) {
   claim self == Election {
     ..old self,
     version: old @version + if @stage is :filing | :closed { 0 } else { 1 },

@@ -40,6 +40,7 @@ data Summary is Json, Row {
   event: Event,
   contest_id: Int?,
   withdrawn_candidate_id: Int?,
+  corrected_candidate_id: Int?,
   is_certified: Bool,
   published_at: Moment,
 }

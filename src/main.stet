@@ -58,7 +58,12 @@ claim never uses db.unchecked except [db_group.key]
 claim never uses access.versions_to_publish except [ballots.publish]
 claim never uses ballots.publish except [ballots.change]
 claim never uses access.election_versions_to_publish except [ballots.publish_election]
-claim never uses ballots.publish_election except [ballots.change_all, ballots.withdraw_in]
+
+claim never uses ballots.publish_election except [
+  ballots.change_all,
+  ballots.withdraw_in,
+  ballots.correct_in,
+]
 
 // Papers, candidates and appointments are looked up as the request's own caller, in the caller's
 // own role.

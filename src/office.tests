@@ -5,7 +5,7 @@ import keys { FakeKeys }
 import sql
 import time
 import server/db { Db, Schema }
-import server/scenarios { Reply, TestClient, anonymous, as_user, set_peer }
+import server/scenarios { Reply, TestClient, anonymous, as_user, becomes_true, set_peer, start }
 import server/test_db
 import ./database
 import ./main
@@ -13,13 +13,28 @@ import ./main
 // The test database accepts any client, so its password is empty.
 pub fn fake_keys() -> FakeKeys { FakeKeys.with_keys([("DATABASE_URL", "".bytes)]) }
 
-pub fn with_server(scene: fn()) { with_old_database(database.Migrations.steps.size, [], scene) }
+const admin_settings: [Str] = ["ADMIN_NAME=admin", "ADMIN_PASSWORD=the password of admin"]
+
+pub fn with_server(scene: fn()) {
+  test_db.run(main.main, database.Migrations.steps, settings: admin_settings, scene)
+}
 
 // The database has had only its first `steps` migrations, and then `inserts`.
 pub fn with_old_database(steps: Size, inserts: [Sql], scene: fn()) {
-  settings: [Str] = ["ADMIN_NAME=admin", "ADMIN_PASSWORD=the password of admin"]
   migrations = database.Migrations.steps[..steps]
-  test_db.run(main.main, migrations, settings: settings, inserts: inserts, scene)
+  test_db.run(
+    main.main,
+    migrations,
+    autostart: false,
+    settings: admin_settings,
+    inserts: inserts,
+    () => {
+      // Each of the rest takes about 0.2 s of the test's clock, and `autostart` only waits for 10.
+      start([])
+      expect becomes_true(30s, () => anonymous().get("/healthz").status() == 200)
+      scene()
+    },
+  )
 }
 
 pub data Person { id: Text, client: TestClient }
