@@ -44,6 +44,8 @@ fn County.pry(self) {
   }
 
   expect office.dismiss(@bo, @ada, @ann).status() == 403
+  expect office.correct(@bo, @ada, "Eda").status() == 403
+  expect anonymous().put("/candidates/{@ada}/name", office.named("Eda")).status() == 401
   expect office.set_role(@bo, @ann, "staff").status() == 403
   expect anonymous().delete("/candidates/{@ada}/agents/{@ann.id}").status() == 401
   expect anonymous().put("/accounts/{@ann.id}/role", `{"role":"staff"}`).status() == 401
@@ -170,6 +172,25 @@ test "no outsider learns of a candidate who hasn't filed" {
     c.certify()
     c.pry()
     worlds.also_get(pages())
+  })
+}
+
+// Ben's own correction is published afterward, and would show a gap if its number did.
+test "no outsider learns that a candidate who isn't standing was corrected" {
+  set_time_limit(5m)
+  two_worlds.run(with_server, worlds => {
+    c = county()
+    _ = c.file_papers("I accept.")
+    c.certify()
+    expect office.withdraw(c.ann, c.mayor, c.ada).status() == 201
+    _ = worlds.secretly(
+      owner: c.ann.client,
+      outsiders: c.outsiders(),
+      () => office.correct(c.staff, c.ada, "Eda"),
+    )
+    expect office.correct(c.staff, c.ben, "Bea").status() == 204
+    c.pry()
+    worlds.also_get(pages() + ["/contests/1/versions/2", "/contests/1/versions/4"])
   })
 }
 

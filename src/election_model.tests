@@ -21,12 +21,13 @@ type Step =
   | close
   | draw(u8)
   | certify(is_stale: Bool)
+  | correct(CandidateId, is_same: Bool)
   | restart
 
 type Steps = List<Step> where it.size <= 12
 
 data Contest { name: Text, order: List<Int> = [], version: Int = 0 }
-data Version { contests: List<Contest>, is_certified: Bool }
+data Version { contests: List<Contest>, candidates: List<Text>, is_certified: Bool }
 
 data Model {
   contests: List<Contest>,
@@ -36,11 +37,19 @@ data Model {
 }
 
 fn Model.publish(edit self) {
-  @versions.push(Version { contests: @contests, is_certified: @stage == "certified" })
+  @versions.push(Version {
+    contests: @contests,
+    candidates: @candidates,
+    is_certified: @stage == "certified",
+  })
 }
 
 // Few random withdrawals are of someone who's standing.
 fn Model.first_in(self, id: Int) -> Int { @contests[id - 1].order.first() else 1 }
+
+fn Model.new_name(self, id: Int, is_same: Bool) -> Text {
+  @candidates[id - 1] + if is_same { "" } else { "e" }
+}
 
 // Returns the code that the server should refuse it with, if any.
 fn Model.take_step(edit self, step: Step) -> Text? {
@@ -86,6 +95,16 @@ fn Model.take_step(edit self, step: Step) -> Text? {
       for edit contest in @contests { contest.version += 1 }
       @publish()
     }
+    :correct(candidate, is_same) => {
+      @candidates[candidate - 1] = @new_name(candidate, is_same)
+      is_standing = @contests.any(contest => contest.order.has(candidate))
+      if is_same or not is_standing or @versions.is_empty() { return none }
+      for edit contest in @contests {
+        if contest.order.has(candidate) { contest.version += 1 }
+      }
+
+      @publish()
+    }
     :restart => {}
   }
 
@@ -103,6 +122,7 @@ fn send(step: Step, race: Race, model: Model) -> Reply {
     :certify(is_stale) => {
       office.certify_election(race.staff, 1, model.versions.size - if is_stale { 1 } else { 0 })
     }
+    :correct(id, is_same) => office.correct(race.staff, id, model.new_name(id, is_same))
     :restart => {
       kill()
       start([])
@@ -114,7 +134,8 @@ fn send(step: Step, race: Race, model: Model) -> Reply {
 fn Model.expect_version(self, number: Int) {
   version = @versions[number - 1]
   expect office.orders(1, number) == version.contests.map(contest => {
-    "{contest.name} {contest.version}: {contest.order.map(id => @candidates[id - 1]).join(", ")}"
+    names = contest.order.map(id => version.candidates[id - 1])
+    "{contest.name} {contest.version}: {names.join(", ")}"
   })
 
   reply = anonymous().get("/elections/1/versions/{number}/certified.csv")
@@ -124,7 +145,9 @@ fn Model.expect_version(self, number: Int) {
   for contest in version.contests {
     front = "General 2027|{number}|{contest.name}|{contest.version}"
     if contest.order.is_empty() { rows.push("{front}|||") }
-    for i, id in contest.order { rows.push("{front}|{i + 1}|{id}|{@candidates[id - 1]}") }
+    for i, id in contest.order {
+      rows.push("{front}|{i + 1}|{id}|{version.candidates[id - 1]}")
+    }
   }
 
   expect csv.rows(reply.body, ',')[1..].map(cells => cells.join("|")) == rows
@@ -163,7 +186,7 @@ test "an election agrees with the model" (
   stage: ballot.Stage,
 ) {
   set_time_limit(5m)
-  var opening = early.filter(step => step is :add_contest | :file(_, _))
+  var opening = early.filter(step => step is :add_contest | :file(_, _) | :correct(_, _))
   if stage != :filing { opening.push(:close) }
   if stage is :drawn | :certified { opening.push(:draw(seed)) }
   if stage == :certified { opening.push(:certify(false)) }

@@ -13,6 +13,7 @@ with Keys, keys.KeyChecks = office.fake_keys()
 type Agent = ann | bo
 type ContestId = Int where 1 <= it <= 2
 type CandidateId = Int where 1 <= it <= 4
+type NameId = Int where 1 <= it <= 4  // So a correction may be to the same name, or to another's.
 
 type Step =
   | file(Agent, ContestId, CandidateId)
@@ -22,14 +23,21 @@ type Step =
   | certify(ContestId)
   | appoint(Agent, CandidateId)
   | dismiss(Agent, CandidateId)
+  | correct(CandidateId, NameId)
   | restart
 
 type Steps = List<Step> where it.size <= 16
 
-data Version { order: List<Int>, is_certified: Bool }
+data Version { order: List<Int>, names: List<Text>, is_certified: Bool }
 data Contest { filed: List<Int> = [], is_closed: Bool = false, versions: List<Version> = [] }
 data Entry { agent: Agent, candidate: Int, is_ended: Bool = false }
-data Model { contests: List<Contest>, represents: Set<(Agent, Int)>, record: List<Entry> = [] }
+
+data Model {
+  contests: List<Contest>,
+  represents: Set<(Agent, Int)>,
+  record: List<Entry> = [],
+  names: List<Text> = ["No. 1", "No. 2", "No. 3", "No. 4"],
+}
 
 // Returns the status that the server should reply with.
 fn Model.take_step(edit self, step: Step) -> Int {
@@ -47,7 +55,7 @@ fn Model.take_step(edit self, step: Step) -> Int {
       contest.filed.retain(other => other != candidate)
       if contest.versions.last() is some(latest) {
         order = latest.order.filter(other => other != candidate)
-        contest.versions.push(Version { order, is_certified: latest.is_certified })
+        contest.versions.push(Version { order, names: @names, is_certified: latest.is_certified })
       }
     }
     :close(id) => {
@@ -60,13 +68,13 @@ fn Model.take_step(edit self, step: Step) -> Int {
       if not contest.is_closed { return 409 }
       if contest.filed.is_empty() or not contest.versions.is_empty() { return 409 }
       order = contest.filed.sorted_by(each => copy sha256.sha256("{seed}:{each}".bytes)[..])
-      contest.versions.push(Version { order, is_certified: false })
+      contest.versions.push(Version { order, names: @names, is_certified: false })
     }
     :certify(id) => {
       edit contest = @contests[id - 1]
       latest = contest.versions.last() else return 409
       if latest.is_certified { return 409 }
-      contest.versions.push(Version { order: latest.order, is_certified: true })
+      contest.versions.push(Version { order: latest.order, names: @names, is_certified: true })
     }
     :appoint(agent, candidate) => {
       if not @represents.has((agent, candidate)) { @record.push(Entry { agent, candidate }) }
@@ -78,6 +86,17 @@ fn Model.take_step(edit self, step: Step) -> Int {
       @represents.swap_remove((agent, candidate))
       for edit entry in @record {
         if entry.agent == agent and entry.candidate == candidate { entry.is_ended = true }
+      }
+
+      return 204
+    }
+    :correct(candidate, name) => {
+      if @names[candidate - 1] == "No. {name}" { return 204 }
+      @names[candidate - 1] = "No. {name}"
+      for edit contest in @contests {
+        if contest.versions.last() is some(latest) and latest.order.has(candidate) {
+          contest.versions.push(Version { ..latest, names: @names })
+        }
       }
 
       return 204
@@ -97,6 +116,7 @@ fn send(step: Step, staff: Person, agents: [Person], model: Model) -> Reply {
     :certify(id) => office.certify(staff, id, model.contests[id - 1].versions.size)
     :appoint(agent, candidate) => office.appoint(staff, candidate, agents[Int(agent)])
     :dismiss(agent, candidate) => office.dismiss(staff, candidate, agents[Int(agent)])
+    :correct(candidate, name) => office.correct(staff, candidate, "No. {name}")
     :restart => {
       kill()
       start([])
@@ -111,19 +131,26 @@ fn column(reply: Reply, list: Str, field: Str) -> List<Int> {
   List.filled_by(reply.int_at("{list}.size"), i => reply.int_at("{list}.{i}.{field}"))
 }
 
+fn expect_names(reply: Reply, list: Str, names: [Text]) {
+  for i, id in column(reply, list, "candidate_id") {
+    expect reply.text_at("{list}.{i}.name") == names[id - 1]
+  }
+}
+
 fn expect_download(path: Str, version: Version) {
   reply = anonymous().get(path)
   expect reply.status() == if version.is_certified { 200 } else { 409 }
   if not version.is_certified { return }
   rows = csv.rows(reply.body.trim_prefix("\u{feff}"), ',')[1..].map(cells => cells[2..].join("|"))
   expect rows == List.filled_by(version.order.size, i => {
-    "{i + 1}|{version.order[i]}|No. {version.order[i]}"
+    "{i + 1}|{version.order[i]}|{version.names[version.order[i] - 1]}"
   })
 }
 
-fn expect_published(id: Int, contest: Contest) {
+fn expect_published(id: Int, contest: Contest, names: [Text]) {
   shown = anonymous().get("/contests/{id}")
   expect shown.int_at("version") == contest.versions.size
+  expect_names(shown, "candidates", names)
   latest = contest.versions.last() else {
     expect column(shown, "candidates", "candidate_id") == contest.filed
     expect shown.text_at("stage") == if contest.is_closed { "closed" } else { "filing" }
@@ -141,6 +168,7 @@ fn expect_published(id: Int, contest: Contest) {
     page = anonymous().get(path)
     expect column(page, "order", "candidate_id") == version.order
     expect column(page, "order", "position") == one_to(version.order.size)
+    expect_names(page, "order", version.names)
     expect_download("{path}/certified.csv", version)
   }
 }
@@ -158,6 +186,7 @@ fn expect_positions(agent: Agent, person: Person, id: Int, model: Model) {
   filings = person.client.get("/filings?contest_id={id}")
   for i, candidate in column(filings, "items", "candidate_id") {
     expect model.represents.has((agent, candidate))
+    expect filings.text_at("items.{i}.candidate") == model.names[candidate - 1]
     if filings.json_at("items.{i}").contains("position") {
       shown[candidate] = filings.int_at("items.{i}.position")
     }
@@ -194,7 +223,7 @@ fn compare(steps: [Step]) {
     }
 
     for id in 1..=2 {
-      expect_published(id, model.contests[id - 1])
+      expect_published(id, model.contests[id - 1], model.names)
       for agent in Agent.all { expect_positions(agent, agents[Int(agent)], id, model) }
     }
 

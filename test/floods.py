@@ -104,10 +104,18 @@ def try_flood(admin, route, is_in_election):
         "closing": None,
         "draw": {"seed": "2"},
         "certification": {"version": 0},
+        "name": {"name": "D"},
     }[route]
-    changes += [(admin, "DELETE", appointment), (admin, "PUT", role, {"role": "agent"})]
+    changes += [
+        (admin, "PUT", f"/candidates/{own}/name", {"name": "C"}),
+        (admin, "DELETE", appointment),
+        (admin, "PUT", role, {"role": "agent"}),
+    ]
     target = contest if route in ["filings", "withdrawals"] else whole
-    under_flood(flooder, ("POST", f"{target}/{route}", body), changes)
+    request = ("POST", f"{target}/{route}", body)
+    if route == "name":
+        request = ("PUT", f"/candidates/{own}/name", body)
+    under_flood(flooder, request, changes)
 
 
 def try_appointment_flood(admin, method):
@@ -139,7 +147,7 @@ with open("server.log", "w") as log:
     )
 try:
     admin = log_in_when_ready()
-    for route in ["filings", "withdrawals", "closing", "draw", "certification"]:
+    for route in ["filings", "withdrawals", "closing", "draw", "certification", "name"]:
         for is_in_election in [False, True]:
             try_flood(admin, route, is_in_election)
     for method in ["PUT", "DELETE"]:

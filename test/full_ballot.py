@@ -16,6 +16,7 @@ from concurrent.futures import ThreadPoolExecutor
 
 CANDIDATES = 1000
 WITHDRAWALS = 60
+CORRECTIONS = 20
 PORTS = [int(os.environ["PORT"]), int(os.environ["PORT"]) + 1]
 ADMIN = {"name": "clerk", "password": "a password for this test"}
 opener = urllib.request.build_opener(urllib.request.ProxyHandler({}))
@@ -114,6 +115,21 @@ def run_contest():
     for number, leaver in revisions:
         order.remove(leaver)
         check_version(number, order)
+
+    def correct(candidate):
+        name = f"Corrected {candidate} ".ljust(200, "𠮷")
+        call("PUT", f"/candidates/{candidate}/name", {"name": name}, staff, 204, candidate)
+        return candidate, name
+
+    # Each correction publishes a version that differs from the one before in just its own name.
+    last = 2 + WITHDRAWALS
+    corrected = dict(at_once("corrections", correct, order[:CORRECTIONS] + leavers))
+    check_version(last, order)
+    for number in range(last + 1, last + 1 + CORRECTIONS):
+        candidate = call("GET", f"{contest}/versions/{number}")["corrected_candidate_id"]
+        names[candidate] = corrected.pop(candidate)
+        check_version(number, order)
+    assert call("GET", contest)["version"] == last + CORRECTIONS
 
     assert [c["candidate_id"] for c in call("GET", contest)["candidates"]] == order
     filings = call("GET", "/filings", token=agent["token"])["items"]

@@ -3,7 +3,8 @@
 
 The first has 10 candidates in each contest, and each of its steps has to take less than 10 seconds.
 Its draws are replayed here from their published records, with none of the server's code. The
-others take their steps at the same time as each other.
+others take their steps at the same time as each other, and as corrections of a candidate who is in
+every contest of two of them.
 """
 import csv
 import hashlib
@@ -64,8 +65,7 @@ def add_election(staff, name, contest_names):
     return election, [call("POST", "/contests", body, staff, 201)["id"] for body in bodies]
 
 
-def run_election(staff):
-    agent = call("POST", "/sign-up", {"name": "ann", "password": "ann's own password"}, status=201)
+def run_election(staff, agent):
     title = longest("General")
     wards = [longest(f"Ward {CONTESTS - n}") for n in range(CONTESTS)]
     election, contests = add_election(staff, title, wards)
@@ -107,11 +107,41 @@ def run_election(staff):
 
 
 # Unrelated contests can share a lock, so these could deadlock if each took its locks as it liked.
-def run_elections_together(staff):
+def run_elections_together(staff, agent):
     wards = [f"Ward {n}" for n in range(CONTESTS)]
-    elections = at_once(lambda n: add_election(staff, f"Primary {n}", wards)[0], range(3))
-    for step, body in STEPS:
-        at_once(lambda id: call("POST", f"/elections/{id}/{step}", body, staff, 201), elections)
+    elections = dict(at_once(lambda n: add_election(staff, f"Primary {n}", wards), range(3)))
+    first, second, _ = elections
+    ben = call("POST", "/candidates", {"name": "Ben Smiht"}, staff, 201)["id"]
+    call("PUT", f"/candidates/{ben}/agents/{agent['id']}", None, staff, 204)
+    papers = {"candidate_id": ben, "papers": "I accept."}
+    at_once(
+        lambda contest: call("POST", f"/contests/{contest}/filings", papers, agent["token"], 201),
+        elections[first] + elections[second],
+    )
+
+    def printed(election, version):
+        sheet = call("GET", f"/elections/{election}/versions/{version}/certified.csv")
+        return [row[-1] for row in csv.reader(io.StringIO(sheet))][1:]
+
+    def latest(election):
+        return call("GET", f"/elections/{election}")["version"]
+
+    correction = ("PUT", f"/candidates/{ben}/name")
+    for step, body in STEPS[:2]:
+        steps = [("POST", f"/elections/{id}/{step}", body, staff, 201) for id in elections]
+        steps.insert(1, (*correction, {"name": f"Ben {step}"}, staff, 204))
+        at_once(lambda request: call(*request), steps)
+
+    def certify(id):
+        body = {"version": latest(id)}
+        return id, call("POST", f"/elections/{id}/certification", body, staff, 201)["version"]
+
+    certified = dict(at_once(certify, elections))
+    call(*correction, {"name": longest("Ben Smith")}, staff, 204)
+    for election in [first, second]:
+        assert latest(election) == certified[election] + 1
+        assert printed(election, certified[election]) == ["Ben draw"] * CONTESTS
+        assert printed(election, latest(election)) == [longest("Ben Smith")] * CONTESTS
 
 
 def log_in_when_ready():
@@ -130,8 +160,9 @@ with open("server.log", "w") as log:
     )
 try:
     staff = log_in_when_ready()
-    run_election(staff)
-    run_elections_together(staff)
+    agent = call("POST", "/sign-up", {"name": "ann", "password": "ann's own password"}, status=201)
+    run_election(staff, agent)
+    run_elections_together(staff, agent)
     with open("server.log") as log:
         assert "deadlock" not in log.read()
 finally:
