@@ -174,6 +174,17 @@ pub fn Ballot.apply(edit self, action: Action) {
     action == :certify(old @version) and @standing == old @standing
   }
 
+  // Whoever is in the order can be corrected. That changes nothing but the version, so nobody
+  // joins, leaves or moves.
+  claim if action is :correct(id) {
+    succeeds == ((old @stage).has_order() and (old @standing).has(id))
+  }
+
+  claim if action is :correct(_) { self == Ballot { ..old self, version: @version } }
+  claim every id: Int {
+    if action is :correct(_) { @position(id) == (old self).position(id) }
+  }
+
   // From the draw on, each change has the next version number.
   claim if succeeds {
     @version == old @version + if @stage is :filing | :closed { 0 } else { 1 }

@@ -179,7 +179,9 @@ fn change(
       :draw => action is :draw(_) and version.withdrawn_candidate_id is none
       :certification => action is :certify(_) and version.withdrawn_candidate_id is none
       :withdrawal => action is :withdraw(leaver) and version.withdrawn_candidate_id == leaver
-      :correction => action is :correct(_) and version.withdrawn_candidate_id is none
+      :correction => action is :correct(corrected)
+        and version.corrected_candidate_id == corrected
+        and version.withdrawn_candidate_id is none
     }
   }
 
@@ -435,6 +437,9 @@ fn hold_names(edit tx: Tx) {
 // Publishes a version of each order that the candidate is in. Their correction has to have been
 // saved, under `lock_names`.
 pub fn publish_correction(edit tx: Tx, staff: Staff<Text>, candidate_id: Int) {
+  // It does nothing else to any ballot.
+  claim before change(_, _, action, _, _) { action == :correct(candidate_id) }
+
   drawn = drawn_contests_of(edit tx, staff, candidate_id)
   for election_id, contests in drawn.group_by(contest => contest.election_id) {
     match election_id {
@@ -454,6 +459,29 @@ fn correct_in(
   contests: [Membership],
   candidate_id: Int,
 ) {
+  // Each of these contests is given the correction once, as part of the election's next version.
+  claim if succeeds {
+    change.calls.size == contests.size and publish_election.calls.size == 1
+  }
+
+  claim before change(_, contest_id, action, _, part_of) {
+    last lock_election(_, election_id) returned locked
+      and change.calls.size < contests.size
+      and contest_id == contests[change.calls.size].id
+      and action == :correct(candidate_id)
+      and if locked.stage is :drawn | :certified { part_of == locked.version + 1 }
+  }
+
+  // That version says who was corrected, and is certified if the election is.
+  claim before publish_election(_, version) {
+    last lock_election(_, election_id) returned locked
+      and version.election_id == locked.id
+      and version.event == :correction
+      and version.corrected_candidate_id == candidate_id
+      and version.is_certified == (locked.stage == :certified)
+      and if locked.stage is :drawn | :certified { version.version == locked.version + 1 }
+  }
+
   var next = lock_election(edit tx, election_id)
   next.count_revision()
   for contest in contests {

@@ -50,6 +50,27 @@ claim before election.Election.apply(_, _, _) inside http.run_route {
   http.Call<http.Staff<Text>>.verified returned _
 }
 
+// A correction is saved and published with the lock on names to itself, and only a request from
+// staff gets that. No other change but a filing is made without sharing it, and it's taken before
+// an election's.
+claim before ballots.lock_names(_) inside http.run_route {
+  http.Call<http.Staff<Text>>.verified returned _
+}
+
+claim before access.corrections_for_staff(_) inside db.change { ballots.lock_names returned _ }
+
+claim before ballot.Ballot.apply(_, action) inside db.change {
+  match action {
+    :file(_) => true
+    :correct(_) => ballots.lock_names returned _
+    else => ballots.hold_names returned _
+  }
+}
+
+claim before ballots.lock_election(_, _) inside db.change {
+  ballots.hold_names returned _ or ballots.lock_names returned _
+}
+
 // There's one way to save a ballot or publish a version, so its claims cover every route.
 claim never uses db_group.update except [ballots.change]
 claim never uses db_group.update_several except [db_group.update]
