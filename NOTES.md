@@ -77,6 +77,7 @@ The rules about a contest hold in an election too.
 - A correction publishes a version of each drawn contest that the candidate is standing in, and of no
   other. Its `event` is `correction`, and it has a `corrected_candidate_id`.
 - An election gets one version for a correction, however many of its contests that's in.
+- Closings, draws, certifications and withdrawals, in any contest, wait while a correction is made.
 - Staff who checked a version before a correction have to check the new one to certify it.
 
 ### Agents and accounts

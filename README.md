@@ -4,7 +4,8 @@ An HTTP service on Postgres, where a county election office sets the order of ea
 by public lot. Candidates' agents sign in to file papers and see the drawn positions. Staff close
 filing, record the seed of the draw and certify its order, for a whole election or for one contest. A
 withdrawal closes its gap and leaves the others in their order, and every version is published.
-NOTES.md has the rules.
+Staff can correct a misspelt name, which after the draw publishes a new version too. NOTES.md has the
+rules.
 
 ## Running it
 It needs Postgres 14 or later. Any number of copies can share the database.
@@ -16,9 +17,10 @@ It needs Postgres 14 or later. Any number of copies can share the database.
 That serves http://127.0.0.1:8080 on a development database. To use your own, set `DATABASE_URL`.
 `HOST` and `PORT` say where to listen, and `HOSTS` lists the names that it answers to.
 
-A build upgrades the database as it starts. To upgrade from one that has no elections, **stop every old
-copy first.** One that's left running would fail to change an election's contests after the draw. If
-it has no closing step either, it would show papers to agents who are dismissed afterward.
+A build upgrades the database as it starts. To upgrade from one that can't correct names, **stop every
+old copy first.** One that's left running would go on printing the old names. If it has no elections
+either, it would fail to change an election's contests after the draw. If it has no closing step, it
+would show papers to agents who are dismissed afterward.
 
 This takes an election of two contests from filing to a revised file for the printer, on a new database:
 
@@ -73,7 +75,7 @@ contest or a candidate may have an `Idempotency-Key` header, so that a retry get
 | `PUT /accounts/:id/role` | The admin | `role`: `agent` or `staff` |
 | `POST /elections`, `POST /candidates` | Staff | `name` |
 | `POST /contests` | Staff | `name`, and optionally `election_id` |
-| `PUT /candidates/:id/name` | Staff | `name`. Corrects a candidate's name |
+| `PUT /candidates/:id/name` | Staff | `name`. Corrects it, and publishes a new version of each drawn order that they're in |
 | `PUT`, `DELETE /candidates/:id/agents/:agent_id` | Staff | Appoints or dismisses an agent |
 | `GET /candidates/:id/agents` | Staff | Who represents a candidate |
 | `GET /candidates/:id/appointments` | Staff, or the candidate's agent | Every appointment, oldest first, with who made it and who ended it, and when |
@@ -112,6 +114,8 @@ Of the code that changes and numbers an order (src/ballot.stet, lot.stet, places
 - A draw puts exactly the standing candidates in order of their tickets. It records the seed and the
   list that give that order, and no later change alters them. That a ticket is the SHA-256 described
   above is only tested, and checked by the database at each draw.
+- Anyone in a drawn order can be corrected. That changes nothing of the ballot but its version, so nobody
+  joins, leaves or moves.
 - From the draw on, each change takes the next version number, and before it none does.
 
 Of the code that changes an election (src/election.stet):
@@ -125,46 +129,56 @@ Of saving and publishing (src/ballots.stet, versions.stet, election_versions.ste
 - Whatever the route, the ballot that's handed over to be saved is the one that was loaded, after
   one of those changes.
 - From the draw on, each change publishes one version. It has the saved ballot's order, number and
-  certification, and says what happened and who withdrew.
+  certification, and says what happened and who withdrew or was corrected.
 - An election's step is given to each contest that was read for it, once. Its draw, its certification
   and each withdrawal after the draw publish one version of it, with the next number. A withdrawal's
   says who left which contest.
+- A correction is given once to each contest that was picked out for an election, as part of one new
+  version of that election, which says who was corrected.
 - A version's page numbers just the order that was read for it. A replay gives the seed and the list
   that were read for its contest, and the order that those give.
 
 These stop at the database. Locking, loading and saving a ballot are the server library's, which
 reads each one back to compare it. That a query finds the right row is only tested, and so is that
 each part of a ballot is kept in its own column. So is locking and saving an election, finding its
-contests, and putting their orders together in its pages and files.
+contests, and putting their orders together in its pages and files. Finding the contests that a
+correction has to reach is tested, and checked by the database.
 
 Of who may do what, whatever the route (src/main.stet, access.stet):
 - A candidate is filed or withdrawn only after the same transaction has read an appointment of the
   request's own caller for that candidate. A proof can't see what a query does, so that the row names
   just those two is checked on every call. That it hasn't ended is tested, and checked by the database.
-- Only a request from staff closes filing, draws or certifies.
+- Only a request from staff closes filing, draws, certifies or corrects a name.
+- A correction takes the lock on names before it's saved, and every other change to a ballot but a
+  filing asks to share that lock first. That the lock keeps them apart is only tested.
 - Papers, lists of candidates and records of appointments are asked for as the request's own caller,
   in that caller's role. The SQL that narrows them to that caller is only tested.
 
 These trust the server library to say who the caller is, and which roles count as staff is only
 tested. The compiler also checks that the routes which list elections and contests, replay draws and
-publish versions take no rows but those of elections, contests, versions and candidates. That they
-show only the names on a ballot, and not who published a version, is only tested.
+publish versions take no rows but those of elections, contests, versions and candidates' names. That
+they show only the names on a ballot, and not who published a version, is only tested.
 
 ### Checked by the database at each commit
 These hold for SQL sent by hand too, unless it turns the rules off (src/database.stet):
 - A ballot lists each standing filing once and nobody else, and every version of it is published.
   Every list of candidates has only plain ids.
 - Version 1 is the order that the recorded seed and list give. Each later version is the one before
-  it, either certified or with just its withdrawn candidate taken out.
-- A published version is never changed or deleted, and nor is the name of a candidate, a contest or an
-  election.
+  it, either certified, with just its withdrawn candidate taken out, or in the same order after a
+  correction of someone in it.
+- A published version is never changed or deleted. Nor is a correction, the name that a candidate was
+  registered with, or the name of a contest or an election.
+- A version records the last correction before it, and none can be slipped in ahead of that one.
+- A correction comes with a new version of each drawn contest that its candidate is standing in. This
+  check alone can miss SQL sent by hand that overlaps a draw, since that doesn't take the lock on names.
 - A contest never goes back a stage and is never deleted, and a draw's seed and list never change.
 - No lot is drawn while filing is open. A closing is dated, and its date never changes.
 - An election's contests have its stage, its `closed_at` and its seed. A contest joins one only as it's
   added, before the closing, and never leaves.
 - Each version of an election's contest is published with a new version of the election, which says
-  the same thing happened. That has every contest for a draw or a certification, and one for a
-  withdrawal. Nothing is added to it later, and its numbers have no gap.
+  the same thing happened. That has every contest for a draw or a certification, one for a
+  withdrawal, and all of the candidate's for a correction. Nothing is added to it later, and its numbers
+  have no gap.
 - A filing or a withdrawal is in the name of one of that candidate's present agents. A filing is only
   added while filing is open, is never deleted, and only changes by being withdrawn.
 - An appointment says who made it and when. It's never deleted, and only changes by being ended, once,
@@ -177,8 +191,10 @@ before its rule was added hasn't been.
 - **That papers, agents and records of appointments are private.** src/access.tests runs the server
   twice with one secret different, and compares the replies that another agent and the public get
   from every route. The secrets are a candidate's papers, whether they have an agent, a new
-  appointment, which agent acted, and a candidate who hasn't filed. It doesn't compare how long a
-  reply takes.
+  appointment, which agent acted, a candidate who hasn't filed, and a correction of one who has
+  withdrawn. It doesn't compare how long a reply takes.
+- That a correction changes no other candidate's name, that lists and contests' pages show the present
+  names, and that a version shows those that it was published with.
 - That the record names the member of staff who really sent each appointment and dismissal, and that
   its dates and a contest's are in order.
 - Signing in, what else only staff may do, that a request acts on the contest and the candidate that
@@ -189,5 +205,5 @@ The tests include models of the ballot, of an election and of the whole server, 
 crashes, generated requests to every route, good and bad SQL for the database's rules, and the
 upgrade of an older database. test/full_ballot.py runs a contest of 1,000 through two real servers,
 and replays its draw independently. test/full_election.py does that for an election of 500 contests
-on one server, and times each step. test/floods.py checks that one caller's flood of writes doesn't
-hold off anyone else's change, or the caller's own dismissal.
+on one server, and times each step. Both correct names after certification. test/floods.py checks that
+one caller's flood of writes doesn't hold off anyone else's change, or the caller's own dismissal.
