@@ -93,8 +93,11 @@ test "a filing that races the closing is either in time and drawn, or refused an
     late = List.filled_by(20, i => office.add_candidate(race.staff, "No. {i}", race.agent))
     gap = each(0ms, 20ms)
     set_peer("sql", :slow(10ms))
+
+    // A lock isn't granted in the order of asking, so only a filing that's long after is sure to
+    // lose.
     replies = tasks.map_index(21, i => {
-      wait(gap * i)
+      wait(gap * if i == 20 { 500 } else { i })
       if i == 10 { return office.close(race.staff, race.id) }
       office.file(race.agent, race.id, late[if i < 10 { i } else { i - 1 }])
     })

@@ -202,9 +202,10 @@ test "a filing or a contest that races the closing is either drawn with the elec
     gap = each(0ms, 20ms)
     set_peer("sql", :slow(10ms))
 
-    // Every fifth request adds a contest, and the closing is sent halfway.
+    // Every fifth request adds a contest, and the closing is sent halfway. A lock isn't granted in
+    // the order of asking, so only a contest that's long after is sure to lose.
     replies = tasks.map_index(26, i => {
-      wait(gap * if i == 25 { 10 } else { i })
+      wait(gap * if i == 25 { 10 } else if i == 20 { 500 } else { i })
       if i == 25 { return office.close_election(race.staff, 1) }
       if i % 5 == 0 { return office.add_to(race.staff, 1, "Ward {i}") }
       office.file(race.agent, 1 + i % 3, late[i - i / 5 - 1])
