@@ -114,9 +114,12 @@ Of the code that changes and numbers an order (src/ballot.stet, lot.stet, places
 - A draw puts exactly the standing candidates in order of their tickets. It records the seed and the
   list that give that order, and no later change alters them. That a ticket is the SHA-256 described
   above is only tested, and checked by the database at each draw.
-- Anyone in a drawn order can be corrected. That changes nothing of the ballot but its version, so nobody
+- A drawn order accepts a correction for anyone in it. That gives it a new version number, and nobody
   joins, leaves or moves.
 - From the draw on, each change takes the next version number, and before it none does.
+
+These rules are about candidates' ids. That the right name is printed beside an id is only tested. Staff
+can change a name to any other, even to a rival's on a certified ballot.
 
 Of the code that changes an election (src/election.stet):
 - An election closes once, and only if it has a contest. It can then be drawn, once, and then
@@ -130,27 +133,29 @@ Of saving and publishing (src/ballots.stet, versions.stet, election_versions.ste
   one of those changes.
 - From the draw on, each change publishes one version. It has the saved ballot's order, number and
   certification, and says what happened and who withdrew or was corrected.
-- An election's step is given to each contest that was read for it, once. Its draw, its certification
-  and each withdrawal after the draw publish one version of it, with the next number. A withdrawal's
-  says who left which contest.
-- A correction is given once to each contest that was picked out for an election, as part of one new
-  version of that election, which says who was corrected.
+- When an election is closed, drawn or certified, so is each contest that was found in it, once.
+- An election's draw, its certification and each withdrawal after the draw publish one version of it,
+  with the next number. A withdrawal's version says who left which contest.
+- When a correction revises an election, the new version says who was corrected.
 - A version's page numbers just the order that was read for it. A replay gives the seed and the list
   that were read for its contest, and the order that those give.
 
 These stop at the database. Locking, loading and saving a ballot are the server library's, which
 reads each one back to compare it. That a query finds the right row is only tested, and so is that
 each part of a ballot is kept in its own column. So is locking and saving an election, finding its
-contests, and putting their orders together in its pages and files. Finding the contests that a
-correction has to reach is tested, and checked by the database.
+contests, and putting their orders together in its pages and files.
+
+It isn't proved that a correction is saved, that it reaches every drawn contest that the candidate is
+standing in, or that it revises each election just once. Those are tested, and the database checks the
+last two.
 
 Of who may do what, whatever the route (src/main.stet, access.stet):
 - A candidate is filed or withdrawn only after the same transaction has read an appointment of the
   request's own caller for that candidate. A proof can't see what a query does, so that the row names
   just those two is checked on every call. That it hasn't ended is tested, and checked by the database.
 - Only a request from staff closes filing, draws, certifies or corrects a name.
-- A correction takes the lock on names before it's saved, and every other change to a ballot but a
-  filing asks to share that lock first. That the lock keeps them apart is only tested.
+- A correction first asks for a lock, the lock on names, and so does every closing, draw, certification
+  and withdrawal. That the lock makes those wait for the correction is only tested.
 - Papers, lists of candidates and records of appointments are asked for as the request's own caller,
   in that caller's role. The SQL that narrows them to that caller is only tested.
 
@@ -197,9 +202,10 @@ before its rule was added hasn't been.
   names, and that a version shows those that it was published with.
 - That the record names the member of staff who really sent each appointment and dismissal, and that
   its dates and a contest's are in order.
-- Signing in, what else only staff may do, that a request acts on the contest and the candidate that
-  it names, what the other replies and the downloads hold, which names and papers are accepted, each
-  agent's limit of filings, and that the lot is even.
+- That a request acts on the contest and the candidate that it names, and with the seed or the version
+  that it gives.
+- Signing in, what else only staff may do, what the other replies and the downloads hold, which names
+  and papers are accepted, each agent's limit of filings, and that the lot is even.
 
 The tests include models of the ballot, of an election and of the whole server, races, retries after
 crashes, generated requests to every route, good and bad SQL for the database's rules, and the
