@@ -41,3 +41,51 @@ Each was seen, and is as the ticket, README.md or NOTES.md has it. The worst is 
 7. **A correction has to finish in 30 s.** For someone standing in 3,500 contests of 1,000, it got 503
    and changed nothing. In 3,000 it just succeeded, and in 4,000 contests of five it took 9 s. No real
    candidate is near that.
+
+## 2027-01-07, at 4edff46 (where the review above didn't look)
+**No bug found.**
+
+### What was tried
+All of it was on the built server, with Postgres.
+- Accounts: odd names, passwords and roles, promoting oneself, demoting an admin, an `ADMIN_NAME` that
+  an agent already has, and another caller's `Idempotency-Key`. A request was held half sent while a
+  second copy demoted its sender, signed them out or changed their password. Each was then refused.
+- Sixty elections from start to finish, with 1,300 connections to the database cut at random, and each
+  503 retried under its key. Nothing was lost or done twice, and every file matched an independent
+  draw. A copy that froze during a draw saved nothing, and held up another copy for about 3 s.
+- Forty elections in one database, with 6,000 contests and 24,000 candidates. The last was as quick as
+  the first, and paging gave every row once. So it did for a candidate with 251 agents.
+- 1,001 filings racing for 1,000 places, and then all 1,000 withdrawn after certification, 64 at a
+  time. Each revised file was right. The largest papers came back as they were sent. A withdrawal
+  took 0.1 s while 900 strangers downloaded the election's file.
+- Upgrades from the first build (5ef0066) and from the one before elections (9d4835f), with three copies
+  starting at once, and then a dump and a restore. Published versions stayed the same, byte for byte,
+  and the old contests could still be changed.
+
+### For the owner to decide
+Each was seen, and none is listed above. The worst is first.
+1. **Staff can choose the order, and a slip in the seed is final.** The 227th roll of six dice that was
+   tried, "1 1 2 1 2 5", put six candidates in the order wanted. It was accepted again for the next
+   election, where they got the same order. With one space doubled it was accepted too, and gave another.
+   Starting again means filing again, under another election's name. README.md warns of a chosen seed.
+   Should a second person confirm it, and should a used one be refused?
+2. **Whoever has the admin's password can keep the account.** Once they had changed it, restarting with
+   a new `ADMIN_PASSWORD` did nothing, and gave no warning. A second admin gets 403 for demoting the first.
+3. **Restoring a backup can give a published version's number to another order.** Version 5 of a contest
+   was published after the backup. After the restore, a different withdrawal became version 5. A session
+   that had been signed out worked again too, until the data was marked as a copy
+   (`stet doc SQL-OPERATIONS.backups`). README.md says nothing of backups.
+4. **A slip in adding a contest reaches the printer.** "Sherif" can't be renamed or taken out, and was in
+   the certified file. "Coroner", added with no `election_id`, took a filing but wasn't in that file.
+5. **Demoting a member of staff leaves the appointments that they gave themselves.** One then read a
+   candidate's papers, and withdrew him from a certified ballot, which is final. No route shows staff
+   whom an account represents, or disables it, so they'd have to read every candidate's list of agents.
+6. **Accounts can have names that look the same.** "ann" with a Cyrillic "а" signed up, and once appointed,
+   was listed beside "ann". Staff appoint by id, and no route shows whose an id is beforehand.
+7. **Wrong passwords from someone's own address keep them from signing in.** While a stranger there
+   guessed, the right password got 429, even the admin's. Another address got in. That's the server
+   library's limit, but README.md doesn't mention `STET_BEHIND_PROXY`, which tells it of a proxy.
+8. **One seed gives the same candidates the same order in every contest of an election.** Of three who
+   stood in ten contests, the same one was first in all ten. That follows from the ticket's lot.
+9. **Some names that differ only in spacing or case count as different,** though NOTES.md makes no
+   exception. "Ward1" was accepted beside "Ward 1", and the Turkish "IŞIK" beside "Işık".
