@@ -1,7 +1,7 @@
 import keys
 import tasks
 import server/scenarios { Reply, anonymous, set_peer, wait }
-import ./office { Race, correct, with_server }
+import ./office { Race, correct, refusal, with_server }
 
 with scenarios
 with Keys, keys.KeyChecks = office.fake_keys()
@@ -114,7 +114,7 @@ test "a withdrawn filing has the new name, and stays withdrawn" {
     expect race.filed()[3] == "Ben Smith"
     expect office.date(race.agent.client.get("/filings"), "items.3.withdrawn_at") == withdrawn_at
     expect on_page(2).is_empty()
-    expect office.refusal(office.file(race.agent, 1, 2)) == "already_filed"
+    expect refusal(office.file(race.agent, 1, 2)) == "already_filed"
     expect office.file(race.agent, 2, 2).status() == 201
   })
 }
@@ -180,9 +180,8 @@ test "staff can't certify a name that they haven't seen" {
     race = office.closed_race()
     _ = office.draw(race.staff, 1)
     _ = correct(race.staff, 2, "Bea")
-    expect office.refusal(anonymous().get("/contests/1/versions/2/certified.csv"))
-      == "not_certified"
-    expect office.refusal(office.certify(race.staff, 1, 1)) == "not_latest"
+    expect refusal(anonymous().get("/contests/1/versions/2/certified.csv")) == "not_certified"
+    expect refusal(office.certify(race.staff, 1, 1)) == "not_latest"
     expect office.certify(race.staff, 1, 2).body == `{"stage":"certified","version":3}`
     expect office.published(1, 3)[1] == "2 Bea"
   })
@@ -206,12 +205,6 @@ test "a correction that races the draw is either in it, or published after it" {
 }
 
 // ## In an election
-fn Race.draw_and_certify(self, election: Int) {
-  expect office.close_election(@staff, election).status() == 201
-  expect office.draw_election(@staff, election).status() == 201
-  expect office.certify_election(@staff, election, 1).status() == 201
-}
-
 test "a correction revises a certified election once, in all of the candidate's contests" {
   with_server(() => {
     race = misspelt_election()
@@ -302,5 +295,102 @@ test "whatever fails, a correction is published everywhere or nowhere, and a ret
     expect correct(race.staff, 2, "Ben Smith").status() == 204
     expect office.stages(1) == List.filled(3, "certified 3")
     expect office.orders(1, 3) == ["Mayor 3: Cy, Ada, Ben Smith", "Sheriff 3: Ben Smith"]
+  })
+}
+
+// ## A rival's name
+test "nobody is corrected to a name that a rival has had on their ballot" {
+  with_server(() => {
+    race = office.small_election()
+    race.draw_and_certify(1)
+    certified = office.printers_file(1)
+    for name in ["Ben", "BEN", "B\u{200b}en"] {
+      expect refusal(correct(race.staff, 1, name)) == "rivals_name"
+    }
+
+    expect office.printers_file(1) == certified and race.candidates() == ["Ada", "Ben", "Cy"]
+    expect correct(race.staff, 2, "Benjamin").status() == 204
+    expect refusal(correct(race.staff, 1, "Ben")) == "rivals_name"
+    expect office.withdraw(race.agent, 1, 3).status() == 201
+    expect refusal(correct(race.staff, 1, "Cy")) == "rivals_name"
+    expect correct(race.staff, 2, "Ben").status() == 204
+    expect office.printers_file(1).trim_prefix("\u{feff}").lines() == [
+      "election,election_version,contest,version,position,candidate_id,candidate",
+      "General 2027,5,Mayor,5,1,1,Ada",
+      "General 2027,5,Mayor,5,2,2,Ben",
+      "General 2027,5,Sherif,2,,,",
+    ]
+  })
+}
+
+test "those who shared a name at the draw may go back to it, and nobody else may take it" {
+  with_server(() => {
+    race = office.small_election()
+    expect correct(race.staff, 2, "Ada").status() == 204
+    race.draw_and_certify(1)
+    for name in ["Ada Roe", "Ada", "ADA"] { expect correct(race.staff, 2, name).status() == 204 }
+    expect refusal(correct(race.staff, 1, "Ada Roe")) == "rivals_name"
+    expect refusal(correct(race.staff, 3, "Ada")) == "rivals_name"
+    expect correct(race.staff, office.add_candidate(race.staff, "Di", race.agent), "Cy").status()
+      == 204
+  })
+}
+
+test "sharing a name at one contest's draw is no excuse in another" {
+  with_server(() => {
+    race = office.small_election()
+    _ = correct(race.staff, 2, "Ada")
+    race.draw_and_certify(1)
+    _ = correct(race.staff, 2, "Ben")
+    judge = office.add_contest(race.staff, "Judge")
+    for candidate in [1, 2] { _ = office.file(race.agent, judge, candidate) }
+    _ = office.close(race.staff, judge)
+    _ = office.draw(race.staff, judge)
+
+    expect refusal(correct(race.staff, 2, "Ada")) == "rivals_name"
+    _ = office.withdraw(race.agent, judge, 2)
+    expect correct(race.staff, 2, "Ada").status() == 204
+  })
+}
+
+test "a name that no version of the contest has shown is free" {
+  with_server(() => {
+    race = office.small_election()
+    _ = office.file(race.agent, 1, office.add_candidate(race.staff, "Di", race.agent))
+    _ = office.file(race.agent, 2, office.add_candidate(race.staff, "Ed", race.agent))
+    _ = office.withdraw(race.agent, 1, 4)
+    _ = correct(race.staff, 2, "Bea")
+    race.draw_and_certify(1)
+    _ = office.withdraw(race.agent, 1, 3)
+    _ = correct(race.staff, 3, "Sy")
+    for name in ["Ben", "Di", "Ed", "Sy"] { expect correct(race.staff, 1, name).status() == 204 }
+  })
+}
+
+test "of rivals who are corrected to one name at once, just one gets it" {
+  with_server(() => {
+    race = office.certified_race()
+    set_peer("sql", :slow(10ms))
+    replies = tasks.map_index(5, i => correct(race.staff, i + 1, "Zed"))
+    expect replies.filter(reply => reply.status() != 204).map(reply => refusal(reply))
+      == List.filled(4, "rivals_name")
+    expect on_page(1).count(name => name == "Zed") == 1
+  })
+}
+
+test "a correction to a rival's name that races the draw is either in it, or refused" {
+  with_server(() => {
+    race = office.closed_race()
+    delay = 20ms * each(0..10)
+    set_peer("sql", :slow(10ms))
+    replies = tasks.map_index(2, i => {
+      wait(if i == 0 { 80ms } else { delay })
+      if i == 0 { office.draw(race.staff, 1) } else { correct(race.staff, 2, "Cy") }
+    })
+
+    expect replies[0].status() == 201 and anonymous().get("/contests/1").int_at("version") == 1
+    is_in_time = replies[1].status() == 204
+    expect is_in_time or refusal(replies[1]) == "rivals_name"
+    expect office.published(1, 1)[1] == if is_in_time { "2 Cy" } else { "2 Ben" }
   })
 }

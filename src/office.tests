@@ -243,6 +243,31 @@ pub fn certify_election(staff: Person, election: Int, version: Int) -> Reply {
   staff.client.post("/elections/{election}/certification", body)
 }
 
+pub fn Race.draw_and_certify(self, election: Int) {
+  expect close_election(@staff, election).status() == 201
+  expect draw_election(@staff, election).status() == 201
+  expect certify_election(@staff, election, 1).status() == 201
+}
+
+// Election 1 has Mayor and the misspelt "Sherif", and is still filing. The staff is the admin. Ann
+// has filed Ada, Ben and Cy for Mayor, and the usual seed draws them as Cy, Ada and Ben.
+pub fn small_election() -> Race {
+  (staff, ann) = (log_in("admin"), sign_up("ann"))
+  id = add_election(staff, "General 2027")
+  for name in ["Mayor", "Sherif"] { expect add_to(staff, id, name).status() == 201 }
+  for name in ["Ada", "Ben", "Cy"] {
+    expect file(ann, 1, add_candidate(staff, name, ann)).status() == 201
+  }
+
+  Race { id, staff, agent: ann }
+}
+
+pub fn printers_file(election: Int) -> Text {
+  reply = anonymous().get("/elections/{election}/certified.csv")
+  expect reply.status() == 200
+  reply.body
+}
+
 // Returns an election's version as the public sees it, with a line such as "Sheriff 1: Di, Ed" for
 // each contest and the version that it had.
 pub fn orders(election: Int, version: Int) -> List<Text> {
