@@ -13,7 +13,12 @@ with Keys, keys.KeyChecks = office.fake_keys()
 type Agent = ann | bo
 type ContestId = Int where 1 <= it <= 2
 type CandidateId = Int where 1 <= it <= 4
-type NameId = Int where 1 <= it <= 4  // So a correction may be to the same name, or to another's.
+
+// So a correction may be to the same name, to another's, or to a new one.
+type NameId = Int where 1 <= it <= 6
+data Name { id: NameId, is_capitals: Bool }
+
+fn Name.spelled(self) -> Text { "{if @is_capitals { "NO" } else { "No" }}. {@id}" }
 
 type Step =
   | file(Agent, ContestId, CandidateId)
@@ -23,7 +28,7 @@ type Step =
   | certify(ContestId)
   | appoint(Agent, CandidateId)
   | dismiss(Agent, CandidateId)
-  | correct(CandidateId, NameId)
+  | correct(CandidateId, Name)
   | restart
 
 type Steps = List<Step> where it.size <= 16
@@ -37,6 +42,16 @@ data Model {
   represents: Set<(Agent, Int)>,
   record: List<Entry> = [],
   names: List<Text> = ["No. 1", "No. 2", "No. 3", "No. 4"],
+}
+
+fn Version.shows(self, candidate: Int, name: Str) -> Bool {
+  @order.has(candidate) and @names[candidate - 1].equals_no_case_ascii(name)
+}
+
+fn Contest.forbids(self, candidate: Int, name: Str) -> Bool {
+  if not @filed.has(candidate) or @versions.is_empty() { return false }
+  if @versions[0].shows(candidate, name) { return false }
+  @versions.any(version => version.order.any(id => id != candidate and version.shows(id, name)))
 }
 
 // Returns the status that the server should reply with.
@@ -91,8 +106,9 @@ fn Model.take_step(edit self, step: Step) -> Int {
       return 204
     }
     :correct(candidate, name) => {
-      if @names[candidate - 1] == "No. {name}" { return 204 }
-      @names[candidate - 1] = "No. {name}"
+      if @names[candidate - 1] == name.spelled() { return 204 }
+      if @contests.any(contest => contest.forbids(candidate, name.spelled())) { return 409 }
+      @names[candidate - 1] = name.spelled()
       for edit contest in @contests {
         if contest.versions.last() is some(latest) and latest.order.has(candidate) {
           contest.versions.push(Version { ..latest, names: @names })
@@ -116,7 +132,7 @@ fn send(step: Step, staff: Person, agents: [Person], model: Model) -> Reply {
     :certify(id) => office.certify(staff, id, model.contests[id - 1].versions.size)
     :appoint(agent, candidate) => office.appoint(staff, candidate, agents[Int(agent)])
     :dismiss(agent, candidate) => office.dismiss(staff, candidate, agents[Int(agent)])
-    :correct(candidate, name) => office.correct(staff, candidate, "No. {name}")
+    :correct(candidate, name) => office.correct(staff, candidate, name.spelled())
     :restart => {
       kill()
       start([])
@@ -173,6 +189,20 @@ fn expect_published(id: Int, contest: Contest, names: [Text]) {
   }
 }
 
+// Whoever follows a name from one version to the next never finds it beside another candidate.
+fn expect_names_stay_put(id: Int) {
+  var first_holders = Map<Text, Set<Int>>()
+  for number in 1..=anonymous().get("/contests/{id}").int_at("version") {
+    page = anonymous().get("/contests/{id}/versions/{number}")
+    var holders = Map<Text, Set<Int>>()
+    for i, candidate in column(page, "order", "candidate_id") {
+      holders.get_or_insert(page.text_at("order.{i}.name").lower_ascii(), Set()).add(candidate)
+    }
+
+    for name, ids in holders { expect first_holders.get_or_insert(name, ids).has_all(ids) }
+  }
+}
+
 // An agent is shown a position for each of their candidates who is in the latest order, and no
 // other.
 fn expect_positions(agent: Agent, person: Person, id: Int, model: Model) {
@@ -224,6 +254,7 @@ fn compare(steps: [Step]) {
 
     for id in 1..=2 {
       expect_published(id, model.contests[id - 1], model.names)
+      expect_names_stay_put(id)
       for agent in Agent.all { expect_positions(agent, agents[Int(agent)], id, model) }
     }
 
@@ -236,18 +267,50 @@ fn compare(steps: [Step]) {
   })
 }
 
-// Few random steps get as far as a certified order, so the first contest starts at each stage.
-test "the server agrees with the model" (steps: Steps, seed: u8, stage: ballot.Stage) {
-  set_time_limit(5m)
-  var opening: List<Step> = [
+fn six_filings() -> List<Step> {
+  [
     :file(:ann, 1, 2),
     :file(:bo, 1, 4),
     :file(:ann, 1, 1),
     :file(:bo, 1, 3),
+    :file(:ann, 2, 3),
+    :file(:ann, 2, 1),
   ]
-  opening += [:file(:ann, 2, 3), :file(:ann, 2, 1)]
+}
+
+// Few random steps get as far as a certified order, so the first contest starts at each stage.
+test "the server agrees with the model" (steps: Steps, seed: u8, stage: ballot.Stage) {
+  set_time_limit(5m)
+  var opening = six_filings()
   if stage != :filing { opening.push(:close(1)) }
   if stage is :drawn | :certified { opening.push(:draw(1, seed)) }
   if stage == :certified { opening.push(:certify(1)) }
   compare(opening + steps)
+}
+
+// A correction, after which the candidate may leave a contest.
+data Revision { candidate: CandidateId, name: Name, then_leaves: ContestId? }
+type Revisions = List<Revision> where it.size <= 8
+
+fn steps_of(revisions: [Revision]) -> List<Step> {
+  var steps = List<Step>()
+  for revision in revisions {
+    steps.push(:correct(revision.candidate, revision.name))
+    if revision.then_leaves is some(id) { steps.push(:withdraw(:ann, id, revision.candidate)) }
+  }
+
+  steps
+}
+
+test "no run of corrections takes over a rival's name, or is refused without cause" (
+  early: Revisions,
+  between: Revisions,
+  late: Revisions,
+) {
+  set_time_limit(5m)
+  var steps = six_filings() + steps_of(early).filter(step => step is :correct(_, _))
+  steps += [:close(1), :draw(1, 0), :certify(1)]
+  steps += steps_of(between)
+  steps += [:close(2), :draw(2, 0)]
+  compare(steps + steps_of(late))
 }
