@@ -1,10 +1,7 @@
 # Notes
 
 ## Open questions about the spec
-- **Is a new version the right way to correct a name after the draw?** The ticket wants the new name on
-  the printer's ballot, and rule 6 keeps the names in what's already published. So a correction
-  publishes a revision, as a withdrawal does, which counts as certified if the ballot was. Nothing says
-  when an election is over, so it revises a past one too, if the same candidate stood in it.
+None.
 
 ## Rules that must always hold
 1. In every contest, the positions are exactly 1 to n, with no gap, and nobody is listed twice.
@@ -27,6 +24,7 @@
 11. Only staff can correct a name, and a correction changes no other candidate's.
 12. A correction never puts anyone on a ballot, takes anyone off one, or moves anyone.
 13. The latest version of a contest or an election shows the names that its candidates have now.
+14. No correction lets a candidate take over a rival's name on a drawn ballot.
 
 The rules about a contest hold in an election too.
 
@@ -72,10 +70,15 @@ The rules about a contest hold in an election too.
 ### Correcting a name
 - Staff may correct a candidate's name at any stage, and any number of times. Any difference counts,
   even one of case or of an accent. Sending the present name changes nothing, and publishes nothing.
+- A correction is refused with `rivals_name` if another candidate has had the new name in any version
+  of a contest that this one is standing in, even a candidate who has since withdrawn. It's allowed if
+  this one also had that name at that contest's draw. Names are compared as contests' names are.
 - A version shows the names that its candidates had when it was published. Lists and a contest's page
   show the present ones, even for a filing that was withdrawn.
 - A correction publishes a version of each drawn contest that the candidate is standing in, and of no
   other. Its `event` is `correction`, and it has a `corrected_candidate_id`.
+- That version is certified if the ballot was, even in a past election. If a name has really changed,
+  staff register the candidate afresh for the later election.
 - An election gets one version for a correction, however many of its contests that's in.
 - Closings, draws, certifications and withdrawals, in any contest, wait while a correction is made.
 - Staff who checked a version before a correction have to check the new one to certify it.

@@ -62,6 +62,11 @@ A candidate's ticket is the SHA-256 of `SEED:ID`, and the lowest ticket goes fir
 
     for id in 1 2 3; do echo "$(printf '%s' "4 1 6 6 2 5:$id" | sha256sum) $id"; done | sort
 
+## What staff still have to watch for
+- **A name that only resembles a rival's gets through.** After the draw, a correction to a name that a
+  rival has had on that ballot is refused, whatever its case, spacing or invisible characters. But
+  "Ben." or "Bén" is accepted beside "Ben", and so is one with a letter from another alphabet.
+
 ## Routes
 Bodies are JSON, and a session's token goes in `Authorization: Bearer`. A refusal has an `error`, and
 often a `code`. A list has `items`, and a `next` to pass as `?after=`. A change to an election, a
@@ -75,7 +80,7 @@ contest or a candidate may have an `Idempotency-Key` header, so that a retry get
 | `PUT /accounts/:id/role` | The admin | `role`: `agent` or `staff` |
 | `POST /elections`, `POST /candidates` | Staff | `name` |
 | `POST /contests` | Staff | `name`, and optionally `election_id` |
-| `PUT /candidates/:id/name` | Staff | `name`. Corrects it, and publishes a new version of each drawn order that they're in |
+| `PUT /candidates/:id/name` | Staff | `name`. Corrects it, and publishes a new version of each drawn order that they're in. It can't be a rival's there |
 | `PUT`, `DELETE /candidates/:id/agents/:agent_id` | Staff | Appoints or dismisses an agent |
 | `GET /candidates/:id/agents` | Staff | Who represents a candidate |
 | `GET /candidates/:id/appointments` | Staff, or the candidate's agent | Every appointment, oldest first, with who made it and who ended it, and when |
@@ -118,8 +123,7 @@ Of the code that changes and numbers an order (src/ballot.stet, lot.stet, places
   joins, leaves or moves.
 - From the draw on, each change takes the next version number, and before it none does.
 
-These rules are about candidates' ids. That the right name is printed beside an id is only tested. Staff
-can change a name to any other, even to a rival's on a certified ballot.
+These rules are about candidates' ids. That the right name is printed beside an id is only tested.
 
 Of the code that changes an election (src/election.stet):
 - An election closes once, and only if it has a contest. It can then be drawn, once, and then
@@ -156,6 +160,8 @@ Of who may do what, whatever the route (src/main.stet, access.stet):
 - Only a request from staff closes filing, draws, certifies or corrects a name.
 - A correction first asks for a lock, the lock on names, and so does every closing, draw, certification
   and withdrawal. That the lock makes those wait for the correction is only tested.
+- A correction is saved only after the check for a rival's name has passed, under that lock. That the
+  check is of that correction, and refuses just the right names, is only tested.
 - Papers, lists of candidates and records of appointments are asked for as the request's own caller,
   in that caller's role. The SQL that narrows them to that caller is only tested.
 

@@ -225,6 +225,26 @@ pub fn versions_of(contest_id: Int) -> sql.Rows<Versions> {
   Versions.rows().read_only().where("contest_id = {contest_id}")
 }
 
+pub data Printed { candidate_id: Int, name: Text, is_at_draw: Bool }
+pub Printed is sql.Row
+
+// Every name that a version of the contest has shown. Only the draw or a correction brings in one.
+pub fn names_printed_in(contest_id: Int) -> sql.Rows<Printed> {
+  """
+    select candidate.id as candidate_id, ballot_version.event = 'draw' as is_at_draw, coalesce(
+      (select correction.name from {Corrections.rows()}
+        where correction.candidate_id = candidate.id
+          and correction.number <= ballot_version.last_correction
+        order by correction.number desc limit 1),
+      candidate.name) as name
+    from {versions_of(contest_id)}
+    cross join jsonb_array_elements_text(case ballot_version.event
+      when 'draw' then ballot_version.standing
+      when 'correction' then jsonb_build_array(ballot_version.corrected_candidate_id) end) named (id)
+    join {Candidates.rows()} on candidate.id = named.id::bigint
+    """
+}
+
 pub fn contest_versions_in(election_id: Int) -> sql.Rows<Versions> {
   Versions.rows().read_only().where("election_id = {election_id}")
 }

@@ -72,7 +72,8 @@ fn change_alone(edit tx: Tx, staff: Staff<Text>, contest_id: Int, action: Action
   change(edit tx, contest_id, action, staff.id)
 }
 
-data Membership is sql.Row { id: Int, election_id: Int? }
+pub data Membership { id: Int, election_id: Int? }
+pub Membership is sql.Row
 
 // This never changes, so it needs no lock. Fails with 404 if there's no such contest.
 fn election_of(edit tx: Tx, contest_id: Int) -> Int? {
@@ -493,7 +494,7 @@ fn correct_in(
   publish_election(edit tx, ElectionVersion { ..version, corrected_candidate_id: candidate_id })
 }
 
-fn drawn_contests_of(edit tx: Tx, staff: Staff<Text>, candidate_id: Int) -> List<Membership> {
+pub fn drawn_contests_of(edit tx: Tx, staff: Staff<Text>, candidate_id: Int) -> List<Membership> {
   tx.all<Membership>("""
     select id, election_id from {access.contests_standing_in(staff, candidate_id)}
     where stage in ('drawn', 'certified') order by id

@@ -6,7 +6,7 @@ import server/db { Tx }
 import server/http { Staff }
 import server/row
 import server/verbs { Verbs }
-import ./access { Candidate }
+import ./access { Candidate, Printed }
 import ./ballots
 import ./names { Name }
 
@@ -20,6 +20,7 @@ fn correct_name(staff: Staff<Text>, edit tx: Tx, id: Int, new: NewName) {
   ballots.lock_names(edit tx)
   candidate = error.found(tx.find<Candidate>(access.names_for_staff(staff), id))
   if new.name == candidate.name { return }
+  check_rivals(edit tx, staff, candidate.id, new.name)
 
   corrections = access.corrections_for_staff(staff)
   last_number = row.required(tx.one<Int>("select coalesce(max(number), 0) from {corrections}"))
@@ -28,4 +29,17 @@ fn correct_name(staff: Staff<Text>, edit tx: Tx, id: Int, new: NewName) {
     values ({last_number + 1}, {candidate.id}, {new.name})
     """)
   ballots.publish_correction(edit tx, staff, candidate.id)
+}
+
+// A ballot is read by its names, so taking a rival's would be as good as taking their position.
+pub fn check_rivals(edit tx: Tx, staff: Staff<Text>, candidate_id: Int, name: Str) {
+  wanted = names.key(name)
+  for contest in ballots.drawn_contests_of(edit tx, staff, candidate_id) {
+    printed = tx.all<Printed>("select * from {access.names_printed_in(contest.id)} printed")
+    same = printed.filter(each => names.key(each.name) == wanted)
+    was_own_at_draw = same.any(each => each.candidate_id == candidate_id and each.is_at_draw)
+    if same.any(each => each.candidate_id != candidate_id) and not was_own_at_draw {
+      fail error.conflict("A rival has had that name on a drawn ballot.", code: "rivals_name")
+    }
+  }
 }

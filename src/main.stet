@@ -71,6 +71,13 @@ claim before ballots.lock_election(_, _) inside db.change {
   ballots.hold_names returned _ or ballots.lock_names returned _
 }
 
+// No correction is saved until it has been compared with the rivals' names, under that lock.
+claim before access.corrections_for_staff(_) inside db.change {
+  corrections.check_rivals returned _
+}
+
+claim before corrections.check_rivals(_, _, _, _) inside db.change { ballots.lock_names returned _ }
+
 // There's one way to save a ballot or publish a version, so its claims cover every route.
 claim never uses db_group.update except [ballots.change]
 claim never uses db_group.update_several except [db_group.update]
