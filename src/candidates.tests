@@ -1,6 +1,8 @@
 import keys
 import tasks
+import server/db { Db }
 import server/scenarios { Reply, anonymous, set_peer, wait }
+import server/test_db
 import ./office { Person, date, with_server }
 
 with scenarios
@@ -181,5 +183,109 @@ test "what an agent did is dated within their appointment, even if its end had t
     expect date(race.agent.client.get("/filings/2"), "withdrawn_at")
       <= date(page, "items.0.dismissed_at")
       <= date(page, "items.1.appointed_at")
+  })
+}
+
+// ## Demotion
+fn represented_by(agent: Person) -> List<Text> {
+  page = agent.client.get("/candidates")
+  List.filled_by(page.int_at("items.size"), i => page.text_at("items.{i}.name"))
+}
+
+fn new_staff(admin: Person, name: Str) -> Person {
+  person = office.sign_up(name)
+  expect office.set_role(admin, person, "staff").status() == 204
+  person
+}
+
+test "a demotion ends the appointments that the account gave itself, and no others" {
+  with_server(() => {
+    race = office.small_election()
+    (admin, sam, bob) = (race.staff, new_staff(race.staff, "sam"), office.sign_up("bob"))
+    _ = office.appoint(admin, 2, sam)
+    _ = office.appoint(sam, 1, sam)
+    _ = office.appoint(sam, 3, bob)
+    _ = office.appoint(admin, 3, admin)
+    race.draw_and_certify(1)
+
+    sent_at = Clock.now()
+    expect office.set_role(admin, sam, "agent").status() == 204
+    expect represented_by(sam) == ["Ben"]
+    expect sam.client.get("/filings/1").status() == 404
+    withdrawal = office.withdraw(sam, 1, 1)
+    expect withdrawal.status() == 403 and withdrawal.text_at("code") == "not_your_candidate"
+
+    page = record(race.agent, 1)
+    expect entries(page) == ["ann", "sam, ended"]
+    expect page.text_at("items.1.dismissed_by") == admin.id
+    expect sent_at <= date(page, "items.1.dismissed_at") <= Clock.now()
+    expect entries(record(bob, 3)) == ["ann", "bob", "admin"]
+    expect office.withdraw(sam, 1, 2).status() == 201
+  })
+}
+
+test "a change of role that's refused, or isn't to agent, ends no appointment" {
+  with_server(() => {
+    admin = office.small_election().staff
+    sam = new_staff(admin, "sam")
+    for person in [sam, admin] { _ = office.appoint(person, 1, person) }
+    expect office.set_role(admin, sam, "staff").status() == 204
+    expect office.set_role(sam, sam, "agent").status() == 403
+    expect office.set_role(admin, admin, "agent").status() == 403
+    expect entries(record(admin, 1)) == ["ann", "sam", "admin"]
+  })
+}
+
+test "nobody keeps an appointment by making it as they're demoted" {
+  with_server(() => {
+    admin = office.log_in("admin")
+    sam = new_staff(admin, "sam")
+    for i in 0..20 {
+      _ = admin.client.post("/candidates", office.named("No. {i}"))
+    }
+
+    gap = each(0ms, 5ms, 20ms)
+    set_peer("sql", :slow(10ms))
+    statuses = tasks.map_index(21, i => {
+      wait(gap * if i == 0 { 10 } else { i })
+      if i == 0 { return office.set_role(admin, sam, "agent").status() }
+      office.appoint(sam, i, sam).status()
+    })
+
+    set_peer("sql", :ok)
+    expect statuses[0] == 204 and statuses.all(status => status is 204 | 403)
+    expect represented_by(sam).is_empty()
+    for i in 1..=20 {
+      expect entries(record(admin, i)).join("")
+        == if statuses[i] == 204 { "sam, ended" } else { "" }
+    }
+  })
+}
+
+// An older build's demotion left the appointments in force.
+test "setting an agent's role to agent ends what they gave themselves, after what they're doing" {
+  with_server(() => {
+    (race, sam) = (office.race_of_three(), office.sign_up("sam"))
+    admin = office.log_in("admin")
+    with db.Pool = db.new_pool(), Db = test_db.of_scene() {
+      db.transaction(tx => tx.execute("""
+        insert into appointment (candidate_id, number, agent_id, appointed_by, appointed_at)
+        values (2, 2, {sam.id}, {sam.id}, now())
+        """))
+    }
+
+    _ = tasks.map_index(3, i => {
+      wait(200ms * i)
+      match i {
+        0 => office.keep_busy(race.id, 1s)
+        1 => expect office.withdraw(sam, race.id, 2).status() == 201
+        else => expect office.set_role(admin, sam, "agent").status() == 204
+      }
+    })
+
+    page = record(race.agent, 2)
+    expect entries(page) == ["ann", "sam, ended"]
+    expect date(race.agent.client.get("/filings/2"), "withdrawn_at")
+      <= date(page, "items.1.dismissed_at")
   })
 }
