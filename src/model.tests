@@ -26,7 +26,8 @@ type Step =
   | close(ContestId)
   | draw(ContestId, u8)
   | certify(ContestId)
-  | appoint(Agent, CandidateId)
+  | appoint(Agent, CandidateId, by: Agent?)  // With none, it's by the admin.
+  | set_role(Agent, is_staff: Bool)
   | dismiss(Agent, CandidateId)
   | correct(CandidateId, Name)
   | restart
@@ -35,11 +36,12 @@ type Steps = List<Step> where it.size <= 16
 
 data Version { order: List<Int>, names: List<Text>, is_certified: Bool }
 data Contest { filed: List<Int> = [], is_closed: Bool = false, versions: List<Version> = [] }
-data Entry { agent: Agent, candidate: Int, is_ended: Bool = false }
+data Entry { agent: Agent, candidate: Int, by: Agent?, is_ended: Bool = false }
 
 data Model {
   contests: List<Contest>,
   represents: Set<(Agent, Int)>,
+  staff: Set<Agent> = Set(),
   record: List<Entry> = [],
   names: List<Text> = ["No. 1", "No. 2", "No. 3", "No. 4"],
 }
@@ -91,9 +93,23 @@ fn Model.take_step(edit self, step: Step) -> Int {
       if latest.is_certified { return 409 }
       contest.versions.push(Version { order: latest.order, names: @names, is_certified: true })
     }
-    :appoint(agent, candidate) => {
-      if not @represents.has((agent, candidate)) { @record.push(Entry { agent, candidate }) }
+    :appoint(agent, candidate, by) => {
+      if by is some(appointer) and not @staff.has(appointer) { return 403 }
+      if not @represents.has((agent, candidate)) { @record.push(Entry { agent, candidate, by }) }
       @represents.add((agent, candidate))
+      return 204
+    }
+    :set_role(agent, is_staff) => {
+      if is_staff {
+        @staff.add(agent)
+        return 204
+      }
+
+      @staff.swap_remove(agent)
+      for entry in @record.filter(it => it.agent == agent and it.by == agent and not it.is_ended) {
+        _ = @take_step(:dismiss(agent, entry.candidate))
+      }
+
       return 204
     }
     :dismiss(agent, candidate) => {
@@ -130,7 +146,13 @@ fn send(step: Step, staff: Person, agents: [Person], model: Model) -> Reply {
     :close(id) => office.close(staff, id)
     :draw(id, seed) => office.draw(staff, id, "{seed}")
     :certify(id) => office.certify(staff, id, model.contests[id - 1].versions.size)
-    :appoint(agent, candidate) => office.appoint(staff, candidate, agents[Int(agent)])
+    :appoint(agent, candidate, by) => {
+      appointer = if by is some(other) { agents[Int(other)] } else { staff }
+      office.appoint(appointer, candidate, agents[Int(agent)])
+    }
+    :set_role(agent, is_staff) => {
+      office.set_role(staff, agents[Int(agent)], if is_staff { "staff" } else { "agent" })
+    }
     :dismiss(agent, candidate) => office.dismiss(staff, candidate, agents[Int(agent)])
     :correct(candidate, name) => office.correct(staff, candidate, name.spelled())
     :restart => {
@@ -203,19 +225,23 @@ fn expect_names_stay_put(id: Int) {
   }
 }
 
+fn Model.may_read(self, agent: Agent, candidate: Int) -> Bool {
+  @staff.has(agent) or @represents.has((agent, candidate))
+}
+
 // An agent is shown a position for each of their candidates who is in the latest order, and no
 // other.
 fn expect_positions(agent: Agent, person: Person, id: Int, model: Model) {
   var expected = Map<Int, Int>(), shown = Map<Int, Int>()
   if model.contests[id - 1].versions.last() is some(latest) {
     for i, candidate in latest.order {
-      if model.represents.has((agent, candidate)) { expected[candidate] = i + 1 }
+      if model.may_read(agent, candidate) { expected[candidate] = i + 1 }
     }
   }
 
   filings = person.client.get("/filings?contest_id={id}")
   for i, candidate in column(filings, "items", "candidate_id") {
-    expect model.represents.has((agent, candidate))
+    expect model.may_read(agent, candidate)
     expect filings.text_at("items.{i}.candidate") == model.names[candidate - 1]
     if filings.json_at("items.{i}").contains("position") {
       shown[candidate] = filings.int_at("items.{i}.position")
@@ -244,10 +270,10 @@ fn compare(steps: [Step]) {
     var model = Model { contests: [Contest {}, Contest {}], represents: Set() }
     for name in ["Mayor", "Sheriff"] { _ = office.add_contest(staff, name) }
     for id in 1..=4 {
-      _ = model.take_step(:appoint(:ann, office.add_candidate(staff, "No. {id}", agents[0])))
+      _ = model.take_step(:appoint(:ann, office.add_candidate(staff, "No. {id}", agents[0]), none))
     }
 
-    opening: List<Step> = [:appoint(:bo, 3), :appoint(:bo, 4)]
+    opening: List<Step> = [:appoint(:bo, 3, none), :appoint(:bo, 4, none)]
     for step in opening + steps {
       expect Int(send(step, staff, agents, model).status()) == model.take_step(step)
     }
@@ -261,7 +287,7 @@ fn compare(steps: [Step]) {
     for id in 1..=4 {
       expect_record(staff, true, id, model)
       for agent in Agent.all {
-        expect_record(agents[Int(agent)], model.represents.has((agent, id)), id, model)
+        expect_record(agents[Int(agent)], model.may_read(agent, id), id, model)
       }
     }
   })
@@ -313,4 +339,21 @@ test "no run of corrections takes over a rival's name, or is refused without cau
   steps += steps_of(between)
   steps += [:close(2), :draw(2, 0)]
   compare(steps + steps_of(late))
+}
+
+// Someone is made staff, appoints an agent, and may be demoted.
+data Term { by: Agent, agent: Agent, candidate: CandidateId, is_fresh: Bool, is_demoted: Bool }
+type Terms = List<Term> where it.size <= 6
+
+test "an agent's rights all come from somebody else" (terms: Terms) {
+  set_time_limit(5m)
+  var steps = six_filings()
+  for term in terms {
+    if term.is_fresh { steps.push(:dismiss(term.agent, term.candidate)) }
+    steps += [:set_role(term.by, true), :appoint(term.agent, term.candidate, term.by)]
+    if term.is_demoted { steps.push(:set_role(term.by, false)) }
+    steps.push(:withdraw(term.agent, 1, term.candidate))
+  }
+
+  compare(steps)
 }
