@@ -88,6 +88,8 @@ The rules about a contest hold in an election too.
   several agents.
 - Staff may appoint any account, even their own. They can't file or withdraw for a candidate, unless
   they've been appointed as that candidate's agent.
+- Setting an account's role to `agent`, even if it already is, ends every appointment that it made for
+  itself. The record shows each as dismissed by that admin, and promoting it again brings none back.
 - Appointing a present agent adds nothing to the record, and appointing a dismissed one adds an entry.
 - Appointments that were in force when the record began are listed first, with no `appointed_by` or
   `appointed_at`. Those that had already ended aren't listed.

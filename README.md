@@ -66,6 +66,9 @@ A candidate's ticket is the SHA-256 of `SEED:ID`, and the lowest ticket goes fir
 - **A name that only resembles a rival's gets through.** After the draw, a correction to a name that a
   rival has had on that ballot is refused, whatever its case, spacing or invisible characters. But
   "Ben." or "Bén" is accepted beside "Ben", and so is one with a letter from another alphabet.
+- **A demotion ends only the appointments that the account gave itself.** Those that it gave to other
+  accounts stay, and so do those that others gave it, or that are too old to say who made them. Staff
+  have to dismiss those. If an older build demoted someone, set their role to `agent` again.
 
 ## Routes
 Bodies are JSON, and a session's token goes in `Authorization: Bearer`. A refusal has an `error`, and
@@ -77,7 +80,7 @@ contest or a candidate may have an `Idempotency-Key` header, so that a retry get
 | `POST /sign-up`, `POST /login` | Anyone | `name`, `password`. Gives the account's `id` and a `token` |
 | `POST /logout` | Signed in | |
 | `POST /password` | Signed in | `old_password`, `password` |
-| `PUT /accounts/:id/role` | The admin | `role`: `agent` or `staff` |
+| `PUT /accounts/:id/role` | The admin | `role`: `agent` or `staff`. `agent` ends the appointments that the account made for itself |
 | `POST /elections`, `POST /candidates` | Staff | `name` |
 | `POST /contests` | Staff | `name`, and optionally `election_id` |
 | `PUT /candidates/:id/name` | Staff | `name`. Corrects it, and publishes a new version of each drawn order that they're in. It can't be a rival's there |
@@ -208,6 +211,7 @@ before its rule was added hasn't been.
   names, and that a version shows those that it was published with.
 - That the record names the member of staff who really sent each appointment and dismissal, and that
   its dates and a contest's are in order.
+- That a demotion ends just the appointments that the account gave itself, even those that race it.
 - That a request acts on the contest and the candidate that it names, and with the seed or the version
   that it gives.
 - Signing in, what else only staff may do, what the other replies and the downloads hold, which names

@@ -8,6 +8,7 @@ import server/members
 import server/members_sql
 import server/verbs { Verbs }
 import ./access { Role }
+import ./candidates
 
 pub const accounts = members_sql.Accounts {}
 
@@ -71,4 +72,7 @@ fn set_role(staff: Staff<Text>, edit tx: Tx, id: Str, new: NewRole) {
   }
 
   members.set_role(edit tx, id, Int(new.role), members.as_staff(staff), accounts)
+
+  // That has waited for the account's writes, and holds off any more, so none is missed here.
+  if new.role is :agent { candidates.end_self_appointments(edit tx, staff, id) }
 }

@@ -84,6 +84,16 @@ fn dismiss_agent(staff: Staff<Text>, edit tx: Tx, id: Int, agent_id: Str) {
     """)
 }
 
+// The account has to be locked. This doesn't lock its candidates too, since whoever is appointing
+// it holds a candidate's lock and waits for the account's.
+pub fn end_self_appointments(edit tx: Tx, admin: Staff<Text>, account_id: Str) {
+  tx.execute("""
+    update {access.in_force_for_staff(admin)}
+    set dismissed_by = {admin.id}, dismissed_at = clock_timestamp()
+    where agent_id = {account_id} and appointed_by = {account_id}
+    """)
+}
+
 // Another agent's candidate gets 404, as if they didn't exist.
 fn list_appointments(
   user: MaybeStaff<Text>,

@@ -262,6 +262,35 @@ test "nobody keeps an appointment by making it as they're demoted" {
   })
 }
 
+test "a demotion that races an appointment and a dismissal of the same account leaves one record" {
+  with_server(() => {
+    admin = office.small_election().staff
+    (sam, tia) = (new_staff(admin, "sam"), new_staff(admin, "tia"))
+    for candidate in [1, 2] { _ = office.appoint(sam, candidate, sam) }
+    delay = 20ms * each(0..10)
+    set_peer("sql", :slow(10ms))
+    statuses = tasks.map_index(3, i => {
+      wait(if i == 0 { 40ms } else { delay })
+      match i {
+        0 => office.set_role(admin, sam, "agent").status()
+        1 => office.appoint(tia, 1, sam).status()
+        else => office.dismiss(tia, 2, sam).status()
+      }
+    })
+
+    set_peer("sql", :ok)
+    (ada, ben) = (record(admin, 1), record(admin, 2))
+    expect statuses[0] == 204 and statuses[1] == 204 and statuses[2] is 204 | 404
+    expect entries(ben) == ["ann", "sam, ended"]
+    expect ben.text_at("items.1.dismissed_by") == if statuses[2] == 204 { tia.id } else { admin.id }
+    expect entries(ada)[..2] == ["ann", "sam, ended"]
+    if ada.int_at("items.size") > 2 {
+      expect ada.text_at("items.2.appointed_by") == tia.id and represented_by(sam) == ["Ada"]
+      expect date(ada, "items.1.dismissed_at") <= date(ada, "items.2.appointed_at")
+    }
+  })
+}
+
 // An older build's demotion left the appointments in force.
 test "setting an agent's role to agent ends what they gave themselves, after what they're doing" {
   with_server(() => {
