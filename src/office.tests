@@ -97,6 +97,12 @@ pub fn add_contest(staff: Person, name: Str) -> Int {
   staff.client.post("/contests", named(name)).int_at("id")
 }
 
+pub fn rename(by: Person, contest: Int, name: Str) -> Reply {
+  by.client.put("/contests/{contest}/name", named(name))
+}
+
+pub fn delete(by: Person, contest: Int) -> Reply { by.client.delete("/contests/{contest}") }
+
 pub fn file(agent: Person, contest: Int, candidate: Int) -> Reply {
   body = json.object().put("candidate_id", candidate).put("papers", "From {agent.client.name}")
   agent.client.post("/contests/{contest}/filings", body.finish())
