@@ -10,11 +10,15 @@ import ./office { Race, with_server }
 with scenarios
 with Keys, keys.KeyChecks = office.fake_keys()
 
-type ContestId = Int where 1 <= it <= 3
+type ContestId = Int where 1 <= it <= 4  // The fourth may have been added.
 type CandidateId = Int where 1 <= it <= 6
+
+type Title = mayor | coroner | judge
 
 type Step =
   | add_contest
+  | rename(ContestId, Title)
+  | delete(ContestId)
   | file(ContestId, CandidateId)
   | withdraw(ContestId, CandidateId)
   | withdraw_first(ContestId)
@@ -26,11 +30,13 @@ type Step =
 
 type Steps = List<Step> where it.size <= 12
 
-data Contest { name: Text, order: List<Int> = [], version: Int = 0 }
+data Contest { id: Int, name: Text, order: List<Int> = [], version: Int = 0 }
 data Version { contests: List<Contest>, candidates: List<Text>, is_certified: Bool }
 
 data Model {
   contests: List<Contest>,
+  last_id: Int = 3,
+  ever_filed_in: Set<Int> = Set.of([1, 2]),
   stage: Text = "filing",
   versions: List<Version> = [],
   candidates: List<Text> = ["Ada", "Ben", "Cy", "Di", "Ed", "Flo"],
@@ -45,7 +51,12 @@ fn Model.publish(edit self) {
 }
 
 // Few random withdrawals are of someone who's standing.
-fn Model.first_in(self, id: Int) -> Int { @contests[id - 1].order.first() else 1 }
+fn Model.first_in(self, id: Int) -> Int {
+  contest = @contests.first_where(it => it.id == id) else return 1
+  contest.order.first() else 1
+}
+
+fn Model.added_name(self) -> Text { "Added {99 - @last_id}" }
 
 fn Model.new_name(self, id: Int, is_same: Bool) -> Text {
   @candidates[id - 1] + if is_same { "" } else { "e" }
@@ -56,18 +67,37 @@ fn Model.take_step(edit self, step: Step) -> Text? {
   match step {
     :add_contest => {
       if @stage != "filing" { return "filing_closed" }
-      @contests.push(Contest { name: "Added {9 - @contests.size}" })
+      @contests.push(Contest { id: @last_id + 1, name: @added_name() })
+      @last_id += 1
+    }
+    :rename(id, title) => {
+      at = @contests.find_where(it => it.id == id) else return "not_found"
+      if @stage != "filing" { return "filing_closed" }
+      if @contests.any(it => it.id != id and it.name.lower_ascii() == title.name) {
+        return "name_taken"
+      }
+
+      @contests[at].name = title.name
+    }
+    :delete(id) => {
+      at = @contests.find_where(it => it.id == id) else return "not_found"
+      if @stage != "filing" { return "filing_closed" }
+      if @ever_filed_in.has(id) { return "has_filings" }
+      @contests.remove(at)
     }
     :file(id, candidate) => {
+      at = @contests.find_where(it => it.id == id) else return "not_found"
       if @stage != "filing" { return "filing_closed" }
-      if @contests[id - 1].order.has(candidate) { return "already_filed" }
-      @contests[id - 1].order.push(candidate)
+      if @contests[at].order.has(candidate) { return "already_filed" }
+      @contests[at].order.push(candidate)
+      @ever_filed_in.add(id)
     }
     :withdraw(id, candidate) => {
-      if not @contests[id - 1].order.has(candidate) { return "not_standing" }
-      @contests[id - 1].order.retain(other => other != candidate)
+      at = @contests.find_where(it => it.id == id) else return "not_found"
+      if not @contests[at].order.has(candidate) { return "not_standing" }
+      @contests[at].order.retain(other => other != candidate)
       if not @versions.is_empty() {
-        @contests[id - 1].version += 1
+        @contests[at].version += 1
         @publish()
       }
     }
@@ -113,7 +143,9 @@ fn Model.take_step(edit self, step: Step) -> Text? {
 
 fn send(step: Step, race: Race, model: Model) -> Reply {
   match step {
-    :add_contest => office.add_to(race.staff, 1, "Added {9 - model.contests.size}")
+    :add_contest => office.add_to(race.staff, 1, model.added_name())
+    :rename(id, title) => office.rename(race.staff, id, title.name)
+    :delete(id) => office.delete(race.staff, id)
     :file(id, candidate) => office.file(race.agent, id, candidate)
     :withdraw(id, candidate) => office.withdraw(race.agent, id, candidate)
     :withdraw_first(id) => office.withdraw(race.agent, id, model.first_in(id))
@@ -158,21 +190,36 @@ fn compare(steps: [Step]) {
     race = office.general_election()
     var model = Model {
       contests: [
-        Contest { name: "Mayor", order: [1, 2, 3] },
-        Contest { name: "Sheriff", order: [5, 4] },
-        Contest { name: "Coroner" },
+        Contest { id: 1, name: "Mayor", order: [1, 2, 3] },
+        Contest { id: 2, name: "Sheriff", order: [5, 4] },
+        Contest { id: 3, name: "Coroner" },
       ],
     }
 
+    var filings = 5
     for step in steps {
       reply = send(step, race, model)
-      code = if reply.status() < 300 { none } else { some(office.refusal(reply)) }
+      code: Text? = match reply.status() {
+        200..=299 => none
+        404 => "not_found"
+        else => office.refusal(reply)
+      }
+
       expect code == model.take_step(step)
+      if step is :file(_, _) and code is none { filings += 1 }
     }
 
     expect office.stages(1)
       == ["{model.stage} {model.versions.size}"]
         + model.contests.map(contest => "{model.stage} {contest.version}")
+    page = anonymous().get("/elections/1")
+    for i, contest in model.contests {
+      expect page.int_at("contests.{i}.id") == contest.id
+      expect page.text_at("contests.{i}.name") == contest.name
+    }
+
+    // No filing is lost, whatever became of its contest.
+    expect race.staff.client.get("/filings").int_at("items.size") == filings
     expect anonymous().get("/elections/1/versions").int_at("items.size") == model.versions.size
     for number in 1..=model.versions.size { model.expect_version(number) }
   })
@@ -186,7 +233,7 @@ test "an election agrees with the model" (
   stage: ballot.Stage,
 ) {
   set_time_limit(5m)
-  var opening = early.filter(step => step is :add_contest | :file(_, _) | :correct(_, _))
+  var opening = early.filter(step => step is not :close | :draw(_) | :certify(_) | :restart)
   if stage != :filing { opening.push(:close) }
   if stage is :drawn | :certified { opening.push(:draw(seed)) }
   if stage == :certified { opening.push(:certify(false)) }
