@@ -25,6 +25,7 @@ None.
 12. A correction never puts anyone on a ballot, takes anyone off one, or moves anyone.
 13. The latest version of a contest or an election shows the names that its candidates have now.
 14. No correction lets a candidate take over a rival's name on a drawn ballot.
+15. Once filing has closed, no contest is renamed or removed. No filing is ever lost.
 
 The rules about a contest hold in an election too.
 
@@ -32,6 +33,11 @@ The rules about a contest hold in an election too.
 ### Contests
 - The stages are filing, closed, drawn and certified, and never go back. Staff close filing in a step
   of its own, which publishes no version.
+- While its filing is open, staff may rename a contest, and its filings stand. The name follows the
+  rules for a new contest's, compared with the other contests only.
+- While it's open they may also delete it, unless it has ever had a filing (`has_filings`). Its name and its
+  place in an election are free again, but not its id. Neither change leaves a record.
+- Once filing has closed, both are refused with `filing_closed`, ahead of any other 409.
 - Outside an election, a contest that nobody is standing in can't be closed or drawn. So if everyone
   withdraws from such a contest once it's closed, it stays closed for good.
 - Until a closed contest is drawn, nobody has a position, and its replay, certification and downloads
@@ -45,8 +51,8 @@ The rules about a contest hold in an election too.
 - Who has filed is public at once. Versions, replays and downloads need no sign-in either.
 
 ### Elections
-- A contest is put in an election as it's added, or never. It can't be moved or taken out, so one
-  that's added by mistake is still printed.
+- A contest is put in an election as it's added, or never. It can't be moved, so one that's added
+  by mistake is printed unless it can still be deleted.
 - An election takes up to 500 contests, until it closes. A new contest is refused first for an unknown
   election, then a closed one, then a full one, and last for its name.
 - Staff close, draw and certify all of an election's contests or none, and never one by itself. The
@@ -104,8 +110,8 @@ The rules about a contest hold in an election too.
 - Every change is dated when it takes effect, and not when it was sent.
 - Two candidates may share a name. Two elections may not, nor two contests of one election, nor two
   contests that have no election. Case, spacing and invisible characters don't make a name different.
-- Nobody can delete an election, a contest, a candidate or a filing, or rename an election or a contest,
-  even by SQL. A candidate's name changes only by a correction.
+- Nobody can delete an election, a candidate or a filing, or rename an election, even by SQL. A
+  candidate's name changes only by a correction.
 - A contest holds up to 1,000 candidates, and papers are up to 20,000 bytes of text, with no NUL.
 - A name is up to 200 printable characters, and a seed up to 200 printable ASCII ones, with no space
   at either end. A name has to have something that can be seen.

@@ -83,6 +83,8 @@ contest or a candidate may have an `Idempotency-Key` header, so that a retry get
 | `PUT /accounts/:id/role` | The admin | `role`: `agent` or `staff`. `agent` ends the appointments that the account made for itself |
 | `POST /elections`, `POST /candidates` | Staff | `name` |
 | `POST /contests` | Staff | `name`, and optionally `election_id` |
+| `PUT /contests/:id/name` | Staff | `name`. Renames a contest whose filing is open |
+| `DELETE /contests/:id` | Staff | Deletes a contest whose filing is open, unless it has ever had a filing |
 | `PUT /candidates/:id/name` | Staff | `name`. Corrects it, and publishes a new version of each drawn order that they're in. It can't be a rival's there |
 | `PUT`, `DELETE /candidates/:id/agents/:agent_id` | Staff | Appoints or dismisses an agent |
 | `GET /candidates/:id/agents` | Staff | Who represents a candidate |
@@ -181,14 +183,15 @@ These hold for SQL sent by hand too, unless it turns the rules off (src/database
   it, either certified, with just its withdrawn candidate taken out, or in the same order after a
   correction of someone in it.
 - A published version is never changed or deleted. Nor is a correction, the name that a candidate was
-  registered with, or the name of a contest or an election.
+  registered with, or the name of an election.
 - A version records the last correction before it, and none can be slipped in ahead of that one.
 - A correction comes with a new version of each drawn contest that its candidate is standing in. This
   check alone can miss SQL sent by hand that overlaps a draw, since that doesn't take the lock on names.
-- A contest never goes back a stage and is never deleted, and a draw's seed and list never change.
+- A contest never goes back a stage, and a draw's seed and list never change.
+- A contest is renamed or deleted only while its filing is open, and never deleted if it has had a filing.
 - No lot is drawn while filing is open. A closing is dated, and its date never changes.
 - An election's contests have its stage, its `closed_at` and its seed. A contest joins one only as it's
-  added, before the closing, and never leaves.
+  added, before the closing, and leaves only by being deleted.
 - Each version of an election's contest is published with a new version of the election, which says
   the same thing happened. That has every contest for a draw or a certification, one for a
   withdrawal, and all of the candidate's for a correction. Nothing is added to it later, and its numbers

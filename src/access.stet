@@ -180,10 +180,11 @@ pub fn visible_filings(user: MaybeStaff<Text>) -> sql.Rows<Filings> {
 // ## Contests
 pub type Contests {}
 
-// A statement may only add a contest, or date its closing. Its ballot is changed by ballots.stet.
+// A statement may only add, rename or delete a contest, or date its closing. Its ballot is changed
+// by ballots.stet.
 Contests is tables.Shared {
   name = "contest"
-  fixed = ["name", "election_id", "stage", "standing", "version", "seed", "drawn_from"]
+  fixed = ["election_id", "stage", "standing", "version", "seed", "drawn_from"]
 }
 
 pub fn contests() -> sql.Rows<Contests> { Contests.rows().read_only() }
@@ -197,6 +198,10 @@ pub fn contests_standing_in(_: Staff<Text>, candidate_id: Int) -> sql.Rows<Conte
     id in (select filing.contest_id from {Filings.rows()}
       where filing.candidate_id = {candidate_id} and filing.withdrawn_at is null)
     """)
+}
+
+pub fn contests_ever_filed_in(_: Staff<Text>) -> sql.Rows<Contests> {
+  contests().where("id in (select filing.contest_id from {Filings.rows()})")
 }
 
 // ## Elections

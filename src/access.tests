@@ -41,6 +41,8 @@ fn County.pry(self) {
   for contest in [@mayor, @sheriff] {
     expect office.file(@bo, contest, @ada).status() == 403
     expect office.withdraw(@bo, contest, @ada).status() == 403
+    expect office.rename(@bo, contest, "Judge").status() == 403
+    expect anonymous().put("/contests/{contest}/name", office.named("Judge")).status() == 401
   }
 
   expect office.dismiss(@bo, @ada, @ann).status() == 403

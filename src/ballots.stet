@@ -274,8 +274,8 @@ pub fn certify_election(edit tx: Tx, staff: Staff<Text>, id: Int, version: Int) 
   change_all(edit tx, staff, id, :certify(version))
 }
 
-// Steps, revisions and new contests all take this lock. So while it's held, the election has the
-// same contests, and none of them gets another version.
+// Steps, revisions and whatever adds, renames or deletes a contest all take this lock. So while
+// it's held, the election has the same contests, and none of them gets another version.
 fn lock_election(edit tx: Tx, id: Int) -> Election {
   error.found(tx.find_for_update<Election>(access.elections_to_revise(), id))
 }

@@ -12,6 +12,7 @@ import ./access
 import ./ballot { Stage }
 import ./ballots
 import ./election { Election }
+import ./elections
 import ./names { Name }
 import ./places
 
@@ -33,34 +34,39 @@ data NewContest is Json { name: Name, election_id: Int? = none }
 data Added is Json, Row { id: Int }
 
 fn add_contest(staff: Staff<Text>, edit tx: Tx, new: NewContest) -> Created<Added> {
-  taken = match new.election_id {
-    some(election_id) => names_in_open_election(staff, edit tx, election_id)
-    none => names_outside_elections(edit tx)
+  if lock_list(staff, edit tx, new.election_id) is some(locked) {
+    locked.check_room(elections.contests_of(edit tx, locked.id).size)
   }
 
-  if names.is_among(new.name, taken) {
-    fail error.conflict("Another contest has that name.", code: "name_taken")
-  }
-
+  check_name(edit tx, new.name, new.election_id)
   Created(row.required(tx.execute_one<Added>("""
     insert into {access.contests_for_staff(staff)} (name, election_id)
     values ({new.name}, {new.election_id}) returning id
     """)))
 }
 
-// The database can't work out a name's key, so new contests take turns to compare theirs.
-fn names_outside_elections(edit tx: Tx) -> List<Text> {
+// Locks an election's list of contests, or the list of those that have none, and returns the
+// election. Until the commit it can't close, and nobody else can add, rename or delete one of them.
+pub fn lock_list(staff: Staff<Text>, edit tx: Tx, election_id: Int?) -> Election? {
+  if election_id is some(id) {
+    return error.found(tx.find_for_update<Election>(access.elections_for_staff(staff), id))
+  }
+
   tx.execute("select pg_advisory_xact_lock(hashtext(current_schema() || '.contest_names'))")
-  tx.all<Text>("select name from {access.contests()} where election_id is null")
+  none
 }
 
-// Returns the names of the election's contests, or fails if it can't have another. The election
-// stays locked, so it can't close or fill up before the commit.
-fn names_in_open_election(staff: Staff<Text>, edit tx: Tx, election_id: Int) -> List<Text> {
-  locked = error.found(tx.find_for_update<Election>(access.elections_for_staff(staff), election_id))
-  taken = tx.all<Text>("select name from {access.contests()} where election_id = {election_id}")
-  locked.check_room(taken.size)
-  taken
+// The database can't work out a name's key, so this compares them under `lock_list`.
+pub fn check_name(edit tx: Tx, name: Str, election_id: Int?, own_id: Int? = none) {
+  listed = access.contests().where(match election_id {
+    some(id) => "election_id = {id}"
+    none => "election_id is null"
+  })
+
+  taken = tx.all<Text>("select name from {listed} where id is distinct from {own_id}")
+  if names.is_among(name, taken) {
+    fail error.conflict("Another contest has that name.", code: "name_taken")
+  }
 }
 
 data Summary is Json, Row { id: Int, name: Text, election_id: Int?, stage: Stage, version: Int }

@@ -642,5 +642,18 @@ pub Migrations is db.Schema {
           deferrable initially deferred for each row execute function correction_is_published()
         """,
     ),
+    // These two replace rules that held while filing was open too.
+    db_rules.on_update(
+      "closed_contest_keeps_name",
+      "contest",
+      "new.id = old.id and (new.name = old.name or (old.stage = 'filing' and new.stage = 'filing'))",
+    ),
+    db_rules.drop("contest_keeps_name"),
+    db_rules.on_delete(
+      "used_contest_is_never_deleted",
+      "contest",
+      "old.stage = 'filing' and not exists (select 1 from filing where contest_id = old.id)",
+    ),
+    db_rules.drop("contest_is_never_deleted"),
   ]
 }

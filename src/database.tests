@@ -80,7 +80,7 @@ test "a draw's record can't be changed by reopening its contest, or replacing it
       insert into contest (id, name, stage, standing, version, seed, drawn_from)
       select id, name, stage, standing, version, 'other', drawn_from from gone
       """)
-      == "contest_is_never_deleted"
+      == "used_contest_is_never_deleted"
     expect anonymous().get("/contests/{race.id}/draw").body == replay
   })
 }
@@ -109,7 +109,7 @@ test "the names in a published version can't be changed" {
     sheet = anonymous().get(download).body
 
     expect refused_by("update candidate set name = 'Bea' where id = 2") == "candidate_keeps_name"
-    expect refused_by("update contest set name = 'Sheriff'") == "contest_keeps_name"
+    expect refused_by("update contest set name = 'Sheriff'") == "closed_contest_keeps_name"
     expect refused_by("""
       with gone as (delete from candidate where id = 2 returning id)
       insert into candidate (id, name) select id, 'Bea' from gone
@@ -661,6 +661,32 @@ test "an election keeps its name and its contests" {
     expect refused_by("insert into contest (name) values ('Judge')") is not none
     expect refused_by("insert into contest (name, election_id) values ('Mayor', 1)") is not none
     expect refused_by("insert into contest (name) values ('Mayor')") is none
+  })
+}
+
+test "the database lets a contest be renamed only while filing, and deleted only if it's unused" {
+  with_server(() => {
+    race = office.general_election()
+    (renaming, deleting) = ("closed_contest_keeps_name", "used_contest_is_never_deleted")
+    for candidate in [4, 5] { _ = office.withdraw(race.agent, 2, candidate) }
+    expect refused_by("update contest set name = 'Judge' where id = 1") is none
+    expect refused_by("update contest set id = 9 where id = 3") == renaming
+    expect refused_by("delete from contest where id = 2") is not none
+    expect all_refused_by([
+      "delete from filing where contest_id = 2",
+      "delete from contest where id = 2",
+    ]) == "filing_is_never_deleted"
+    expect refused_by("""
+      with gone as (delete from contest where id = 2 returning id)
+      insert into contest (id, name) select id, 'Sheriff' from gone
+      """)
+      == deleting
+
+    added = office.add_to(race.staff, 1, "Assessor").int_at("id")
+    expect refused_by("delete from contest where id = {added}") is none
+    _ = office.close_election(race.staff, 1)
+    expect refused_by("update contest set name = 'Assessor' where id = 3") == renaming
+    expect refused_by("delete from contest where id = 3") == deleting
   })
 }
 

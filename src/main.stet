@@ -15,6 +15,7 @@ import server/session
 import server/session_sql
 import ./access { Role }
 import ./accounts
+import ./amendments
 import ./ballot
 import ./ballots
 import ./candidates
@@ -111,6 +112,7 @@ fn add_routes(edit router: http.Router<Text>) {
   corrections.add_routes(edit router)
   elections.add_routes(edit router)
   contests.add_routes(edit router)
+  amendments.add_routes(edit router)
   filings.add_routes(edit router)
   draws.add_routes(edit router)
   versions.add_routes(edit router)

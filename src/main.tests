@@ -45,6 +45,10 @@ fn set_up_agent(name: Str) -> Customer {
     }
   }
 
+  unused = office.add_contest(staff, "Slip {ada}")
+  _ = office.rename(staff, unused, "Unused {ada}")
+  _ = office.delete(staff, office.add_contest(staff, "Slip {ada}"))
+
   for steps in reverse 0..4 {
     election = office.add_election(staff, "General {ada}.{steps}")
     contest = office.add_to(staff, election, "Mayor").int_at("id")
@@ -72,6 +76,8 @@ fn set_up_agent(name: Str) -> Customer {
       "POST /elections/:id/draw",
       "POST /elections/:id/certification",
       "POST /contests",
+      "PUT /contests/:id/name",
+      "DELETE /contests/:id",
       "POST /contests/:id/closing",
       "POST /contests/:id/draw",
       "POST /contests/:id/certification",
@@ -100,6 +106,7 @@ test "no sequence of requests breaks a rule or gets a 500" (seed: request_search
 table TextInput  | field: Str {
   election_name  | "name"
   contest_name   | "name"
+  amended_name   | "name"
   candidate_name | "name"
   corrected_name | "name"
   papers         | "papers"
@@ -116,6 +123,7 @@ fn TextInput.send(self, staff: Person, text: Str) -> Reply {
   if self is :corrected_name { return office.correct(staff, candidate, text) }
 
   contest = office.add_contest(staff, "Ward {candidate}")
+  if self is :amended_name { return office.rename(staff, contest, text) }
   if self is :papers {
     body = json.object().put("candidate_id", candidate).put("papers", text).finish()
     return staff.client.post("/contests/{contest}/filings", body)
@@ -136,7 +144,7 @@ test "whatever character a text has, it's accepted, or else refused by its field
   set_time_limit(5m)
   with_server(() => {
     (staff, input) = (office.log_in("admin"), each(TextInput.all))
-    accepted = if input is :corrected_name { 204 } else { 201 }
+    accepted = if input is :corrected_name | :amended_name { 204 } else { 201 }
     expect input.send(staff, "plain").status() == accepted
     for i, char in odd_characters() {
       reply = input.send(staff, "a{char}{i}")
