@@ -1,7 +1,8 @@
 import keys
+import sql
 import tasks
 import server/scenarios { Reply, anonymous, set_peer, wait }
-import ./office { Race, correct, refusal, with_server }
+import ./office { Person, Race, correct, refusal, with_server }
 
 with scenarios
 with Keys, keys.KeyChecks = office.fake_keys()
@@ -392,5 +393,107 @@ test "a correction to a rival's name that races the draw is either in it, or ref
     is_in_time = replies[1].status() == 204
     expect is_in_time or refusal(replies[1]) == "rivals_name"
     expect office.published(1, 1)[1] == if is_in_time { "2 Cy" } else { "2 Ben" }
+  })
+}
+
+// ## The record of corrections
+fn record(reader: Person, candidate: Int, query: Str = "") -> Reply {
+  reader.client.get("/candidates/{candidate}/corrections{query}")
+}
+
+// Returns a line for each entry, such as "Cy to Sy".
+fn entries(page: Reply) -> List<Text> {
+  List.filled_by(page.int_at("items.size"), i => {
+    "{page.text_at("items.{i}.old_name")} to {page.text_at("items.{i}.name")}"
+  })
+}
+
+test "a correction before the draw stays on record, for staff and the candidate's agents" {
+  with_server(() => {
+    (race, bob) = (office.small_election(), office.sign_up("bob"))
+    _ = office.close_election(race.staff, 1)
+    for name in ["Somebody Else", "Somebody Else", "Cy"] {
+      expect correct(race.staff, 3, name).status() == 204
+    }
+
+    page = record(race.staff, 3)
+    expect entries(page) == ["Cy to Somebody Else", "Somebody Else to Cy"]
+    expect column(page, "items", "corrected_by") == [race.staff.id, race.staff.id]
+    expect office.date(page, "items.0.corrected_at") <= office.date(page, "items.1.corrected_at")
+    expect record(race.agent, 3).body == page.body
+    expect record(race.agent, 1).json_at("items") == "[]"
+
+    (hidden, missing) = (record(bob, 3), record(bob, 99))
+    expect hidden.status() == 404 and missing.status() == 404 and hidden.body == missing.body
+    expect record(race.staff, 99).status() == 404
+    expect anonymous().get("/candidates/3/corrections").status() == 401
+    _ = office.appoint(race.staff, 3, bob)
+    _ = office.dismiss(race.staff, 3, race.agent)
+    expect record(bob, 3).body == page.body and record(race.agent, 3).status() == 404
+  })
+}
+
+test "an entry says who corrected, and is dated after its wait for other changes" {
+  with_server(() => {
+    race = office.race_of_three()
+    free_at = Clock.now() + 1s
+    _ = tasks.map_index(3, i => {
+      wait(200ms * i)
+      match i {
+        0 => office.keep_busy(race.id, 1s)
+        1 => expect office.withdraw(race.agent, race.id, 3).status() == 201
+        else => expect correct(race.staff, 2, "Bea").status() == 204
+      }
+    })
+
+    page = record(race.agent, 2)
+    corrected_at = office.date(page, "items.0.corrected_at")
+    expect free_at <= corrected_at <= Clock.now()
+    expect page.json_at("items.0")
+      == json.object()
+        .put("old_name", "Ben")
+        .put("name", "Bea")
+        .put("corrected_by", race.staff.id)
+        .put("corrected_at", corrected_at)
+        .finish()
+  })
+}
+
+test "corrections that arrive together are listed in order, and each page carries on from the last" {
+  with_server(() => {
+    race = office.certified_race()
+    set_peer("sql", :slow(10ms))
+    statuses = tasks.map_index(8, i => correct(race.staff, 1 + i % 2, "No. {i}").status())
+    set_peer("sql", :ok)
+    expect statuses.all(status => status == 204)
+
+    page = record(race.agent, 2)
+    names = column(page, "items", "name")
+    expect names.sorted() == ["No. 1", "No. 3", "No. 5", "No. 7"]
+    expect column(page, "items", "old_name") == ["Ben", names[0], names[1], names[2]]
+    expect names[3] == race.candidates()[1]
+    expect [0, 1, 2, 3].map(i => office.date(page, "items.{i}.corrected_at")).is_sorted()
+
+    first = record(race.agent, 2, "?limit=3")
+    expect entries(first) == entries(page)[..3]
+    expect entries(record(race.agent, 2, "?after={first.text_at("next")}")) == entries(page)[3..]
+  })
+}
+
+test "corrections from before the record are listed first, without who made them or when" {
+  old_rows: [Sql] = [
+    """
+      insert into candidate (name) values ('Ada'), ('Ben');
+      insert into correction (number, candidate_id, name) values (1, 2, 'Bea'), (2, 1, 'Eda'), (3, 2, 'Bo')
+      """,
+  ]
+  office.with_old_database(office.steps_before_dated_corrections, old_rows, () => {
+    staff = office.log_in("admin")
+    expect record(staff, 2).json_at("items")
+      == `[{"old_name":"Ben","name":"Bea"},{"old_name":"Bea","name":"Bo"}]`
+    expect correct(staff, 1, "Ida").status() == 204
+    page = record(staff, 1)
+    expect entries(page) == ["Ada to Eda", "Eda to Ida"]
+    expect page.text_at("items.1.corrected_by") == staff.id
   })
 }

@@ -19,6 +19,8 @@ pub fn with_server(scene: fn()) {
   test_db.run(main.main, database.Migrations.steps, settings: admin_settings, scene)
 }
 
+pub const steps_before_dated_corrections = 83
+
 // The database has had only its first `steps` migrations, and then `inserts`.
 pub fn with_old_database(steps: Size, inserts: [Sql], scene: fn()) {
   migrations = database.Migrations.steps[..steps]
