@@ -63,6 +63,7 @@ fn pages() -> List<Text> {
   [
     "/filings?limit=1", "/filings?contest_id=1", "/filings?contest_id=1&limit=1",
     "/candidates?limit=1", "/candidates/1/appointments", "/candidates/2/appointments?limit=2",
+    "/candidates/1/corrections", "/candidates/2/corrections?limit=1",
   ]
 }
 
@@ -177,7 +178,8 @@ test "no outsider learns of a candidate who hasn't filed" {
   })
 }
 
-// Ben's own correction is published afterward, and would show a gap if its number did.
+// Ben's own corrections are published and listed afterward, and would show a gap if their numbers
+// did.
 test "no outsider learns that a candidate who isn't standing was corrected" {
   set_time_limit(5m)
   two_worlds.run(with_server, worlds => {
@@ -190,9 +192,28 @@ test "no outsider learns that a candidate who isn't standing was corrected" {
       outsiders: c.outsiders(),
       () => office.correct(c.staff, c.ada, "Eda"),
     )
-    expect office.correct(c.staff, c.ben, "Bea").status() == 204
+    for name in ["Bea", "Bee"] { expect office.correct(c.staff, c.ben, name).status() == 204 }
     c.pry()
     worlds.also_get(pages() + ["/contests/1/versions/2", "/contests/1/versions/4"])
+  })
+}
+
+test "no outsider learns who corrected a name, or what it was before the candidate filed" {
+  set_time_limit(5m)
+  two_worlds.run(with_server, worlds => {
+    (c, tia) = (county(), office.sign_up("tia"))
+    _ = office.set_role(c.staff, tia, "staff")
+    _ = worlds.secretly_either(
+      owner: c.ann.client,
+      outsiders: c.outsiders(),
+      () => office.correct(c.staff, c.ada, "Eda"),
+      () => office.correct(tia, c.ada, "Ida"),
+    )
+    expect office.correct(c.staff, c.ada, "Ada").status() == 204
+    _ = c.file_papers("I accept.")
+    c.certify()
+    c.pry()
+    worlds.also_get(pages())
   })
 }
 

@@ -37,6 +37,7 @@ type Steps = List<Step> where it.size <= 16
 data Version { order: List<Int>, names: List<Text>, is_certified: Bool }
 data Contest { filed: List<Int> = [], is_closed: Bool = false, versions: List<Version> = [] }
 data Entry { agent: Agent, candidate: Int, by: Agent?, is_ended: Bool = false }
+data Correction { candidate: Int, old_name: Text, name: Text }
 
 data Model {
   contests: List<Contest>,
@@ -44,6 +45,7 @@ data Model {
   staff: Set<Agent> = Set(),
   record: List<Entry> = [],
   names: List<Text> = ["No. 1", "No. 2", "No. 3", "No. 4"],
+  corrections: List<Correction> = [],
 }
 
 fn Version.shows(self, candidate: Int, name: Str) -> Bool {
@@ -124,6 +126,12 @@ fn Model.take_step(edit self, step: Step) -> Int {
     :correct(candidate, name) => {
       if @names[candidate - 1] == name.spelled() { return 204 }
       if @contests.any(contest => contest.forbids(candidate, name.spelled())) { return 409 }
+      @corrections.push(Correction {
+        candidate,
+        old_name: @names[candidate - 1],
+        name: name.spelled(),
+      })
+
       @names[candidate - 1] = name.spelled()
       for edit contest in @contests {
         if contest.versions.last() is some(latest) and latest.order.has(candidate) {
@@ -263,6 +271,18 @@ fn expect_record(reader: Person, may_read: Bool, candidate: Int, model: Model) {
   }
 }
 
+fn expect_corrections(reader: Person, may_read: Bool, candidate: Int, model: Model) {
+  page = reader.client.get("/candidates/{candidate}/corrections")
+  expect page.status() == if may_read { 200 } else { 404 }
+  if not may_read { return }
+  made = model.corrections.filter(correction => correction.candidate == candidate)
+  expect page.int_at("items.size") == made.size
+  for i, correction in made {
+    expect page.text_at("items.{i}.old_name") == correction.old_name
+    expect page.text_at("items.{i}.name") == correction.name
+  }
+}
+
 // Ann represents all four candidates, and Bo the last two.
 fn compare(steps: [Step]) {
   with_server(() => {
@@ -286,8 +306,10 @@ fn compare(steps: [Step]) {
 
     for id in 1..=4 {
       expect_record(staff, true, id, model)
+      expect_corrections(staff, true, id, model)
       for agent in Agent.all {
         expect_record(agents[Int(agent)], model.may_read(agent, id), id, model)
+        expect_corrections(agents[Int(agent)], model.may_read(agent, id), id, model)
       }
     }
   })
