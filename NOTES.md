@@ -26,6 +26,8 @@ None.
 13. The latest version of a contest or an election shows the names that its candidates have now.
 14. No correction lets a candidate take over a rival's name on a drawn ballot.
 15. Once filing has closed, no contest is renamed or removed. No filing is ever lost.
+16. Every correction stays on record unchanged, and only staff and the candidate's present agents can
+    read that record.
 
 The rules about a contest hold in an election too.
 
@@ -79,6 +81,7 @@ The rules about a contest hold in an election too.
 - A correction is refused with `rivals_name` if another candidate has had the new name in any version
   of a contest that this one is standing in, even a candidate who has since withdrawn. It's allowed if
   this one also had that name at that contest's draw. Names are compared as contests' names are.
+- Corrections that were made before the record began are listed with no `corrected_by` or `corrected_at`.
 - A version shows the names that its candidates had when it was published. Lists and a contest's page
   show the present ones, even for a filing that was withdrawn.
 - A correction publishes a version of each drawn contest that the candidate is standing in, and of no
@@ -99,7 +102,7 @@ The rules about a contest hold in an election too.
 - Appointing a present agent adds nothing to the record, and appointing a dismissed one adds an entry.
 - Appointments that were in force when the record began are listed first, with no `appointed_by` or
   `appointed_at`. Those that had already ended aren't listed.
-- A dismissed agent loses the candidate's papers and record at once. What they filed still stands.
+- A dismissed agent loses the candidate's papers and records at once. What they filed still stands.
   They can't hold off the dismissal by sending more requests.
 - There's no password reset. An agent who forgets theirs makes a new account, which staff appoint.
 - An admin can't be removed, even by another admin, so a stolen admin account takes SQL to stop.

@@ -17,9 +17,10 @@ It needs Postgres 14 or later. Any number of copies can share the database.
 That serves http://127.0.0.1:8080 on a development database. To use your own, set `DATABASE_URL`.
 `HOST` and `PORT` say where to listen, and `HOSTS` lists the names that it answers to.
 
-A build upgrades the database as it starts. To upgrade from one that can't correct names, **stop every
-old copy first.** One that's left running would go on printing the old names. If it has no elections
-either, it would fail to change an election's contests after the draw. If it has no closing step, it
+A build upgrades the database as it starts. To upgrade from one that keeps no record of corrections,
+**stop every old copy first.** One that's left running would fail to correct a name, and would leave a
+demoted account its appointments. If it can't correct names at all, it would go on printing the old
+ones. If it has no elections either, it would fail to change an election's contests after the draw. If it has no closing step, it
 would show papers to agents who are dismissed afterward.
 
 This takes an election of two contests from filing to a revised file for the printer, on a new database:
@@ -89,6 +90,7 @@ contest or a candidate may have an `Idempotency-Key` header, so that a retry get
 | `PUT`, `DELETE /candidates/:id/agents/:agent_id` | Staff | Appoints or dismisses an agent |
 | `GET /candidates/:id/agents` | Staff | Who represents a candidate |
 | `GET /candidates/:id/appointments` | Staff, or the candidate's agent | Every appointment, oldest first, with who made it and who ended it, and when |
+| `GET /candidates/:id/corrections` | Staff, or the candidate's agent | Every correction, oldest first: `old_name`, `name`, `corrected_by`, `corrected_at` |
 | `GET /candidates` | Signed in | An agent's candidates, or everyone's for staff |
 | `POST /contests/:id/filings` | The candidate's agent | `candidate_id`, `papers` |
 | `POST /contests/:id/withdrawals` | The candidate's agent | `candidate_id` |
@@ -167,7 +169,7 @@ Of who may do what, whatever the route (src/main.stet, access.stet):
   and withdrawal. That the lock makes those wait for the correction is only tested.
 - A correction is saved only after the check for a rival's name has passed, under that lock. That the
   check is of that correction, and refuses just the right names, is only tested.
-- Papers, lists of candidates and records of appointments are asked for as the request's own caller,
+- Papers, lists of candidates and records of appointments and corrections are asked for as the request's own caller,
   in that caller's role. The SQL that narrows them to that caller is only tested.
 
 These trust the server library to say who the caller is, and which roles count as staff is only
@@ -184,6 +186,7 @@ These hold for SQL sent by hand too, unless it turns the rules off (src/database
   correction of someone in it.
 - A published version is never changed or deleted. Nor is a correction, the name that a candidate was
   registered with, or the name of an election.
+- A correction says who made it and when.
 - A version records the last correction before it, and none can be slipped in ahead of that one.
 - A correction comes with a new version of each drawn contest that its candidate is standing in. This
   check alone can miss SQL sent by hand that overlaps a draw, since that doesn't take the lock on names.
@@ -201,19 +204,20 @@ These hold for SQL sent by hand too, unless it turns the rules off (src/database
 - An appointment says who made it and when. It's never deleted, and only changes by being ended, once,
   which says who ended it and when.
 
-A list, a version, a filing or an appointment is checked as it's written, so one that was saved
+A list, a version, a filing, an appointment or a correction is checked as it's written, so one that was saved
 before its rule was added hasn't been.
 
 ### Only tested
-- **That papers, agents and records of appointments are private.** src/access.tests runs the server
+- **That papers, agents and records of appointments and corrections are private.** src/access.tests runs the server
   twice with one secret different, and compares the replies that another agent and the public get
   from every route. The secrets are a candidate's papers, whether they have an agent, a new
-  appointment, which agent acted, a candidate who hasn't filed, and a correction of one who has
-  withdrawn. It doesn't compare how long a reply takes.
+  appointment, which agent acted, a candidate who hasn't filed, a correction of one who has
+  withdrawn, and who corrected a name before its filing, and to what. It doesn't compare how long a reply takes.
 - That a correction changes no other candidate's name, that lists and contests' pages show the present
   names, and that a version shows those that it was published with.
-- That the record names the member of staff who really sent each appointment and dismissal, and that
-  its dates and a contest's are in order.
+- That the records name the member of staff who really sent each appointment, dismissal and correction,
+  that a correction is listed with the name that it replaced, and that their dates and a contest's are
+  in order.
 - That a demotion ends just the appointments that the account gave itself, even those that race it.
 - That a request acts on the contest and the candidate that it names, and with the seed or the version
   that it gives.

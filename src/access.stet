@@ -29,7 +29,7 @@ pub type Corrections {}
 
 Corrections is tables.Shared {
   name = "correction"
-  fixed = ["number", "candidate_id", "name"]
+  fixed = ["number", "candidate_id", "name", "corrected_by", "corrected_at"]
 }
 
 pub fn corrections_for_staff(_: Staff<Text>) -> sql.Writable<Corrections, sql.Everyone> {
@@ -114,6 +114,36 @@ pub fn visible_appointments(user: MaybeStaff<Text>) -> sql.Rows<Entry> {
     select appointment.*, member.name as agent from {Appointments.rows()}
     join {members_sql.member_names()} member on member.id = appointment.agent_id
     where appointment.candidate_id in (select candidate.id from {visible_candidates(user)} candidate)
+    """
+}
+
+// A correction as its candidate's record shows it.
+pub data Correction {
+  candidate_id: Int = 0,
+  number: Int = 0,
+  old_name: Text,
+  name: Text,
+  corrected_by: Text?,
+  corrected_at: Moment?,
+}
+
+pub Correction is sql.Row
+
+pub Correction is Json {
+  skip candidate_id
+  skip number
+}
+
+// Each candidate's are numbered afresh, since a list's `next` would show the gaps that others'
+// left.
+pub fn visible_corrections(user: MaybeStaff<Text>) -> sql.Rows<Correction> {
+  """
+    select correction.candidate_id, row_number() over own as number,
+      coalesce(lag(correction.name) over own, candidate.name) as old_name,
+      correction.name, correction.corrected_by, correction.corrected_at
+    from {Corrections.rows()} join {Candidates.rows()} on candidate.id = correction.candidate_id
+    where correction.candidate_id in (select visible.id from {visible_candidates(user)} visible)
+    window own as (partition by correction.candidate_id order by correction.number)
     """
 }
 

@@ -1,17 +1,19 @@
 // Staff correct a candidate's name. What's already published keeps the name that it had, so each
-// order that they're in is published again.
+// order that they're in is published again. Every correction stays on record.
 import error
 import json { Json }
-import server/db { Tx }
-import server/http { Staff }
+import server/db { Page, Tx }
+import server/http { MaybeStaff, Staff }
+import server/owned
 import server/row
 import server/verbs { Verbs }
-import ./access { Candidate, Printed }
+import ./access { Candidate, Correction, Printed }
 import ./ballots
 import ./names { Name }
 
 pub fn add_routes(edit router: http.Router<Text>) {
   router.change("PUT /candidates/:id/name", correct_name)
+  router.query("GET /candidates/:id/corrections", list_corrections)
 }
 
 data NewName is Json { name: Name }
@@ -25,8 +27,8 @@ fn correct_name(staff: Staff<Text>, edit tx: Tx, id: Int, new: NewName) {
   corrections = access.corrections_for_staff(staff)
   last_number = row.required(tx.one<Int>("select coalesce(max(number), 0) from {corrections}"))
   tx.execute("""
-    insert into {corrections} (number, candidate_id, name)
-    values ({last_number + 1}, {candidate.id}, {new.name})
+    insert into {corrections} (number, candidate_id, name, corrected_by, corrected_at)
+    values ({last_number + 1}, {candidate.id}, {new.name}, {staff.id}, clock_timestamp())
     """)
   ballots.publish_correction(edit tx, staff, candidate.id)
 }
@@ -42,4 +44,16 @@ pub fn check_rivals(edit tx: Tx, staff: Staff<Text>, candidate_id: Int, name: St
       fail error.conflict("A rival has had that name on a drawn ballot.", code: "rivals_name")
     }
   }
+}
+
+// Another agent's candidate gets 404, as if they didn't exist.
+fn list_corrections(
+  user: MaybeStaff<Text>,
+  edit tx: Tx,
+  id: Int,
+  paging: owned.Wanted<100>,
+) -> Page<Correction> {
+  candidate = error.found(tx.find<Candidate>(access.visible_candidates(user), id))
+  record = access.visible_corrections(user).where("candidate_id = {candidate.id}")
+  tx.page<Correction>(record, "number", paging.page())
 }

@@ -655,5 +655,17 @@ pub Migrations is db.Schema {
       "old.stage = 'filing' and not exists (select 1 from filing where contest_id = old.id)",
     ),
     db_rules.drop("contest_is_never_deleted"),
+    // Earlier corrections have neither. An older build wouldn't fill them in.
+    db.step(
+      "date_corrections",
+      """
+        alter table correction add corrected_by text references st_member, add corrected_at timestamptz
+        """,
+    ).block_rollback(),
+    db_rules.on_insert(
+      "correction_says_who_and_when",
+      "correction",
+      "new.corrected_by is not null and new.corrected_at is not null",
+    ),
   ]
 }

@@ -125,7 +125,31 @@ test "the names in a published version can't be changed" {
 }
 
 fn correcting(number: Int, candidate: Int, name: Str) -> List<sql.Statement> {
-  ["insert into correction (number, candidate_id, name) values ({number}, {candidate}, {name})"]
+  [
+    """
+      insert into correction (number, candidate_id, name, corrected_by, corrected_at)
+      select {number}, {candidate}, {name}, id, now() from st_member where name = 'admin'
+      """,
+  ]
+}
+
+test "the database accepts a correction only if it says who made it and when, and keeps that" {
+  with_server(() => {
+    race = office.race_of_five()
+    for by in [none, some(race.staff.id)] {
+      for at in [none, some(Clock.now())] {
+        expect refused_by("""
+          insert into correction (number, candidate_id, name, corrected_by, corrected_at)
+          values (1, 2, 'Bea', {by}, {at})
+          """)
+          == if by is none or at is none { some("correction_says_who_and_when") } else { none }
+      }
+    }
+
+    rule = "correction_never_changes"
+    expect refused_by("update correction set corrected_by = {race.agent.id}") == rule
+    expect refused_by("update correction set corrected_at = now()") == rule
+  })
 }
 
 test "the corrections that a version was published with can't be changed, or added to" {

@@ -94,8 +94,8 @@ claim never uses ballots.publish_election except [
   ballots.correct_in,
 ]
 
-// Papers, candidates and appointments are looked up as the request's own caller, in the caller's
-// own role.
+// Papers, candidates, appointments and corrections are looked up as the request's own caller, in
+// the caller's own role.
 spec fn is_caller(user: http.MaybeStaff<Text>) -> Bool {
   any http.Call<http.MaybeStaff<Text>>.verified(_) returned found {
     found.caller.id == user.caller.id and (found.staff is none) == (user.staff is none)
@@ -105,6 +105,7 @@ spec fn is_caller(user: http.MaybeStaff<Text>) -> Bool {
 claim before access.visible_filings(user) inside http.run_route { is_caller(user) }
 claim before access.visible_candidates(user) inside http.run_route { is_caller(user) }
 claim before access.visible_appointments(user) inside http.run_route { is_caller(user) }
+claim before access.visible_corrections(user) inside http.run_route { is_caller(user) }
 
 fn add_routes(edit router: http.Router<Text>) {
   accounts.add_routes(edit router)

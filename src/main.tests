@@ -19,7 +19,14 @@ fn set_up_agent(name: Str) -> Customer {
 
   (staff, agent) = (office.log_in("admin"), office.log_in(name))
   hopeful = office.add_candidate(staff, "{name}'s hopful", agent)
-  _ = office.correct(staff, hopeful, "{name}'s hopeful")
+  for spelling in ["hopefull", "hopeful"] {
+    _ = office.correct(staff, hopeful, "{name}'s {spelling}")
+  }
+
+  corrections = "/candidates/{hopeful}/corrections"
+  second = agent.client.get("{corrections}?limit=1").text_at("next")
+  expect agent.client.get("{corrections}?after={second}").status() == 200
+
   (ada, ben) =
     (office.add_candidate(staff, "Ada", agent), office.add_candidate(staff, "Ben", agent))
   _ = office.dismiss(staff, ada, agent)
