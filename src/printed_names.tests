@@ -1,0 +1,96 @@
+// A name that's accepted comes back exactly from the printer's files.
+import csv
+import keys
+import sql
+import server/scenarios { Reply, anonymous }
+import ./office { Race, named, with_server }
+
+with scenarios
+with Keys, keys.KeyChecks = office.fake_keys()
+
+type Route = election | contest | renaming | candidate | correction
+
+// Sends a name in a small election.
+fn Route.send(self, race: Race, name: Str) -> Reply {
+  match self {
+    :election => race.staff.client.post("/elections", named(name))
+    :contest => office.add_to(race.staff, 1, name)
+    :renaming => office.rename(race.staff, 2, name)
+    :candidate => race.staff.client.post("/candidates", named(name))
+    :correction => office.correct(race.staff, 1, name)
+  }
+}
+
+// Certifies an election of one contest with one candidate. Returns the three names as they're read
+// from its file, and then the last two from the contest's.
+fn printed(race: Race, election: Int, contest: Int, candidate: Int) -> List<Text> {
+  expect office.appoint(race.staff, candidate, race.agent).status() == 204
+  expect office.file(race.agent, contest, candidate).status() == 201
+  race.draw_and_certify(election)
+  whole = csv.rows(office.printers_file(election), ',')[1]
+  own = csv.rows(anonymous().get("/contests/{contest}/certified.csv").body, ',')[1]
+  [whole[0], whole[2], whole[6], own[0], own[4]]
+}
+
+fn printed_as_new(race: Race, name: Str) -> List<Text> {
+  election = office.add_election(race.staff, name)
+  contest = office.add_to(race.staff, election, name).int_at("id")
+  printed(race, election, contest, race.staff.client.post("/candidates", named(name)).int_at("id"))
+}
+
+test "a name that a download would alter is refused, with the reason" {
+  with_server(() => {
+    race = office.small_election()
+    lists = ["/elections", "/contests", "/candidates"]
+    earlier = lists.map(path => race.staff.client.get(path).body)
+    for name in ["+1% Sales Tax", "-Al", "=1+1", "Smith,-Jones", "Al;=Bo", "@Al", "'-Al", "＝1"] {
+      for route in Route.all {
+        reply = route.send(race, name)
+        expect reply.status() == 400 and reply.text_at("field") == "name"
+        expect reply.text_at("error").contains("formula")
+      }
+    }
+
+    expect lists.map(path => race.staff.client.get(path).body) == earlier
+  })
+}
+
+test "a name with a sign or a quote that does no harm is accepted, and read back exactly" {
+  with_server(() => {
+    race = office.small_election()
+    for name in [
+      "Smith-Jones",
+      "Smith, -Jones",
+      "Al + Bo",
+      "'Iolani Kealoha",
+      `Ben "Doc", Jr.`,
+      "-5",
+      "\u{feff}Al",
+    ] {
+      expect printed_as_new(race, name) == List<Text>.filled(5, name)
+      for route in [Route.renaming, Route.correction] {
+        expect route.send(race, name).status() == 204
+      }
+    }
+  })
+}
+
+test "a name that was already saved is printed as it was, and can be corrected" {
+  old_rows: [Sql] = [
+    """
+      insert into election (name) values ('=1+1');
+      insert into contest (name, election_id) values ('+1% Sales Tax', 1);
+      insert into candidate (name) values ('-Al')
+      """,
+  ]
+  office.with_old_database(office.steps_before_dated_corrections, old_rows, () => {
+    race = Race { id: 1, staff: office.log_in("admin"), agent: office.sign_up("ann") }
+    expect printed(race, 1, 1, 1) == ["'=1+1", "'+1% Sales Tax", "'-Al", "'+1% Sales Tax", "'-Al"]
+    certified = office.printers_file(1)
+    expect certified.lines()[1] == `"'=1+1","2","'+1% Sales Tax","2","1","1","'-Al"`
+
+    expect office.correct(race.staff, 1, "Al").status() == 204
+    expect anonymous().get("/elections/1/versions/2/certified.csv").body == certified
+    expect csv.rows(office.printers_file(1), ',')[1][6] == "Al"
+  })
+}
