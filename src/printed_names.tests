@@ -2,7 +2,9 @@
 import csv
 import keys
 import sql
+import server/db { Db }
 import server/scenarios { Reply, anonymous }
+import server/test_db
 import ./office { Race, named, with_server }
 
 with scenarios
@@ -92,5 +94,49 @@ test "a name that was already saved is printed as it was, and can be corrected" 
     expect office.correct(race.staff, 1, "Al").status() == 204
     expect anonymous().get("/elections/1/versions/2/certified.csv").body == certified
     expect csv.rows(office.printers_file(1), ',')[1][6] == "Al"
+  })
+}
+
+// What a spreadsheet or a reader of CSV might take for more than text.
+table Piece   | text: Str {
+  letter      | "a"
+  digit       | "1"
+  equals      | "="
+  wide_equals | "＝"
+  plus        | "+"
+  minus       | "-"
+  at          | "@"
+  percent     | "%"
+  comma       | ","
+  semicolon   | ";"
+  quote       | `"`
+  apostrophe  | "'"
+  space       | " "
+}
+
+type Pieces = List<Piece> where it.size <= 5
+
+test "a name is accepted just if every download gives it back exactly" (pieces: Pieces) {
+  set_time_limit(5m)
+  name = pieces.map(piece => piece.text).join("").trim()
+  if name.is_empty() { return }
+  with_server(() => {
+    race = office.small_election()
+
+    // These rows skip the routes, so they show what would be printed even of a name that's refused.
+    with db.Pool = db.new_pool(), Db = test_db.of_scene() {
+      db.transaction(tx => {
+        tx.execute("insert into election (id, name) values (9, {name})")
+        tx.execute("insert into contest (id, name, election_id) values (9, {name}, 9)")
+        tx.execute("insert into candidate (id, name) values (9, {name})")
+      })
+    }
+
+    is_exact = printed(race, 9, 9, 9).all(cell => cell == name)
+    for route in Route.all {
+      reply = route.send(race, name)
+      expect (reply.status() == 400) == not is_exact
+      expect reply.status() is 201 | 204 | 400 or office.refusal(reply) == "name_taken"
+    }
   })
 }
