@@ -70,6 +70,10 @@ A candidate's ticket is the SHA-256 of `SEED:ID`, and the lowest ticket goes fir
 - **A demotion ends only the appointments that the account gave itself.** Those that it gave to other
   accounts stay, and so do those that others gave it, or that are too old to say who made them. Staff
   have to dismiss those. If an older build demoted someone, set their role to `agent` again.
+- **A name that an older build saved may be altered in a download.** Downloads guard against formulas,
+  so they give "-Al" as `'-Al`, and "Smith,-Jones" as `Smith,'-Jones`. Such a name is now refused, but
+  one that's already saved keeps working, and its published files stay the same. Correct the candidate,
+  or rename the contest while its filing is open. An election's name can't be changed.
 
 ## Routes
 Bodies are JSON, and a session's token goes in `Authorization: Bearer`. A refusal has an `error`, and
@@ -219,6 +223,8 @@ before its rule was added hasn't been.
   that a correction is listed with the name that it replaced, and that their dates and a contest's are
   in order.
 - That a demotion ends just the appointments that the account gave itself, even those that race it.
+- That a download gives back exactly each name that's accepted. The server also checks each new name
+  on a sheet like a download's.
 - That a request acts on the contest and the candidate that it names, and with the seed or the version
   that it gives.
 - Signing in, what else only staff may do, what the other replies and the downloads hold, which names

@@ -13,6 +13,7 @@ import server/verbs { Verbs }
 import ./access
 import ./ballots { Event, Ids }
 import ./elections { Details }
+import ./names
 import ./places { Place }
 import ./versions
 
@@ -115,7 +116,7 @@ fn download(edit out: Stream, election: Details, number: Int) {
   name = "election-{election.id}-version-{number}.csv"
   out.send_with(sheets.download(name, csv.Writer.for_programs(',')), to => {
     to.add("\u{feff}")  // Excel needs it.
-    var sheet = csv.Writer.for_people(',')
+    var sheet = names.new_sheet()
     sheet.write_row(["election", "election_version"] + versions.columns)
     for saved in orders {
       for cells in saved.view().rows() { sheet.write_row([election.name, "{number}"] + cells) }

@@ -124,9 +124,9 @@ test "an election that isn't certified has no file" {
 }
 
 test "an election with nobody standing is printed, and its name can't run as a formula" {
-  with_server(() => {
-    staff = office.log_in("admin")
-    id = office.add_election(staff, "=1+1")
+  old_rows: [Sql] = ["insert into election (name) values ('=1+1')"]
+  office.with_old_database(office.steps_before_dated_corrections, old_rows, () => {
+    (staff, id) = (office.log_in("admin"), 1)
     _ = office.add_to(staff, id, `Judge, "Place 2"`)
     expect office.close_election(staff, id).status() == 201
     expect office.draw_election(staff, id).status() == 201

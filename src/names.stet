@@ -1,8 +1,11 @@
 // The name of an election, a contest or a candidate, as it's printed on the ballot.
+import csv
 import unicode
 
 pub type Name = Text
-  where is_name(it), "must be 1 to 200 printable characters, with no space at either end"
+  where is_name(it), "must be 1 to 200 printable characters, with no space at either end",
+    survives_download(it),
+    "would be altered in a download, since a spreadsheet could run it as a formula. Look for =, +, - or @ at its start, or just after a comma or a semicolon"
 
 fn is_name(text: Str) -> Bool {
   if text.char_count() > 200 { return false }
@@ -10,6 +13,19 @@ fn is_name(text: Str) -> Bool {
   not seen.is_empty()
     and unicode.trim(seen) == seen
     and text.char_list().all(char => not char.is_unsafe_to_print())
+}
+
+// Every download is written on one of these, which puts a ' before whatever could run as a formula.
+pub fn new_sheet() -> csv.Writer { csv.Writer.for_people(',') }
+
+fn survives_download(text: Str) -> Bool {
+  var sheet = new_sheet()
+
+  // At the very start of a file, U+FEFF would be read as a byte-order mark.
+  sheet.write_row(["name"])
+  sheet.write_row([text])
+  rows = csv.rows(sheet.take_text(), ',') catch _ { return false }
+  rows.size == 2 and rows[1].size == 1 and rows[1][0] == text
 }
 
 // Leaves out invisible characters. A name keeps them, since some scripts need them for spelling.

@@ -1,5 +1,4 @@
 // The published versions of each contest's order, which anyone may read and download.
-import csv
 import error
 import format
 import json { Json }
@@ -13,6 +12,7 @@ import server/verbs { Verbs }
 import ./access
 import ./ballots { Event, Ids }
 import ./contests { Contest }
+import ./names
 import ./places { Place }
 
 pub fn add_routes(edit router: http.Router<Text>) {
@@ -90,7 +90,7 @@ fn download(edit tx: Tx, contest: Contest, number: Int) -> Response {
   found = find(edit tx, contest.id, number)
   if not found.summary.is_certified { fail not_certified() }
 
-  var sheet = csv.Writer.for_people(',')
+  var sheet = names.new_sheet()
   sheet.write_row(columns)
   for place in places.of(edit tx, found.standing.value, found.last_correction) {
     sheet.write_row(cells(contest.name, number, place))

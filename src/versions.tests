@@ -1,3 +1,4 @@
+import csv
 import keys
 import server/scenarios { Reply, anonymous }
 import ./office { refusal, with_server }
@@ -48,9 +49,9 @@ test "an order that isn't certified can't be downloaded" {
 }
 
 test "a name keeps its commas and quotes, and can't run as a formula" {
-  with_server(() => {
-    (staff, ann) = (office.log_in("admin"), office.sign_up("ann"))
-    mayor = office.add_contest(staff, "=1+1")
+  old_rows: [Sql] = ["insert into contest (name) values ('=1+1')"]
+  office.with_old_database(office.steps_before_dated_corrections, old_rows, () => {
+    (staff, ann, mayor) = (office.log_in("admin"), office.sign_up("ann"), 1)
     _ = office.file(ann, mayor, office.add_candidate(staff, `José "Pepe" Díaz, Jr.`, ann))
     _ = office.close(staff, mayor)
     _ = office.draw(staff, mayor)
