@@ -234,5 +234,6 @@ The tests include models of the ballot, of an election and of the whole server, 
 crashes, generated requests to every route, good and bad SQL for the database's rules, and the
 upgrade of an older database. test/full_ballot.py runs a contest of 1,000 through two real servers,
 and replays its draw independently. test/full_election.py does that for an election of 500 contests
-on one server, and times each step. Both correct names after certification. test/floods.py checks that
+on one server, and times each step. Both correct names after certification. The first also demotes
+someone who appointed themselves for all 1,000, and the second renames and deletes a contest. test/floods.py checks that
 one caller's flood of writes doesn't hold off anyone else's change, or the caller's own dismissal.

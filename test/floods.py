@@ -15,6 +15,7 @@ import time
 from concurrent.futures import ThreadPoolExecutor
 
 CONNECTIONS = 32  # Twice as many as the server has to its database.
+ROUTES = ["filings", "withdrawals", "closing", "draw", "certification", "name", "renaming", "deleting"]
 PASSWORD = "a password for this test"
 numbers = itertools.count()
 
@@ -92,6 +93,7 @@ def try_flood(admin, route, is_in_election):
         changes = [(admin, "POST", f"{whole}/certification", {"version": 1})]
     else:
         changes = [
+            (admin, "PUT", f"{contest}/name", {"name": f"{route} again"}),
             (rival, "POST", f"{contest}/filings", {"candidate_id": other, "papers": "I accept."}),
             (admin, "POST", f"{whole}/closing"),
             (admin, "POST", f"{whole}/draw", {"seed": "1"}),
@@ -105,6 +107,8 @@ def try_flood(admin, route, is_in_election):
         "draw": {"seed": "2"},
         "certification": {"version": 0},
         "name": {"name": "D"},
+        "renaming": {"name": "Renamed"},
+        "deleting": None,
     }[route]
     changes += [
         (admin, "PUT", f"/candidates/{own}/name", {"name": "C"}),
@@ -115,6 +119,10 @@ def try_flood(admin, route, is_in_election):
     request = ("POST", f"{target}/{route}", body)
     if route == "name":
         request = ("PUT", f"/candidates/{own}/name", body)
+    elif route == "renaming":
+        request = ("PUT", f"{contest}/name", body)
+    elif route == "deleting":
+        request = ("DELETE", contest)
     under_flood(flooder, request, changes)
 
 
@@ -129,6 +137,7 @@ def try_appointment_flood(admin, method):
         (admin, "PUT", role, {"role": "agent"}),
     ]
     under_flood(flooder, (method, f"{agents}/{flooder['id']}"), changes)
+    assert call(flooder, "GET", "/candidates")["items"] == []
 
 
 def log_in_when_ready():
@@ -147,7 +156,7 @@ with open("server.log", "w") as log:
     )
 try:
     admin = log_in_when_ready()
-    for route in ["filings", "withdrawals", "closing", "draw", "certification", "name"]:
+    for route in ROUTES:
         for is_in_election in [False, True]:
             try_flood(admin, route, is_in_election)
     for method in ["PUT", "DELETE"]:

@@ -130,6 +130,9 @@ def run_contest():
         names[candidate] = corrected.pop(candidate)
         check_version(number, order)
     assert call("GET", contest)["version"] == last + CORRECTIONS
+    for rival in [order[-1], leavers[0]]:
+        taking = ("PUT", f"/candidates/{order[0]}/name", {"name": names[rival].upper()})
+        assert call(*taking, staff, 409)["code"] == "rivals_name"
 
     assert [c["candidate_id"] for c in call("GET", contest)["candidates"]] == order
     filings = call("GET", "/filings", token=agent["token"])["items"]
@@ -138,12 +141,27 @@ def run_contest():
     assert all(f.get("position") == positions.get(f["candidate_id"]) for f in filings)
 
 
+def run_demotion():
+    admin = call("POST", "/login", ADMIN)
+    sam = call("POST", "/sign-up", {"name": "sam", "password": "sam's own password"}, status=201)
+    role = f"/accounts/{sam['id']}/role"
+    call("PUT", role, {"role": "staff"}, admin["token"], 204)
+
+    def appoint(candidate):
+        call("PUT", f"/candidates/{candidate}/agents/{sam['id']}", None, sam["token"], 204, candidate)
+
+    at_once("appointments of oneself", appoint, range(1, CANDIDATES + 1))
+    call("PUT", role, {"role": "agent"}, admin["token"], 204)
+    assert call("GET", "/candidates", token=sam["token"], copy=1)["items"] == []
+
+
 servers = []
 try:
     for copy, port in enumerate(PORTS):
         servers.append(start(port))
         wait_until_ready(copy)
     run_contest()
+    run_demotion()
 finally:
     for server in servers:
         server.terminate()

@@ -72,6 +72,13 @@ def run_election(staff, agent):
     one_too_many = {"name": "Judge", "election_id": election}
     assert call("POST", "/contests", one_too_many, staff, 409)["code"] == "election_full"
 
+    # A slip can be put right even when the election is full.
+    wards[0] = longest("Sheriff")
+    timed("PUT", f"/contests/{contests[0]}/name", {"name": wards[0]}, staff, 204)
+    timed("DELETE", f"/contests/{contests.pop()}", None, staff, 204)
+    again = {"name": wards[-1], "election_id": election}
+    contests.append(call("POST", "/contests", again, staff, 201)["id"])
+
     def register(number):
         name = longest(f"No. {number}")
         candidate = call("POST", "/candidates", {"name": name}, staff, 201)["id"]
