@@ -119,6 +119,6 @@ The rules about a contest hold in an election too.
 - A name is up to 200 printable characters, and a seed up to 200 printable ASCII ones, with no space
   at either end. A name has to have something that can be seen.
 - A download puts a ' before whatever a spreadsheet would run as a formula, even inside a name. So a
-  name that it would alter is refused with 400, even if it's the one that's already saved.
+  name that it would alter is refused with 400. Sending a candidate's present name still gets 204.
 - A row that broke one of the database's rules before that rule was added is left as it is. It's still
   served, or gives 500, and can't be mended without dropping a rule.

@@ -9,19 +9,29 @@ import server/row
 import server/verbs { Verbs }
 import ./access { Candidate, Correction, Printed }
 import ./ballots
-import ./names { Name }
+import ./names { Name, SavedName }
 
 pub fn add_routes(edit router: http.Router<Text>) {
   router.change("PUT /candidates/:id/name", correct_name)
   router.query("GET /candidates/:id/corrections", list_corrections)
 }
 
+data SentName is Json { name: SavedName }
 data NewName is Json { name: Name }
 
-fn correct_name(staff: Staff<Text>, edit tx: Tx, id: Int, new: NewName) {
+fn correct_name(
+  staff: Staff<Text>,
+  edit tx: Tx,
+  id: Int,
+  sent: SentName,
+  body: http.Later<NewName>,
+) {
   ballots.lock_names(edit tx)
   candidate = error.found(tx.find<Candidate>(access.names_for_staff(staff), id))
-  if new.name == candidate.name { return }
+
+  // The present name isn't a correction, even if it would be refused as a new one.
+  if sent.name == candidate.name { return }
+  new = body.read()
   check_rivals(edit tx, staff, candidate.id, new.name)
 
   corrections = access.corrections_for_staff(staff)

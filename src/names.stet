@@ -2,9 +2,12 @@
 import csv
 import unicode
 
-pub type Name = Text
-  where is_name(it), "must be 1 to 200 printable characters, with no space at either end",
-    survives_download(it),
+// An older build may have saved any of these.
+pub type SavedName = Text
+  where is_name(it), "must be 1 to 200 printable characters, with no space at either end"
+
+pub type Name = SavedName
+  where survives_download(it),
     "would be altered in a download, since a spreadsheet could run it as a formula. Look for =, +, - or @ at its start, or just after a comma or a semicolon"
 
 fn is_name(text: Str) -> Bool {

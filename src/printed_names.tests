@@ -91,7 +91,12 @@ test "a name that was already saved is printed as it was, and can be corrected" 
     certified = office.printers_file(1)
     expect certified.lines()[1] == `"'=1+1","2","'+1% Sales Tax","2","1","1","'-Al"`
 
+    expect office.correct(race.staff, 1, "-Al").status() == 204
+    expect office.correct(race.staff, 1, "-AL").status() == 400
+    expect office.printers_file(1) == certified
+
     expect office.correct(race.staff, 1, "Al").status() == 204
+    expect office.correct(race.staff, 1, "-Al").status() == 400
     expect anonymous().get("/elections/1/versions/2/certified.csv").body == certified
     expect csv.rows(office.printers_file(1), ',')[1][6] == "Al"
   })
