@@ -37,8 +37,8 @@ The rules about a contest hold in an election too.
   of its own, which publishes no version.
 - While its filing is open, staff may rename a contest, and its filings stand. The name follows the
   rules for a new contest's, compared with the other contests only.
-- While it's open they may also delete it, unless it has ever had a filing (`has_filings`). Its name and its
-  place in an election are free again, but not its id. Neither change leaves a record.
+- While it's open they may also delete it, unless it has ever had a filing (`has_filings`). Its name
+  and its place in an election are free again, but not its id.
 - Once filing has closed, both are refused with `filing_closed`, ahead of any other 409.
 - Outside an election, a contest that nobody is standing in can't be closed or drawn. So if everyone
   withdraws from such a contest once it's closed, it stays closed for good.

@@ -4,8 +4,8 @@ An HTTP service on Postgres, where a county election office sets the order of ea
 by public lot. Candidates' agents sign in to file papers and see the drawn positions. Staff close
 filing, record the seed of the draw and certify its order, for a whole election or for one contest. A
 withdrawal closes its gap and leaves the others in their order, and every version is published.
-Staff can correct a misspelt name, which after the draw publishes a new version too. NOTES.md has the
-rules.
+Staff can correct a misspelt name, which after the draw publishes a new version too, and can rename or
+delete a contest while its filing is open. NOTES.md has the rules.
 
 ## Running it
 It needs Postgres 14 or later. Any number of copies can share the database.
@@ -20,8 +20,8 @@ That serves http://127.0.0.1:8080 on a development database. To use your own, se
 A build upgrades the database as it starts. To upgrade from one that keeps no record of corrections,
 **stop every old copy first.** One that's left running would fail to correct a name, and would leave a
 demoted account its appointments. If it can't correct names at all, it would go on printing the old
-ones. If it has no elections either, it would fail to change an election's contests after the draw. If it has no closing step, it
-would show papers to agents who are dismissed afterward.
+ones. If it has no elections either, it would fail to change an election's contests after the draw. If
+it has no closing step, it would show papers to agents who are dismissed afterward.
 
 This takes an election of two contests from filing to a revised file for the printer, on a new database:
 
@@ -65,8 +65,9 @@ A candidate's ticket is the SHA-256 of `SEED:ID`, and the lowest ticket goes fir
 
 ## What staff still have to watch for
 - **A name that only resembles a rival's gets through.** After the draw, a correction to a name that a
-  rival has had on that ballot is refused, whatever its case, spacing or invisible characters. But
-  "Ben." or "Bén" is accepted beside "Ben", and so is one with a letter from another alphabet.
+  rival has had on that ballot is refused, even in another case, or with a doubled space or an invisible
+  character. But "Ben.", "Bén" and "B en" are accepted beside "Ben", and so is one with a look-alike
+  letter from another alphabet.
 - **A demotion ends only the appointments that the account gave itself.** Those that it gave to other
   accounts stay, and so do those that others gave it, or that are too old to say who made them. Staff
   have to dismiss those. If an older build demoted someone, set their role to `agent` again.
@@ -173,8 +174,8 @@ Of who may do what, whatever the route (src/main.stet, access.stet):
   and withdrawal. That the lock makes those wait for the correction is only tested.
 - A correction is saved only after the check for a rival's name has passed, under that lock. That the
   check is of that correction, and refuses just the right names, is only tested.
-- Papers, lists of candidates and records of appointments and corrections are asked for as the request's own caller,
-  in that caller's role. The SQL that narrows them to that caller is only tested.
+- Papers, lists of candidates and records of appointments and corrections are asked for as the
+  request's own caller, in that caller's role. The SQL that narrows them to that caller is only tested.
 
 These trust the server library to say who the caller is, and which roles count as staff is only
 tested. The compiler also checks that the routes which list elections and contests, replay draws and
@@ -212,16 +213,17 @@ A list, a version, a filing, an appointment or a correction is checked as it's w
 before its rule was added hasn't been.
 
 ### Only tested
-- **That papers, agents and records of appointments and corrections are private.** src/access.tests runs the server
-  twice with one secret different, and compares the replies that another agent and the public get
-  from every route. The secrets are a candidate's papers, whether they have an agent, a new
-  appointment, which agent acted, a candidate who hasn't filed, a correction of one who has
-  withdrawn, and who corrected a name before its filing, and to what. It doesn't compare how long a reply takes.
+- **That papers, agents and records of appointments and corrections are private.** src/access.tests runs
+  the server twice with one secret different, and compares the replies that another agent and the public
+  get from every route. The secrets are a candidate's papers, whether they have an agent, a new
+  appointment, which agent acted, a candidate who hasn't filed, a correction of one who has withdrawn,
+  and who corrected a name before its filing, and to what. It doesn't compare how long a reply takes.
 - That a correction changes no other candidate's name, that lists and contests' pages show the present
   names, and that a version shows those that it was published with.
 - That the records name the member of staff who really sent each appointment, dismissal and correction,
   that a correction is listed with the name that it replaced, and that their dates and a contest's are
   in order.
+- That only staff rename or delete a contest, and that a new name isn't another contest's.
 - That a demotion ends just the appointments that the account gave itself, even those that race it.
 - That a download gives back exactly each name that's accepted. The server also checks each new name
   on a sheet like a download's.
@@ -231,9 +233,9 @@ before its rule was added hasn't been.
   and papers are accepted, each agent's limit of filings, and that the lot is even.
 
 The tests include models of the ballot, of an election and of the whole server, races, retries after
-crashes, generated requests to every route, good and bad SQL for the database's rules, and the
-upgrade of an older database. test/full_ballot.py runs a contest of 1,000 through two real servers,
-and replays its draw independently. test/full_election.py does that for an election of 500 contests
-on one server, and times each step. Both correct names after certification. The first also demotes
-someone who appointed themselves for all 1,000, and the second renames and deletes a contest. test/floods.py checks that
-one caller's flood of writes doesn't hold off anyone else's change, or the caller's own dismissal.
+crashes, generated requests to every route, good and bad SQL for the database's rules, and the upgrade
+of an older database. test/full_ballot.py runs a contest of 1,000 through two real servers, and replays
+its draw independently. test/full_election.py does that for an election of 500 contests on one server,
+and times each step. Both correct names after certification. The first also demotes someone who
+appointed themselves for all 1,000, and the second renames and deletes a contest. test/floods.py checks
+that one caller's flood of writes doesn't hold off anyone else's change, or the caller's own dismissal.
