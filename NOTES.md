@@ -1,35 +1,27 @@
 # Notes
 
-## Open questions about the spec
-None.
-
 ## Rules that must always hold
-1. In every contest, the positions are exactly 1 to n, with no gap, and nobody is listed twice.
+1. In every contest, whether or not it's in an election, the positions are exactly 1 to n, with no gap,
+   and nobody is listed twice.
 2. A withdrawal keeps the others in their order. Those below the one who left move up by one, and
    nobody else moves.
 3. Replaying a draw with its recorded seed and candidate list gives the same order.
 4. An agent can file or withdraw only for candidates they represent.
 5. Once filing has closed, nobody joins the ballot, and no lot is drawn before then. Once the lot is
    drawn, nobody overtakes anyone.
-6. Every version of an order is published, and a published version never changes. Nor do the names
-   that it shows.
-7. Only staff and a candidate's present agents learn anything of that candidate's papers, agents or
-   record of appointments.
-8. Every appointment and dismissal stays on record, with who made it and when. An entry is never
-   deleted, and changes only by being ended, once.
+6. Every version of a contest or an election is published, so no withdrawal after the draw is missing
+   from them. A published version never changes, and nor do the names that it shows.
+7. Only staff and a candidate's present agents learn anything of that candidate's papers, agents, or
+   records of appointments and corrections.
+8. Every appointment, dismissal and correction stays on record, with who made it and when. No entry is
+   deleted or changed, except that an appointment is ended, once.
 9. An election moves as one. Its contests are always at its stage, and each of its versions shows the
    orders that they all had at one moment.
-10. A published version of an election never changes, and no withdrawal after the draw is missing from
-    its versions.
-11. Only staff can correct a name, and a correction changes no other candidate's.
-12. A correction never puts anyone on a ballot, takes anyone off one, or moves anyone.
-13. The latest version of a contest or an election shows the names that its candidates have now.
-14. No correction lets a candidate take over a rival's name on a drawn ballot.
-15. Once filing has closed, no contest is renamed or removed. No filing is ever lost.
-16. Every correction stays on record unchanged, and only staff and the candidate's present agents can
-    read that record.
-
-The rules about a contest hold in an election too.
+10. Only staff can correct a name. A correction changes no other candidate's name, and never puts
+    anyone on a ballot, takes anyone off one, or moves anyone.
+11. The latest version of a contest or an election shows the names that its candidates have now.
+12. No correction lets a candidate take over a rival's name on a drawn ballot.
+13. Once filing has closed, no contest is renamed or removed. No filing is ever lost.
 
 ## Other rules that a user would notice
 ### Contests
@@ -42,8 +34,7 @@ The rules about a contest hold in an election too.
 - Once filing has closed, both are refused with `filing_closed`, ahead of any other 409.
 - Outside an election, a contest that nobody is standing in can't be closed or drawn. So if everyone
   withdraws from such a contest once it's closed, it stays closed for good.
-- Until a closed contest is drawn, nobody has a position, and its replay, certification and downloads
-  answer as they do during filing.
+- Until a contest is drawn, nobody in it has a position, and it has no replay or version.
 - A contest's page has `closed_at` from its closing on. One that was drawn before closing was a step
   of its own has none.
 - Staff type in the seed. A contest is drawn only once, so a mistyped seed can't be put right, except
@@ -80,7 +71,7 @@ The rules about a contest hold in an election too.
   even one of case or of an accent. Sending the present name changes nothing, and publishes nothing.
 - A correction is refused with `rivals_name` if another candidate has had the new name in any version
   of a contest that this one is standing in, even a candidate who has since withdrawn. It's allowed if
-  this one also had that name at that contest's draw. Names are compared as contests' names are.
+  this one also had that name at that contest's draw.
 - Corrections that were made before the record began are listed with no `corrected_by` or `corrected_at`.
 - A version shows the names that its candidates had when it was published. Lists and a contest's page
   show the present ones, even for a filing that was withdrawn.
@@ -111,8 +102,16 @@ The rules about a contest hold in an election too.
 
 ### Names, dates and limits
 - Every change is dated when it takes effect, and not when it was sent.
-- Two candidates may share a name. Two elections may not, nor two contests of one election, nor two
-  contests that have no election. Case, spacing and invisible characters don't make a name different.
+- Two candidates may have the same name. Two elections may not, nor two contests of one election, nor
+  two contests that have no election.
+- For that rule and for a rival's name, two names are the same just if they match after these steps:
+  - Invisible characters are left out. Those are Unicode's default-ignorable ones, and the blank
+    Braille cell.
+  - Each run of spaces, of any kind, becomes one space. So `Ward  1` is "Ward 1", but "Ward1" isn't.
+  - Case is folded by Unicode's default rules, which aren't Turkish ones. So "STRASSE" is "Straße" and
+    "işık" is "Işık", but "IŞIK" isn't.
+  - An accent that was typed apart from its letter is joined to it. Accents and punctuation still count,
+    so "Bén" and "Ben." aren't "Ben".
 - Nobody can delete an election, a candidate or a filing, or rename an election, even by SQL. A
   candidate's name changes only by a correction.
 - A contest holds up to 1,000 candidates, and papers are up to 20,000 bytes of text, with no NUL.
