@@ -1,5 +1,5 @@
 import keys
-import server/scenarios { anonymous }
+import server/scenarios { anonymous, start }
 import ./office { credentials, with_server }
 
 with scenarios
@@ -41,5 +41,14 @@ test "only the admin chooses who is staff" {
     expect office.set_role(admin, bo, "admin").status() == 400
     expect office.set_role(admin, admin, "agent").status() == 403
     expect office.set_role(admin, ann, "agent").status() == 204 and role_of("ann") == "agent"
+  })
+}
+
+test "a new ADMIN_PASSWORD doesn't reset the admin's" {
+  with_server(() => {
+    start(["ADMIN_NAME=admin", "ADMIN_PASSWORD=another password"])
+    reply = anonymous().post("/login", `{"name":"admin","password":"another password"}`)
+    expect reply.status() == 401 and reply.text_at("code") == "bad_password"
+    expect anonymous().post("/login", credentials("admin")).status() == 200
   })
 }

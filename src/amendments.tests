@@ -75,6 +75,16 @@ test "a new name follows the rules for a new contest's, among the same contests"
   })
 }
 
+test "a contest's filings show its new name" {
+  with_server(() => {
+    race = office.small_election()
+    expect rename(race.staff, 1, "City Mayor").status() == 204
+    filings = race.agent.client.get("/filings")
+    expect filings.int_at("items.size") == 3
+    for i in 0..3 { expect filings.text_at("items.{i}.contest") == "City Mayor" }
+  })
+}
+
 test "of contests that are renamed or added to read the same, just one gets the name" {
   with_server(() => {
     (staff, is_in_election) = (office.small_election().staff, each(false, true))
@@ -144,6 +154,17 @@ test "a deleted contest is gone from every route, and its id isn't used again" {
     }
 
     expect office.add_contest(race.staff, "Judge") == id + 1
+  })
+}
+
+test "a deletion can be retried, and an election whose only contest is deleted can't close" {
+  with_server(() => {
+    staff = office.small_election().staff
+    primary = office.add_election(staff, "Primary")
+    expect office.add_to(staff, primary, "Judge").int_at("id") == 3
+    for _ in 0..2 { expect delete(staff.with_key("k"), 3).status() == 204 }
+    expect delete(staff, 3).status() == 404
+    expect refusal(office.close_election(staff, primary)) == "no_contests"
   })
 }
 

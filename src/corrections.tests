@@ -324,6 +324,25 @@ test "nobody is corrected to a name that a rival has had on their ballot" {
   })
 }
 
+test "a name that only resembles a rival's is accepted" {
+  with_server(() => {
+    race = office.small_election()
+    race.draw_and_certify(1)
+    for name in ["Ben.", "Bén", "B en"] { expect correct(race.staff, 1, name).status() == 204 }
+    expect refusal(correct(race.staff, 1, "bEN")) == "rivals_name"
+
+    page = anonymous().get("/elections/1/versions/5")
+    expect page.body
+      == `{"version":5,"event":"correction","corrected_candidate_id":1,"is_certified":true,`
+        + `"published_at":`
+        + page.json_at("published_at")
+        + `,"contests":[{"contest_id":1,"name":"Mayor","version":5,"order":[`
+        + `{"position":1,"candidate_id":3,"name":"Cy"},{"position":2,"candidate_id":1,"name":"B en"},`
+        + `{"position":3,"candidate_id":2,"name":"Ben"}]},`
+        + `{"contest_id":2,"name":"Sherif","version":2,"order":[]}]}`
+  })
+}
+
 test "those who shared a name at the draw may go back to it, and nobody else may take it" {
   with_server(() => {
     race = office.small_election()
@@ -430,6 +449,38 @@ test "a correction before the draw stays on record, for staff and the candidate'
     _ = office.appoint(race.staff, 3, bob)
     _ = office.dismiss(race.staff, 3, race.agent)
     expect record(bob, 3).body == page.body and record(race.agent, 3).status() == 404
+  })
+}
+
+test "a name that a download would alter is refused after an unknown candidate, and leaves no entry" {
+  with_server(() => {
+    staff = office.small_election().staff
+    expect correct(staff, 99, "-Al").status() == 404
+    for reply in [
+      correct(staff, 99, ""),
+      office.rename(staff, 99, "-Al"),
+      correct(staff, 1, "-Al"),
+    ] {
+      expect reply.status() == 400 and reply.text_at("field") == "name"
+    }
+
+    expect record(staff, 1).json_at("items") == "[]"
+  })
+}
+
+test "a late retry of a correction doesn't undo the next one" {
+  with_server(() => {
+    race = office.small_election()
+    race.draw_and_certify(1)
+    retrying = race.staff.with_key("k")
+    expect correct(retrying, 2, "Bea").status() == 204
+    expect correct(race.staff, 2, "Bo").status() == 204
+    expect correct(retrying, 2, "Bea").status() == 204
+    expect refusal(correct(retrying, 2, "Bee")) == "key_reused"
+
+    expect entries(record(race.staff, 2)) == ["Ben to Bea", "Bea to Bo"]
+    expect office.stages(1)[0] == "certified 4"
+    expect office.printers_file(1).lines()[3] == "General 2027,4,Mayor,4,3,2,Bo"
   })
 }
 

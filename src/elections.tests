@@ -39,6 +39,19 @@ test "a contest's name need only be its own in its election, or among those that
   })
 }
 
+test "only the length of a gap is ignored in a name, and case isn't folded as in Turkish" {
+  with_server(() => {
+    staff = office.small_election().staff
+    for name in ["Ward 1", "Ward1", "Işık", "IŞIK"] {
+      expect office.add_to(staff, 1, name).status() == 201
+    }
+
+    for name in ["WARD  1", "işık"] {
+      expect refusal(office.add_to(staff, 1, name)) == "name_taken"
+    }
+  })
+}
+
 test "of names that read the same and arrive together, just one is accepted" {
   with_server(() => {
     (staff, is_contest) = (office.general_election().staff, each(false, true))

@@ -38,6 +38,20 @@ test "papers with a NUL are refused by name, and nothing is filed" {
   })
 }
 
+test "papers can't be blank, and are limited in bytes" {
+  with_server(() => {
+    ann = office.small_election().agent
+    for papers in [" \n", "x".repeat(20_001), "é".repeat(10_001)] {
+      reply = office.file(ann, 2, 1, papers)
+      expect reply.status() == 400 and reply.text_at("field") == "papers"
+    }
+
+    largest = "é".repeat(10_000)
+    expect office.file(ann, 2, 1, largest).status() == 201
+    expect ann.client.get("/filings/4").text_at("papers") == largest
+  })
+}
+
 test "filings that arrive together are all kept, and each candidate files once" {
   with_server(() => {
     (staff, ann) = (office.log_in("admin"), office.sign_up("ann"))

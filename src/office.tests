@@ -105,8 +105,9 @@ pub fn rename(by: Person, contest: Int, name: Str) -> Reply {
 
 pub fn delete(by: Person, contest: Int) -> Reply { by.client.delete("/contests/{contest}") }
 
-pub fn file(agent: Person, contest: Int, candidate: Int) -> Reply {
-  body = json.object().put("candidate_id", candidate).put("papers", "From {agent.client.name}")
+pub fn file(agent: Person, contest: Int, candidate: Int, papers: Str? = none) -> Reply {
+  usual = "From {agent.client.name}"
+  body = json.object().put("candidate_id", candidate).put("papers", papers else usual)
   agent.client.post("/contests/{contest}/filings", body.finish())
 }
 
