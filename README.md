@@ -120,7 +120,7 @@ partway, the transfer breaks off, and the client reports that.
 
 ## What's proved, and what isn't
 ### Proved
-Of the code that changes and numbers an order (src/ballot.stet, lot.stet, places.stet):
+Of the code that changes and numbers an order (src/contest_rules.stet, lot.stet, places.stet):
 - No change lists a candidate twice, and an order of n candidates is numbered exactly 1 to n.
 - A standing candidate's withdrawal is accepted, and removes that candidate alone. Those below move
   up by one, and nobody else moves.
@@ -137,14 +137,14 @@ Of the code that changes and numbers an order (src/ballot.stet, lot.stet, places
 
 These rules are about candidates' ids. That the right name is printed beside an id is only tested.
 
-Of the code that changes an election (src/election.stet):
+Of the code that changes an election (src/election_rules.stet):
 - An election closes once, and only if it has a contest. It can then be drawn, once, and then
   certified, once, at its latest version. It has room for a contest just while it's filing and has
   fewer than 500.
 - A contest that's at its election's stage accepts any step that the election does, even if nobody is
   standing in it. It ends at the election's new stage, and is drawn with the election's seed.
 
-Of saving and publishing (src/ballots.stet, versions.stet, election_versions.stet, draws.stet):
+Of saving and publishing (src/ballots.stet, contest_versions.stet, election_versions.stet, draws.stet):
 - Whatever the route, the ballot that's handed over to be saved is the one that was loaded, after
   one of those changes.
 - From the draw on, each change publishes one version. It has the saved ballot's order, number and

@@ -8,8 +8,8 @@ import server/db { Tx }
 import server/db_group
 import server/http { Staff }
 import ./access { Mandate }
-import ./ballot { Action, Ballot, Stage }
-import ./election { Election, Step }
+import ./contest_rules { Action, Ballot, Stage }
+import ./election_rules { Election, Step }
 import ./elections
 import ./lot { Seed }
 

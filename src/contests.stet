@@ -9,9 +9,9 @@ import server/row
 import server/tables
 import server/verbs { Verbs }
 import ./access
-import ./ballot { Stage }
+import ./contest_rules { Stage }
 import ./ballots
-import ./election { Election }
+import ./election_rules { Election }
 import ./elections
 import ./names { Name }
 import ./places

@@ -4,7 +4,7 @@ import csv
 import keys
 import sha256
 import server/scenarios { Reply, anonymous, kill, start }
-import ./ballot
+import ./contest_rules
 import ./office { Race, with_server }
 
 with scenarios
@@ -230,7 +230,7 @@ test "an election agrees with the model" (
   early: Steps,
   steps: Steps,
   seed: u8,
-  stage: ballot.Stage,
+  stage: contest_rules.Stage,
 ) {
   set_time_limit(5m)
   var opening = early.filter(step => step is not :close | :draw(_) | :certify(_) | :restart)

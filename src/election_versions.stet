@@ -15,7 +15,7 @@ import ./ballots { Event, Ids }
 import ./elections { Details }
 import ./names
 import ./places { Place }
-import ./versions
+import ./contest_versions
 
 pub fn add_routes(edit router: http.Router<Text>) {
   // None of these routes reaches papers or appointments.
@@ -102,13 +102,13 @@ fn download_version(_: Anyone, edit out: Stream, id: Int, number: Int) {
 
 fn download_latest(_: Anyone, edit out: Stream, id: Int) {
   election = db.snapshot(tx => elections.find(edit tx, id))
-  if election.stage != :certified { fail versions.not_certified() }
+  if election.stage != :certified { fail contest_versions.not_certified() }
   download(edit out, election, election.version)
 }
 
 fn download(edit out: Stream, election: Details, number: Int) {
   orders = db.snapshot(tx => {
-    if not find(edit tx, election.id, number).is_certified { fail versions.not_certified() }
+    if not find(edit tx, election.id, number).is_certified { fail contest_versions.not_certified() }
     orders_at(edit tx, election.id, number)
   })
 
@@ -117,7 +117,7 @@ fn download(edit out: Stream, election: Details, number: Int) {
   out.send_with(sheets.download(name, csv.Writer.for_programs(',')), to => {
     to.add("\u{feff}")  // Excel needs it.
     var sheet = names.new_sheet()
-    sheet.write_row(["election", "election_version"] + versions.columns)
+    sheet.write_row(["election", "election_version"] + contest_versions.columns)
     for saved in orders {
       for cells in saved.view().rows() { sheet.write_row([election.name, "{number}"] + cells) }
       to.add(sheet.take_text())
@@ -128,5 +128,5 @@ fn download(edit out: Stream, election: Details, number: Int) {
 // A contest that nobody is standing in is still printed, so it has a row.
 fn ContestView.rows(self) -> List<List<Text>> {
   if @order.is_empty() { return [[@name, "{@version}", "", "", ""]] }
-  @order.map(place => versions.cells(@name, @version, place))
+  @order.map(place => contest_versions.cells(@name, @version, place))
 }

@@ -11,7 +11,7 @@ import server/row
 import server/tables
 import server/verbs { Verbs }
 import ./access
-import ./ballot { Stage }
+import ./contest_rules { Stage }
 import ./names { Name }
 
 pub fn add_routes(edit router: http.Router<Text>) {

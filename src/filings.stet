@@ -10,7 +10,7 @@ import server/owned
 import server/row
 import server/verbs { Verbs }
 import ./access
-import ./ballot { Stage }
+import ./contest_rules { Stage }
 import ./ballots { Outcome }
 
 pub fn add_routes(edit router: http.Router<Text>) {

@@ -15,23 +15,23 @@ import server/session
 import server/session_sql
 import ./access { Role }
 import ./accounts
-import ./amendments
-import ./ballot
+import ./contest_amendments
+import ./contest_rules
 import ./ballots
 import ./candidates
 import ./contests
-import ./corrections
+import ./candidate_corrections
 import ./database
 import ./draws
-import ./election
+import ./election_rules
 import ./election_versions
 import ./elections
 import ./filings
-import ./versions
+import ./contest_versions
 
 // Whatever the route, a candidate is filed or withdrawn only after the same transaction has found
 // an agent's mandate for that candidate.
-claim before ballot.Ballot.apply(_, action) inside db.change {
+claim before contest_rules.Ballot.apply(_, action) inside db.change {
   if action is :file(candidate) | :withdraw(candidate) {
     any access.mandate(_, _, _) returned found { found.candidate_id == candidate }
   }
@@ -43,11 +43,11 @@ claim before access.mandate(_, agent, _) inside http.run_route {
 }
 
 // Only a request from staff closes filing, draws or certifies.
-claim before ballot.Ballot.apply(_, action) inside http.run_route {
+claim before contest_rules.Ballot.apply(_, action) inside http.run_route {
   if action is :close | :draw(_) | :certify(_) { http.Call<http.Staff<Text>>.verified returned _ }
 }
 
-claim before election.Election.apply(_, _, _) inside http.run_route {
+claim before election_rules.Election.apply(_, _, _) inside http.run_route {
   http.Call<http.Staff<Text>>.verified returned _
 }
 
@@ -60,7 +60,7 @@ claim before ballots.lock_names(_) inside http.run_route {
 
 claim before access.corrections_for_staff(_) inside db.change { ballots.lock_names returned _ }
 
-claim before ballot.Ballot.apply(_, action) inside db.change {
+claim before contest_rules.Ballot.apply(_, action) inside db.change {
   match action {
     :file(_) => true
     :correct(_) => ballots.lock_names returned _
@@ -74,10 +74,12 @@ claim before ballots.lock_election(_, _) inside db.change {
 
 // No correction is saved until it has been compared with the rivals' names, under that lock.
 claim before access.corrections_for_staff(_) inside db.change {
-  corrections.check_rivals returned _
+  candidate_corrections.check_rivals returned _
 }
 
-claim before corrections.check_rivals(_, _, _, _) inside db.change { ballots.lock_names returned _ }
+claim before candidate_corrections.check_rivals(_, _, _, _) inside db.change {
+  ballots.lock_names returned _
+}
 
 // There's one way to save a ballot or publish a version, so its claims cover every route.
 claim never uses db_group.update except [ballots.change]
@@ -110,13 +112,13 @@ claim before access.visible_corrections(user) inside http.run_route { is_caller(
 fn add_routes(edit router: http.Router<Text>) {
   accounts.add_routes(edit router)
   candidates.add_routes(edit router)
-  corrections.add_routes(edit router)
+  candidate_corrections.add_routes(edit router)
   elections.add_routes(edit router)
   contests.add_routes(edit router)
-  amendments.add_routes(edit router)
+  contest_amendments.add_routes(edit router)
   filings.add_routes(edit router)
   draws.add_routes(edit router)
-  versions.add_routes(edit router)
+  contest_versions.add_routes(edit router)
   election_versions.add_routes(edit router)
   router.health("/healthz", () => true)
 }

@@ -4,7 +4,7 @@ import csv
 import keys
 import sha256
 import server/scenarios { Reply, anonymous, kill, start }
-import ./ballot
+import ./contest_rules
 import ./office { Person, with_server }
 
 with scenarios
@@ -327,7 +327,7 @@ fn six_filings() -> List<Step> {
 }
 
 // Few random steps get as far as a certified order, so the first contest starts at each stage.
-test "the server agrees with the model" (steps: Steps, seed: u8, stage: ballot.Stage) {
+test "the server agrees with the model" (steps: Steps, seed: u8, stage: contest_rules.Stage) {
   set_time_limit(5m)
   var opening = six_filings()
   if stage != :filing { opening.push(:close(1)) }

@@ -2,7 +2,7 @@
 // anything.
 import error
 import sql { Row }
-import ./ballot { Action, Ballot, Stage }
+import ./contest_rules { Action, Ballot, Stage }
 import ./lot { Seed }
 
 pub const max_contests = 500
@@ -24,7 +24,7 @@ pub Election is Row
 pub fn Election.check_room(self, contests: Size) {
   claim succeeds == (@stage == :filing and contests < 500)
 
-  if @stage != :filing { fail ballot.filing_closed() }
+  if @stage != :filing { fail contest_rules.filing_closed() }
   if contests >= max_contests {
     fail error.conflict("The election has no room for another contest.", code: "election_full")
   }

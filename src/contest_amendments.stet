@@ -5,7 +5,7 @@ import server/db { Tx }
 import server/http { Staff }
 import server/verbs { Verbs }
 import ./access
-import ./ballot
+import ./contest_rules
 import ./contests { Contest }
 import ./names { Name }
 
@@ -18,7 +18,7 @@ pub fn add_routes(edit router: http.Router<Text>) {
 fn lock_open_contest(staff: Staff<Text>, edit tx: Tx, id: Int) -> Contest {
   _ = contests.lock_list(staff, edit tx, contests.find(edit tx, id).stored.election_id)
   contest = error.found(tx.find_for_update<Contest>(access.contests_for_staff(staff), id))
-  if contest.stored.stage != :filing { fail ballot.filing_closed() }
+  if contest.stored.stage != :filing { fail contest_rules.filing_closed() }
   contest
 }
 
