@@ -8,7 +8,8 @@ limits src/main.stet
   // One file says which rows a statement can reach. Plain SQL can reach any (stet doc POSTGRES).
   only src/access may use server/tables
   only src/ballots may use db.unchecked, server/db_group.update, src/access.versions_to_publish
-  only src/ballots may use src/access.elections_to_revise, src/access.election_versions_to_publish
+  only src/ballots may use src/access.election_versions_to_publish
+  only src/ballots, src/locks may use src/access.elections_to_revise
 
   // Accounts aren't among those tables, and a version's row has the id of the agent who withdrew.
   only src/access, src/accounts, src/database, src/main may use server/members, server/members_sql

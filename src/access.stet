@@ -248,8 +248,8 @@ pub fn elections_for_staff(_: Staff<Text>) -> sql.Writable<Elections, sql.Everyo
   Elections.rows()
 }
 
-// A withdrawal or a correction changes an election's version. package.stet lets only ballots.stet
-// call this.
+// A withdrawal or a correction changes an election's version. package.stet says who may call
+// this.
 pub fn elections_to_revise() -> sql.Writable<Elections, sql.Everyone> { Elections.rows() }
 
 // ## Published versions

@@ -1,6 +1,5 @@
 // Saves changes to a contest's ballot. Each takes the contest's lock and keeps it until the commit,
-// so a contest's changes take turns, on however many copies of the server. A change that needs an
-// election's lock too takes that one first, and the lock on names comes before both.
+// so a contest's changes take turns, on however many copies of the server.
 import error
 import json { Json }
 import sql
@@ -11,6 +10,7 @@ import ./access { Mandate }
 import ./contest_rules { Action, Ballot, Stage }
 import ./election_rules { Election, Step }
 import ./elections
+import ./locks
 import ./lot { Seed }
 
 // Where a change has left the contest, or the election.
@@ -32,7 +32,7 @@ pub fn withdraw(edit tx: Tx, mandate: Mandate, contest_id: Int) -> Outcome {
       }
   }
 
-  hold_names(edit tx)
+  locks.candidate_names_shared(edit tx)
   if election_of(edit tx, contest_id) is some(election_id) {
     return withdraw_in(edit tx, mandate, election_id, contest_id)
   }
@@ -64,7 +64,7 @@ fn change_alone(edit tx: Tx, staff: Staff<Text>, contest_id: Int, action: Action
     changed == contest_id and applied == action and last election_of(_, contest_id) returned none
   }
 
-  hold_names(edit tx)
+  locks.candidate_names_shared(edit tx)
   if election_of(edit tx, contest_id) is not none {
     fail error.conflict("That contest moves with its election.", code: "in_election")
   }
@@ -274,18 +274,12 @@ pub fn certify_election(edit tx: Tx, staff: Staff<Text>, id: Int, version: Int) 
   change_all(edit tx, staff, id, :certify(version))
 }
 
-// Steps, revisions and whatever adds, renames or deletes a contest all take this lock. So while
-// it's held, the election has the same contests, and none of them gets another version.
-fn lock_election(edit tx: Tx, id: Int) -> Election {
-  error.found(tx.find_for_update<Election>(access.elections_to_revise(), id))
-}
-
 // Takes a step in an election and in each of its contests.
 fn change_all(edit tx: Tx, staff: Staff<Text>, id: Int, step: Step) -> Outcome {
   // Each contest that's found under the election's lock takes the step, once the election has.
-  claim before elections.contests_of(_, of) { of == id and lock_election(_, id) returned _ }
+  claim before elections.contests_of(_, of) { of == id and locks.election(_, id) returned _ }
   claim before Election.apply(loaded, applied, _) {
-    applied == step and last lock_election(_, id) returned locked and loaded == locked
+    applied == step and last locks.election(_, id) returned locked and loaded == locked
   }
 
   claim before change(_, contest_id, action, _, part_of) {
@@ -307,21 +301,19 @@ fn change_all(edit tx: Tx, staff: Staff<Text>, id: Int, step: Step) -> Outcome {
   }
 
   claim before publish_election(_, version) {
-    last lock_election(_, id) returned locked
+    last locks.election(_, id) returned locked
       and version.election_id == locked.id
       and version.version == locked.version + 1
       and version.is_certified == (step is :certify(_))
       and version.event == if step is :certify(_) { :certification } else { :draw }
   }
 
-  hold_names(edit tx)
-  var next = lock_election(edit tx, id)
+  locks.candidate_names_shared(edit tx)
+  var next = locks.election(edit tx, id)
   contests = elections.contests_of(edit tx, id)
   next.apply(step, contests.size)
 
-  // Unrelated contests can share a lock, so two elections' steps would deadlock unless they took
-  // turns.
-  tx.execute("select pg_advisory_xact_lock(hashtext(current_schema() || '.election_steps'))")
+  locks.election_steps(edit tx)
   for contest in contests {
     _ = change(edit tx, contest.id, step.for_contest(contest.version), staff.id, next.version)
   }
@@ -347,13 +339,13 @@ fn change_all(edit tx: Tx, staff: Staff<Text>, id: Int, step: Step) -> Outcome {
 fn withdraw_in(edit tx: Tx, mandate: Mandate, election_id: Int, contest_id: Int) -> Outcome {
   // From the draw on, a withdrawal publishes the election's next version, and before it none.
   claim if succeeds {
-    last lock_election(_, election_id) returned locked
+    last locks.election(_, election_id) returned locked
       and change.calls.size == 1
       and publish_election.calls.size == if locked.stage is :filing | :closed { 0 } else { 1 }
   }
 
   claim before change(_, changed, action, _, part_of) {
-    last lock_election(_, election_id) returned locked
+    last locks.election(_, election_id) returned locked
       and changed == contest_id
       and action == :withdraw(mandate.candidate_id)
       and if locked.stage is :drawn | :certified { part_of == locked.version + 1 }
@@ -361,7 +353,7 @@ fn withdraw_in(edit tx: Tx, mandate: Mandate, election_id: Int, contest_id: Int)
 
   // That version says who left which contest, and is certified if the election is.
   claim before publish_election(_, version) {
-    last lock_election(_, election_id) returned locked
+    last locks.election(_, election_id) returned locked
       and version.election_id == locked.id
       and version.version == locked.version + 1
       and version.event == :withdrawal
@@ -370,7 +362,7 @@ fn withdraw_in(edit tx: Tx, mandate: Mandate, election_id: Int, contest_id: Int)
       and version.is_certified == (locked.stage == :certified)
   }
 
-  var next = lock_election(edit tx, election_id)
+  var next = locks.election(edit tx, election_id)
   next.count_revision()
   leaver = mandate.candidate_id
   outcome = change(edit tx, contest_id, :withdraw(leaver), mandate.agent_id, next.version)
@@ -421,22 +413,8 @@ fn publish_election(edit tx: Tx, version: ElectionVersion) {
 }
 
 // ## Corrected names
-// A correction has this lock to itself, and every other change but a filing shares it. So until the
-// correction commits, nobody else can draw a contest or publish a version with the old name. Nor
-// can they hold one contest's lock and wait for another's.
-pub fn lock_names(edit tx: Tx) {
-  tx.execute("select pg_advisory_xact_lock(hashtext(current_schema() || '.candidate_names'))")
-}
-
-// Unlike a row's shared lock, this one isn't granted ahead of a correction that's waiting.
-fn hold_names(edit tx: Tx) {
-  tx.execute(
-    "select pg_advisory_xact_lock_shared(hashtext(current_schema() || '.candidate_names'))"
-  )
-}
-
 // Publishes a version of each order that the candidate is in. Their correction has to have been
-// saved, under `lock_names`.
+// saved, under `locks.candidate_names_exclusive`.
 pub fn publish_correction(edit tx: Tx, staff: Staff<Text>, candidate_id: Int) {
   // It does nothing else to any ballot.
   claim before change(_, _, action, _, _) { action == :correct(candidate_id) }
@@ -466,7 +444,7 @@ fn correct_in(
   }
 
   claim before change(_, contest_id, action, _, part_of) {
-    last lock_election(_, election_id) returned locked
+    last locks.election(_, election_id) returned locked
       and change.calls.size < contests.size
       and contest_id == contests[change.calls.size].id
       and action == :correct(candidate_id)
@@ -475,7 +453,7 @@ fn correct_in(
 
   // That version says who was corrected, and is certified if the election is.
   claim before publish_election(_, version) {
-    last lock_election(_, election_id) returned locked
+    last locks.election(_, election_id) returned locked
       and version.election_id == locked.id
       and version.event == :correction
       and version.corrected_candidate_id == candidate_id
@@ -483,7 +461,7 @@ fn correct_in(
       and if locked.stage is :drawn | :certified { version.version == locked.version + 1 }
   }
 
-  var next = lock_election(edit tx, election_id)
+  var next = locks.election(edit tx, election_id)
   next.count_revision()
   for contest in contests {
     _ = change(edit tx, contest.id, :correct(candidate_id), staff.id, next.version)

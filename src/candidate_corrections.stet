@@ -9,6 +9,7 @@ import server/row
 import server/verbs { Verbs }
 import ./access { Candidate, Correction, Printed }
 import ./ballots
+import ./locks
 import ./names { Name, SavedName }
 
 pub fn add_routes(edit router: http.Router<Text>) {
@@ -26,7 +27,7 @@ fn correct_name(
   sent: SentName,
   body: http.Later<NewName>,
 ) {
-  ballots.lock_names(edit tx)
+  locks.candidate_names_exclusive(edit tx)
   candidate = error.found(tx.find<Candidate>(access.names_for_staff(staff), id))
 
   // The present name isn't a correction, even if it would be refused as a new one.

@@ -9,6 +9,7 @@ import server/owned
 import server/row
 import server/verbs { Verbs }
 import ./access { Candidate, Entry }
+import ./locks
 import ./names { Name }
 
 pub fn add_routes(edit router: http.Router<Text>) {
@@ -50,37 +51,29 @@ fn list_agents(staff: Staff<Text>, edit tx: Tx, id: Int, paging: owned.Wanted<10
   tx.page<Agent>(agents, "id", paging.page())
 }
 
-// A candidate's appointments and dismissals take turns, so they're numbered and dated in order.
-fn lock_candidate(staff: Staff<Text>, edit tx: Tx, id: Int) -> Candidate {
-  error.found(tx.find_for_update<Candidate>(access.candidates_for_staff(staff), id))
-}
-
 fn appoint_agent(staff: Staff<Text>, edit tx: Tx, id: Int, agent_id: Str) {
-  candidate = lock_candidate(staff, edit tx, id)
+  locks.candidate(edit tx, staff, id)
   agent = error.found(tx.find<Agent>(access.accounts_for_staff(staff), agent_id))
   record = access.appointments_for_staff(staff)
   last_number = row.required(tx.one<Int>("""
-    select coalesce(max(number), 0) from {record} where candidate_id = {candidate.id}
+    select coalesce(max(number), 0) from {record} where candidate_id = {id}
     """))
   tx.execute("""
     insert into {record} (candidate_id, number, agent_id, appointed_by, appointed_at)
-    values ({candidate.id}, {last_number + 1}, {agent.id}, {staff.id}, clock_timestamp())
+    values ({id}, {last_number + 1}, {agent.id}, {staff.id}, clock_timestamp())
     on conflict (candidate_id, agent_id) where dismissed_at is null do nothing
     """)
 }
 
 fn dismiss_agent(staff: Staff<Text>, edit tx: Tx, id: Int, agent_id: Str) {
-  candidate = lock_candidate(staff, edit tx, id)
-  in_force = access.in_force_for_staff(staff)
+  locks.candidate(edit tx, staff, id)
 
-  // This waits for what the agent is doing. An update would too, but only after reading the clock.
-  number = error.found(tx.one<Int>("""
-    select number from {in_force}
-    where candidate_id = {candidate.id} and agent_id = {agent_id} for update
-    """))
+  // The update would wait for the agent too, but only after reading the clock.
+  number = locks.appointment(edit tx, staff, id, agent_id)
   tx.must_change("""
-    update {in_force} set dismissed_by = {staff.id}, dismissed_at = clock_timestamp()
-    where candidate_id = {candidate.id} and number = {number}
+    update {access.in_force_for_staff(staff)}
+    set dismissed_by = {staff.id}, dismissed_at = clock_timestamp()
+    where candidate_id = {id} and number = {number}
     """)
 }
 

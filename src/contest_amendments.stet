@@ -7,6 +7,7 @@ import server/verbs { Verbs }
 import ./access
 import ./contest_rules
 import ./contests { Contest }
+import ./locks
 import ./names { Name }
 
 pub fn add_routes(edit router: http.Router<Text>) {
@@ -14,10 +15,9 @@ pub fn add_routes(edit router: http.Router<Text>) {
   router.change("DELETE /contests/:id", delete_contest)
 }
 
-// A filing and a closing both write the contest's row, so its lock holds them off until the commit.
 fn lock_open_contest(staff: Staff<Text>, edit tx: Tx, id: Int) -> Contest {
-  _ = contests.lock_list(staff, edit tx, contests.find(edit tx, id).stored.election_id)
-  contest = error.found(tx.find_for_update<Contest>(access.contests_for_staff(staff), id))
+  _ = locks.contest_list(edit tx, staff, contests.find(edit tx, id).stored.election_id)
+  contest = locks.contest<Contest>(edit tx, staff, id)
   if contest.stored.stage != :filing { fail contest_rules.filing_closed() }
   contest
 }

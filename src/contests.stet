@@ -11,8 +11,8 @@ import server/verbs { Verbs }
 import ./access
 import ./contest_rules { Stage }
 import ./ballots
-import ./election_rules { Election }
 import ./elections
+import ./locks
 import ./names { Name }
 import ./places
 
@@ -21,7 +21,7 @@ pub fn add_routes(edit router: http.Router<Text>) {
   claim never uses tables.Shared.rows except [
     access.contests,
     access.contests_for_staff,
-    access.elections_for_staff,
+    locks.contest_list,
     access.candidates_on_ballot,
   ]
 
@@ -34,7 +34,7 @@ data NewContest is Json { name: Name, election_id: Int? = none }
 data Added is Json, Row { id: Int }
 
 fn add_contest(staff: Staff<Text>, edit tx: Tx, new: NewContest) -> Created<Added> {
-  if lock_list(staff, edit tx, new.election_id) is some(locked) {
+  if locks.contest_list(edit tx, staff, new.election_id) is some(locked) {
     locked.check_room(elections.contests_of(edit tx, locked.id).size)
   }
 
@@ -45,18 +45,7 @@ fn add_contest(staff: Staff<Text>, edit tx: Tx, new: NewContest) -> Created<Adde
     """)))
 }
 
-// Locks an election's list of contests, or the list of those that have none, and returns the
-// election. Until the commit it can't close, and nobody else can add, rename or delete one of them.
-pub fn lock_list(staff: Staff<Text>, edit tx: Tx, election_id: Int?) -> Election? {
-  if election_id is some(id) {
-    return error.found(tx.find_for_update<Election>(access.elections_for_staff(staff), id))
-  }
-
-  tx.execute("select pg_advisory_xact_lock(hashtext(current_schema() || '.contest_names'))")
-  none
-}
-
-// The database can't work out a name's key, so this compares them under `lock_list`.
+// The database can't work out a name's key, so this compares them under `locks.contest_list`.
 pub fn check_name(edit tx: Tx, name: Str, election_id: Int?, own_id: Int? = none) {
   listed = access.contests().where(match election_id {
     some(id) => "election_id = {id}"

@@ -12,6 +12,7 @@ import server/tables
 import server/verbs { Verbs }
 import ./access
 import ./contest_rules { Stage }
+import ./locks
 import ./names { Name }
 
 pub fn add_routes(edit router: http.Router<Text>) {
@@ -31,8 +32,7 @@ data NewElection is Json { name: Name }
 data Added is Json, Row { id: Int }
 
 fn add_election(staff: Staff<Text>, edit tx: Tx, new: NewElection) -> Created<Added> {
-  // The database can't work out a name's key, so new elections take turns to compare theirs.
-  tx.execute("select pg_advisory_xact_lock(hashtext(current_schema() || '.election_names'))")
+  locks.election_names(edit tx)
   if names.is_among(new.name, tx.all<Text>("select name from {access.elections()}")) {
     fail error.conflict("Another election has that name.", code: "name_taken")
   }

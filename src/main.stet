@@ -19,6 +19,7 @@ import ./contest_amendments
 import ./contest_rules
 import ./ballots
 import ./candidates
+import ./contest_versions
 import ./contests
 import ./candidate_corrections
 import ./database
@@ -27,7 +28,7 @@ import ./election_rules
 import ./election_versions
 import ./elections
 import ./filings
-import ./contest_versions
+import ./locks
 
 // Whatever the route, a candidate is filed or withdrawn only after the same transaction has found
 // an agent's mandate for that candidate.
@@ -51,25 +52,28 @@ claim before election_rules.Election.apply(_, _, _) inside http.run_route {
   http.Call<http.Staff<Text>>.verified returned _
 }
 
-// A correction is saved and published with the lock on names to itself, and only a request from
-// staff gets that. No other change but a filing is made without sharing it, and it's taken before
-// an election's.
-claim before ballots.lock_names(_) inside http.run_route {
+// A correction is saved and published with the lock on candidates' names to itself, and only a
+// request from staff gets that. No other change to a ballot but a filing is made without sharing
+// it.
+claim before locks.candidate_names_exclusive(_) inside http.run_route {
   http.Call<http.Staff<Text>>.verified returned _
 }
 
-claim before access.corrections_for_staff(_) inside db.change { ballots.lock_names returned _ }
+claim before access.corrections_for_staff(_) inside db.change {
+  locks.candidate_names_exclusive returned _
+}
 
 claim before contest_rules.Ballot.apply(_, action) inside db.change {
   match action {
     :file(_) => true
-    :correct(_) => ballots.lock_names returned _
-    else => ballots.hold_names returned _
+    :correct(_) => locks.candidate_names_exclusive returned _
+    else => locks.candidate_names_shared returned _
   }
 }
 
-claim before ballots.lock_election(_, _) inside db.change {
-  ballots.hold_names returned _ or ballots.lock_names returned _
+// It's taken before an election is locked for a step or a revision.
+claim before locks.election(_, _) inside db.change {
+  locks.candidate_names_shared returned _ or locks.candidate_names_exclusive returned _
 }
 
 // No correction is saved until it has been compared with the rivals' names, under that lock.
@@ -78,7 +82,7 @@ claim before access.corrections_for_staff(_) inside db.change {
 }
 
 claim before candidate_corrections.check_rivals(_, _, _, _) inside db.change {
-  ballots.lock_names returned _
+  locks.candidate_names_exclusive returned _
 }
 
 // There's one way to save a ballot or publish a version, so its claims cover every route.

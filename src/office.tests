@@ -178,20 +178,23 @@ pub fn withdraw(agent: Person, contest: Int, candidate: Int) -> Reply {
   agent.client.post("/contests/{contest}/withdrawals", body)
 }
 
-// Holds up every change to a contest for this long, as a queue of earlier ones would. A transaction
-// can't sleep, so it passes the time by asking a slow database again and again.
-pub fn keep_busy(contest: Int, span: Duration) {
+// Takes a lock, and keeps it for this long. A transaction can't sleep, so it passes the time by
+// asking a slow database again and again.
+pub fn hold(lock: sql.Statement, span: Duration) {
   set_peer("sql", :slow(10ms))
   end = Clock.monotonic() + span
   with db.Pool = db.new_pool(), Db = test_db.of_scene() {
     db.transaction(tx => {
-      while Clock.monotonic() < end {
-        _ = tx.one<Int>("select id from contest where id = {contest} for update")
-      }
+      while Clock.monotonic() < end { _ = tx.execute_and_count(lock) }
     })
   }
 
   set_peer("sql", :ok)
+}
+
+// Holds up every change to a contest for this long, as a queue of earlier ones would.
+pub fn keep_busy(contest: Int, span: Duration) {
+  hold("select id from contest where id = {contest} for update", span)
 }
 
 // ## Elections
