@@ -26,7 +26,9 @@ pub fn withdraw(edit tx: Tx, mandate: Mandate, contest_id: Int) -> Outcome {
   claim if succeeds {
     last election_of(_, contest_id) returned found
       and if found is some(id) {
-        withdraw_in(_, _, id, contest_id) returned _
+        any revise(_, revised, contest_ids, revision) returned _ {
+          revised == id and contest_ids == [contest_id] and revision is :withdrawal(_)
+        }
       } else {
         change returned _
       }
@@ -34,7 +36,7 @@ pub fn withdraw(edit tx: Tx, mandate: Mandate, contest_id: Int) -> Outcome {
 
   locks.candidate_names_shared(edit tx)
   if election_of(edit tx, contest_id) is some(election_id) {
-    return withdraw_in(edit tx, mandate, election_id, contest_id)
+    return revise(edit tx, election_id, [contest_id], :withdrawal(mandate))[0]
   }
 
   change(edit tx, contest_id, :withdraw(mandate.candidate_id), mandate.agent_id)
@@ -334,55 +336,82 @@ fn change_all(edit tx: Tx, staff: Staff<Text>, id: Int, step: Step) -> Outcome {
   Outcome { stage: next.stage, version: next.version }
 }
 
-// Returns where it has left the contest. It takes the election's lock even before the draw, since
-// that may be under way.
-fn withdraw_in(edit tx: Tx, mandate: Mandate, election_id: Int, contest_id: Int) -> Outcome {
-  // From the draw on, a withdrawal publishes the election's next version, and before it none.
+// What changes some of an election's contests, between its steps.
+type Revision = withdrawal(mandate: Mandate) | correction(staff: Staff<Text>, candidate_id: Int)
+
+// Returns where it has left each contest. They share one version of their election, so no file has
+// a candidate under two names. A withdrawal locks the election even before the draw, since that may
+// be under way.
+fn revise(edit tx: Tx, id: Int, contest_ids: [Int], revision: Revision) -> List<Outcome> {
+  proved require revision is not :withdrawal(_) or contest_ids.size == 1
+
+  // Each of these contests is given the change once. That publishes one version of the election,
+  // unless it's a withdrawal before the draw.
   claim if succeeds {
-    last locks.election(_, election_id) returned locked
-      and change.calls.size == 1
-      and publish_election.calls.size == if locked.stage is :filing | :closed { 0 } else { 1 }
+    last locks.election(_, id) returned locked
+      and change.calls.size == contest_ids.size
+      and result.size == contest_ids.size
+      and publish_election.calls.size
+        == if revision is :withdrawal(_) and locked.stage is :filing | :closed { 0 } else { 1 }
   }
 
-  claim before change(_, changed, action, _, part_of) {
-    last locks.election(_, election_id) returned locked
-      and changed == contest_id
-      and action == :withdraw(mandate.candidate_id)
-      and if locked.stage is :drawn | :certified { part_of == locked.version + 1 }
+  claim before change(_, contest_id, action, _, part_of) {
+    last locks.election(_, id) returned locked
+      and change.calls.size < contest_ids.size
+      and contest_id == contest_ids[change.calls.size]
+      and (if locked.stage is :drawn | :certified { part_of == locked.version + 1 })
+      and match revision {
+        :withdrawal(mandate) => action == :withdraw(mandate.candidate_id)
+        :correction(_, candidate_id) => action == :correct(candidate_id)
+      }
   }
 
-  // That version says who left which contest, and is certified if the election is.
+  // That version is the next, and is certified if the election is. It says who left which contest,
+  // or who was corrected.
   claim before publish_election(_, version) {
-    last locks.election(_, election_id) returned locked
+    last locks.election(_, id) returned locked
       and version.election_id == locked.id
-      and version.version == locked.version + 1
-      and version.event == :withdrawal
-      and version.contest_id == contest_id
-      and version.withdrawn_candidate_id == mandate.candidate_id
       and version.is_certified == (locked.stage == :certified)
+      and match revision {
+        :withdrawal(mandate) => version.event == :withdrawal
+          and version.version == locked.version + 1
+          and version.contest_id == contest_ids[0]
+          and version.withdrawn_candidate_id == mandate.candidate_id
+        :correction(_, candidate_id) => version.event == :correction
+          and version.corrected_candidate_id == candidate_id
+          and if locked.stage is :drawn | :certified { version.version == locked.version + 1 }
+      }
   }
 
-  var next = locks.election(edit tx, election_id)
+  (action, by): (Action, Text) = match revision {
+    :withdrawal(mandate) => (:withdraw(mandate.candidate_id), mandate.agent_id)
+    :correction(staff, candidate_id) => (:correct(candidate_id), staff.id)
+  }
+
+  var next = locks.election(edit tx, id)
   next.count_revision()
-  leaver = mandate.candidate_id
-  outcome = change(edit tx, contest_id, :withdraw(leaver), mandate.agent_id, next.version)
-  if next.stage.has_order() {
-    save_version(edit tx, next)
-    version = ElectionVersion.of(next, :withdrawal, mandate.agent_id)
-    publish_election(edit tx, ElectionVersion {
-      ..version,
-      contest_id,
-      withdrawn_candidate_id: leaver,
-    })
+  var outcomes: List<Outcome> = []
+  for contest_id in contest_ids {
+    outcomes.push(change(edit tx, contest_id, action, by, next.version))
   }
 
-  outcome
-}
-
-fn save_version(edit tx: Tx, revised: Election) {
+  if revision is :withdrawal(_) and not next.stage.has_order() { return outcomes }
   tx.must_change("""
-    update {access.elections_to_revise()} set version = {revised.version} where id = {revised.id}
+    update {access.elections_to_revise()} set version = {next.version} where id = {id}
     """)
+  publish_election(edit tx, match revision {
+    :withdrawal(mandate) => ElectionVersion {
+      ..ElectionVersion.of(next, :withdrawal, by),
+      contest_id: contest_ids[0],
+      withdrawn_candidate_id: mandate.candidate_id,
+    }
+    :correction(_, candidate_id) => ElectionVersion {
+      ..ElectionVersion.of(next, :correction, by),
+      corrected_candidate_id: candidate_id,
+    }
+  })
+
+  outcomes
 }
 
 data ElectionVersion is sql.Row {
@@ -422,54 +451,15 @@ pub fn publish_correction(edit tx: Tx, staff: Staff<Text>, candidate_id: Int) {
   drawn = drawn_contests_of(edit tx, staff, candidate_id)
   for election_id, contests in drawn.group_by(contest => contest.election_id) {
     match election_id {
-      some(id) => correct_in(edit tx, staff, id, contests, candidate_id)
+      some(id) => {
+        contest_ids = contests.map(contest => contest.id)
+        _ = revise(edit tx, id, contest_ids, :correction(staff, candidate_id))
+      }
       none => for contest in contests {
         _ = change(edit tx, contest.id, :correct(candidate_id), staff.id)
       }
     }
   }
-}
-
-// The contests share one version of their election, so no file has the candidate under two names.
-fn correct_in(
-  edit tx: Tx,
-  staff: Staff<Text>,
-  election_id: Int,
-  contests: [Membership],
-  candidate_id: Int,
-) {
-  // Each of these contests is given the correction once, as part of the election's next version.
-  claim if succeeds {
-    change.calls.size == contests.size and publish_election.calls.size == 1
-  }
-
-  claim before change(_, contest_id, action, _, part_of) {
-    last locks.election(_, election_id) returned locked
-      and change.calls.size < contests.size
-      and contest_id == contests[change.calls.size].id
-      and action == :correct(candidate_id)
-      and if locked.stage is :drawn | :certified { part_of == locked.version + 1 }
-  }
-
-  // That version says who was corrected, and is certified if the election is.
-  claim before publish_election(_, version) {
-    last locks.election(_, election_id) returned locked
-      and version.election_id == locked.id
-      and version.event == :correction
-      and version.corrected_candidate_id == candidate_id
-      and version.is_certified == (locked.stage == :certified)
-      and if locked.stage is :drawn | :certified { version.version == locked.version + 1 }
-  }
-
-  var next = locks.election(edit tx, election_id)
-  next.count_revision()
-  for contest in contests {
-    _ = change(edit tx, contest.id, :correct(candidate_id), staff.id, next.version)
-  }
-
-  save_version(edit tx, next)
-  version = ElectionVersion.of(next, :correction, staff.id)
-  publish_election(edit tx, ElectionVersion { ..version, corrected_candidate_id: candidate_id })
 }
 
 pub fn drawn_contests_of(edit tx: Tx, staff: Staff<Text>, candidate_id: Int) -> List<Membership> {

@@ -94,11 +94,7 @@ claim never uses access.versions_to_publish except [ballots.publish]
 claim never uses ballots.publish except [ballots.change]
 claim never uses access.election_versions_to_publish except [ballots.publish_election]
 
-claim never uses ballots.publish_election except [
-  ballots.change_all,
-  ballots.withdraw_in,
-  ballots.correct_in,
-]
+claim never uses ballots.publish_election except [ballots.change_all, ballots.revise]
 
 // Papers, candidates, appointments and corrections are looked up as the request's own caller, in
 // the caller's own role.
