@@ -144,7 +144,7 @@ Of the code that changes an election (src/election_rules.stet):
 - A contest that's at its election's stage accepts any step that the election does, even if nobody is
   standing in it. It ends at the election's new stage, and is drawn with the election's seed.
 
-Of saving and publishing (src/ballots.stet, contest_versions.stet, election_versions.stet, draws.stet):
+Of saving and publishing (src/ballot_store.stet, publishing.stet, contest_changes.stet, election_changes.stet, contest_versions.stet, election_versions.stet, draws.stet):
 - Whatever the route, the ballot that's handed over to be saved is the one that was loaded, after
   one of those changes.
 - From the draw on, each change publishes one version. It has the saved ballot's order, number and

@@ -7,9 +7,12 @@ limits src/main.stet
 
   // One file says which rows a statement can reach. Plain SQL can reach any (stet doc POSTGRES).
   only src/access may use server/tables
-  only src/ballots may use db.unchecked, server/db_group.update, src/access.versions_to_publish
-  only src/ballots may use src/access.election_versions_to_publish
-  only src/ballots, src/locks may use src/access.elections_to_revise
+  only src/ballot_store may use db.unchecked, server/db_group.update
+  only src/publishing may use src/access.versions_to_publish, src/access.election_versions_to_publish
+  only src/election_changes, src/locks may use src/access.elections_to_revise
+
+  // Only these ask for a mandate or a member of staff, and take the locks that come first.
+  only src/candidate_corrections, src/contest_changes, src/election_changes may use src/ballot_store.change
 
   // Accounts aren't among those tables, and a version's row has the id of the agent who withdrew.
   only src/access, src/accounts, src/database, src/main may use server/members, server/members_sql

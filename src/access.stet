@@ -211,11 +211,14 @@ pub fn visible_filings(user: MaybeStaff<Text>) -> sql.Rows<Filings> {
 pub type Contests {}
 
 // A statement may only add, rename or delete a contest, or date its closing. Its ballot is changed
-// by ballots.stet.
+// by ballot_store.stet.
 Contests is tables.Shared {
   name = "contest"
   fixed = ["election_id", "stage", "standing", "version", "seed", "drawn_from"]
 }
+
+// A list of candidates' ids in a jsonb column, since db_group can't save an array.
+pub type Ids = json.AsText<List<Int>>
 
 pub fn contests() -> sql.Rows<Contests> { Contests.rows().read_only() }
 
@@ -284,7 +287,7 @@ pub fn contest_versions_in(election_id: Int) -> sql.Rows<Versions> {
   Versions.rows().read_only().where("election_id = {election_id}")
 }
 
-// package.stet lets only ballots.stet call this.
+// package.stet lets only publishing.stet call this.
 pub fn versions_to_publish() -> sql.Writable<Versions, sql.Everyone> { Versions.rows() }
 
 pub type ElectionVersions {}
@@ -294,7 +297,7 @@ pub fn versions_of_election(election_id: Int) -> sql.Rows<ElectionVersions> {
   ElectionVersions.rows().read_only().where("election_id = {election_id}")
 }
 
-// package.stet lets only ballots.stet call this.
+// package.stet lets only publishing.stet call this.
 pub fn election_versions_to_publish() -> sql.Writable<ElectionVersions, sql.Everyone> {
   ElectionVersions.rows()
 }

@@ -8,7 +8,9 @@ import server/owned
 import server/row
 import server/verbs { Verbs }
 import ./access { Candidate, Correction, Printed }
-import ./ballots
+import ./ballot_store
+import ./contest_changes { Membership }
+import ./election_changes
 import ./locks
 import ./names { Name, SavedName }
 
@@ -41,13 +43,13 @@ fn correct_name(
     insert into {corrections} (number, candidate_id, name, corrected_by, corrected_at)
     values ({last_number + 1}, {candidate.id}, {new.name}, {staff.id}, clock_timestamp())
     """)
-  ballots.publish_correction(edit tx, staff, candidate.id)
+  publish_correction(edit tx, staff, candidate.id)
 }
 
 // A ballot is read by its names, so taking a rival's would be as good as taking their position.
 pub fn check_rivals(edit tx: Tx, staff: Staff<Text>, candidate_id: Int, name: Str) {
   wanted = names.key(name)
-  for contest in ballots.drawn_contests_of(edit tx, staff, candidate_id) {
+  for contest in drawn_contests_of(edit tx, staff, candidate_id) {
     printed = tx.all<Printed>("select * from {access.names_printed_in(contest.id)} printed")
     same = printed.filter(each => names.key(each.name) == wanted)
     was_own_at_draw = same.any(each => each.candidate_id == candidate_id and each.is_at_draw)
@@ -55,6 +57,33 @@ pub fn check_rivals(edit tx: Tx, staff: Staff<Text>, candidate_id: Int, name: St
       fail error.conflict("A rival has had that name on a drawn ballot.", code: "rivals_name")
     }
   }
+}
+
+// Publishes a version of each order that the candidate is in. Their correction has to have been
+// saved, under `locks.candidate_names_exclusive`.
+fn publish_correction(edit tx: Tx, staff: Staff<Text>, candidate_id: Int) {
+  // It does nothing else to any ballot.
+  claim before ballot_store.change(_, _, action, _, _) { action == :correct(candidate_id) }
+
+  drawn = drawn_contests_of(edit tx, staff, candidate_id)
+  for election_id, contests in drawn.group_by(contest => contest.election_id) {
+    match election_id {
+      some(id) => {
+        contest_ids = contests.map(contest => contest.id)
+        _ = election_changes.revise(edit tx, id, contest_ids, :correction(staff, candidate_id))
+      }
+      none => for contest in contests {
+        _ = ballot_store.change(edit tx, contest.id, :correct(candidate_id), staff.id)
+      }
+    }
+  }
+}
+
+fn drawn_contests_of(edit tx: Tx, staff: Staff<Text>, candidate_id: Int) -> List<Membership> {
+  tx.all<Membership>("""
+    select id, election_id from {access.contests_standing_in(staff, candidate_id)}
+    where stage in ('drawn', 'certified') order by id
+    """)
 }
 
 // Another agent's candidate gets 404, as if they didn't exist.

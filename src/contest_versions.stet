@@ -9,11 +9,11 @@ import server/owned
 import server/sheets
 import server/tables
 import server/verbs { Verbs }
-import ./access
-import ./ballots { Event, Ids }
+import ./access { Ids }
 import ./contests { Contest }
 import ./names
 import ./places { Place }
+import ./publishing { Event }
 
 pub fn add_routes(edit router: http.Router<Text>) {
   // None of these routes reaches papers or appointments.

@@ -10,7 +10,7 @@ import server/tables
 import server/verbs { Verbs }
 import ./access
 import ./contest_rules { Stage }
-import ./ballots
+import ./ballot_store
 import ./elections
 import ./locks
 import ./names { Name }
@@ -64,7 +64,7 @@ fn list_contests(_: Anyone, paging: owned.Wanted<100>) -> Page<Summary> {
   db.page<Summary>(access.contests(), "id", paging.page())
 }
 
-pub data Contest { id: Int, name: Text, closed_at: Moment?, stored: ballots.Stored }
+pub data Contest { id: Int, name: Text, closed_at: Moment?, stored: ballot_store.Stored }
 
 pub Contest is Row
 

@@ -7,8 +7,10 @@ import server/http { Anyone, Created, Staff }
 import server/tables
 import server/verbs { Verbs }
 import ./access
-import ./ballots { Outcome }
+import ./ballot_store { Outcome }
+import ./contest_changes
 import ./contests
+import ./election_changes
 import ./lot { Seed }
 
 pub fn add_routes(edit router: http.Router<Text>) {
@@ -33,21 +35,21 @@ pub fn add_routes(edit router: http.Router<Text>) {
 }
 
 fn close(staff: Staff<Text>, edit tx: Tx, id: Int) -> Created<Outcome> {
-  Created(ballots.close(edit tx, staff, id))
+  Created(contest_changes.close(edit tx, staff, id))
 }
 
 fn close_election(staff: Staff<Text>, edit tx: Tx, id: Int) -> Created<Outcome> {
-  Created(ballots.close_election(edit tx, staff, id))
+  Created(election_changes.close(edit tx, staff, id))
 }
 
 data NewDraw is Json { seed: Seed }
 
 fn draw(staff: Staff<Text>, edit tx: Tx, id: Int, new: NewDraw) -> Created<Outcome> {
-  Created(ballots.draw(edit tx, staff, id, new.seed))
+  Created(contest_changes.draw(edit tx, staff, id, new.seed))
 }
 
 fn draw_election(staff: Staff<Text>, edit tx: Tx, id: Int, new: NewDraw) -> Created<Outcome> {
-  Created(ballots.draw_election(edit tx, staff, id, new.seed))
+  Created(election_changes.draw(edit tx, staff, id, new.seed))
 }
 
 data Ticket is Json { candidate_id: Int, ticket: Text }
@@ -78,7 +80,7 @@ fn replay(_: Anyone, edit tx: Tx, id: Int) -> Replay {
 data Certification is Json { version: Int }
 
 fn certify(staff: Staff<Text>, edit tx: Tx, id: Int, checked: Certification) -> Created<Outcome> {
-  Created(ballots.certify(edit tx, staff, id, checked.version))
+  Created(contest_changes.certify(edit tx, staff, id, checked.version))
 }
 
 fn certify_election(
@@ -87,5 +89,5 @@ fn certify_election(
   id: Int,
   checked: Certification,
 ) -> Created<Outcome> {
-  Created(ballots.certify_election(edit tx, staff, id, checked.version))
+  Created(election_changes.certify(edit tx, staff, id, checked.version))
 }

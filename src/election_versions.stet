@@ -10,11 +10,11 @@ import server/owned
 import server/sheets
 import server/tables
 import server/verbs { Verbs }
-import ./access
-import ./ballots { Event, Ids }
+import ./access { Ids }
 import ./elections { Details }
 import ./names
 import ./places { Place }
+import ./publishing { Event }
 import ./contest_versions
 
 pub fn add_routes(edit router: http.Router<Text>) {

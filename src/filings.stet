@@ -11,7 +11,8 @@ import server/row
 import server/verbs { Verbs }
 import ./access
 import ./contest_rules { Stage }
-import ./ballots { Outcome }
+import ./ballot_store { Outcome }
+import ./contest_changes
 
 pub fn add_routes(edit router: http.Router<Text>) {
   router.change("POST /contests/:id/filings", file)
@@ -33,7 +34,7 @@ data Filed is Json, Row { id: Int }
 
 fn file(agent: SignedIn<Text>, edit tx: Tx, id: Int, new: NewFiling) -> Created<Filed> {
   mandate = access.mandate(edit tx, agent, new.candidate_id)
-  _ = ballots.file(edit tx, mandate, id)
+  _ = contest_changes.file(edit tx, mandate, id)
   filings = access.filings_under(mandate)
   earlier = row.required(tx.one<Int>("""
     select count(*) from {filings} where contest_id = {id} and filed_by = {mandate.agent_id}
@@ -52,7 +53,7 @@ data Withdrawal is Json { candidate_id: Int }
 
 fn withdraw(agent: SignedIn<Text>, edit tx: Tx, id: Int, leaving: Withdrawal) -> Created<Outcome> {
   mandate = access.mandate(edit tx, agent, leaving.candidate_id)
-  outcome = ballots.withdraw(edit tx, mandate, id)
+  outcome = contest_changes.withdraw(edit tx, mandate, id)
   tx.must_change("""
     update {access.filings_under(mandate)}
     set withdrawn_by = {mandate.agent_id}, withdrawn_at = clock_timestamp()
@@ -71,7 +72,7 @@ data Filing is Json, Row {
   withdrawn_at: Moment?,
 }
 
-data WithBallot is Row { filing: Filing, stored: ballots.Stored }
+data WithBallot is Row { filing: Filing, stored: ballot_store.Stored }
 
 data FilingView is Json {
   filing: format.Flat<Filing>,

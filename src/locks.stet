@@ -14,7 +14,7 @@
 //   5. `election`, to change its stage or its version, or `contest_list`, to add, rename or delete
 //      a contest. For one election, those are the same lock.
 //   6. `election_steps`, to close, draw or certify an election.
-//   7. A contest's ballot, to change it. `ballots.change` has the server library take that one.
+//   7. A contest's ballot, to change it. `ballot_store.change` has the server library take it.
 //   8. `contest`, to rename or delete it. Saving its ballot takes it too.
 //
 // Adding an election takes `election_names`, and none of 2 to 8.

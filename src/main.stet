@@ -17,7 +17,7 @@ import ./access { Role }
 import ./accounts
 import ./contest_amendments
 import ./contest_rules
-import ./ballots
+import ./ballot_store
 import ./candidates
 import ./contest_versions
 import ./contests
@@ -29,6 +29,8 @@ import ./election_versions
 import ./elections
 import ./filings
 import ./locks
+import ./publishing
+import ./election_changes
 
 // Whatever the route, a candidate is filed or withdrawn only after the same transaction has found
 // an agent's mandate for that candidate.
@@ -86,15 +88,18 @@ claim before candidate_corrections.check_rivals(_, _, _, _) inside db.change {
 }
 
 // There's one way to save a ballot or publish a version, so its claims cover every route.
-claim never uses db_group.update except [ballots.change]
+claim never uses db_group.update except [ballot_store.change]
 claim never uses db_group.update_several except [db_group.update]
 claim never uses db_group.update_each
 claim never uses db.unchecked except [db_group.key]
-claim never uses access.versions_to_publish except [ballots.publish]
-claim never uses ballots.publish except [ballots.change]
-claim never uses access.election_versions_to_publish except [ballots.publish_election]
+claim never uses access.versions_to_publish except [publishing.publish_contest]
+claim never uses publishing.publish_contest except [ballot_store.change]
+claim never uses access.election_versions_to_publish except [publishing.publish_election]
 
-claim never uses ballots.publish_election except [ballots.change_all, ballots.revise]
+claim never uses publishing.publish_election except [
+  election_changes.change_all,
+  election_changes.revise,
+]
 
 // Papers, candidates, appointments and corrections are looked up as the request's own caller, in
 // the caller's own role.
