@@ -17,6 +17,8 @@ pub fn accounts_for_staff(_: Staff<Text>) -> sql.Rows<members_sql.MemberName> {
 }
 
 // ## Candidates, and who represents them
+// A row keeps the name that its candidate was registered with. `names_as_of` applies the
+// corrections.
 pub type Candidates {}
 
 Candidates is tables.Shared {
@@ -36,21 +38,31 @@ pub fn corrections_for_staff(_: Staff<Text>) -> sql.Writable<Corrections, sql.Ev
   Corrections.rows()
 }
 
+// A candidate as they're shown. The name is their present one, or the one that a version printed.
 pub data Candidate { id: Int, name: Text }
 pub Candidate is Json, sql.Row
+
+data AsOf is sql.Row { id: Int, registered_name: Text, last_correction: Int }
+
+// Gives each of these candidates the name that they had just after that `last_correction`.
+fn names_as_of(wanted: sql.Rows<AsOf>) -> sql.Rows<Candidate> {
+  """
+    select wanted.id, coalesce(
+      (select correction.name from {Corrections.rows()}
+        where correction.candidate_id = wanted.id and correction.number <= wanted.last_correction
+        order by correction.number desc limit 1),
+      wanted.registered_name) as name
+    from {wanted} wanted
+    """
+}
 
 // Everyone, by the name that they had just after `last_correction`. With none, it's their present
 // one.
 fn named_candidates(last_correction: Int? = none) -> sql.Rows<Candidate> {
-  """
-    select candidate.id, coalesce(
-      (select correction.name from {Corrections.rows()}
-        where correction.candidate_id = candidate.id
-          and correction.number <= {last_correction else Int.max_value()}
-        order by correction.number desc limit 1),
-      candidate.name) as name
+  names_as_of("""
+    select id, name as registered_name, {last_correction else Int.max_value()}::bigint as last_correction
     from {Candidates.rows()}
-    """
+    """)
 }
 
 // Every appointment that has been made, including those that have ended.
@@ -66,12 +78,13 @@ fn in_force() -> sql.Writable<Appointments, sql.Everyone> {
   Appointments.rows().where("dismissed_at is null")
 }
 
-// These rows have the names that were registered, which may have been corrected since.
-pub fn candidates_for_staff(_: Staff<Text>) -> sql.Writable<Candidates, sql.Everyone> {
+// To register a candidate, or lock one. Don't read a name from these, since it may have been
+// corrected.
+pub fn registrations_for_staff(_: Staff<Text>) -> sql.Writable<Candidates, sql.Everyone> {
   Candidates.rows()
 }
 
-pub fn names_for_staff(_: Staff<Text>) -> sql.Rows<Candidate> { named_candidates() }
+pub fn candidates_for_staff(_: Staff<Text>) -> sql.Rows<Candidate> { named_candidates() }
 
 pub fn appointments_for_staff(_: Staff<Text>) -> sql.Writable<Appointments, sql.Everyone> {
   Appointments.rows()
@@ -268,18 +281,21 @@ pub Printed is sql.Row
 
 // Every name that a version of the contest has shown. Only the draw or a correction brings in one.
 pub fn names_printed_in(contest_id: Int) -> sql.Rows<Printed> {
-  """
-    select candidate.id as candidate_id, ballot_version.event = 'draw' as is_at_draw, coalesce(
-      (select correction.name from {Corrections.rows()}
-        where correction.candidate_id = candidate.id
-          and correction.number <= ballot_version.last_correction
-        order by correction.number desc limit 1),
-      candidate.name) as name
+  drawn = names_as_of("""
+    select candidate.id, candidate.name as registered_name, ballot_version.last_correction
     from {versions_of(contest_id)}
-    cross join jsonb_array_elements_text(case ballot_version.event
-      when 'draw' then ballot_version.standing
-      when 'correction' then jsonb_build_array(ballot_version.corrected_candidate_id) end) named (id)
-    join {Candidates.rows()} on candidate.id = named.id::bigint
+    cross join jsonb_array_elements_text(ballot_version.standing) entrant (id)
+    join {Candidates.rows()} on candidate.id = entrant.id::bigint
+    where ballot_version.event = 'draw'
+    """)
+  corrected = names_as_of("""
+    select candidate.id, candidate.name as registered_name, ballot_version.last_correction
+    from {versions_of(contest_id)}
+    join {Candidates.rows()} on candidate.id = ballot_version.corrected_candidate_id
+    """)
+  """
+    select id as candidate_id, name, true as is_at_draw from {drawn} drawn
+    union all select id, name, false from {corrected} corrected
     """
 }
 

@@ -19,7 +19,12 @@ pub fn add_routes(edit router: http.Router<Text>) {
   router.query("GET /candidates/:id/corrections", list_corrections)
 }
 
+// A correction's one body is read as both of these. An older build saved names that are now
+// refused, and sending a candidate's present name has to get 204 even if it's one of those. So
+// `SentName` is read first, with only the rules that every saved name meets.
 data SentName is Json { name: SavedName }
+
+// This is read once the candidate has been found and the name is known to be new.
 data NewName is Json { name: Name }
 
 fn correct_name(
@@ -30,9 +35,7 @@ fn correct_name(
   body: http.Later<NewName>,
 ) {
   locks.candidate_names_exclusive(edit tx)
-  candidate = error.found(tx.find<Candidate>(access.names_for_staff(staff), id))
-
-  // The present name isn't a correction, even if it would be refused as a new one.
+  candidate = error.found(tx.find<Candidate>(access.candidates_for_staff(staff), id))
   if sent.name == candidate.name { return }
   new = body.read()
   check_rivals(edit tx, staff, candidate.id, new.name)

@@ -27,7 +27,7 @@ data Added is Json, Row { id: Int }
 // Two people may have the same name.
 fn add_candidate(staff: Staff<Text>, edit tx: Tx, new: NewCandidate) -> Created<Added> {
   Created(row.required(tx.execute_one<Added>("""
-    insert into {access.candidates_for_staff(staff)} (name) values ({new.name}) returning id
+    insert into {access.registrations_for_staff(staff)} (name) values ({new.name}) returning id
     """)))
 }
 
@@ -36,7 +36,7 @@ fn list_candidates(user: MaybeStaff<Text>, paging: owned.Wanted<100>) -> Page<Ca
 }
 
 fn find_candidate(staff: Staff<Text>, edit tx: Tx, id: Int) -> Candidate {
-  error.found(tx.find<Candidate>(access.names_for_staff(staff), id))
+  error.found(tx.find<Candidate>(access.candidates_for_staff(staff), id))
 }
 
 data Agent is Json, Row { id: Text, name: Text }

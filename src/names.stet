@@ -2,10 +2,11 @@
 import csv
 import unicode
 
-// An older build may have saved any of these.
+// Any name that may be in the database. An older build asked no more than this.
 pub type SavedName = Text
   where is_name(it), "must be 1 to 200 printable characters, with no space at either end"
 
+// Any name that may be saved now.
 pub type Name = SavedName
   where survives_download(it),
     "would be altered in a download, since a spreadsheet could run it as a formula. Look for =, +, - or @ at its start, or just after a comma or a semicolon"
