@@ -16,6 +16,10 @@ pub fn accounts_for_staff(_: Staff<Text>) -> sql.Rows<members_sql.MemberName> {
   members_sql.member_names()
 }
 
+// What a route gives back for a row that it has added.
+pub data Added { id: Int }
+pub Added is Json, sql.Row
+
 // ## Candidates, and who represents them
 // A row keeps the name that its candidate was registered with. `names_as_of` applies the
 // corrections.

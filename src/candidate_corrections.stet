@@ -9,6 +9,7 @@ import server/row
 import server/verbs { Verbs }
 import ./access { Candidate, Correction, Printed }
 import ./ballot_store
+import ./candidates
 import ./contest_changes { Membership }
 import ./election_changes
 import ./locks
@@ -89,14 +90,13 @@ fn drawn_contests_of(edit tx: Tx, staff: Staff<Text>, candidate_id: Int) -> List
     """)
 }
 
-// Another agent's candidate gets 404, as if they didn't exist.
 fn list_corrections(
   user: MaybeStaff<Text>,
   edit tx: Tx,
   id: Int,
   paging: owned.Wanted<100>,
 ) -> Page<Correction> {
-  candidate = error.found(tx.find<Candidate>(access.visible_candidates(user), id))
+  candidate = candidates.find_visible(user, edit tx, id)
   record = access.visible_corrections(user).where("candidate_id = {candidate.id}")
   tx.page<Correction>(record, "number", paging.page())
 }

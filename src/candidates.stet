@@ -8,7 +8,7 @@ import server/http { Created, MaybeStaff, Staff }
 import server/owned
 import server/row
 import server/verbs { Verbs }
-import ./access { Candidate, Entry }
+import ./access { Added, Candidate, Entry }
 import ./locks
 import ./names { Name }
 
@@ -22,7 +22,6 @@ pub fn add_routes(edit router: http.Router<Text>) {
 }
 
 data NewCandidate is Json { name: Name }
-data Added is Json, Row { id: Int }
 
 // Two people may have the same name.
 fn add_candidate(staff: Staff<Text>, edit tx: Tx, new: NewCandidate) -> Created<Added> {
@@ -88,13 +87,17 @@ pub fn end_self_appointments(edit tx: Tx, admin: Staff<Text>, account_id: Str) {
 }
 
 // Another agent's candidate gets 404, as if they didn't exist.
+pub fn find_visible(user: MaybeStaff<Text>, edit tx: Tx, id: Int) -> Candidate {
+  error.found(tx.find<Candidate>(access.visible_candidates(user), id))
+}
+
 fn list_appointments(
   user: MaybeStaff<Text>,
   edit tx: Tx,
   id: Int,
   paging: owned.Wanted<100>,
 ) -> Page<Entry> {
-  candidate = error.found(tx.find<Candidate>(access.visible_candidates(user), id))
+  candidate = find_visible(user, edit tx, id)
   record = access.visible_appointments(user).where("candidate_id = {candidate.id}")
   tx.page<Entry>(record, "number", paging.page())
 }

@@ -8,7 +8,7 @@ import server/owned
 import server/row
 import server/tables
 import server/verbs { Verbs }
-import ./access
+import ./access { Added }
 import ./contest_rules { Stage }
 import ./ballot_store
 import ./elections
@@ -31,7 +31,6 @@ pub fn add_routes(edit router: http.Router<Text>) {
 }
 
 data NewContest is Json { name: Name, election_id: Int? = none }
-data Added is Json, Row { id: Int }
 
 fn add_contest(staff: Staff<Text>, edit tx: Tx, new: NewContest) -> Created<Added> {
   if locks.contest_list(edit tx, staff, new.election_id) is some(locked) {

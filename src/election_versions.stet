@@ -82,10 +82,14 @@ fn Order.view(self) -> ContestView {
   ContestView { contest_id: @contest_id, name: @name, version: @version, order }
 }
 
+// The page is one object, with the summary's fields and then the contests. Those are too large to
+// encode at once, so this leaves off the closing brace, and the caller sends it after them.
+fn Summary.unclosed_json(self) -> Text { json.encode(self).trim_suffix("}") }
+
 fn show_version(_: Anyone, edit out: Stream, id: Int, number: Int) {
   (summary, orders) = db.snapshot(tx => (find(edit tx, id, number), orders_at(edit tx, id, number)))
   out.send_with(http.json(200, ""), to => {
-    to.add(json.encode(summary).trim_suffix("}"))
+    to.add(summary.unclosed_json())
     to.add(`,"contests":[`)
     for i, saved in orders {
       if i > 0 { to.add(",") }

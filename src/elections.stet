@@ -10,7 +10,7 @@ import server/owned
 import server/row
 import server/tables
 import server/verbs { Verbs }
-import ./access
+import ./access { Added }
 import ./contest_rules { Stage }
 import ./locks
 import ./names { Name }
@@ -29,7 +29,6 @@ pub fn add_routes(edit router: http.Router<Text>) {
 }
 
 data NewElection is Json { name: Name }
-data Added is Json, Row { id: Int }
 
 fn add_election(staff: Staff<Text>, edit tx: Tx, new: NewElection) -> Created<Added> {
   locks.election_names(edit tx)

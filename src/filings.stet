@@ -9,7 +9,7 @@ import server/http { Created, MaybeStaff, SignedIn }
 import server/owned
 import server/row
 import server/verbs { Verbs }
-import ./access
+import ./access { Added }
 import ./contest_rules { Stage }
 import ./ballot_store { Outcome }
 import ./contest_changes
@@ -30,9 +30,8 @@ type Papers = Text
 const max_filings_per_agent = 20
 
 data NewFiling is Json { candidate_id: Int, papers: Papers }
-data Filed is Json, Row { id: Int }
 
-fn file(agent: SignedIn<Text>, edit tx: Tx, id: Int, new: NewFiling) -> Created<Filed> {
+fn file(agent: SignedIn<Text>, edit tx: Tx, id: Int, new: NewFiling) -> Created<Added> {
   mandate = access.mandate(edit tx, agent, new.candidate_id)
   _ = contest_changes.file(edit tx, mandate, id)
   filings = access.filings_under(mandate)
@@ -43,7 +42,7 @@ fn file(agent: SignedIn<Text>, edit tx: Tx, id: Int, new: NewFiling) -> Created<
     fail error.conflict("You've filed that candidate too many times.", code: "too_many_filings")
   }
 
-  Created(row.required(tx.execute_one<Filed>("""
+  Created(row.required(tx.execute_one<Added>("""
     insert into {filings} (contest_id, candidate_id, papers, filed_by)
     values ({id}, {mandate.candidate_id}, {new.papers}, {mandate.agent_id}) returning id
     """)))

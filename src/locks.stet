@@ -25,12 +25,12 @@ import server/http { Staff }
 import ./access
 import ./election_rules { Election }
 
-data Locked is Row { id: Int }
-
 // A candidate's appointments and dismissals take turns, so they're numbered and dated in order.
 // Fails with 404 if there's no such candidate.
 pub fn candidate(edit tx: Tx, staff: Staff<Text>, id: Int) {
-  _ = error.found(tx.find_for_update<Locked>(access.registrations_for_staff(staff), id))
+  _ = error.found(tx.one<Int>("""
+    select id from {access.registrations_for_staff(staff)} where id = {id} for no key update
+    """))
 }
 
 // Waits for what the agent is doing for that candidate, and returns the appointment's number. Fails
