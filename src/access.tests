@@ -10,7 +10,7 @@ with scenarios
 with Keys, keys.KeyChecks = office.fake_keys()
 
 // Ann represents Ada, and Bo represents Ben. Both stand for mayor, and Ben for sheriff too.
-// The sheriff's race stands alone, and the mayor's may be in election 1.
+// The sheriff's contest stands alone, and the mayor's may be in election 1.
 data County { staff: Person, ann: Person, bo: Person, ada: Int, ben: Int, mayor: Int, sheriff: Int }
 
 fn county(is_in_election: Bool = false) -> County {
@@ -29,7 +29,7 @@ fn county(is_in_election: Bool = false) -> County {
 
 fn County.outsiders(self) -> List<TestClient> { [@bo.client, anonymous()] }
 
-// Takes the mayor's race to a certified order, so that every public route has something to show.
+// Takes the mayor's contest to a certified order, so that every public route has something to show.
 fn County.certify(self) {
   expect office.close(@staff, @mayor).status() == 201
   expect office.draw(@staff, @mayor).status() == 201

@@ -2,26 +2,11 @@ import keys
 import sql
 import tasks
 import server/scenarios { Reply, anonymous, set_peer, wait }
-import ./office { Person, Race, correct, refusal, with_server }
+import ./fixtures { People, mayor }
+import ./office { Person, correct, refusal, with_server }
 
 with scenarios
 with Keys, keys.KeyChecks = office.fake_keys()
-
-// Election 1 has Mayor and Sheriff, and is still filing. Ann has filed Ada, "Ben Smiht" and Cy for
-// Mayor, and then Ben for Sheriff. The usual seed draws Mayor as Cy, Ada and Ben.
-fn misspelt_election() -> Race {
-  (admin, clerk, ann) = (office.log_in("admin"), office.sign_up("clerk"), office.sign_up("ann"))
-  expect office.set_role(admin, clerk, "staff").status() == 204
-  staff = office.log_in("clerk")
-  id = office.add_election(staff, "General 2027")
-  for name in ["Mayor", "Sheriff"] { expect office.add_to(staff, id, name).status() == 201 }
-  for name in ["Ada", "Ben Smiht", "Cy"] { _ = office.add_candidate(staff, name, ann) }
-  for (contest, candidate) in [(1, 1), (1, 2), (1, 3), (2, 2)] {
-    expect office.file(ann, contest, candidate).status() == 201
-  }
-
-  Race { id, staff, agent: ann }
-}
 
 fn column(reply: Reply, list: Str, field: Str) -> List<Text> {
   List.filled_by(reply.int_at("{list}.size"), i => reply.text_at("{list}.{i}.{field}"))
@@ -31,10 +16,13 @@ fn on_page(contest: Int) -> List<Text> {
   column(anonymous().get("/contests/{contest}"), "candidates", "name")
 }
 
-fn Race.candidates(self) -> List<Text> { column(@agent.client.get("/candidates"), "items", "name") }
-fn Race.filed(self) -> List<Text> { column(@agent.client.get("/filings"), "items", "candidate") }
+fn People.candidates(self) -> List<Text> {
+  column(@agent.client.get("/candidates"), "items", "name")
+}
 
-fn Race.bodies(self, paths: [Str]) -> List<Text> {
+fn People.filed(self) -> List<Text> { column(@agent.client.get("/filings"), "items", "candidate") }
+
+fn People.bodies(self, paths: [Str]) -> List<Text> {
   paths.map(path => {
     reply = @staff.client.get(path)
     expect reply.status() == 200
@@ -44,45 +32,45 @@ fn Race.bodies(self, paths: [Str]) -> List<Text> {
 
 test "a corrected candidate goes by the new name, and keeps everything else" {
   with_server(() => {
-    race = misspelt_election()
+    people = fixtures.misspelt_election()
     kept: [Str] = ["/filings/2", "/filings/4", "/candidates/2/agents", "/candidates/2/appointments"]
-    (records, filings) = (race.bodies(kept), race.agent.client.get("/filings").body)
+    (records, filings) = (people.bodies(kept), people.agent.client.get("/filings").body)
 
-    expect correct(race.staff, 2, "Ben Smith").status() == 204
-    expect race.candidates() == ["Ada", "Ben Smith", "Cy"]
+    expect correct(people.staff, 2, "Ben Smith").status() == 204
+    expect people.candidates() == ["Ada", "Ben Smith", "Cy"]
     expect on_page(1) == ["Ada", "Ben Smith", "Cy"] and on_page(2) == ["Ben Smith"]
-    expect race.filed() == ["Ada", "Ben Smith", "Cy", "Ben Smith"]
-    expect race.agent.client.get("/filings").body == filings.replace("Ben Smiht", "Ben Smith")
-    expect race.bodies(kept) == records
+    expect people.filed() == ["Ada", "Ben Smith", "Cy", "Ben Smith"]
+    expect people.agent.client.get("/filings").body == filings.replace("Ben Smiht", "Ben Smith")
+    expect people.bodies(kept) == records
   })
 }
 
 test "only staff can correct a name, and only to one that a new candidate could have" {
   with_server(() => {
-    race = misspelt_election()
-    page = race.bodies(["/contests/1"])
+    people = fixtures.misspelt_election()
+    page = people.bodies(["/contests/1"])
     expect anonymous().put("/candidates/2/name", office.named("Ben Smith")).status() == 401
-    expect correct(race.agent, 2, "Ben Smith").status() == 403
-    expect correct(race.staff, 99, "Ben Smith").status() == 404
+    expect correct(people.agent, 2, "Ben Smith").status() == 403
+    expect correct(people.staff, 99, "Ben Smith").status() == 404
     for body in [
       office.named(""),
       office.named("Ben Smith "),
       office.named("x".repeat(201)),
       `{}`,
     ] {
-      reply = race.staff.client.put("/candidates/2/name", body)
+      reply = people.staff.client.put("/candidates/2/name", body)
       expect reply.status() == 400 and reply.text_at("field") == "name"
     }
 
-    expect race.bodies(["/contests/1"]) == page
+    expect people.bodies(["/contests/1"]) == page
   })
 }
 
 test "any difference is a correction, and two candidates may share a name" {
   with_server(() => {
-    race = misspelt_election()
+    people = fixtures.misspelt_election()
     for name in ["Ben Smiht", "ben smith", "Ben Smíth", "Ben Smi\u{301}th", "Ada", "Ben Smiht"] {
-      expect correct(race.staff, 2, name).status() == 204
+      expect correct(people.staff, 2, name).status() == 204
       expect on_page(1) == ["Ada", name, "Cy"]
     }
   })
@@ -90,11 +78,11 @@ test "any difference is a correction, and two candidates may share a name" {
 
 test "a name that's corrected after the closing is the one that's printed" {
   with_server(() => {
-    race = misspelt_election()
-    _ = office.close_election(race.staff, 1)
-    expect correct(race.staff, 2, `Ben "Doc" Smith, Jr.`).status() == 204
-    _ = office.draw_election(race.staff, 1)
-    expect office.certify_election(race.staff, 1, 1).body == `{"stage":"certified","version":2}`
+    people = fixtures.misspelt_election()
+    _ = office.close_election(people.staff, 1)
+    expect correct(people.staff, 2, `Ben "Doc" Smith, Jr.`).status() == 204
+    _ = office.draw_election(people.staff, 1)
+    expect office.certify_election(people.staff, 1, 1).body == `{"stage":"certified","version":2}`
     expect anonymous().get("/contests/1/draw").json_at("candidate_ids") == "[1,2,3]"
     expect anonymous().get("/elections/1/certified.csv").body.trim_prefix("\u{feff}").lines() == [
       "election,election_version,contest,version,position,candidate_id,candidate",
@@ -108,27 +96,29 @@ test "a name that's corrected after the closing is the one that's printed" {
 
 test "a withdrawn filing has the new name, and stays withdrawn" {
   with_server(() => {
-    race = misspelt_election()
-    _ = office.withdraw(race.agent, 2, 2)
-    withdrawn_at = office.date(race.agent.client.get("/filings"), "items.3.withdrawn_at")
-    expect correct(race.staff, 2, "Ben Smith").status() == 204
-    expect race.filed()[3] == "Ben Smith"
-    expect office.date(race.agent.client.get("/filings"), "items.3.withdrawn_at") == withdrawn_at
+    people = fixtures.misspelt_election()
+    _ = office.withdraw(people.agent, 2, 2)
+    withdrawn_at = office.date(people.agent.client.get("/filings"), "items.3.withdrawn_at")
+    expect correct(people.staff, 2, "Ben Smith").status() == 204
+    expect people.filed()[3] == "Ben Smith"
+    expect office.date(people.agent.client.get("/filings"), "items.3.withdrawn_at") == withdrawn_at
     expect on_page(2).is_empty()
-    expect refusal(office.file(race.agent, 1, 2)) == "already_filed"
-    expect office.file(race.agent, 2, 2).status() == 201
+    expect refusal(office.file(people.agent, 1, 2)) == "already_filed"
+    expect office.file(people.agent, 2, 2).status() == 201
   })
 }
 
 test "corrections that arrive together leave one name everywhere" {
   with_server(() => {
-    race = misspelt_election()
+    people = fixtures.misspelt_election()
     names = List.filled_by(10, i => "Ben {i}")
     set_peer("sql", :slow(10ms))
-    expect tasks.map_index(10, i => correct(race.staff, 2, names[i]).status()).all(it => it == 204)
+    expect tasks
+      .map_index(10, i => correct(people.staff, 2, names[i]).status())
+      .all(it => it == 204)
 
-    name = race.candidates()[1]
-    expect names.has(name) and race.filed() == ["Ada", name, "Cy", name]
+    name = people.candidates()[1]
+    expect names.has(name) and people.filed() == ["Ada", name, "Cy", name]
     expect on_page(1) == ["Ada", name, "Cy"] and on_page(2) == [name]
   })
 }
@@ -136,14 +126,14 @@ test "corrections that arrive together leave one name everywhere" {
 // ## After the draw
 test "a correction revises a certified order, and leaves what was published as it was" {
   with_server(() => {
-    race = office.certified_race()
+    people = fixtures.certified_contest()
     paths = ["versions/1", "versions/2", "versions/2/certified.csv", "draw"].map(
       path => "/contests/1/{path}"
     )
-    earlier = race.bodies(paths)
+    earlier = people.bodies(paths)
 
-    for _ in 0..2 { expect correct(race.staff, 2, "Bea").status() == 204 }
-    expect race.bodies(paths) == earlier
+    for _ in 0..2 { expect correct(people.staff, 2, "Bea").status() == 204 }
+    expect people.bodies(paths) == earlier
     versions = anonymous().get("/contests/1/versions")
     expect versions.int_at("items.size") == 3
     expect versions.json_at("items.2").starts_with(
@@ -162,13 +152,13 @@ test "a correction revises a certified order, and leaves what was published as i
 
 test "each version keeps its own names, even of someone who has since withdrawn" {
   with_server(() => {
-    race = office.closed_race()
-    _ = correct(race.staff, 2, "Bea")
-    _ = office.draw(race.staff, 1)
-    _ = correct(race.staff, 2, "Ben")
-    _ = correct(race.staff, 3, "Sy")
-    _ = office.withdraw(race.agent, 1, 2)
-    expect correct(race.staff, 2, "Bo").status() == 204
+    people = fixtures.closed_contest()
+    _ = correct(people.staff, 2, "Bea")
+    _ = office.draw(people.staff, 1)
+    _ = correct(people.staff, 2, "Ben")
+    _ = correct(people.staff, 3, "Sy")
+    _ = office.withdraw(people.agent, 1, 2)
+    expect correct(people.staff, 2, "Bo").status() == 204
 
     expect anonymous().get("/contests/1").int_at("version") == 4
     expect [1, 2, 3, 4].map(version => office.published(1, version)[..2].join(", "))
@@ -178,24 +168,24 @@ test "each version keeps its own names, even of someone who has since withdrawn"
 
 test "staff can't certify a name that they haven't seen" {
   with_server(() => {
-    race = office.closed_race()
-    _ = office.draw(race.staff, 1)
-    _ = correct(race.staff, 2, "Bea")
+    people = fixtures.closed_contest()
+    _ = office.draw(people.staff, 1)
+    _ = correct(people.staff, 2, "Bea")
     expect refusal(anonymous().get("/contests/1/versions/2/certified.csv")) == "not_certified"
-    expect refusal(office.certify(race.staff, 1, 1)) == "not_latest"
-    expect office.certify(race.staff, 1, 2).body == `{"stage":"certified","version":3}`
+    expect refusal(office.certify(people.staff, 1, 1)) == "not_latest"
+    expect office.certify(people.staff, 1, 2).body == `{"stage":"certified","version":3}`
     expect office.published(1, 3)[1] == "2 Bea"
   })
 }
 
 test "a correction that races the draw is either in it, or published after it" {
   with_server(() => {
-    race = office.closed_race()
+    people = fixtures.closed_contest()
     delay = 20ms * each(0..10)
     set_peer("sql", :slow(10ms))
     replies = tasks.map_index(2, i => {
       wait(if i == 0 { 80ms } else { delay })
-      if i == 0 { office.draw(race.staff, 1) } else { correct(race.staff, 2, "Bea") }
+      if i == 0 { office.draw(people.staff, 1) } else { correct(people.staff, 2, "Bea") }
     })
 
     expect replies.map(reply => reply.status()) == [201, 204]
@@ -208,13 +198,13 @@ test "a correction that races the draw is either in it, or published after it" {
 // ## In an election
 test "a correction revises a certified election once, in all of the candidate's contests" {
   with_server(() => {
-    race = misspelt_election()
-    race.draw_and_certify(1)
+    people = fixtures.misspelt_election()
+    office.close_draw_and_certify(people.staff, 1)
     paths = ["1", "2", "2/certified.csv"].map(path => "/elections/1/versions/{path}")
-    earlier = race.bodies(paths)
+    earlier = people.bodies(paths)
 
-    for _ in 0..2 { expect correct(race.staff, 2, "Ben Smith").status() == 204 }
-    expect race.bodies(paths) == earlier
+    for _ in 0..2 { expect correct(people.staff, 2, "Ben Smith").status() == 204 }
+    expect people.bodies(paths) == earlier
     expect office.stages(1) == List.filled(3, "certified 3")
     expect anonymous()
       .get("/elections/1/versions")
@@ -233,21 +223,21 @@ test "a correction revises a certified election once, in all of the candidate's 
 
 test "a correction reaches each drawn ballot that the candidate is on, and no other" {
   with_server(() => {
-    race = misspelt_election()
+    people = fixtures.misspelt_election()
     for name in ["Primary", "Run-off"] {
-      contest = office.add_to(race.staff, office.add_election(race.staff, name), "Judge")
-      _ = office.file(race.agent, contest.int_at("id"), 2)
+      contest = office.add_to(people.staff, office.add_election(people.staff, name), "Judge")
+      _ = office.file(people.agent, contest.int_at("id"), 2)
     }
 
-    alone = office.add_contest(race.staff, "Coroner")
-    _ = office.file(race.agent, alone, 2)
-    _ = office.close(race.staff, alone)
-    _ = office.draw(race.staff, alone)
-    for election in [1, 2] { race.draw_and_certify(election) }
-    _ = office.close_election(race.staff, 3)
-    _ = office.withdraw(race.agent, 1, 2)
+    alone = office.add_contest(people.staff, "Coroner")
+    _ = office.file(people.agent, alone, 2)
+    _ = office.close(people.staff, alone)
+    _ = office.draw(people.staff, alone)
+    for election in [1, 2] { office.close_draw_and_certify(people.staff, election) }
+    _ = office.close_election(people.staff, 3)
+    _ = office.withdraw(people.agent, 1, 2)
 
-    expect correct(race.staff, 2, "Ben Smith").status() == 204
+    expect correct(people.staff, 2, "Ben Smith").status() == 204
     expect office.orders(1, 2) == ["Mayor 2: Cy, Ada, Ben Smiht", "Sheriff 2: Ben Smiht"]
     expect office.orders(1, 4) == ["Mayor 3: Cy, Ada", "Sheriff 3: Ben Smith"]
     expect office.orders(2, 3) == ["Judge 3: Ben Smith"]
@@ -258,16 +248,16 @@ test "a correction reaches each drawn ballot that the candidate is on, and no ot
 
 test "whatever races a correction, no version of the election has a candidate under two names" {
   with_server(() => {
-    race = misspelt_election()
-    _ = office.close_election(race.staff, 1)
+    people = fixtures.misspelt_election()
+    _ = office.close_election(people.staff, 1)
     delay = 40ms * each(0..6)
     set_peer("sql", :slow(10ms))
     replies = tasks.map_index(5, i => {
       wait(if i == 0 { 80ms } else { delay })
       match i {
-        0 => office.draw_election(race.staff, 1)
-        1 => office.withdraw(race.agent, 1, 1)
-        else => correct(race.staff, 2, "Ben {i}")
+        0 => office.draw_election(people.staff, 1)
+        1 => office.withdraw(people.agent, 1, 1)
+        else => correct(people.staff, 2, "Ben {i}")
       }
     })
 
@@ -280,20 +270,20 @@ test "whatever races a correction, no version of the election has a candidate un
       name
     })
 
-    expect names.last() == race.candidates()[1]
+    expect names.last() == people.candidates()[1]
   })
 }
 
 test "whatever fails, a correction is published everywhere or nowhere, and a retry makes it once" {
   set_time_limit(5m)
   with_server(() => {
-    race = misspelt_election()
-    race.draw_and_certify(1)
-    _ = simulate(() => correct(race.staff, 2, "Ben Smith"))
-    version = if race.candidates()[1] == "Ben Smith" { 3 } else { 2 }
+    people = fixtures.misspelt_election()
+    office.close_draw_and_certify(people.staff, 1)
+    _ = simulate(() => correct(people.staff, 2, "Ben Smith"))
+    version = if people.candidates()[1] == "Ben Smith" { 3 } else { 2 }
     expect office.stages(1) == List.filled(3, "certified {version}")
 
-    expect correct(race.staff, 2, "Ben Smith").status() == 204
+    expect correct(people.staff, 2, "Ben Smith").status() == 204
     expect office.stages(1) == List.filled(3, "certified 3")
     expect office.orders(1, 3) == ["Mayor 3: Cy, Ada, Ben Smith", "Sheriff 3: Ben Smith"]
   })
@@ -302,19 +292,19 @@ test "whatever fails, a correction is published everywhere or nowhere, and a ret
 // ## A rival's name
 test "nobody is corrected to a name that a rival has had on their ballot" {
   with_server(() => {
-    race = office.small_election()
-    race.draw_and_certify(1)
+    people = fixtures.small_election()
+    office.close_draw_and_certify(people.staff, 1)
     certified = office.printers_file(1)
     for name in ["Ben", "BEN", "B\u{200b}en"] {
-      expect refusal(correct(race.staff, 1, name)) == "rivals_name"
+      expect refusal(correct(people.staff, 1, name)) == "rivals_name"
     }
 
-    expect office.printers_file(1) == certified and race.candidates() == ["Ada", "Ben", "Cy"]
-    expect correct(race.staff, 2, "Benjamin").status() == 204
-    expect refusal(correct(race.staff, 1, "Ben")) == "rivals_name"
-    expect office.withdraw(race.agent, 1, 3).status() == 201
-    expect refusal(correct(race.staff, 1, "Cy")) == "rivals_name"
-    expect correct(race.staff, 2, "Ben").status() == 204
+    expect office.printers_file(1) == certified and people.candidates() == ["Ada", "Ben", "Cy"]
+    expect correct(people.staff, 2, "Benjamin").status() == 204
+    expect refusal(correct(people.staff, 1, "Ben")) == "rivals_name"
+    expect office.withdraw(people.agent, 1, 3).status() == 201
+    expect refusal(correct(people.staff, 1, "Cy")) == "rivals_name"
+    expect correct(people.staff, 2, "Ben").status() == 204
     expect office.printers_file(1).trim_prefix("\u{feff}").lines() == [
       "election,election_version,contest,version,position,candidate_id,candidate",
       "General 2027,5,Mayor,5,1,1,Ada",
@@ -326,10 +316,10 @@ test "nobody is corrected to a name that a rival has had on their ballot" {
 
 test "a name that only resembles a rival's is accepted" {
   with_server(() => {
-    race = office.small_election()
-    race.draw_and_certify(1)
-    for name in ["Ben.", "Bén", "B en"] { expect correct(race.staff, 1, name).status() == 204 }
-    expect refusal(correct(race.staff, 1, "bEN")) == "rivals_name"
+    people = fixtures.small_election()
+    office.close_draw_and_certify(people.staff, 1)
+    for name in ["Ben.", "Bén", "B en"] { expect correct(people.staff, 1, name).status() == 204 }
+    expect refusal(correct(people.staff, 1, "bEN")) == "rivals_name"
 
     page = anonymous().get("/elections/1/versions/5")
     expect page.body
@@ -345,53 +335,54 @@ test "a name that only resembles a rival's is accepted" {
 
 test "those who shared a name at the draw may go back to it, and nobody else may take it" {
   with_server(() => {
-    race = office.small_election()
-    expect correct(race.staff, 2, "Ada").status() == 204
-    race.draw_and_certify(1)
-    for name in ["Ada Roe", "Ada", "ADA"] { expect correct(race.staff, 2, name).status() == 204 }
-    expect refusal(correct(race.staff, 1, "Ada Roe")) == "rivals_name"
-    expect refusal(correct(race.staff, 3, "Ada")) == "rivals_name"
-    expect correct(race.staff, office.add_candidate(race.staff, "Di", race.agent), "Cy").status()
+    people = fixtures.small_election()
+    expect correct(people.staff, 2, "Ada").status() == 204
+    office.close_draw_and_certify(people.staff, 1)
+    for name in ["Ada Roe", "Ada", "ADA"] { expect correct(people.staff, 2, name).status() == 204 }
+    expect refusal(correct(people.staff, 1, "Ada Roe")) == "rivals_name"
+    expect refusal(correct(people.staff, 3, "Ada")) == "rivals_name"
+    expect correct(people.staff, office.add_candidate(people.staff, "Di", people.agent), "Cy")
+        .status()
       == 204
   })
 }
 
 test "sharing a name at one contest's draw is no excuse in another" {
   with_server(() => {
-    race = office.small_election()
-    _ = correct(race.staff, 2, "Ada")
-    race.draw_and_certify(1)
-    _ = correct(race.staff, 2, "Ben")
-    judge = office.add_contest(race.staff, "Judge")
-    for candidate in [1, 2] { _ = office.file(race.agent, judge, candidate) }
-    _ = office.close(race.staff, judge)
-    _ = office.draw(race.staff, judge)
+    people = fixtures.small_election()
+    _ = correct(people.staff, 2, "Ada")
+    office.close_draw_and_certify(people.staff, 1)
+    _ = correct(people.staff, 2, "Ben")
+    judge = office.add_contest(people.staff, "Judge")
+    for candidate in [1, 2] { _ = office.file(people.agent, judge, candidate) }
+    _ = office.close(people.staff, judge)
+    _ = office.draw(people.staff, judge)
 
-    expect refusal(correct(race.staff, 2, "Ada")) == "rivals_name"
-    _ = office.withdraw(race.agent, judge, 2)
-    expect correct(race.staff, 2, "Ada").status() == 204
+    expect refusal(correct(people.staff, 2, "Ada")) == "rivals_name"
+    _ = office.withdraw(people.agent, judge, 2)
+    expect correct(people.staff, 2, "Ada").status() == 204
   })
 }
 
 test "a name that no version of the contest has shown is free" {
   with_server(() => {
-    race = office.small_election()
-    _ = office.file(race.agent, 1, office.add_candidate(race.staff, "Di", race.agent))
-    _ = office.file(race.agent, 2, office.add_candidate(race.staff, "Ed", race.agent))
-    _ = office.withdraw(race.agent, 1, 4)
-    _ = correct(race.staff, 2, "Bea")
-    race.draw_and_certify(1)
-    _ = office.withdraw(race.agent, 1, 3)
-    _ = correct(race.staff, 3, "Sy")
-    for name in ["Ben", "Di", "Ed", "Sy"] { expect correct(race.staff, 1, name).status() == 204 }
+    people = fixtures.small_election()
+    _ = office.file(people.agent, 1, office.add_candidate(people.staff, "Di", people.agent))
+    _ = office.file(people.agent, 2, office.add_candidate(people.staff, "Ed", people.agent))
+    _ = office.withdraw(people.agent, 1, 4)
+    _ = correct(people.staff, 2, "Bea")
+    office.close_draw_and_certify(people.staff, 1)
+    _ = office.withdraw(people.agent, 1, 3)
+    _ = correct(people.staff, 3, "Sy")
+    for name in ["Ben", "Di", "Ed", "Sy"] { expect correct(people.staff, 1, name).status() == 204 }
   })
 }
 
 test "of rivals who are corrected to one name at once, just one gets it" {
   with_server(() => {
-    race = office.certified_race()
+    people = fixtures.certified_contest()
     set_peer("sql", :slow(10ms))
-    replies = tasks.map_index(5, i => correct(race.staff, i + 1, "Zed"))
+    replies = tasks.map_index(5, i => correct(people.staff, i + 1, "Zed"))
     expect replies.filter(reply => reply.status() != 204).map(reply => refusal(reply))
       == List.filled(4, "rivals_name")
     expect on_page(1).count(name => name == "Zed") == 1
@@ -400,12 +391,12 @@ test "of rivals who are corrected to one name at once, just one gets it" {
 
 test "a correction to a rival's name that races the draw is either in it, or refused" {
   with_server(() => {
-    race = office.closed_race()
+    people = fixtures.closed_contest()
     delay = 20ms * each(0..10)
     set_peer("sql", :slow(10ms))
     replies = tasks.map_index(2, i => {
       wait(if i == 0 { 80ms } else { delay })
-      if i == 0 { office.draw(race.staff, 1) } else { correct(race.staff, 2, "Cy") }
+      if i == 0 { office.draw(people.staff, 1) } else { correct(people.staff, 2, "Cy") }
     })
 
     expect replies[0].status() == 201 and anonymous().get("/contests/1").int_at("version") == 1
@@ -429,32 +420,32 @@ fn entries(page: Reply) -> List<Text> {
 
 test "a correction before the draw stays on record, for staff and the candidate's agents" {
   with_server(() => {
-    (race, bob) = (office.small_election(), office.sign_up("bob"))
-    _ = office.close_election(race.staff, 1)
+    (people, bob) = (fixtures.small_election(), office.sign_up("bob"))
+    _ = office.close_election(people.staff, 1)
     for name in ["Somebody Else", "Somebody Else", "Cy"] {
-      expect correct(race.staff, 3, name).status() == 204
+      expect correct(people.staff, 3, name).status() == 204
     }
 
-    page = record(race.staff, 3)
+    page = record(people.staff, 3)
     expect entries(page) == ["Cy to Somebody Else", "Somebody Else to Cy"]
-    expect column(page, "items", "corrected_by") == [race.staff.id, race.staff.id]
+    expect column(page, "items", "corrected_by") == [people.staff.id, people.staff.id]
     expect office.date(page, "items.0.corrected_at") <= office.date(page, "items.1.corrected_at")
-    expect record(race.agent, 3).body == page.body
-    expect record(race.agent, 1).json_at("items") == "[]"
+    expect record(people.agent, 3).body == page.body
+    expect record(people.agent, 1).json_at("items") == "[]"
 
     (hidden, missing) = (record(bob, 3), record(bob, 99))
     expect hidden.status() == 404 and missing.status() == 404 and hidden.body == missing.body
-    expect record(race.staff, 99).status() == 404
+    expect record(people.staff, 99).status() == 404
     expect anonymous().get("/candidates/3/corrections").status() == 401
-    _ = office.appoint(race.staff, 3, bob)
-    _ = office.dismiss(race.staff, 3, race.agent)
-    expect record(bob, 3).body == page.body and record(race.agent, 3).status() == 404
+    _ = office.appoint(people.staff, 3, bob)
+    _ = office.dismiss(people.staff, 3, people.agent)
+    expect record(bob, 3).body == page.body and record(people.agent, 3).status() == 404
   })
 }
 
 test "a name that a download would alter is refused after an unknown candidate, and leaves no entry" {
   with_server(() => {
-    staff = office.small_election().staff
+    staff = fixtures.small_election().staff
     expect correct(staff, 99, "-Al").status() == 404
     for reply in [
       correct(staff, 99, ""),
@@ -470,15 +461,15 @@ test "a name that a download would alter is refused after an unknown candidate, 
 
 test "a late retry of a correction doesn't undo the next one" {
   with_server(() => {
-    race = office.small_election()
-    race.draw_and_certify(1)
-    retrying = race.staff.with_key("k")
+    people = fixtures.small_election()
+    office.close_draw_and_certify(people.staff, 1)
+    retrying = people.staff.with_key("k")
     expect correct(retrying, 2, "Bea").status() == 204
-    expect correct(race.staff, 2, "Bo").status() == 204
+    expect correct(people.staff, 2, "Bo").status() == 204
     expect correct(retrying, 2, "Bea").status() == 204
     expect refusal(correct(retrying, 2, "Bee")) == "key_reused"
 
-    expect entries(record(race.staff, 2)) == ["Ben to Bea", "Bea to Bo"]
+    expect entries(record(people.staff, 2)) == ["Ben to Bea", "Bea to Bo"]
     expect office.stages(1)[0] == "certified 4"
     expect office.printers_file(1).lines()[3] == "General 2027,4,Mayor,4,3,2,Bo"
   })
@@ -486,25 +477,25 @@ test "a late retry of a correction doesn't undo the next one" {
 
 test "an entry says who corrected, and is dated after its wait for other changes" {
   with_server(() => {
-    race = office.race_of_three()
+    people = fixtures.contest_of_three()
     free_at = Clock.now() + 1s
     _ = tasks.map_index(3, i => {
       wait(200ms * i)
       match i {
-        0 => office.keep_busy(race.id, 1s)
-        1 => expect office.withdraw(race.agent, race.id, 3).status() == 201
-        else => expect correct(race.staff, 2, "Bea").status() == 204
+        0 => office.keep_busy(mayor, 1s)
+        1 => expect office.withdraw(people.agent, mayor, 3).status() == 201
+        else => expect correct(people.staff, 2, "Bea").status() == 204
       }
     })
 
-    page = record(race.agent, 2)
+    page = record(people.agent, 2)
     corrected_at = office.date(page, "items.0.corrected_at")
     expect free_at <= corrected_at <= Clock.now()
     expect page.json_at("items.0")
       == json.object()
         .put("old_name", "Ben")
         .put("name", "Bea")
-        .put("corrected_by", race.staff.id)
+        .put("corrected_by", people.staff.id)
         .put("corrected_at", corrected_at)
         .finish()
   })
@@ -512,22 +503,22 @@ test "an entry says who corrected, and is dated after its wait for other changes
 
 test "corrections that arrive together are listed in order, and each page carries on from the last" {
   with_server(() => {
-    race = office.certified_race()
+    people = fixtures.certified_contest()
     set_peer("sql", :slow(10ms))
-    statuses = tasks.map_index(8, i => correct(race.staff, 1 + i % 2, "No. {i}").status())
+    statuses = tasks.map_index(8, i => correct(people.staff, 1 + i % 2, "No. {i}").status())
     set_peer("sql", :ok)
     expect statuses.all(status => status == 204)
 
-    page = record(race.agent, 2)
+    page = record(people.agent, 2)
     names = column(page, "items", "name")
     expect names.sorted() == ["No. 1", "No. 3", "No. 5", "No. 7"]
     expect column(page, "items", "old_name") == ["Ben", names[0], names[1], names[2]]
-    expect names[3] == race.candidates()[1]
+    expect names[3] == people.candidates()[1]
     expect [0, 1, 2, 3].map(i => office.date(page, "items.{i}.corrected_at")).is_sorted()
 
-    first = record(race.agent, 2, "?limit=3")
+    first = record(people.agent, 2, "?limit=3")
     expect entries(first) == entries(page)[..3]
-    expect entries(record(race.agent, 2, "?after={first.text_at("next")}")) == entries(page)[3..]
+    expect entries(record(people.agent, 2, "?after={first.text_at("next")}")) == entries(page)[3..]
   })
 }
 

@@ -3,6 +3,7 @@ import tasks
 import server/db { Db }
 import server/scenarios { Reply, anonymous, set_peer, wait }
 import server/test_db
+import ./fixtures { mayor }
 import ./office { Person, date, with_server }
 
 with scenarios
@@ -74,19 +75,19 @@ fn entries(page: Reply) -> List<Text> {
 
 test "staff who appoint themselves to withdraw a candidate stay on the record" {
   with_server(() => {
-    (race, bob) = (office.race_of_three(), office.sign_up("bob"))
-    clerk = race.staff
-    _ = office.close(clerk, race.id)
-    _ = office.draw(clerk, race.id, "6 3 1 4 4 2")
-    _ = office.certify(clerk, race.id, 1)
+    (people, bob) = (fixtures.contest_of_three(), office.sign_up("bob"))
+    clerk = people.staff
+    _ = office.close(clerk, mayor)
+    _ = office.draw(clerk, mayor, "6 3 1 4 4 2")
+    _ = office.certify(clerk, mayor, 1)
     _ = office.appoint(clerk, 1, clerk)
-    _ = office.withdraw(clerk, race.id, 1)
+    _ = office.withdraw(clerk, mayor, 1)
     _ = office.dismiss(clerk, 1, clerk)
-    expect office.published(race.id, 3) == ["1 Cy", "2 Ben"]
+    expect office.published(mayor, 3) == ["1 Cy", "2 Ben"]
 
-    page = record(race.agent, 1)
+    page = record(people.agent, 1)
     expect entries(page) == ["ann", "clerk, ended"]
-    expect page.text_at("items.0.agent_id") == race.agent.id
+    expect page.text_at("items.0.agent_id") == people.agent.id
     for field in ["agent_id", "appointed_by", "dismissed_by"] {
       expect page.text_at("items.1.{field}") == clerk.id
     }
@@ -100,8 +101,8 @@ test "staff who appoint themselves to withdraw a candidate stay on the record" {
 
 test "only a dismissed agent gets a new entry, and an entry is ended just once" {
   with_server(() => {
-    (race, bob) = (office.race_of_three(), office.sign_up("bob"))
-    clerk = race.staff
+    (people, bob) = (fixtures.contest_of_three(), office.sign_up("bob"))
+    clerk = people.staff
     for _ in 0..2 { expect office.appoint(clerk, 2, bob).status() == 204 }
     _ = office.dismiss(clerk, 2, bob)
     _ = office.appoint(clerk, 2, bob)
@@ -110,12 +111,12 @@ test "only a dismissed agent gets a new entry, and an entry is ended just once" 
     expect agents.int_at("items.size") == 2
     expect [0, 1].map(i => agents.text_at("items.{i}.name")).sorted() == ["ann", "bob"]
 
-    expect office.dismiss(clerk, 2, race.agent).status() == 204
-    expect record(race.agent, 2).status() == 404
+    expect office.dismiss(clerk, 2, people.agent).status() == 204
+    expect record(people.agent, 2).status() == 404
     ended = record(clerk, 2)
     expect entries(ended) == ["ann, ended", "bob, ended", "bob"]
     wait(1m)
-    expect office.dismiss(office.log_in("admin"), 2, race.agent).status() == 404
+    expect office.dismiss(office.log_in("admin"), 2, people.agent).status() == 404
     expect record(clerk, 2).body == ended.body
 
     first = bob.client.get("/candidates/2/appointments?limit=2")
@@ -127,14 +128,15 @@ test "only a dismissed agent gets a new entry, and an entry is ended just once" 
 
 test "an entry says who appointed, who dismissed, and when each did" {
   with_server(() => {
-    (race, admin, bob) = (office.race_of_three(), office.log_in("admin"), office.sign_up("bob"))
+    (people, admin, bob) =
+      (fixtures.contest_of_three(), office.log_in("admin"), office.sign_up("bob"))
     began = Clock.now()
-    _ = office.appoint(race.staff, 1, bob)
+    _ = office.appoint(people.staff, 1, bob)
     wait(1m)
     _ = office.appoint(admin, 1, bob)
     _ = office.dismiss(admin, 1, bob)
 
-    page = record(race.agent, 1)
+    page = record(people.agent, 1)
     (appointed_at, dismissed_at) =
       (date(page, "items.1.appointed_at"), date(page, "items.1.dismissed_at"))
     expect began <= appointed_at < began + 1m <= dismissed_at <= Clock.now()
@@ -142,7 +144,7 @@ test "an entry says who appointed, who dismissed, and when each did" {
       == json.object()
         .put("agent_id", bob.id)
         .put("agent", "bob")
-        .put("appointed_by", race.staff.id)
+        .put("appointed_by", people.staff.id)
         .put("appointed_at", appointed_at)
         .put("dismissed_by", admin.id)
         .put("dismissed_at", dismissed_at)
@@ -152,14 +154,14 @@ test "an entry says who appointed, who dismissed, and when each did" {
 
 test "appointments and dismissals that arrive together are each kept once, in order" {
   with_server(() => {
-    (race, bob, cat) = (office.race_of_three(), office.sign_up("bob"), office.sign_up("cat"))
+    (people, bob, cat) = (fixtures.contest_of_three(), office.sign_up("bob"), office.sign_up("cat"))
     set_peer("sql", :slow(10ms))
-    appointed = tasks.map_index(6, i => office.appoint(race.staff, 1, [bob, cat][i % 2]).status())
+    appointed = tasks.map_index(6, i => office.appoint(people.staff, 1, [bob, cat][i % 2]).status())
     expect appointed.all(status => status == 204)
-    dismissed = tasks.map_index(3, _ => office.dismiss(race.staff, 1, bob).status())
+    dismissed = tasks.map_index(3, _ => office.dismiss(people.staff, 1, bob).status())
     expect dismissed.sorted() == [204, 404, 404]
 
-    page = record(race.agent, 1)
+    page = record(people.agent, 1)
     expect entries(page).sorted() == ["ann", "bob, ended", "cat"]
     expect [0, 1, 2].map(i => date(page, "items.{i}.appointed_at")).is_sorted()
   })
@@ -167,20 +169,20 @@ test "appointments and dismissals that arrive together are each kept once, in or
 
 test "what an agent did is dated within their appointment, even if its end had to wait" {
   with_server(() => {
-    race = office.race_of_three()
+    people = fixtures.contest_of_three()
     _ = tasks.map_index(4, i => {
       wait(200ms * i)
       match i {
-        0 => office.keep_busy(race.id, 1s)
-        1 => expect office.withdraw(race.agent, race.id, 2).status() == 201
-        2 => expect office.dismiss(race.staff, 2, race.agent).status() == 204
-        else => expect office.appoint(race.staff, 2, race.agent).status() == 204
+        0 => office.keep_busy(mayor, 1s)
+        1 => expect office.withdraw(people.agent, mayor, 2).status() == 201
+        2 => expect office.dismiss(people.staff, 2, people.agent).status() == 204
+        else => expect office.appoint(people.staff, 2, people.agent).status() == 204
       }
     })
 
-    page = record(race.agent, 2)
+    page = record(people.agent, 2)
     expect entries(page) == ["ann, ended", "ann"]
-    expect date(race.agent.client.get("/filings/2"), "withdrawn_at")
+    expect date(people.agent.client.get("/filings/2"), "withdrawn_at")
       <= date(page, "items.0.dismissed_at")
       <= date(page, "items.1.appointed_at")
   })
@@ -200,13 +202,13 @@ fn new_staff(admin: Person, name: Str) -> Person {
 
 test "a demotion ends the appointments that the account gave itself, and no others" {
   with_server(() => {
-    race = office.small_election()
-    (admin, sam, bob) = (race.staff, new_staff(race.staff, "sam"), office.sign_up("bob"))
+    people = fixtures.small_election()
+    (admin, sam, bob) = (people.staff, new_staff(people.staff, "sam"), office.sign_up("bob"))
     _ = office.appoint(admin, 2, sam)
     _ = office.appoint(sam, 1, sam)
     _ = office.appoint(sam, 3, bob)
     _ = office.appoint(admin, 3, admin)
-    race.draw_and_certify(1)
+    office.close_draw_and_certify(people.staff, 1)
 
     sent_at = Clock.now()
     expect office.set_role(admin, sam, "agent").status() == 204
@@ -215,7 +217,7 @@ test "a demotion ends the appointments that the account gave itself, and no othe
     withdrawal = office.withdraw(sam, 1, 1)
     expect withdrawal.status() == 403 and withdrawal.text_at("code") == "not_your_candidate"
 
-    page = record(race.agent, 1)
+    page = record(people.agent, 1)
     expect entries(page) == ["ann", "sam, ended"]
     expect page.text_at("items.1.dismissed_by") == admin.id
     expect sent_at <= date(page, "items.1.dismissed_at") <= Clock.now()
@@ -226,7 +228,7 @@ test "a demotion ends the appointments that the account gave itself, and no othe
 
 test "a change of role that's refused, or isn't to agent, ends no appointment" {
   with_server(() => {
-    admin = office.small_election().staff
+    admin = fixtures.small_election().staff
     sam = new_staff(admin, "sam")
     for person in [sam, admin] { _ = office.appoint(person, 1, person) }
     expect office.set_role(admin, sam, "staff").status() == 204
@@ -264,7 +266,7 @@ test "nobody keeps an appointment by making it as they're demoted" {
 
 test "a demotion that races an appointment and a dismissal of the same account leaves one record" {
   with_server(() => {
-    admin = office.small_election().staff
+    admin = fixtures.small_election().staff
     (sam, tia) = (new_staff(admin, "sam"), new_staff(admin, "tia"))
     for candidate in [1, 2] { _ = office.appoint(sam, candidate, sam) }
     delay = 20ms * each(0..10)
@@ -294,7 +296,7 @@ test "a demotion that races an appointment and a dismissal of the same account l
 // An older build's demotion left the appointments in force.
 test "setting an agent's role to agent ends what they gave themselves, after what they're doing" {
   with_server(() => {
-    (race, sam) = (office.race_of_three(), office.sign_up("sam"))
+    (people, sam) = (fixtures.contest_of_three(), office.sign_up("sam"))
     admin = office.log_in("admin")
     with db.Pool = db.new_pool(), Db = test_db.of_scene() {
       db.transaction(tx => tx.execute("""
@@ -306,15 +308,15 @@ test "setting an agent's role to agent ends what they gave themselves, after wha
     _ = tasks.map_index(3, i => {
       wait(200ms * i)
       match i {
-        0 => office.keep_busy(race.id, 1s)
-        1 => expect office.withdraw(sam, race.id, 2).status() == 201
+        0 => office.keep_busy(mayor, 1s)
+        1 => expect office.withdraw(sam, mayor, 2).status() == 201
         else => expect office.set_role(admin, sam, "agent").status() == 204
       }
     })
 
-    page = record(race.agent, 2)
+    page = record(people.agent, 2)
     expect entries(page) == ["ann", "sam, ended"]
-    expect date(race.agent.client.get("/filings/2"), "withdrawn_at")
+    expect date(people.agent.client.get("/filings/2"), "withdrawn_at")
       <= date(page, "items.1.dismissed_at")
   })
 }

@@ -3,6 +3,7 @@ import sql
 import tasks
 import server/scenarios { anonymous, set_peer, wait }
 import ./database
+import ./fixtures
 import ./office { delete, refusal, rename, with_server }
 
 with scenarios
@@ -15,8 +16,8 @@ fn contest_names() -> List<Text> {
 
 test "a slip in adding a contest is put right before it's printed" {
   with_server(() => {
-    race = office.small_election()
-    (clerk, ann) = (race.staff, race.agent)
+    people = fixtures.small_election()
+    (clerk, ann) = (people.staff, people.agent)
     expect refusal(rename(clerk, 2, "MAYOR")) == "name_taken"
     expect rename(clerk, 2, "sherif").status() == 204
     expect office.file(ann, 2, 1).status() == 201
@@ -34,7 +35,7 @@ test "a slip in adding a contest is put right before it's printed" {
     expect office.add_to(clerk, 1, "Coroner").int_at("id") == 4
     expect delete(clerk, 4).status() == 204
 
-    race.draw_and_certify(1)
+    office.close_draw_and_certify(people.staff, 1)
     for name in ["Judge", "Sheriff", "Mayor"] {
       expect refusal(rename(clerk, 2, name)) == "filing_closed"
     }
@@ -52,34 +53,34 @@ test "a slip in adding a contest is put right before it's printed" {
 // ## Renaming
 test "a new name follows the rules for a new contest's, among the same contests" {
   with_server(() => {
-    race = office.small_election()
+    people = fixtures.small_election()
     (judge, coroner) =
-      (office.add_contest(race.staff, "Juge"), office.add_contest(race.staff, "Coroner"))
+      (office.add_contest(people.staff, "Juge"), office.add_contest(people.staff, "Coroner"))
     expect anonymous().put("/contests/2/name", office.named("Sheriff")).status() == 401
-    expect rename(race.staff, 99, "Sheriff").status() == 404
+    expect rename(people.staff, 99, "Sheriff").status() == 404
     for name in ["", "Sheriff ", "x".repeat(201)] {
-      reply = rename(race.staff, 2, name)
+      reply = rename(people.staff, 2, name)
       expect reply.status() == 400 and reply.text_at("field") == "name"
     }
 
-    expect refusal(rename(race.staff, judge, "Coro\u{200b}ner")) == "name_taken"
+    expect refusal(rename(people.staff, judge, "Coro\u{200b}ner")) == "name_taken"
     expect contest_names() == ["Mayor", "Sherif", "Juge", "Coroner"]
     for (contest, name) in [(2, "Coroner"), (judge, "Juge"), (judge, "Mayor"), (coroner, "Juge")] {
-      expect rename(race.staff, contest, name).status() == 204
+      expect rename(people.staff, contest, name).status() == 204
     }
 
     expect contest_names() == ["Mayor", "Coroner", "Mayor", "Juge"]
-    _ = office.file(race.agent, judge, 1)
-    _ = office.close(race.staff, judge)
-    expect refusal(rename(race.staff, judge, "Juge")) == "filing_closed"
+    _ = office.file(people.agent, judge, 1)
+    _ = office.close(people.staff, judge)
+    expect refusal(rename(people.staff, judge, "Juge")) == "filing_closed"
   })
 }
 
 test "a contest's filings show its new name" {
   with_server(() => {
-    race = office.small_election()
-    expect rename(race.staff, 1, "City Mayor").status() == 204
-    filings = race.agent.client.get("/filings")
+    people = fixtures.small_election()
+    expect rename(people.staff, 1, "City Mayor").status() == 204
+    filings = people.agent.client.get("/filings")
     expect filings.int_at("items.size") == 3
     for i in 0..3 { expect filings.text_at("items.{i}.contest") == "City Mayor" }
   })
@@ -87,7 +88,7 @@ test "a contest's filings show its new name" {
 
 test "of contests that are renamed or added to read the same, just one gets the name" {
   with_server(() => {
-    (staff, is_in_election) = (office.small_election().staff, each(false, true))
+    (staff, is_in_election) = (fixtures.small_election().staff, each(false, true))
     ids = if is_in_election { [1, 2] } else { ["A", "B"].map(it => office.add_contest(staff, it)) }
     set_peer("sql", :slow(10ms))
     replies = tasks.map_index(3, i => {
@@ -103,18 +104,18 @@ test "of contests that are renamed or added to read the same, just one gets the 
 
 test "a renaming that races the closing is either printed, or refused" {
   with_server(() => {
-    (race, is_in_election) = (office.small_election(), each(false, true))
-    id = if is_in_election { 2 } else { office.add_contest(race.staff, "Sherif") }
-    _ = office.file(race.agent, id, 1)
+    (people, is_in_election) = (fixtures.small_election(), each(false, true))
+    id = if is_in_election { 2 } else { office.add_contest(people.staff, "Sherif") }
+    _ = office.file(people.agent, id, 1)
     delay = 20ms * each(0..8)
     set_peer("sql", :slow(10ms))
     replies = tasks.map_index(2, i => {
       wait(if i == 0 { 60ms } else { delay })
-      if i == 1 { return rename(race.staff, id, "Sheriff") }
+      if i == 1 { return rename(people.staff, id, "Sheriff") }
       closing = if is_in_election {
-        office.close_election(race.staff, 1)
+        office.close_election(people.staff, 1)
       } else {
-        office.close(race.staff, id)
+        office.close(people.staff, id)
       }
 
       expect closing.status() == 201
@@ -131,10 +132,10 @@ test "a renaming that races the closing is either printed, or refused" {
 // ## Deleting
 test "a deleted contest is gone from every route, and its id isn't used again" {
   with_server(() => {
-    race = office.small_election()
-    id = if each(false, true) { 2 } else { office.add_contest(race.staff, "Judge") }
+    people = fixtures.small_election()
+    id = if each(false, true) { 2 } else { office.add_contest(people.staff, "Judge") }
     expect anonymous().delete("/contests/{id}").status() == 401
-    expect delete(race.staff, id).status() == 204
+    expect delete(people.staff, id).status() == 204
 
     expect contest_names() == if id == 2 { ["Mayor"] } else { ["Mayor", "Sherif"] }
     expect office.stages(1).size == if id == 2 { 2 } else { 3 }
@@ -143,23 +144,23 @@ test "a deleted contest is gone from every route, and its id isn't used again" {
     }
 
     for reply in [
-      office.file(race.agent, id, 1),
-      office.withdraw(race.agent, id, 1),
-      office.close(race.staff, id),
-      office.draw(race.staff, id),
-      office.certify(race.staff, id, 1),
-      rename(race.staff, id, "Coroner"),
+      office.file(people.agent, id, 1),
+      office.withdraw(people.agent, id, 1),
+      office.close(people.staff, id),
+      office.draw(people.staff, id),
+      office.certify(people.staff, id, 1),
+      rename(people.staff, id, "Coroner"),
     ] {
       expect reply.status() == 404
     }
 
-    expect office.add_contest(race.staff, "Judge") == id + 1
+    expect office.add_contest(people.staff, "Judge") == id + 1
   })
 }
 
 test "a deletion can be retried, and an election whose only contest is deleted can't close" {
   with_server(() => {
-    staff = office.small_election().staff
+    staff = fixtures.small_election().staff
     primary = office.add_election(staff, "Primary")
     expect office.add_to(staff, primary, "Judge").int_at("id") == 3
     for _ in 0..2 { expect delete(staff.with_key("k"), 3).status() == 204 }
@@ -183,13 +184,13 @@ test "a full election's contest can be renamed, and deleting one makes room for 
 
 test "of a deletion and a filing that race, just one succeeds" {
   with_server(() => {
-    race = office.small_election()
-    id = if each(false, true) { 2 } else { office.add_contest(race.staff, "Judge") }
+    people = fixtures.small_election()
+    id = if each(false, true) { 2 } else { office.add_contest(people.staff, "Judge") }
     delay = 15ms * each(0..12)
     set_peer("sql", :slow(10ms))
     replies = tasks.map_index(2, i => {
       wait(if i == 0 { 60ms } else { delay })
-      if i == 0 { delete(race.staff, id) } else { office.file(race.agent, id, 1) }
+      if i == 0 { delete(people.staff, id) } else { office.file(people.agent, id, 1) }
     })
 
     page = anonymous().get("/contests/{id}")
@@ -204,7 +205,7 @@ test "of a deletion and a filing that race, just one succeeds" {
 
 test "a contest that's deleted as its election closes is either gone, or closed with the rest" {
   with_server(() => {
-    staff = office.small_election().staff
+    staff = fixtures.small_election().staff
     delay = 20ms * each(0..10)
     set_peer("sql", :slow(10ms))
     replies = tasks.map_index(2, i => {

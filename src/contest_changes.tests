@@ -2,6 +2,7 @@ import keys
 import tasks
 import server/scenarios { wait }
 import server/test_db
+import ./fixtures { mayor }
 import ./office { with_server }
 
 with scenarios
@@ -25,22 +26,22 @@ type Change = file | withdraw_early | close | draw | withdraw | certify
 // So a contest's dates are in the order that its changes were made.
 test "a change that waits for its contest is dated after the wait" {
   with_server(() => {
-    (race, change) = (office.race_of_five(), each(Change.all))
-    flo = office.add_candidate(race.staff, "Flo", race.agent)
-    if change is :draw | :withdraw | :certify { _ = office.close(race.staff, race.id) }
-    if change is :withdraw | :certify { _ = office.draw(race.staff, race.id) }
+    (people, change) = (fixtures.contest_of_five(), each(Change.all))
+    flo = office.add_candidate(people.staff, "Flo", people.agent)
+    if change is :draw | :withdraw | :certify { _ = office.close(people.staff, mayor) }
+    if change is :withdraw | :certify { _ = office.draw(people.staff, mayor) }
     free_at = Clock.now() + 1s
     earlier = count_dates_before(free_at)
 
     _ = tasks.map_index(2, i => {
-      if i == 0 { return office.keep_busy(race.id, 1s) }
+      if i == 0 { return office.keep_busy(mayor, 1s) }
       wait(200ms)
       reply = match change {
-        :file => office.file(race.agent, race.id, flo)
-        :withdraw_early | :withdraw => office.withdraw(race.agent, race.id, 2)
-        :close => office.close(race.staff, race.id)
-        :draw => office.draw(race.staff, race.id)
-        :certify => office.certify(race.staff, race.id, 1)
+        :file => office.file(people.agent, mayor, flo)
+        :withdraw_early | :withdraw => office.withdraw(people.agent, mayor, 2)
+        :close => office.close(people.staff, mayor)
+        :draw => office.draw(people.staff, mayor)
+        :certify => office.certify(people.staff, mayor, 1)
       }
 
       expect reply.status() == 201

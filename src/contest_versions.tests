@@ -1,6 +1,7 @@
 import csv
 import keys
 import server/scenarios { Reply, anonymous }
+import ./fixtures { mayor }
 import ./office { refusal, with_server }
 
 with scenarios
@@ -13,9 +14,9 @@ fn rows_of(reply: Reply) -> List<Text> {
 
 test "the certified order and each revision can be downloaded" {
   with_server(() => {
-    race = office.certified_race()
-    _ = office.withdraw(race.agent, race.id, 2)
-    expect rows_of(anonymous().get("/contests/{race.id}/versions/2/certified.csv")) == [
+    people = fixtures.certified_contest()
+    _ = office.withdraw(people.agent, mayor, 2)
+    expect rows_of(anonymous().get("/contests/{mayor}/versions/2/certified.csv")) == [
       "contest|version|position|candidate_id|candidate",
       "Mayor|2|1|3|Cy",
       "Mayor|2|2|2|Ben",
@@ -24,7 +25,7 @@ test "the certified order and each revision can be downloaded" {
       "Mayor|2|5|1|Ada",
     ]
 
-    latest = race.agent.client.get("/contests/{race.id}/certified.csv")
+    latest = people.agent.client.get("/contests/{mayor}/certified.csv")
     expect latest.header("content-disposition").contains("contest-1-version-3.csv")
     expect rows_of(latest)[1..]
       == ["Mayor|3|1|3|Cy", "Mayor|3|2|5|Eve", "Mayor|3|3|4|Di", "Mayor|3|4|1|Ada"]
@@ -33,17 +34,16 @@ test "the certified order and each revision can be downloaded" {
 
 test "an order that isn't certified can't be downloaded" {
   with_server(() => {
-    race = office.race_of_five()
-    expect refusal(anonymous().get("/contests/{race.id}/certified.csv")) == "not_certified"
-    _ = office.close(race.staff, race.id)
-    expect refusal(anonymous().get("/contests/{race.id}/certified.csv")) == "not_certified"
-    expect anonymous().get("/contests/{race.id}/versions/1/certified.csv").status() == 404
-    _ = office.draw(race.staff, race.id)
-    expect refusal(anonymous().get("/contests/{race.id}/certified.csv")) == "not_certified"
-    _ = office.certify(race.staff, race.id, 1)
-    expect refusal(anonymous().get("/contests/{race.id}/versions/1/certified.csv"))
-      == "not_certified"
-    expect anonymous().get("/contests/{race.id}/versions/3/certified.csv").status() == 404
+    people = fixtures.contest_of_five()
+    expect refusal(anonymous().get("/contests/{mayor}/certified.csv")) == "not_certified"
+    _ = office.close(people.staff, mayor)
+    expect refusal(anonymous().get("/contests/{mayor}/certified.csv")) == "not_certified"
+    expect anonymous().get("/contests/{mayor}/versions/1/certified.csv").status() == 404
+    _ = office.draw(people.staff, mayor)
+    expect refusal(anonymous().get("/contests/{mayor}/certified.csv")) == "not_certified"
+    _ = office.certify(people.staff, mayor, 1)
+    expect refusal(anonymous().get("/contests/{mayor}/versions/1/certified.csv")) == "not_certified"
+    expect anonymous().get("/contests/{mayor}/versions/3/certified.csv").status() == 404
     expect anonymous().get("/contests/99/certified.csv").status() == 404
   })
 }
@@ -51,7 +51,7 @@ test "an order that isn't certified can't be downloaded" {
 test "a name keeps its commas and quotes, and can't run as a formula" {
   old_rows: [Sql] = ["insert into contest (name) values ('=1+1')"]
   office.with_old_database(office.steps_before_dated_corrections, old_rows, () => {
-    (staff, ann, mayor) = (office.log_in("admin"), office.sign_up("ann"), 1)
+    (staff, ann) = (office.log_in("admin"), office.sign_up("ann"))
     _ = office.file(ann, mayor, office.add_candidate(staff, `José "Pepe" Díaz, Jr.`, ann))
     _ = office.close(staff, mayor)
     _ = office.draw(staff, mayor)

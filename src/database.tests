@@ -4,6 +4,7 @@ import sql
 import server/db { Db }
 import server/scenarios { anonymous }
 import server/test_db
+import ./fixtures { mayor }
 import ./office { Person, with_server }
 
 with scenarios
@@ -27,7 +28,7 @@ fn refused_by(write: sql.Statement) -> Text? { all_refused_by([write]) }
 
 test "the database keeps what has been published" {
   with_server(() => {
-    _ = office.certified_race()
+    _ = fixtures.certified_contest()
     expect refused_by("update ballot_version set standing = '[1]' where version = 1")
       == "version_never_changes"
     expect refused_by("delete from ballot_version where version = 1") == "version_is_never_deleted"
@@ -48,7 +49,7 @@ test "the database keeps what has been published" {
 
 test "the database lists each standing candidate once, and nobody else" {
   with_server(() => {
-    _ = office.race_of_five()
+    _ = fixtures.contest_of_five()
     rule = "ballot_lists_each_filing_once"
     expect refused_by("update contest set standing = '[1,2,3,4,4]'") == rule
     expect refused_by("update contest set standing = '[1,2,3,4,5,5]'") == rule
@@ -60,10 +61,10 @@ test "the database lists each standing candidate once, and nobody else" {
 
 test "a draw's record can't be changed by reopening its contest, or replacing it" {
   with_server(() => {
-    race = office.closed_race()
-    _ = office.draw(race.staff, race.id)
-    if each(false, true) { _ = office.certify(race.staff, race.id, 1) }
-    replay = anonymous().get("/contests/{race.id}/draw").body
+    people = fixtures.closed_contest()
+    _ = office.draw(people.staff, mayor)
+    if each(false, true) { _ = office.certify(people.staff, mayor, 1) }
+    replay = anonymous().get("/contests/{mayor}/draw").body
 
     earlier = each("filing", "closed")
     expect refused_by("update contest set stage = {earlier}") == "stage_only_goes_forward"
@@ -81,13 +82,13 @@ test "a draw's record can't be changed by reopening its contest, or replacing it
       select id, name, stage, standing, version, 'other', drawn_from from gone
       """)
       == "used_contest_is_never_deleted"
-    expect anonymous().get("/contests/{race.id}/draw").body == replay
+    expect anonymous().get("/contests/{mayor}/draw").body == replay
   })
 }
 
 test "a certification can't be taken back by publishing another version" {
   with_server(() => {
-    _ = office.certified_race()
+    _ = fixtures.certified_contest()
     expect all_refused_by([
       "update contest set stage = 'drawn', version = 3",
       """
@@ -104,8 +105,8 @@ test "a certification can't be taken back by publishing another version" {
 
 test "the names in a published version can't be changed" {
   with_server(() => {
-    race = office.certified_race()
-    download = "/contests/{race.id}/versions/2/certified.csv"
+    people = fixtures.certified_contest()
+    download = "/contests/{mayor}/versions/2/certified.csv"
     sheet = anonymous().get(download).body
 
     expect refused_by("update candidate set name = 'Bea' where id = 2") == "candidate_keeps_name"
@@ -135,8 +136,8 @@ fn correcting(number: Int, candidate: Int, name: Str) -> List<sql.Statement> {
 
 test "the database accepts a correction only if it says who made it and when, and keeps that" {
   with_server(() => {
-    race = office.race_of_five()
-    for by in [none, some(race.staff.id)] {
+    people = fixtures.contest_of_five()
+    for by in [none, some(people.staff.id)] {
       for at in [none, some(Clock.now())] {
         expect refused_by("""
           insert into correction (number, candidate_id, name, corrected_by, corrected_at)
@@ -147,18 +148,18 @@ test "the database accepts a correction only if it says who made it and when, an
     }
 
     rule = "correction_never_changes"
-    expect refused_by("update correction set corrected_by = {race.agent.id}") == rule
+    expect refused_by("update correction set corrected_by = {people.agent.id}") == rule
     expect refused_by("update correction set corrected_at = now()") == rule
   })
 }
 
 test "the corrections that a version was published with can't be changed, or added to" {
   with_server(() => {
-    race = office.closed_race()
+    people = fixtures.closed_contest()
     expect all_refused_by(correcting(1, 2, "Bea") + correcting(3, 3, "Sy"))
       == "corrections_have_no_gap"
     expect all_refused_by(correcting(1, 2, "Bea")) is none
-    _ = office.draw(race.staff, race.id)
+    _ = office.draw(people.staff, mayor)
 
     expect refused_by("update correction set name = 'Bo'") == "correction_never_changes"
     expect refused_by("delete from correction") == "correction_is_never_deleted"
@@ -166,13 +167,13 @@ test "the corrections that a version was published with can't be changed, or add
       expect all_refused_by(correcting(number, 3, "Sy")) is not none
     }
 
-    expect office.published(race.id, 1) == ["1 Cy", "2 Bea", "3 Eve", "4 Di", "5 Ada"]
+    expect office.published(mayor, 1) == ["1 Cy", "2 Bea", "3 Eve", "4 Di", "5 Ada"]
   })
 }
 
 test "a version can't choose to leave out a correction, or to take in a later one" {
   with_server(() => {
-    race = office.closed_race()
+    people = fixtures.closed_contest()
     expect all_refused_by(correcting(1, 2, "Bea")) is none
     expect all_refused_by(
       recording_draw() + [
@@ -180,14 +181,14 @@ test "a version can't choose to leave out a correction, or to take in a later on
         """
           insert into ballot_version
             (contest_id, version, event, is_certified, standing, published_by, last_correction)
-          values ({race.id}, 1, 'draw', false, '[3,2,5,4,1]', {race.staff.id}, {each(0, 2)})
+          values ({mayor}, 1, 'draw', false, '[3,2,5,4,1]', {people.staff.id}, {each(0, 2)})
           """,
       ]
     ) is none
 
-    _ = office.withdraw(race.agent, race.id, 2)
+    _ = office.withdraw(people.agent, mayor, 2)
     expect all_refused_by(correcting(2, 2, "Bo")) is none
-    expect office.published(race.id, 1) == ["1 Cy", "2 Bea", "3 Eve", "4 Di", "5 Ada"]
+    expect office.published(mayor, 1) == ["1 Cy", "2 Bea", "3 Eve", "4 Di", "5 Ada"]
   })
 }
 
@@ -226,7 +227,7 @@ fn withdrawing(candidate: Int) -> List<sql.Statement> {
 
 test "the database accepts only the order that a draw's seed and list give" {
   with_server(() => {
-    race = office.closed_race()
+    people = fixtures.closed_contest()
     drawn: List<Int> = [3, 2, 5, 4, 1]
     for wrong in [
       publishing("draw", [2, 3, 5, 4, 1], "drawn"),
@@ -252,13 +253,13 @@ test "the database accepts only the order that a draw's seed and list give" {
     ) == "version_is_the_drawn_order"
 
     expect all_refused_by(recording_draw() + publishing("draw", drawn, "drawn")) is none
-    expect office.published(race.id, 1) == ["1 Cy", "2 Ben", "3 Eve", "4 Di", "5 Ada"]
+    expect office.published(mayor, 1) == ["1 Cy", "2 Ben", "3 Eve", "4 Di", "5 Ada"]
   })
 }
 
 test "the database accepts no draw while filing is open" {
   with_server(() => {
-    _ = office.race_of_five()
+    _ = fixtures.contest_of_five()
     drawn: List<Int> = [3, 2, 5, 4, 1]
     expect all_refused_by(recording_draw() + publishing("draw", drawn, "drawn"))
       == "lot_waits_for_closing"
@@ -270,7 +271,7 @@ test "the database accepts no draw while filing is open" {
 // A ticket comes from how the id is spelled, and this spelling takes Ada from last to first.
 test "a draw can't be rigged by respelling an id in its list" {
   with_server(() => {
-    _ = office.closed_race()
+    _ = fixtures.closed_contest()
     respelling: List<sql.Statement> = [`update contest set drawn_from = '["01",2,3,4,5]'`]
     rigged = recording_draw() + respelling + publishing("draw", [1, 3, 2, 5, 4], "drawn")
     expect all_refused_by(rigged) is not none
@@ -282,7 +283,7 @@ type ListColumn = standing | drawn_from | published
 // Postgres takes most of these for 1, by a cast or by jsonb's equality.
 test "wherever candidates are listed, the database accepts only plain ids" {
   with_server(() => {
-    (race, column) = (office.closed_race(), each(ListColumn.all))
+    (people, column) = (fixtures.closed_contest(), each(ListColumn.all))
     for id in [`"1"`, `"01"`, `" 1"`, `"+1"`, "1.0", "[1]", "null", "1".repeat(20), "1"] {
       list = "[3,2,5,4,{id}]"
       writes: List<sql.Statement> = match column {
@@ -292,7 +293,7 @@ test "wherever candidates are listed, the database accepts only plain ids" {
           "update contest set stage = 'drawn', version = 1, standing = '[3,2,5,4,1]'",
           """
             insert into ballot_version (contest_id, version, event, is_certified, standing, published_by)
-            values ({race.id}, 1, 'draw', false, {list}::text::jsonb, {race.staff.id})
+            values ({mayor}, 1, 'draw', false, {list}::text::jsonb, {people.staff.id})
             """,
         ]
       }
@@ -300,13 +301,13 @@ test "wherever candidates are listed, the database accepts only plain ids" {
       expect (all_refused_by(writes) is none) == (id == "1")
     }
 
-    expect anonymous().get("/contests/{race.id}").status() == 200
+    expect anonymous().get("/contests/{mayor}").status() == 200
   })
 }
 
 test "the database accepts a withdrawal only if the others keep their order" {
   with_server(() => {
-    race = office.certified_race()
+    people = fixtures.certified_contest()
     rest: List<Int> = [3, 5, 4, 1]
     for wrong in [
       publishing("withdrawal", [5, 3, 4, 1], "certified", withdrawn: 2),
@@ -322,7 +323,7 @@ test "the database accepts a withdrawal only if the others keep their order" {
     expect all_refused_by(
       withdrawing(2) + publishing("withdrawal", rest, "certified", withdrawn: 2)
     ) is none
-    expect office.published(race.id, 3) == ["1 Cy", "2 Eve", "3 Di", "4 Ada"]
+    expect office.published(mayor, 3) == ["1 Cy", "2 Eve", "3 Di", "4 Ada"]
 
     // Nobody withdraws twice, and an order is only certified once.
     expect all_refused_by(publishing("withdrawal", rest, "certified", withdrawn: 2))
@@ -334,8 +335,8 @@ test "the database accepts a withdrawal only if the others keep their order" {
 
 test "the database accepts a certification only of the order that was last published" {
   with_server(() => {
-    race = office.closed_race()
-    _ = office.draw(race.staff, race.id)
+    people = fixtures.closed_contest()
+    _ = office.draw(people.staff, mayor)
     drawn: List<Int> = [3, 2, 5, 4, 1]
     for wrong in [
       publishing("certification", [2, 3, 5, 4, 1], "certified"),
@@ -353,8 +354,8 @@ test "the database accepts a certification only of the order that was last publi
 
 test "the database accepts a correction's version only if nothing else changes" {
   with_server(() => {
-    race = office.closed_race()
-    _ = office.draw(race.staff, race.id)
+    people = fixtures.closed_contest()
+    _ = office.draw(people.staff, mayor)
     drawn: List<Int> = [3, 2, 5, 4, 1]
     (rule, saving) = ("version_follows_the_one_before", correcting(1, 2, "Bea"))
     for wrong in [
@@ -376,22 +377,22 @@ test "the database accepts a correction's version only if nothing else changes" 
 
     expect all_refused_by(saving + good) is none
     expect all_refused_by(good) == rule
-    flo = office.add_candidate(race.staff, "Flo", race.agent)
+    flo = office.add_candidate(people.staff, "Flo", people.agent)
     expect all_refused_by(
       correcting(2, flo, "Flow") + publishing("correction", drawn, "drawn", corrected: flo)
     ) == rule
-    expect office.published(race.id, 2) == ["1 Cy", "2 Bea", "3 Eve", "4 Di", "5 Ada"]
+    expect office.published(mayor, 2) == ["1 Cy", "2 Bea", "3 Eve", "4 Di", "5 Ada"]
   })
 }
 
 test "the database lets nobody join after the draw" {
   with_server(() => {
-    race = office.certified_race()
-    late = office.add_candidate(race.staff, "Flo", race.agent)
+    people = fixtures.certified_contest()
+    late = office.add_candidate(people.staff, "Flo", people.agent)
     filing: List<sql.Statement> = [
       """
         insert into filing (contest_id, candidate_id, papers, filed_by)
-        values ({race.id}, {late}, 'Late', {race.agent.id})
+        values ({mayor}, {late}, 'Late', {people.agent.id})
         """,
     ]
     expect all_refused_by(
@@ -413,21 +414,21 @@ fn refiling(candidate: Int, filer: Str) -> List<sql.Statement> {
 
 test "a certified candidate's papers can't be replaced by withdrawing and filing at once" {
   with_server(() => {
-    race = office.certified_race()
-    expect all_refused_by(withdrawing(2) + refiling(2, race.agent.id)) is not none
+    people = fixtures.certified_contest()
+    expect all_refused_by(withdrawing(2) + refiling(2, people.agent.id)) is not none
   })
 }
 
 test "after the draw, the filings change only by a withdrawal that's published" {
   with_server(() => {
-    race = office.closed_race()
-    late = office.add_candidate(race.staff, "Flo", race.agent)
-    _ = office.draw(race.staff, race.id)
+    people = fixtures.closed_contest()
+    late = office.add_candidate(people.staff, "Flo", people.agent)
+    _ = office.draw(people.staff, mayor)
     stage = each("drawn", "certified")
-    if stage == "certified" { _ = office.certify(race.staff, race.id, 1) }
+    if stage == "certified" { _ = office.certify(people.staff, mayor, 1) }
 
     for joiner in [2, late] {
-      filing = refiling(joiner, race.agent.id)
+      filing = refiling(joiner, people.agent.id)
       for writes in [withdrawing(2), withdrawing(2) + filing, filing] {
         expect all_refused_by(writes) is not none
         expect all_refused_by(writes + publishing("withdrawal", [3, 5, 4, 1, joiner], stage, 2))
@@ -456,10 +457,10 @@ fn filing_sixth(candidate: Int, filer: Str) -> List<sql.Statement> {
 
 test "once filing has closed, the database lets nobody join, file again or reopen it" {
   with_server(() => {
-    race = office.closed_race()
-    flo = office.add_candidate(race.staff, "Flo", race.agent)
-    expect all_refused_by(filing_sixth(flo, race.agent.id)) == "filing_closes_at_the_draw"
-    expect all_refused_by(withdrawing(2) + refiling(2, race.agent.id))
+    people = fixtures.closed_contest()
+    flo = office.add_candidate(people.staff, "Flo", people.agent)
+    expect all_refused_by(filing_sixth(flo, people.agent.id)) == "filing_closes_at_the_draw"
+    expect all_refused_by(withdrawing(2) + refiling(2, people.agent.id))
       == "filing_closes_at_the_draw"
     expect refused_by("update contest set stage = 'filing'") == "stage_only_goes_forward"
   })
@@ -467,12 +468,12 @@ test "once filing has closed, the database lets nobody join, file again or reope
 
 test "the database dates a closing once, and for good" {
   with_server(() => {
-    race = office.race_of_five()
+    people = fixtures.contest_of_five()
     expect refused_by("update contest set stage = 'closed'") == "closing_is_dated"
     expect refused_by("update contest set closed_at = now()") == "closing_is_dated"
     expect refused_by("update contest set stage = 'closed', closed_at = now()") is none
 
-    if each(false, true) { expect office.draw(race.staff, race.id).status() == 201 }
+    if each(false, true) { expect office.draw(people.staff, mayor).status() == 201 }
     expect refused_by("update contest set closed_at = null") == "closing_keeps_its_date"
     expect refused_by("update contest set closed_at = closed_at + interval '1 hour'")
       == "closing_keeps_its_date"
@@ -487,15 +488,15 @@ fn appoint_and_dismiss(staff: Person, candidate: Int, agent: Person) {
 // Here and below, Bo is another candidate's agent, and may have been this one's.
 test "the database accepts a filing only in the name of the candidate's agent" {
   with_server(() => {
-    (race, bo) = (office.race_of_five(), office.sign_up("bo"))
-    flo = office.add_candidate(race.staff, "Flo", race.agent)
-    _ = office.appoint(race.staff, 1, bo)
-    if each(false, true) { appoint_and_dismiss(race.staff, flo, bo) }
+    (people, bo) = (fixtures.contest_of_five(), office.sign_up("bo"))
+    flo = office.add_candidate(people.staff, "Flo", people.agent)
+    _ = office.appoint(people.staff, 1, bo)
+    if each(false, true) { appoint_and_dismiss(people.staff, flo, bo) }
     expect all_refused_by(filing_sixth(flo, bo.id)) == "filing_is_by_a_present_agent"
-    expect all_refused_by(filing_sixth(flo, race.agent.id)) is none
+    expect all_refused_by(filing_sixth(flo, people.agent.id)) is none
     expect refused_by("""
       insert into filing (contest_id, candidate_id, papers, filed_by, withdrawn_by, withdrawn_at)
-      values ({race.id}, {flo}, 'I accept.', {race.agent.id}, {bo.id}, now())
+      values ({mayor}, {flo}, 'I accept.', {people.agent.id}, {bo.id}, now())
       """)
       == "filing_is_by_a_present_agent"
   })
@@ -503,9 +504,9 @@ test "the database accepts a filing only in the name of the candidate's agent" {
 
 test "the database accepts a withdrawal only in the name of the candidate's agent" {
   with_server(() => {
-    (race, bo) = (office.race_of_five(), office.sign_up("bo"))
-    _ = office.appoint(race.staff, 1, bo)
-    if each(false, true) { appoint_and_dismiss(race.staff, 5, bo) }
+    (people, bo) = (fixtures.contest_of_five(), office.sign_up("bo"))
+    _ = office.appoint(people.staff, 1, bo)
+    if each(false, true) { appoint_and_dismiss(people.staff, 5, bo) }
     leave: sql.Statement = "update contest set standing = '[1,2,3,4]'"
     for withdrawer in [some(bo.id), none] {
       expect all_refused_by([
@@ -521,7 +522,7 @@ test "the database accepts a withdrawal only in the name of the candidate's agen
 
 test "the database keeps a filing as it was filed, and a withdrawal as it was made" {
   with_server(() => {
-    race = office.race_of_five()
+    people = fixtures.contest_of_five()
     rule = "filing_only_changes_to_withdraw"
     expect all_refused_by([
       "update contest set standing = '[1,2,3,4]'",
@@ -530,7 +531,7 @@ test "the database keeps a filing as it was filed, and a withdrawal as it was ma
         """,
     ]) == rule
 
-    _ = office.withdraw(race.agent, race.id, 5)
+    _ = office.withdraw(people.agent, mayor, 5)
     expect all_refused_by([
       "update contest set standing = '[1,2,3,4,5]'",
       "update filing set withdrawn_at = null where id = 5",
@@ -541,8 +542,8 @@ test "the database keeps a filing as it was filed, and a withdrawal as it was ma
 // ## The record of appointments
 test "the database accepts an appointment only if it says who made it and when" {
   with_server(() => {
-    (race, bo) = (office.race_of_five(), office.sign_up("bo"))
-    for by in [none, some(race.staff.id)] {
+    (people, bo) = (fixtures.contest_of_five(), office.sign_up("bo"))
+    for by in [none, some(people.staff.id)] {
       for at in [none, some(Clock.now())] {
         expect refused_by("""
           insert into appointment (candidate_id, number, agent_id, appointed_by, appointed_at)
@@ -554,7 +555,7 @@ test "the database accepts an appointment only if it says who made it and when" 
 
     expect refused_by("""
       insert into appointment (candidate_id, number, agent_id, appointed_by, appointed_at, dismissed_at)
-      values (2, 2, {bo.id}, {race.staff.id}, now(), now())
+      values (2, 2, {bo.id}, {people.staff.id}, now(), now())
       """)
       == "appointment_says_who_and_when"
   })
@@ -564,8 +565,8 @@ type Columns {}
 
 test "the database lets an appointment be ended once, and never otherwise changed or deleted" {
   with_server(() => {
-    (race, bo) = (office.race_of_five(), office.sign_up("bo"))
-    _ = office.appoint(race.staff, 1, bo)
+    (people, bo) = (fixtures.contest_of_five(), office.sign_up("bo"))
+    _ = office.appoint(people.staff, 1, bo)
     rule = "appointment_only_changes_to_end"
     expect refused_by("update appointment set dismissed_at = now()") == rule
     expect refused_by("update appointment set dismissed_by = appointed_by") == rule
@@ -673,7 +674,7 @@ test "a version from before corrections keeps its names" {
 // ## Elections
 test "an election keeps its name and its contests" {
   with_server(() => {
-    staff = office.general_election().staff
+    staff = fixtures.general_election().staff
     (primary, judge) = (office.add_election(staff, "Primary"), office.add_contest(staff, "Judge"))
     expect refused_by("update election set name = 'Other' where id = 1") == "election_keeps_name"
     expect refused_by("delete from election where id = {primary}") == "election_is_never_deleted"
@@ -690,9 +691,9 @@ test "an election keeps its name and its contests" {
 
 test "the database lets a contest be renamed only while filing, and deleted only if it's unused" {
   with_server(() => {
-    race = office.general_election()
+    people = fixtures.general_election()
     (renaming, deleting) = ("closed_contest_keeps_name", "used_contest_is_never_deleted")
-    for candidate in [4, 5] { _ = office.withdraw(race.agent, 2, candidate) }
+    for candidate in [4, 5] { _ = office.withdraw(people.agent, 2, candidate) }
     expect refused_by("update contest set name = 'Judge' where id = 1") is none
     expect refused_by("update contest set id = 9 where id = 3") == renaming
     expect refused_by("delete from contest where id = 2") is not none
@@ -706,9 +707,9 @@ test "the database lets a contest be renamed only while filing, and deleted only
       """)
       == deleting
 
-    added = office.add_to(race.staff, 1, "Assessor").int_at("id")
+    added = office.add_to(people.staff, 1, "Assessor").int_at("id")
     expect refused_by("delete from contest where id = {added}") is none
-    _ = office.close_election(race.staff, 1)
+    _ = office.close_election(people.staff, 1)
     expect refused_by("update contest set name = 'Assessor' where id = 3") == renaming
     expect refused_by("delete from contest where id = 3") == deleting
   })
@@ -716,7 +717,7 @@ test "the database lets a contest be renamed only while filing, and deleted only
 
 test "the database closes an election only with all of its contests, at one moment" {
   with_server(() => {
-    race = office.general_election()
+    people = fixtures.general_election()
     (rule, now) = ("contest_moves_with_its_election", Clock.now())
     election: sql.Statement = "update election set stage = 'closed', closed_at = {now} where id = 1"
     contests: sql.Statement = "update contest set stage = 'closed', closed_at = {now}"
@@ -737,7 +738,7 @@ test "the database closes an election only with all of its contests, at one mome
       """)
       == "contest_joins_before_closing"
 
-    empty = office.add_election(race.staff, "Primary")
+    empty = office.add_election(people.staff, "Primary")
     expect refused_by("update election set stage = 'closed', closed_at = {now} where id = {empty}")
       == "closed_election_has_a_contest"
     expect refused_by(
@@ -790,8 +791,8 @@ fn announcing(
 
 test "the database accepts a withdrawal from an election only as a new version of it" {
   with_server(() => {
-    race = office.drawn_election()
-    _ = office.withdraw(race.agent, 2, 5)
+    people = fixtures.drawn_election()
+    _ = office.withdraw(people.agent, 2, 5)
     earlier = [1, 2].map(version => office.orders(1, version))
 
     // Ada leaves Mayor. The election is at version 2.
@@ -822,7 +823,7 @@ test "the database accepts a withdrawal from an election only as a new version o
 
 test "the database certifies an election only with all of its contests, in one version" {
   with_server(() => {
-    _ = office.drawn_election()
+    _ = fixtures.drawn_election()
     staging: List<sql.Statement> = [
       "update election set stage = 'certified'",
       "update contest set stage = 'certified'",
@@ -844,20 +845,20 @@ test "the database certifies an election only with all of its contests, in one v
 
 test "the database accepts a correction only in one version of all the candidate's contests" {
   with_server(() => {
-    race = office.general_election()
-    _ = office.file(race.agent, 3, 2)
-    _ = office.close_election(race.staff, 1)
-    _ = office.draw_election(race.staff, 1)
+    people = fixtures.general_election()
+    _ = office.file(people.agent, 3, 2)
+    _ = office.close_election(people.staff, 1)
+    _ = office.draw_election(people.staff, 1)
 
     // Ben is standing for Mayor and for Coroner.
     (saving, announced) = (correcting(1, 2, "Bea"), announcing("correction", corrected: 2))
-    mayor = revising(1, "correction", [3, 1, 2], 2, corrected: 2)
-    coroner = revising(3, "correction", [2], 2, corrected: 2)
-    for unpublished in [saving, saving + mayor + announced] {
+    in_mayor = revising(1, "correction", [3, 1, 2], 2, corrected: 2)
+    in_coroner = revising(3, "correction", [2], 2, corrected: 2)
+    for unpublished in [saving, saving + in_mayor + announced] {
       expect all_refused_by(unpublished) == "constraint"
     }
 
-    expect all_refused_by(saving + mayor + coroner) == "version_is_published_by_its_election"
+    expect all_refused_by(saving + in_mayor + in_coroner) == "version_is_published_by_its_election"
     for candidate in [2, 6] {
       expect all_refused_by(announcing("correction", corrected: candidate))
         == "election_version_has_its_contests"
@@ -865,7 +866,7 @@ test "the database accepts a correction only in one version of all the candidate
 
     // Ed is standing for Sheriff, and this would slip his correction into Ben's version.
     slipping = correcting(2, 5, "Edd") + revising(2, "correction", [4, 5], 2, corrected: 5)
-    expect all_refused_by(saving + mayor + coroner + announced) is none
+    expect all_refused_by(saving + in_mayor + in_coroner + announced) is none
     expect all_refused_by(slipping) is not none
     expect office.orders(1, 2) == ["Mayor 2: Cy, Ada, Bea", "Sheriff 1: Di, Ed", "Coroner 2: Bea"]
   })
@@ -873,8 +874,8 @@ test "the database accepts a correction only in one version of all the candidate
 
 test "the database keeps what an election has published" {
   with_server(() => {
-    race = office.drawn_election()
-    _ = office.withdraw(race.agent, 1, 1)
+    people = fixtures.drawn_election()
+    _ = office.withdraw(people.agent, 1, 1)
     expect refused_by("update election_version set is_certified = true")
       == "election_version_never_changes"
     expect refused_by("delete from election_version where version = 2")
@@ -891,8 +892,8 @@ test "the database keeps what an election has published" {
 
 test "outside an election, the database accepts no draw of nobody" {
   with_server(() => {
-    race = office.closed_race()
-    for candidate in 1..=5 { _ = office.withdraw(race.agent, race.id, candidate) }
+    people = fixtures.closed_contest()
+    for candidate in 1..=5 { _ = office.withdraw(people.agent, mayor, candidate) }
     expect all_refused_by(recording_draw() + publishing("draw", [], "drawn"))
       == "first_version_replays_the_lot"
   })

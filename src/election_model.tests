@@ -5,7 +5,8 @@ import keys
 import sha256
 import server/scenarios { Reply, anonymous, kill, start }
 import ./contest_rules
-import ./office { Race, with_server }
+import ./fixtures { People }
+import ./office { with_server }
 
 with scenarios
 with Keys, keys.KeyChecks = office.fake_keys()
@@ -141,20 +142,20 @@ fn Model.take_step(edit self, step: Step) -> Text? {
   none
 }
 
-fn send(step: Step, race: Race, model: Model) -> Reply {
+fn send(step: Step, people: People, model: Model) -> Reply {
   match step {
-    :add_contest => office.add_to(race.staff, 1, model.added_name())
-    :rename(id, title) => office.rename(race.staff, id, title.name)
-    :delete(id) => office.delete(race.staff, id)
-    :file(id, candidate) => office.file(race.agent, id, candidate)
-    :withdraw(id, candidate) => office.withdraw(race.agent, id, candidate)
-    :withdraw_first(id) => office.withdraw(race.agent, id, model.first_in(id))
-    :close => office.close_election(race.staff, 1)
-    :draw(seed) => office.draw_election(race.staff, 1, "{seed}")
+    :add_contest => office.add_to(people.staff, 1, model.added_name())
+    :rename(id, title) => office.rename(people.staff, id, title.name)
+    :delete(id) => office.delete(people.staff, id)
+    :file(id, candidate) => office.file(people.agent, id, candidate)
+    :withdraw(id, candidate) => office.withdraw(people.agent, id, candidate)
+    :withdraw_first(id) => office.withdraw(people.agent, id, model.first_in(id))
+    :close => office.close_election(people.staff, 1)
+    :draw(seed) => office.draw_election(people.staff, 1, "{seed}")
     :certify(is_stale) => {
-      office.certify_election(race.staff, 1, model.versions.size - if is_stale { 1 } else { 0 })
+      office.certify_election(people.staff, 1, model.versions.size - if is_stale { 1 } else { 0 })
     }
-    :correct(id, is_same) => office.correct(race.staff, id, model.new_name(id, is_same))
+    :correct(id, is_same) => office.correct(people.staff, id, model.new_name(id, is_same))
     :restart => {
       kill()
       start([])
@@ -187,7 +188,7 @@ fn Model.expect_version(self, number: Int) {
 
 fn compare(steps: [Step]) {
   with_server(() => {
-    race = office.general_election()
+    people = fixtures.general_election()
     var model = Model {
       contests: [
         Contest { id: 1, name: "Mayor", order: [1, 2, 3] },
@@ -198,7 +199,7 @@ fn compare(steps: [Step]) {
 
     var filings = 5
     for step in steps {
-      reply = send(step, race, model)
+      reply = send(step, people, model)
       code: Text? = match reply.status() {
         200..=299 => none
         404 => "not_found"
@@ -219,7 +220,7 @@ fn compare(steps: [Step]) {
     }
 
     // No filing is lost, whatever became of its contest.
-    expect race.staff.client.get("/filings").int_at("items.size") == filings
+    expect people.staff.client.get("/filings").int_at("items.size") == filings
     expect anonymous().get("/elections/1/versions").int_at("items.size") == model.versions.size
     for number in 1..=model.versions.size { model.expect_version(number) }
   })

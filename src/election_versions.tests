@@ -1,5 +1,6 @@
 import keys
 import server/scenarios { anonymous }
+import ./fixtures
 import ./office { refusal, with_server }
 
 with scenarios
@@ -7,23 +8,23 @@ with Keys, keys.KeyChecks = office.fake_keys()
 
 test "an election has no versions until its draw, whoever withdraws" {
   with_server(() => {
-    race = office.general_election()
-    expect office.withdraw(race.agent, 1, 1).status() == 201
-    _ = office.close_election(race.staff, 1)
-    expect office.withdraw(race.agent, 1, 2).status() == 201
+    people = fixtures.general_election()
+    expect office.withdraw(people.agent, 1, 1).status() == 201
+    _ = office.close_election(people.staff, 1)
+    expect office.withdraw(people.agent, 1, 2).status() == 201
     expect anonymous().get("/elections/1/versions").json_at("items") == "[]"
     for path in ["1/versions/0", "1/versions/1", "99/versions", "99/versions/1"] {
       expect anonymous().get("/elections/{path}").status() == 404
     }
 
-    _ = office.draw_election(race.staff, 1)
+    _ = office.draw_election(people.staff, 1)
     expect office.orders(1, 1) == ["Mayor 1: Cy", "Sheriff 1: Di, Ed", "Coroner 1: "]
   })
 }
 
 test "each version has the orders of that moment, and says who left which contest" {
   with_server(() => {
-    race = office.drawn_election()
+    people = fixtures.drawn_election()
     first = anonymous().get("/elections/1/versions/1")
     expect first.json_at("contests.1")
       == `{"contest_id":2,"name":"Sheriff","version":1,"order":[`
@@ -31,7 +32,7 @@ test "each version has the orders of that moment, and says who left which contes
     expect first.json_at("contests.2") == `{"contest_id":3,"name":"Coroner","version":1,"order":[]}`
 
     for (contest, candidate) in [(1, 1), (2, 5), (1, 3)] {
-      expect office.withdraw(race.agent, contest, candidate).status() == 201
+      expect office.withdraw(people.agent, contest, candidate).status() == 201
     }
 
     expect office.orders(1, 1) == ["Mayor 1: Cy, Ada, Ben", "Sheriff 1: Di, Ed", "Coroner 1: "]
@@ -67,9 +68,9 @@ fn sheet_of(rows: [Str]) -> Text {
 
 test "the certified election and each revision are one file, which never changes" {
   with_server(() => {
-    race = office.drawn_election()
-    _ = office.withdraw(race.agent, 1, 1)
-    _ = office.certify_election(race.staff, 1, 2)
+    people = fixtures.drawn_election()
+    _ = office.withdraw(people.agent, 1, 1)
+    _ = office.certify_election(people.staff, 1, 2)
     (third, mayor) = (file_at("/elections/1/certified.csv"), file_at("/contests/1/certified.csv"))
     expect third == sheet_of([
       "General 2027,3,Mayor,3,1,3,Cy",
@@ -79,9 +80,9 @@ test "the certified election and each revision are one file, which never changes
       "General 2027,3,Coroner,2,,,",
     ])
 
-    withdrawal = office.withdraw(race.agent, 2, 4)
+    withdrawal = office.withdraw(people.agent, 2, 4)
     expect withdrawal.status() == 201 and withdrawal.body == `{"stage":"certified","version":3}`
-    expect office.withdraw(race.agent, 2, 5).status() == 201
+    expect office.withdraw(people.agent, 2, 5).status() == 201
     expect office.stages(1)[0] == "certified 5"
     expect file_at("/elections/1/certified.csv") == sheet_of([
       "General 2027,5,Mayor,3,1,3,Cy",
@@ -111,12 +112,12 @@ test "the certified election and each revision are one file, which never changes
 
 test "an election that isn't certified has no file" {
   with_server(() => {
-    race = office.general_election()
+    people = fixtures.general_election()
     expect refusal(anonymous().get("/elections/1/certified.csv")) == "not_certified"
-    _ = office.close_election(race.staff, 1)
+    _ = office.close_election(people.staff, 1)
     expect refusal(anonymous().get("/elections/1/certified.csv")) == "not_certified"
     expect anonymous().get("/elections/1/versions/1/certified.csv").status() == 404
-    _ = office.draw_election(race.staff, 1)
+    _ = office.draw_election(people.staff, 1)
     expect refusal(anonymous().get("/elections/1/certified.csv")) == "not_certified"
     expect refusal(anonymous().get("/elections/1/versions/1/certified.csv")) == "not_certified"
     expect anonymous().get("/elections/99/certified.csv").status() == 404

@@ -1,6 +1,7 @@
 import keys
 import tasks
 import server/scenarios { anonymous, set_peer, wait }
+import ./fixtures
 import ./office { Person, named, refusal, with_server }
 import ./database
 
@@ -10,12 +11,12 @@ with Keys, keys.KeyChecks = office.fake_keys()
 // ## Setting up
 test "only staff add an election, and each has its own name" {
   with_server(() => {
-    race = office.general_election()
-    expect race.agent.client.post("/elections", named("Primary 2028")).status() == 403
-    expect refusal(race.staff.client.post("/elections", named("general  2027"))) == "name_taken"
-    expect race.staff.client.post("/elections", named(" Primary 2028")).status() == 400
+    people = fixtures.general_election()
+    expect people.agent.client.post("/elections", named("Primary 2028")).status() == 403
+    expect refusal(people.staff.client.post("/elections", named("general  2027"))) == "name_taken"
+    expect people.staff.client.post("/elections", named(" Primary 2028")).status() == 400
 
-    added = race.staff.client.post("/elections", named("Primary 2028"))
+    added = people.staff.client.post("/elections", named("Primary 2028"))
     expect added.status() == 201 and added.body == `{"id":2}`
     first = anonymous().get("/elections?limit=1")
     expect first.json_at("items") == `[{"id":1,"name":"General 2027","stage":"filing","version":0}]`
@@ -26,7 +27,7 @@ test "only staff add an election, and each has its own name" {
 
 test "a contest's name need only be its own in its election, or among those that have none" {
   with_server(() => {
-    staff = office.general_election().staff
+    staff = fixtures.general_election().staff
     primary = office.add_election(staff, "Primary 2028")
     expect office.add_to(staff, primary, "Mayor").status() == 201
     expect refusal(office.add_to(staff, 1, "MAYOR")) == "name_taken"
@@ -41,7 +42,7 @@ test "a contest's name need only be its own in its election, or among those that
 
 test "only the length of a gap is ignored in a name, and case isn't folded as in Turkish" {
   with_server(() => {
-    staff = office.small_election().staff
+    staff = fixtures.small_election().staff
     for name in ["Ward 1", "Ward1", "Işık", "IŞIK"] {
       expect office.add_to(staff, 1, name).status() == 201
     }
@@ -54,7 +55,7 @@ test "only the length of a gap is ignored in a name, and case isn't folded as in
 
 test "of names that read the same and arrive together, just one is accepted" {
   with_server(() => {
-    (staff, is_contest) = (office.general_election().staff, each(false, true))
+    (staff, is_contest) = (fixtures.general_election().staff, each(false, true))
     spellings = ["Cañon 1", "Can\u{303}on 1", "CAÑON 1", "Cañon  1"]
     set_peer("sql", :slow(10ms))
     statuses = tasks.map_index(spellings.size, i => {
@@ -68,8 +69,8 @@ test "of names that read the same and arrive together, just one is accepted" {
 
 test "an election lists its own contests, and they and their filings show its id" {
   with_server(() => {
-    race = office.general_election()
-    _ = office.file(race.agent, office.add_contest(race.staff, "Judge"), 6)
+    people = fixtures.general_election()
+    _ = office.file(people.agent, office.add_contest(people.staff, "Judge"), 6)
     expect anonymous().get("/elections/1").body
       == `{"id":1,"name":"General 2027","stage":"filing","version":0,"contests":[`
         + `{"id":1,"name":"Mayor","stage":"filing","version":0},`
@@ -82,7 +83,7 @@ test "an election lists its own contests, and they and their filings show its id
     contests = anonymous().get("/contests")
     expect contests.int_at("items.2.election_id") == 1
     expect contests.json_at("items.3") == `{"id":4,"name":"Judge","stage":"filing","version":0}`
-    filings = race.agent.client.get("/filings")
+    filings = people.agent.client.get("/filings")
     expect filings.int_at("items.4.election_id") == 1
     expect not filings.json_at("items.5").contains("election_id")
   })
@@ -106,14 +107,14 @@ test "an election takes 500 contests and no more, even if the last ones arrive t
 
 test "a contest that has no election is closed, drawn and certified by itself" {
   with_server(() => {
-    race = office.general_election()
-    primary = office.add_election(race.staff, "Primary 2028")
-    _ = office.add_to(race.staff, primary, "Mayor")
-    alone = office.add_contest(race.staff, "Mayor")
-    expect office.file(race.agent, alone, 6).status() == 201
-    expect office.close(race.staff, alone).status() == 201
-    expect office.draw(race.staff, alone, "6 3 1 4 4 2").status() == 201
-    expect office.certify(race.staff, alone, 1).body == `{"stage":"certified","version":2}`
+    people = fixtures.general_election()
+    primary = office.add_election(people.staff, "Primary 2028")
+    _ = office.add_to(people.staff, primary, "Mayor")
+    alone = office.add_contest(people.staff, "Mayor")
+    expect office.file(people.agent, alone, 6).status() == 201
+    expect office.close(people.staff, alone).status() == 201
+    expect office.draw(people.staff, alone, "6 3 1 4 4 2").status() == 201
+    expect office.certify(people.staff, alone, 1).body == `{"stage":"certified","version":2}`
     expect office.stages(1) == List.filled(4, "filing 0")
     expect office.stages(primary) == List.filled(2, "filing 0")
   })
@@ -130,19 +131,19 @@ fn expect_no_step_alone(staff: Person) {
 
 test "staff close all of an election's contests at once, and no others" {
   with_server(() => {
-    race = office.general_election()
-    primary = office.add_election(race.staff, "Primary 2028")
-    expect refusal(office.close_election(race.staff, primary)) == "no_contests"
-    _ = office.add_to(race.staff, primary, "Mayor")
-    expect_no_step_alone(race.staff)
-    expect office.close_election(race.agent, 1).status() == 403
-    expect office.close_election(race.staff, 99).status() == 404
+    people = fixtures.general_election()
+    primary = office.add_election(people.staff, "Primary 2028")
+    expect refusal(office.close_election(people.staff, primary)) == "no_contests"
+    _ = office.add_to(people.staff, primary, "Mayor")
+    expect_no_step_alone(people.staff)
+    expect office.close_election(people.agent, 1).status() == 403
+    expect office.close_election(people.staff, 99).status() == 404
 
     wait(1m)
     sent_at = Clock.now()
-    closing = office.close_election(race.staff, 1)
+    closing = office.close_election(people.staff, 1)
     expect closing.status() == 201 and closing.body == `{"stage":"closed","version":0}`
-    expect refusal(office.close_election(race.staff, 1)) == "already_closed"
+    expect refusal(office.close_election(people.staff, 1)) == "already_closed"
     expect office.stages(1) == List.filled(4, "closed 0")
     expect office.stages(primary) == List.filled(2, "filing 0")
     closed_at = office.date(anonymous().get("/elections/1"), "closed_at")
@@ -151,13 +152,13 @@ test "staff close all of an election's contests at once, and no others" {
       expect office.date(anonymous().get("/contests/{contest}"), "closed_at") == closed_at
     }
 
-    expect_no_step_alone(race.staff)
-    expect refusal(office.file(race.agent, 3, 6)) == "filing_closed"
+    expect_no_step_alone(people.staff)
+    expect refusal(office.file(people.agent, 3, 6)) == "filing_closed"
     for name in ["Judge", "Mayor"] {
-      expect refusal(office.add_to(race.staff, 1, name)) == "filing_closed"
+      expect refusal(office.add_to(people.staff, 1, name)) == "filing_closed"
     }
 
-    withdrawal = office.withdraw(race.agent, 1, 2)
+    withdrawal = office.withdraw(people.agent, 1, 2)
     expect withdrawal.status() == 201 and withdrawal.body == `{"stage":"closed","version":0}`
     expect office.stages(1) == List.filled(4, "closed 0")
   })
@@ -166,17 +167,17 @@ test "staff close all of an election's contests at once, and no others" {
 // ## Drawing
 test "one seed draws every contest of a closed election, even one that nobody is standing in" {
   with_server(() => {
-    race = office.general_election()
-    expect refusal(office.draw_election(race.staff, 1)) == "filing_open"
-    _ = office.close_election(race.staff, 1)
+    people = fixtures.general_election()
+    expect refusal(office.draw_election(people.staff, 1)) == "filing_open"
+    _ = office.close_election(people.staff, 1)
     closed = anonymous().get("/elections/1")
     expect not closed.contains("seed")
-    expect office.draw_election(race.agent, 1).status() == 403
-    expect office.draw_election(race.staff, 99).status() == 404
-    expect office.draw_election(race.staff, 1, "").status() == 400
+    expect office.draw_election(people.agent, 1).status() == 403
+    expect office.draw_election(people.staff, 99).status() == 404
+    expect office.draw_election(people.staff, 1, "").status() == 400
 
     wait(1m)
-    draw = office.draw_election(race.staff, 1)
+    draw = office.draw_election(people.staff, 1)
     expect draw.status() == 201 and draw.body == `{"stage":"drawn","version":1}`
     expect office.stages(1) == List.filled(4, "drawn 1")
     drawn = anonymous().get("/elections/1")
@@ -190,28 +191,28 @@ test "one seed draws every contest of a closed election, even one that nobody is
     expect anonymous().get("/contests/3/draw").body
       == `{"seed":"6 3 1 4 4 2","candidate_ids":[],"replayed":[]}`
 
-    expect refusal(office.draw_election(race.staff, 1, "a luckier seed")) == "already_drawn"
-    expect refusal(office.close_election(race.staff, 1)) == "already_closed"
-    expect refusal(office.add_to(race.staff, 1, "Judge")) == "filing_closed"
-    expect_no_step_alone(race.staff)
+    expect refusal(office.draw_election(people.staff, 1, "a luckier seed")) == "already_drawn"
+    expect refusal(office.close_election(people.staff, 1)) == "already_closed"
+    expect refusal(office.add_to(people.staff, 1, "Judge")) == "filing_closed"
+    expect_no_step_alone(people.staff)
   })
 }
 
 test "a withdrawal after the draw adds a version to its contest and its election" {
   with_server(() => {
-    race = office.drawn_election()
-    expect office.withdraw(race.agent, 1, 1).body == `{"stage":"drawn","version":2}`
-    expect office.withdraw(race.agent, 2, 4).body == `{"stage":"drawn","version":2}`
-    expect refusal(office.withdraw(race.agent, 3, 6)) == "not_standing"
-    expect office.withdraw(race.agent, 99, 6).status() == 404
+    people = fixtures.drawn_election()
+    expect office.withdraw(people.agent, 1, 1).body == `{"stage":"drawn","version":2}`
+    expect office.withdraw(people.agent, 2, 4).body == `{"stage":"drawn","version":2}`
+    expect refusal(office.withdraw(people.agent, 3, 6)) == "not_standing"
+    expect office.withdraw(people.agent, 99, 6).status() == 404
     expect office.stages(1) == ["drawn 3", "drawn 2", "drawn 2", "drawn 1"]
   })
 }
 
 test "a filing or a contest that races the closing is either drawn with the election, or left out" {
   with_server(() => {
-    race = office.general_election()
-    late = List.filled_by(20, i => office.add_candidate(race.staff, "No. {i}", race.agent))
+    people = fixtures.general_election()
+    late = List.filled_by(20, i => office.add_candidate(people.staff, "No. {i}", people.agent))
     gap = each(0ms, 20ms)
     set_peer("sql", :slow(10ms))
 
@@ -219,13 +220,13 @@ test "a filing or a contest that races the closing is either drawn with the elec
     // the order of asking, so only a contest that's long after is sure to lose.
     replies = tasks.map_index(26, i => {
       wait(gap * if i == 25 { 10 } else if i == 20 { 500 } else { i })
-      if i == 25 { return office.close_election(race.staff, 1) }
-      if i % 5 == 0 { return office.add_to(race.staff, 1, "Ward {i}") }
-      office.file(race.agent, 1 + i % 3, late[i - i / 5 - 1])
+      if i == 25 { return office.close_election(people.staff, 1) }
+      if i % 5 == 0 { return office.add_to(people.staff, 1, "Ward {i}") }
+      office.file(people.agent, 1 + i % 3, late[i - i / 5 - 1])
     })
 
     set_peer("sql", :ok)
-    expect replies[25].status() == 201 and office.draw_election(race.staff, 1).status() == 201
+    expect replies[25].status() == 201 and office.draw_election(people.staff, 1).status() == 201
     page = anonymous().get("/elections/1")
     var accepted = Map.of_pairs([(1, Set.of([1, 2, 3])), (2, Set.of([4, 5])), (3, Set<Int>())])
     for i, reply in replies[..25] {
@@ -235,7 +236,7 @@ test "a filing or a contest that races the closing is either drawn with the elec
         accepted[reply.int_at("id")] = Set()
       } else {
         accepted.get_or_insert(1 + i % 3, Set()).add(late[i - i / 5 - 1])
-        filing = race.agent.client.get("/filings/{reply.int_at("id")}")
+        filing = people.agent.client.get("/filings/{reply.int_at("id")}")
         expect office.date(filing, "filed_at") <= office.date(page, "closed_at")
       }
     }
@@ -255,25 +256,25 @@ test "a filing or a contest that races the closing is either drawn with the elec
 // ## Certifying
 test "staff certify an election once, and only if they've seen every withdrawal" {
   with_server(() => {
-    race = office.general_election()
-    expect refusal(office.certify_election(race.staff, 1, 0)) == "not_drawn"
-    _ = office.close_election(race.staff, 1)
-    expect refusal(office.certify_election(race.staff, 1, 0)) == "not_drawn"
-    _ = office.draw_election(race.staff, 1)
-    _ = office.withdraw(race.agent, 1, 1)
-    expect refusal(office.certify_election(race.staff, 1, 1)) == "not_latest"
-    expect office.certify_election(race.agent, 1, 2).status() == 403
-    expect office.certify_election(race.staff, 99, 2).status() == 404
+    people = fixtures.general_election()
+    expect refusal(office.certify_election(people.staff, 1, 0)) == "not_drawn"
+    _ = office.close_election(people.staff, 1)
+    expect refusal(office.certify_election(people.staff, 1, 0)) == "not_drawn"
+    _ = office.draw_election(people.staff, 1)
+    _ = office.withdraw(people.agent, 1, 1)
+    expect refusal(office.certify_election(people.staff, 1, 1)) == "not_latest"
+    expect office.certify_election(people.agent, 1, 2).status() == 403
+    expect office.certify_election(people.staff, 99, 2).status() == 404
     expect office.stages(1) == ["drawn 2", "drawn 2", "drawn 1", "drawn 1"]
 
-    certification = office.certify_election(race.staff, 1, 2)
+    certification = office.certify_election(people.staff, 1, 2)
     expect certification.status() == 201
     expect certification.body == `{"stage":"certified","version":3}`
     expect office.stages(1) == ["certified 3", "certified 3", "certified 2", "certified 2"]
     expect office.orders(1, 3) == ["Mayor 3: Cy, Ben", "Sheriff 2: Di, Ed", "Coroner 2: "]
     expect anonymous().get("/elections/1/versions/3").text_at("event") == "certification"
-    expect refusal(office.certify_election(race.staff, 1, 3)) == "already_certified"
-    expect_no_step_alone(race.staff)
+    expect refusal(office.certify_election(people.staff, 1, 3)) == "already_certified"
+    expect_no_step_alone(people.staff)
   })
 }
 
@@ -289,13 +290,13 @@ fn ids_at(version: Int) -> List<List<Int>> {
 
 test "withdrawals that race a certification each get a version of their own" {
   with_server(() => {
-    race = office.drawn_election()
+    people = fixtures.drawn_election()
     head_start = each(-200ms, 0ms, 200ms)
     set_peer("sql", :slow(10ms))
     replies = tasks.map_index(6, i => {
       wait(if i == 0 { 200ms - head_start } else { 200ms })
-      if i == 0 { return office.certify_election(race.staff, 1, 1) }
-      office.withdraw(race.agent, if i <= 3 { 1 } else { 2 }, i)
+      if i == 0 { return office.certify_election(people.staff, 1, 1) }
+      office.withdraw(people.agent, if i <= 3 { 1 } else { 2 }, i)
     })
 
     set_peer("sql", :ok)
@@ -330,13 +331,17 @@ test "withdrawals that race a certification each get a version of their own" {
 
 test "a withdrawal that races the draw is either left out of it, or published after it" {
   with_server(() => {
-    race = office.general_election()
-    _ = office.close_election(race.staff, 1)
+    people = fixtures.general_election()
+    _ = office.close_election(people.staff, 1)
     delay = 40ms * each(0..6)
     set_peer("sql", :slow(10ms))
     replies = tasks.map_index(2, i => {
       wait(if i == 0 { 80ms } else { delay })
-      if i == 0 { office.draw_election(race.staff, 1) } else { office.withdraw(race.agent, 2, 4) }
+      if i == 0 {
+        office.draw_election(people.staff, 1)
+      } else {
+        office.withdraw(people.agent, 2, 4)
+      }
     })
 
     set_peer("sql", :ok)
@@ -353,9 +358,9 @@ test "a withdrawal that races the draw is either left out of it, or published af
 test "whatever fails, a step is taken by all of the contests or by none, and a retry takes it once" {
   set_time_limit(5m)
   with_server(() => {
-    race = office.general_election()
-    _ = office.close_election(race.staff, 1)
-    staff = race.staff.with_key("the draw")
+    people = fixtures.general_election()
+    _ = office.close_election(people.staff, 1)
+    staff = people.staff.with_key("the draw")
     _ = simulate(() => office.draw_election(staff, 1))
     stages = office.stages(1)
     expect stages == List.filled(4, "closed 0") or stages == List.filled(4, "drawn 1")

@@ -2,6 +2,7 @@ import keys
 import sql
 import tasks
 import server/scenarios { Reply, wait }
+import ./fixtures
 import ./office { with_server }
 
 with scenarios
@@ -27,8 +28,8 @@ fn waits_for(lock: sql.Statement, request: fn() -> Reply) -> Bool {
 // The keys are written out again here, as earlier builds have them.
 test "a correction has the candidates' names to itself, and filing and adding a contest go on" {
   with_server(() => {
-    election = office.small_election()
-    (staff, ann) = (election.staff, election.agent)
+    people = fixtures.small_election()
+    (staff, ann) = (people.staff, people.agent)
     exclusive: sql.Statement =
       "select pg_advisory_xact_lock(hashtext(current_schema() || '.candidate_names'))"
     shared: sql.Statement =
@@ -45,7 +46,7 @@ test "a correction has the candidates' names to itself, and filing and adding a 
 
 test "the other locks have the keys that earlier builds use" {
   with_server(() => {
-    staff = office.small_election().staff
+    staff = fixtures.small_election().staff
     expect waits_for(
       "select pg_advisory_xact_lock(hashtext(current_schema() || '.election_names'))",
       () => staff.client.post("/elections", office.named("Primary")),

@@ -111,44 +111,13 @@ pub fn file(agent: Person, contest: Int, candidate: Int, papers: Str? = none) ->
   agent.client.post("/contests/{contest}/filings", body.finish())
 }
 
-pub data Race { id: Int, staff: Person, agent: Person }
-
-// A contest in which one agent has filed for candidates 1 to 5.
-pub fn race_of_five() -> Race {
-  (staff, agent) = (log_in("admin"), sign_up("ann"))
-  id = add_contest(staff, "Mayor")
-  for name in ["Ada", "Ben", "Cy", "Di", "Eve"] {
-    expect file(agent, id, add_candidate(staff, name, agent)).status() == 201
-  }
-
-  Race { id, staff, agent }
-}
-
-// The clerk is staff, and Ann represents Ada, Ben, Cy and Di, who are
-// candidates 1 to 4. She has filed all but Di.
-pub fn race_of_three() -> Race {
-  (admin, clerk, ann) = (log_in("admin"), sign_up("clerk"), sign_up("ann"))
-  expect set_role(admin, clerk, "staff").status() == 204
-  staff = log_in("clerk")
-  id = add_contest(staff, "Mayor")
-  for name in ["Ada", "Ben", "Cy", "Di"] { _ = add_candidate(staff, name, ann) }
-  for candidate in 1..=3 { expect file(ann, id, candidate).status() == 201 }
-  Race { id, staff, agent: ann }
-}
-
 pub fn close(staff: Person, contest: Int) -> Reply {
   staff.client.post("/contests/{contest}/closing", "")
 }
 
-// A race of five that's ready to be drawn.
-pub fn closed_race() -> Race {
-  race = race_of_five()
-  expect close(race.staff, race.id).status() == 201
-  race
-}
+pub const contest_seed = "4 1 6 6 2 5"
 
-// The usual seed draws them as Cy (3), Ben (2), Eve (5), Di (4) and Ada (1).
-pub fn draw(staff: Person, contest: Int, seed: Str = "4 1 6 6 2 5") -> Reply {
+pub fn draw(staff: Person, contest: Int, seed: Str = contest_seed) -> Reply {
   staff.client.post("/contests/{contest}/draw", json.object().put("seed", seed).finish())
 }
 
@@ -163,14 +132,6 @@ pub fn published(contest: Int, version: Int) -> List<Text> {
 pub fn certify(staff: Person, contest: Int, version: Int) -> Reply {
   body = json.object().put("version", version).finish()
   staff.client.post("/contests/{contest}/certification", body)
-}
-
-// Its certified order is version 2.
-pub fn certified_race() -> Race {
-  race = closed_race()
-  expect draw(race.staff, race.id).status() == 201
-  expect certify(race.staff, race.id, 1).status() == 201
-  race
 }
 
 pub fn withdraw(agent: Person, contest: Int, candidate: Int) -> Reply {
@@ -208,23 +169,6 @@ pub fn add_to(staff: Person, election: Int, name: Str) -> Reply {
   staff.client.post("/contests", body)
 }
 
-// Election 1 has Mayor, Sheriff and Coroner as contests 1 to 3. The clerk is staff, and Ann
-// represents Ada, Ben, Cy, Di, Ed and Flo, who are candidates 1 to 6. She has filed the first three
-// for Mayor, and Ed and then Di for Sheriff.
-pub fn general_election() -> Race {
-  (admin, clerk, ann) = (log_in("admin"), sign_up("clerk"), sign_up("ann"))
-  expect set_role(admin, clerk, "staff").status() == 204
-  staff = log_in("clerk")
-  id = add_election(staff, "General 2027")
-  for name in ["Mayor", "Sheriff", "Coroner"] { expect add_to(staff, id, name).status() == 201 }
-  for name in ["Ada", "Ben", "Cy", "Di", "Ed", "Flo"] { _ = add_candidate(staff, name, ann) }
-  for (contest, candidate) in [(1, 1), (1, 2), (1, 3), (2, 5), (2, 4)] {
-    expect file(ann, contest, candidate).status() == 201
-  }
-
-  Race { id, staff, agent: ann }
-}
-
 pub fn close_election(staff: Person, election: Int) -> Reply {
   staff.client.post("/elections/{election}/closing", "")
 }
@@ -238,16 +182,10 @@ pub fn stages(election: Int) -> List<Text> {
     })
 }
 
-// The usual seed draws Mayor as Cy, Ada and Ben, and Sheriff as Di and Ed.
-pub fn draw_election(staff: Person, election: Int, seed: Str = "6 3 1 4 4 2") -> Reply {
-  staff.client.post("/elections/{election}/draw", json.object().put("seed", seed).finish())
-}
+pub const election_seed = "6 3 1 4 4 2"
 
-pub fn drawn_election() -> Race {
-  race = general_election()
-  expect close_election(race.staff, race.id).status() == 201
-  expect draw_election(race.staff, race.id).status() == 201
-  race
+pub fn draw_election(staff: Person, election: Int, seed: Str = election_seed) -> Reply {
+  staff.client.post("/elections/{election}/draw", json.object().put("seed", seed).finish())
 }
 
 pub fn certify_election(staff: Person, election: Int, version: Int) -> Reply {
@@ -255,23 +193,10 @@ pub fn certify_election(staff: Person, election: Int, version: Int) -> Reply {
   staff.client.post("/elections/{election}/certification", body)
 }
 
-pub fn Race.draw_and_certify(self, election: Int) {
-  expect close_election(@staff, election).status() == 201
-  expect draw_election(@staff, election).status() == 201
-  expect certify_election(@staff, election, 1).status() == 201
-}
-
-// Election 1 has Mayor and the misspelt "Sherif", and is still filing. The staff is the admin. Ann
-// has filed Ada, Ben and Cy for Mayor, and the usual seed draws them as Cy, Ada and Ben.
-pub fn small_election() -> Race {
-  (staff, ann) = (log_in("admin"), sign_up("ann"))
-  id = add_election(staff, "General 2027")
-  for name in ["Mayor", "Sherif"] { expect add_to(staff, id, name).status() == 201 }
-  for name in ["Ada", "Ben", "Cy"] {
-    expect file(ann, 1, add_candidate(staff, name, ann)).status() == 201
-  }
-
-  Race { id, staff, agent: ann }
+pub fn close_draw_and_certify(staff: Person, election: Int) {
+  expect close_election(staff, election).status() == 201
+  expect draw_election(staff, election).status() == 201
+  expect certify_election(staff, election, 1).status() == 201
 }
 
 pub fn printers_file(election: Int) -> Text {

@@ -5,7 +5,8 @@ import sql
 import server/db { Db }
 import server/scenarios { Reply, anonymous }
 import server/test_db
-import ./office { Race, named, with_server }
+import ./fixtures { People }
+import ./office { named, with_server }
 
 with scenarios
 with Keys, keys.KeyChecks = office.fake_keys()
@@ -13,53 +14,58 @@ with Keys, keys.KeyChecks = office.fake_keys()
 type Route = election | contest | renaming | candidate | correction
 
 // Sends a name in a small election.
-fn Route.send(self, race: Race, name: Str) -> Reply {
+fn Route.send(self, people: People, name: Str) -> Reply {
   match self {
-    :election => race.staff.client.post("/elections", named(name))
-    :contest => office.add_to(race.staff, 1, name)
-    :renaming => office.rename(race.staff, 2, name)
-    :candidate => race.staff.client.post("/candidates", named(name))
-    :correction => office.correct(race.staff, 1, name)
+    :election => people.staff.client.post("/elections", named(name))
+    :contest => office.add_to(people.staff, 1, name)
+    :renaming => office.rename(people.staff, 2, name)
+    :candidate => people.staff.client.post("/candidates", named(name))
+    :correction => office.correct(people.staff, 1, name)
   }
 }
 
 // Certifies an election of one contest with one candidate. Returns the three names as they're read
 // from its file, and then the last two from the contest's.
-fn printed(race: Race, election: Int, contest: Int, candidate: Int) -> List<Text> {
-  expect office.appoint(race.staff, candidate, race.agent).status() == 204
-  expect office.file(race.agent, contest, candidate).status() == 201
-  race.draw_and_certify(election)
+fn printed(people: People, election: Int, contest: Int, candidate: Int) -> List<Text> {
+  expect office.appoint(people.staff, candidate, people.agent).status() == 204
+  expect office.file(people.agent, contest, candidate).status() == 201
+  office.close_draw_and_certify(people.staff, election)
   whole = csv.rows(office.printers_file(election), ',')[1]
   own = csv.rows(anonymous().get("/contests/{contest}/certified.csv").body, ',')[1]
   [whole[0], whole[2], whole[6], own[0], own[4]]
 }
 
-fn printed_as_new(race: Race, name: Str) -> List<Text> {
-  election = office.add_election(race.staff, name)
-  contest = office.add_to(race.staff, election, name).int_at("id")
-  printed(race, election, contest, race.staff.client.post("/candidates", named(name)).int_at("id"))
+fn printed_as_new(people: People, name: Str) -> List<Text> {
+  election = office.add_election(people.staff, name)
+  contest = office.add_to(people.staff, election, name).int_at("id")
+  printed(
+    people,
+    election,
+    contest,
+    people.staff.client.post("/candidates", named(name)).int_at("id"),
+  )
 }
 
 test "a name that a download would alter is refused, with the reason" {
   with_server(() => {
-    race = office.small_election()
+    people = fixtures.small_election()
     lists = ["/elections", "/contests", "/candidates"]
-    earlier = lists.map(path => race.staff.client.get(path).body)
+    earlier = lists.map(path => people.staff.client.get(path).body)
     for name in ["+1% Sales Tax", "-Al", "=1+1", "Smith,-Jones", "Al;=Bo", "@Al", "'-Al", "＝1"] {
       for route in Route.all {
-        reply = route.send(race, name)
+        reply = route.send(people, name)
         expect reply.status() == 400 and reply.text_at("field") == "name"
         expect reply.text_at("error").contains("formula")
       }
     }
 
-    expect lists.map(path => race.staff.client.get(path).body) == earlier
+    expect lists.map(path => people.staff.client.get(path).body) == earlier
   })
 }
 
 test "a name with a sign or a quote that does no harm is accepted, and read back exactly" {
   with_server(() => {
-    race = office.small_election()
+    people = fixtures.small_election()
     for name in [
       "Smith-Jones",
       "Smith, -Jones",
@@ -69,9 +75,9 @@ test "a name with a sign or a quote that does no harm is accepted, and read back
       "-5",
       "\u{feff}Al",
     ] {
-      expect printed_as_new(race, name) == List<Text>.filled(5, name)
+      expect printed_as_new(people, name) == List<Text>.filled(5, name)
       for route in [Route.renaming, Route.correction] {
-        expect route.send(race, name).status() == 204
+        expect route.send(people, name).status() == 204
       }
     }
   })
@@ -86,17 +92,17 @@ test "a name that was already saved is printed as it was, and can be corrected" 
       """,
   ]
   office.with_old_database(office.steps_before_dated_corrections, old_rows, () => {
-    race = Race { id: 1, staff: office.log_in("admin"), agent: office.sign_up("ann") }
-    expect printed(race, 1, 1, 1) == ["'=1+1", "'+1% Sales Tax", "'-Al", "'+1% Sales Tax", "'-Al"]
+    people = People { staff: office.log_in("admin"), agent: office.sign_up("ann") }
+    expect printed(people, 1, 1, 1) == ["'=1+1", "'+1% Sales Tax", "'-Al", "'+1% Sales Tax", "'-Al"]
     certified = office.printers_file(1)
     expect certified.lines()[1] == `"'=1+1","2","'+1% Sales Tax","2","1","1","'-Al"`
 
-    expect office.correct(race.staff, 1, "-Al").status() == 204
-    expect office.correct(race.staff, 1, "-AL").status() == 400
+    expect office.correct(people.staff, 1, "-Al").status() == 204
+    expect office.correct(people.staff, 1, "-AL").status() == 400
     expect office.printers_file(1) == certified
 
-    expect office.correct(race.staff, 1, "Al").status() == 204
-    expect office.correct(race.staff, 1, "-Al").status() == 400
+    expect office.correct(people.staff, 1, "Al").status() == 204
+    expect office.correct(people.staff, 1, "-Al").status() == 400
     expect anonymous().get("/elections/1/versions/2/certified.csv").body == certified
     expect csv.rows(office.printers_file(1), ',')[1][6] == "Al"
   })
@@ -126,7 +132,7 @@ test "a name is accepted just if every download gives it back exactly" (pieces: 
   name = pieces.map(piece => piece.text).join("").trim()
   if name.is_empty() { return }
   with_server(() => {
-    race = office.small_election()
+    people = fixtures.small_election()
 
     // These rows skip the routes, so they show what would be printed even of a name that's refused.
     with db.Pool = db.new_pool(), Db = test_db.of_scene() {
@@ -137,9 +143,9 @@ test "a name is accepted just if every download gives it back exactly" (pieces: 
       })
     }
 
-    is_exact = printed(race, 9, 9, 9).all(cell => cell == name)
+    is_exact = printed(people, 9, 9, 9).all(cell => cell == name)
     for route in Route.all {
-      reply = route.send(race, name)
+      reply = route.send(people, name)
       expect (reply.status() == 400) == not is_exact
       expect reply.status() is 201 | 204 | 400 or office.refusal(reply) == "name_taken"
     }
