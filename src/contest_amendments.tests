@@ -2,7 +2,6 @@ import keys
 import sql
 import tasks
 import server/scenarios { anonymous, set_peer, wait }
-import ./database
 import ./fixtures
 import ./office { delete, refusal, rename, with_server }
 
@@ -174,7 +173,7 @@ test "a full election's contest can be renamed, and deleting one makes room for 
     "insert into election (name) values ('General 2027')",
     "insert into contest (name, election_id) select 'Ward ' || n, 1 from generate_series(1, 500) n",
   ]
-  office.with_old_database(database.Migrations.steps.size, full, () => {
+  office.with_rows(full, () => {
     staff = office.log_in("admin")
     expect rename(staff, 1, "Judge").status() == 204 and delete(staff, 2).status() == 204
     expect office.add_to(staff, 1, "Ward 2").int_at("id") == 501

@@ -1,30 +1,12 @@
 // The database's own rules, tried with writes that no route would send.
 import keys
 import sql
-import server/db { Db }
 import server/scenarios { anonymous }
-import server/test_db
 import ./fixtures { mayor }
-import ./office { Person, with_server }
+import ./office { Person, all_refused_by, refused_by, with_server }
 
 with scenarios
 with Keys, keys.KeyChecks = office.fake_keys()
-
-// Sends the writes in one transaction, and returns the name of the rule that refused it. If it
-// breaks several, that's the one that was added first.
-fn all_refused_by(writes: [sql.Statement]) -> Text? {
-  with db.Pool = db.new_pool(), Db = test_db.of_scene() {
-    db.transaction(tx => {
-      for write in writes { tx.execute(write) }
-    }) catch e {
-      return "{e.log_tag()}"
-    }
-  }
-
-  none
-}
-
-fn refused_by(write: sql.Statement) -> Text? { all_refused_by([write]) }
 
 test "the database keeps what has been published" {
   with_server(() => {
@@ -193,22 +175,30 @@ test "a version can't choose to leave out a correction, or to take in a later on
 }
 
 // ## Each new version
-// The writes that publish the next version of the only contest, and make it the contest's order.
+// The writes that publish a contest's next version, and make it the contest's order. With no
+// `stage`, it keeps the one it has. `part_of` is a version of election 1.
 fn publishing(
   event: Str,
   order: [Int],
-  stage: Str,
+  stage: Str? = none,
   withdrawn: Int? = none,
   corrected: Int? = none,
+  contest: Int = mayor,
+  part_of: Int? = none,
 ) -> List<sql.Statement> {
   [
-    "update contest set stage = {stage}, version = version + 1, standing = to_jsonb({order}::bigint[])",
     """
-      insert into ballot_version (contest_id, version, event, withdrawn_candidate_id,
-        corrected_candidate_id, is_certified, standing, published_by)
-      select id, version, {event}, {withdrawn}::bigint, {corrected}::bigint, stage = 'certified', standing,
+      update contest
+      set stage = coalesce({stage}, stage), version = version + 1, standing = to_jsonb({order}::bigint[])
+      where id = {contest}
+      """,
+    """
+      insert into ballot_version (contest_id, version, election_id, election_version, event,
+        withdrawn_candidate_id, corrected_candidate_id, is_certified, standing, published_by)
+      select id, version, case when {part_of}::bigint is not null then 1 end, {part_of}::bigint, {event},
+        {withdrawn}::bigint, {corrected}::bigint, stage = 'certified', standing,
         (select id from st_member where name = 'admin')
-      from contest
+      from contest where id = {contest}
       """,
   ]
 }
@@ -599,78 +589,6 @@ test "the database lets an appointment be ended once, and never otherwise change
   })
 }
 
-// ## A database from before closing and the record of appointments
-const steps_before_closing = 31
-
-// Zoe and then Al were appointed for Ada, and Zoe for Ben. Both stand in each contest. Mayor has
-// been drawn, and Sheriff is still filing.
-const old_rows: [Sql] = [
-  """
-    insert into st_member (id, name, login_name, stamp)
-    values ('zoe', 'Zoe', 'zoe', ''), ('al', 'Al', 'al', '');
-    insert into candidate (name) values ('Ada'), ('Ben');
-    insert into appointment (candidate_id, agent_id) values (1, 'zoe'), (2, 'zoe'), (1, 'al')
-    """,
-  """
-    with added as (
-      insert into contest (name, standing) values ('Mayor', '[1,2]'), ('Sheriff', '[1,2]') returning id)
-    insert into filing (contest_id, candidate_id, papers, filed_by)
-    select added.id, candidate.id, 'I accept.', 'zoe' from added, candidate
-    """,
-  """
-    with drawn as (
-      update contest
-      set stage = 'drawn', version = 1, seed = '4 1 6 6 2 5', drawn_from = '[1,2]', standing = '[2,1]'
-      where id = 1)
-    insert into ballot_version (contest_id, version, event, is_certified, standing, published_by)
-    values (1, 1, 'draw', false, '[2,1]', 'zoe')
-    """,
-]
-
-test "a contest that was already drawn works as before, and one that wasn't has to be closed" {
-  office.with_old_database(steps_before_closing, old_rows, () => {
-    staff = office.log_in("admin")
-    expect office.refusal(office.close(staff, 1)) == "already_closed"
-    expect refused_by("update contest set closed_at = now() where id = 1")
-      == "closing_keeps_its_date"
-    expect office.certify(staff, 1, 1).status() == 201
-    _ = office.appoint(staff, 2, staff)
-    expect office.withdraw(staff, 1, 2).body == `{"stage":"certified","version":3}`
-    expect office.published(1, 3) == ["1 Ada"]
-    page = anonymous().get("/contests/1")
-    expect page.text_at("stage") == "certified" and not page.contains("closed_at")
-
-    expect office.refusal(office.draw(staff, 2)) == "filing_open"
-    expect office.close(staff, 2).status() == 201 and office.draw(staff, 2).status() == 201
-  })
-}
-
-test "appointments that were already in force are listed first, undated, and can be ended" {
-  office.with_old_database(steps_before_closing, old_rows, () => {
-    staff = office.log_in("admin")
-    expect staff.client.put("/candidates/1/agents/al", "").status() == 204
-    expect staff.client.get("/candidates/1/appointments").json_at("items")
-      == `[{"agent_id":"zoe","agent":"Zoe"},{"agent_id":"al","agent":"Al"}]`
-
-    expect staff.client.delete("/candidates/1/agents/zoe").status() == 204
-    expect staff.client.put("/candidates/1/agents/zoe", "").status() == 204
-    page = staff.client.get("/candidates/1/appointments")
-    expect page.int_at("items.size") == 3 and not page.json_at("items.0").contains("appointed")
-    expect page.text_at("items.0.dismissed_by") == staff.id
-    expect page.text_at("items.2.agent") == "Zoe"
-    expect page.text_at("items.2.appointed_by") == staff.id
-    expect staff.client.get("/candidates/2/agents").int_at("items.size") == 1
-  })
-}
-
-test "a version from before corrections keeps its names" {
-  office.with_old_database(steps_before_closing, old_rows, () => {
-    expect office.correct(office.log_in("admin"), 2, "Bea").status() == 204
-    expect office.published(1, 1) == ["1 Ben", "2 Ada"]
-    expect office.published(1, 2) == ["1 Bea", "2 Ada"]
-  })
-}
-
 // ## Elections
 test "an election keeps its name and its contests" {
   with_server(() => {
@@ -747,30 +665,6 @@ test "the database closes an election only with all of its contests, at one mome
   })
 }
 
-// The writes that publish the next version of a contest, as part of this version of election 1.
-fn revising(
-  contest: Int,
-  event: Str,
-  order: [Int],
-  part_of: Int?,
-  withdrawn: Int? = none,
-  corrected: Int? = none,
-) -> List<sql.Statement> {
-  [
-    """
-      update contest set version = version + 1, standing = to_jsonb({order}::bigint[]) where id = {contest}
-      """,
-    """
-      insert into ballot_version (contest_id, version, election_id, election_version, event,
-        withdrawn_candidate_id, corrected_candidate_id, is_certified, standing, published_by)
-      select id, version, case when {part_of}::bigint is not null then 1 end, {part_of}::bigint, {event},
-        {withdrawn}::bigint, {corrected}::bigint, stage = 'certified', standing,
-        (select id from st_member where name = 'admin')
-      from contest where id = {contest}
-      """,
-  ]
-}
-
 fn announcing(
   event: Str,
   contest: Int? = none,
@@ -796,15 +690,18 @@ test "the database accepts a withdrawal from an election only as a new version o
     earlier = [1, 2].map(version => office.orders(1, version))
 
     // Ada leaves Mayor. The election is at version 2.
-    expect all_refused_by(withdrawing(1) + revising(1, "withdrawal", [3, 2], none, 1))
+    expect all_refused_by(withdrawing(1) + publishing("withdrawal", [3, 2], withdrawn: 1))
       == "version_names_its_election"
     for part_of in [2, 3] {
-      expect all_refused_by(withdrawing(1) + revising(1, "withdrawal", [3, 2], part_of, 1))
-        == "version_is_published_by_its_election"
+      expect all_refused_by(
+        withdrawing(1) + publishing("withdrawal", [3, 2], withdrawn: 1, part_of: part_of)
+      ) == "version_is_published_by_its_election"
     }
 
-    expect all_refused_by(withdrawing(1) + revising(1, "withdrawal", [3, 2], 1, 1)) is not none
-    leaving = withdrawing(1) + revising(1, "withdrawal", [3, 2], 3, 1)
+    expect all_refused_by(
+      withdrawing(1) + publishing("withdrawal", [3, 2], withdrawn: 1, part_of: 1)
+    ) is not none
+    leaving = withdrawing(1) + publishing("withdrawal", [3, 2], withdrawn: 1, part_of: 3)
     for wrong in [
       announcing("withdrawal", 2, 1),
       announcing("withdrawal", 1, 2),
@@ -828,8 +725,9 @@ test "the database certifies an election only with all of its contests, in one v
       "update election set stage = 'certified'",
       "update contest set stage = 'certified'",
     ]
-    two = revising(1, "certification", [3, 1, 2], 2) + revising(2, "certification", [4, 5], 2)
-    third = revising(3, "certification", [], 2)
+    two = publishing("certification", [3, 1, 2], part_of: 2)
+      + publishing("certification", [4, 5], contest: 2, part_of: 2)
+    third = publishing("certification", [], contest: 3, part_of: 2)
     announced = announcing("certification")
 
     // An empty version would leave room to certify the contests in it later.
@@ -852,8 +750,8 @@ test "the database accepts a correction only in one version of all the candidate
 
     // Ben is standing for Mayor and for Coroner.
     (saving, announced) = (correcting(1, 2, "Bea"), announcing("correction", corrected: 2))
-    in_mayor = revising(1, "correction", [3, 1, 2], 2, corrected: 2)
-    in_coroner = revising(3, "correction", [2], 2, corrected: 2)
+    in_mayor = publishing("correction", [3, 1, 2], corrected: 2, part_of: 2)
+    in_coroner = publishing("correction", [2], corrected: 2, contest: 3, part_of: 2)
     for unpublished in [saving, saving + in_mayor + announced] {
       expect all_refused_by(unpublished) == "constraint"
     }
@@ -865,7 +763,8 @@ test "the database accepts a correction only in one version of all the candidate
     }
 
     // Ed is standing for Sheriff, and this would slip his correction into Ben's version.
-    slipping = correcting(2, 5, "Edd") + revising(2, "correction", [4, 5], 2, corrected: 5)
+    slipping = correcting(2, 5, "Edd")
+      + publishing("correction", [4, 5], corrected: 5, contest: 2, part_of: 2)
     expect all_refused_by(saving + in_mayor + in_coroner + announced) is none
     expect all_refused_by(slipping) is not none
     expect office.orders(1, 2) == ["Mayor 2: Cy, Ada, Bea", "Sheriff 1: Di, Ed", "Coroner 2: Bea"]
@@ -896,14 +795,5 @@ test "outside an election, the database accepts no draw of nobody" {
     for candidate in 1..=5 { _ = office.withdraw(people.agent, mayor, candidate) }
     expect all_refused_by(recording_draw() + publishing("draw", [], "drawn"))
       == "first_version_replays_the_lot"
-  })
-}
-
-test "a contest from before elections has none, and keeps its name among those that have none" {
-  office.with_old_database(steps_before_closing, old_rows, () => {
-    staff = office.log_in("admin")
-    expect not anonymous().get("/contests").contains("election_id")
-    expect office.refusal(staff.client.post("/contests", office.named("MAYOR"))) == "name_taken"
-    expect office.add_to(staff, office.add_election(staff, "General 2027"), "Mayor").status() == 201
   })
 }

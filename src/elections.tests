@@ -3,7 +3,6 @@ import tasks
 import server/scenarios { anonymous, set_peer, wait }
 import ./fixtures
 import ./office { Person, named, refusal, with_server }
-import ./database
 
 with scenarios
 with Keys, keys.KeyChecks = office.fake_keys()
@@ -94,7 +93,7 @@ test "an election takes 500 contests and no more, even if the last ones arrive t
     "insert into election (name) values ('General 2027')",
     "insert into contest (name, election_id) select 'Ward ' || n, 1 from generate_series(1, 499) n",
   ]
-  office.with_old_database(database.Migrations.steps.size, nearly_full, () => {
+  office.with_rows(nearly_full, () => {
     staff = office.log_in("admin")
     set_peer("sql", :slow(10ms))
     replies = tasks.map_index(3, i => office.add_to(staff, 1, "Judge {i}"))

@@ -15,8 +15,17 @@ pub fn fake_keys() -> FakeKeys { FakeKeys.with_keys([("DATABASE_URL", "".bytes)]
 
 const admin_settings: [Str] = ["ADMIN_NAME=admin", "ADMIN_PASSWORD=the password of admin"]
 
-pub fn with_server(scene: fn()) {
-  test_db.run(main.main, database.Migrations.steps, settings: admin_settings, scene)
+pub fn with_server(scene: fn()) { with_rows([], scene) }
+
+// The database is up to date, and has had `inserts`. That's quicker than the routes for many rows.
+pub fn with_rows(inserts: [Sql], scene: fn()) {
+  test_db.run(
+    main.main,
+    database.Migrations.steps,
+    settings: admin_settings,
+    inserts: inserts,
+    scene,
+  )
 }
 
 pub const steps_before_dated_corrections = 83
@@ -138,6 +147,22 @@ pub fn withdraw(agent: Person, contest: Int, candidate: Int) -> Reply {
   body = json.object().put("candidate_id", candidate).finish()
   agent.client.post("/contests/{contest}/withdrawals", body)
 }
+
+// Sends the writes in one transaction, and returns the name of the rule that refused it. If it
+// breaks several, that's the one that was added first.
+pub fn all_refused_by(writes: [sql.Statement]) -> Text? {
+  with db.Pool = db.new_pool(), Db = test_db.of_scene() {
+    db.transaction(tx => {
+      for write in writes { tx.execute(write) }
+    }) catch e {
+      return "{e.log_tag()}"
+    }
+  }
+
+  none
+}
+
+pub fn refused_by(write: sql.Statement) -> Text? { all_refused_by([write]) }
 
 // Takes a lock, and keeps it for this long. A transaction can't sleep, so it passes the time by
 // asking a slow database again and again.
