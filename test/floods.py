@@ -5,42 +5,24 @@ Under a flood of each kind of write, everyone else's changes to the same contest
 candidate have to succeed, and then so does taking the flooder's rights away. One that's held off gets
 503 after 30 s.
 """
-import http.client
 import itertools
-import json
-import os
-import subprocess
 import threading
-import time
 from concurrent.futures import ThreadPoolExecutor
+
+from portal import ADMIN, call, connect, send, serving
 
 CONNECTIONS = 32  # Twice as many as the server has to its database.
 ROUTES = ["filings", "withdrawals", "closing", "draw", "certification", "name", "renaming", "deleting"]
-PASSWORD = "a password for this test"
 numbers = itertools.count()
 
 
-def connect():
-    return http.client.HTTPConnection("127.0.0.1", int(os.environ["PORT"]), timeout=60)
-
-
-def send(connection, who, method, path, body=None):
-    headers = {"content-type": "application/json"}
-    if who:
-        headers["authorization"] = f"Bearer {who['token']}"
-    connection.request(method, path, None if body is None else json.dumps(body), headers)
-    reply = connection.getresponse()
-    return reply.status, reply.read()
-
-
-def call(who, *request):
-    status, text = send(connect(), who, *request)
-    assert 200 <= status < 300, (request, status, text)
-    return json.loads(text) if text.startswith(b"{") else None
+def succeed(who, method, path, body=None):
+    return call(method, path, body, who["token"], status=None)
 
 
 def sign_up():
-    return call(None, "POST", "/sign-up", {"name": f"user{next(numbers)}", "password": PASSWORD})
+    account = {"name": f"user{next(numbers)}", "password": "a password for this test"}
+    return call("POST", "/sign-up", account, status=201)
 
 
 def under_flood(who, request, changes):
@@ -49,10 +31,10 @@ def under_flood(who, request, changes):
 
     def flood():
         connection = connect()
-        send(connection, who, *request)
+        send(connection, *request, token=who["token"])
         has_begun.wait()
         while not is_over.is_set():
-            status, text = send(connection, who, *request)
+            status, text = send(connection, *request, token=who["token"])
             assert status < 500, (request, status, text)
 
     with ThreadPoolExecutor(CONNECTIONS) as pool:
@@ -60,7 +42,7 @@ def under_flood(who, request, changes):
         try:
             has_begun.wait()
             for change in changes:
-                call(*change)
+                succeed(*change)
         finally:
             is_over.set()
     for each in floods:
@@ -70,26 +52,28 @@ def under_flood(who, request, changes):
 def try_flood(admin, route, is_in_election):
     flooder, rival = sign_up(), sign_up()
     role = f"/accounts/{flooder['id']}/role"
-    call(admin, "PUT", role, {"role": "staff"})
-    election = call(admin, "POST", "/elections", {"name": route})["id"] if is_in_election else None
-    added = call(admin, "POST", "/contests", {"name": route, "election_id": election})
+    succeed(admin, "PUT", role, {"role": "staff"})
+    election = None
+    if is_in_election:
+        election = succeed(admin, "POST", "/elections", {"name": route})["id"]
+    added = succeed(admin, "POST", "/contests", {"name": route, "election_id": election})
     contest = f"/contests/{added['id']}"
     whole = f"/elections/{election}" if is_in_election else contest
-    own, other = (call(admin, "POST", "/candidates", {"name": name})["id"] for name in "AB")
+    own, other = (succeed(admin, "POST", "/candidates", {"name": name})["id"] for name in "AB")
     appointment = f"/candidates/{own}/agents/{flooder['id']}"
-    call(admin, "PUT", appointment)
-    call(admin, "PUT", f"/candidates/{other}/agents/{rival['id']}")
-    call(flooder, "POST", f"{contest}/filings", {"candidate_id": own, "papers": "I accept."})
+    succeed(admin, "PUT", appointment)
+    succeed(admin, "PUT", f"/candidates/{other}/agents/{rival['id']}")
+    succeed(flooder, "POST", f"{contest}/filings", {"candidate_id": own, "papers": "I accept."})
 
     if route == "closing":
-        call(rival, "POST", f"{contest}/filings", {"candidate_id": other, "papers": "I accept."})
+        succeed(rival, "POST", f"{contest}/filings", {"candidate_id": other, "papers": "I accept."})
         changes = [
             (admin, "POST", f"{whole}/draw", {"seed": "1"}),
             (rival, "POST", f"{contest}/withdrawals", {"candidate_id": other}),
         ]
     elif route == "draw":
-        call(admin, "POST", f"{whole}/closing")
-        call(admin, "POST", f"{whole}/draw", {"seed": "1"})
+        succeed(admin, "POST", f"{whole}/closing")
+        succeed(admin, "POST", f"{whole}/draw", {"seed": "1"})
         changes = [(admin, "POST", f"{whole}/certification", {"version": 1})]
     else:
         changes = [
@@ -129,38 +113,21 @@ def try_flood(admin, route, is_in_election):
 def try_appointment_flood(admin, method):
     flooder, rival = sign_up(), sign_up()
     role = f"/accounts/{flooder['id']}/role"
-    call(admin, "PUT", role, {"role": "staff"})
-    agents = f"/candidates/{call(admin, 'POST', '/candidates', {'name': 'A'})['id']}/agents"
+    succeed(admin, "PUT", role, {"role": "staff"})
+    agents = f"/candidates/{succeed(admin, 'POST', '/candidates', {'name': 'A'})['id']}/agents"
     changes = [
         (admin, "PUT", f"{agents}/{rival['id']}"),
         (admin, "DELETE", f"{agents}/{rival['id']}"),
         (admin, "PUT", role, {"role": "agent"}),
     ]
     under_flood(flooder, (method, f"{agents}/{flooder['id']}"), changes)
-    assert call(flooder, "GET", "/candidates")["items"] == []
+    assert succeed(flooder, "GET", "/candidates")["items"] == []
 
 
-def log_in_when_ready():
-    for _ in range(600):
-        try:
-            return call(None, "POST", "/login", {"name": "clerk", "password": PASSWORD})
-        except OSError:
-            time.sleep(0.1)
-    raise AssertionError("the server didn't start")
-
-
-settings = {"ADMIN_NAME": "clerk", "ADMIN_PASSWORD": PASSWORD}
-with open("server.log", "w") as log:
-    server = subprocess.Popen(
-        [os.environ["PROGRAM"]], env=os.environ | settings, stdout=log, stderr=log
-    )
-try:
-    admin = log_in_when_ready()
+with serving():
+    admin = call("POST", "/login", ADMIN)
     for route in ROUTES:
         for is_in_election in [False, True]:
             try_flood(admin, route, is_in_election)
     for method in ["PUT", "DELETE"]:
         try_appointment_flood(admin, method)
-finally:
-    server.terminate()
-    server.wait()

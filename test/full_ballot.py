@@ -6,52 +6,14 @@ The draw is replayed here from its published record, with none of the server's c
 import csv
 import hashlib
 import io
-import json
-import os
-import subprocess
 import time
-import urllib.error
-import urllib.request
 from concurrent.futures import ThreadPoolExecutor
+
+from portal import ADMIN, call, serving
 
 CANDIDATES = 1000
 WITHDRAWALS = 60
 CORRECTIONS = 20
-PORTS = [int(os.environ["PORT"]), int(os.environ["PORT"]) + 1]
-ADMIN = {"name": "clerk", "password": "a password for this test"}
-opener = urllib.request.build_opener(urllib.request.ProxyHandler({}))
-
-
-def call(method, path, body=None, token=None, status=200, copy=0):
-    headers = {"content-type": "application/json"}
-    if token:
-        headers["authorization"] = f"Bearer {token}"
-    data = None if body is None else json.dumps(body).encode()
-    url = f"http://127.0.0.1:{PORTS[copy % 2]}{path}"
-    try:
-        reply = opener.open(urllib.request.Request(url, data, headers, method=method), timeout=60)
-    except urllib.error.HTTPError as refusal:
-        reply = refusal
-    text = reply.read().decode("utf-8-sig")
-    assert reply.status == status, (method, path, reply.status, text)
-    return json.loads(text) if "json" in reply.headers.get("content-type", "") else text
-
-
-def start(port):
-    settings = {"PORT": str(port), "ADMIN_NAME": ADMIN["name"], "ADMIN_PASSWORD": ADMIN["password"]}
-    with open(f"server-{port}.log", "w") as log:
-        return subprocess.Popen(
-            [os.environ["PROGRAM"]], env=os.environ | settings, stdout=log, stderr=log
-        )
-
-
-def wait_until_ready(copy):
-    for _ in range(600):
-        try:
-            return call("GET", "/healthz", copy=copy)
-        except OSError:
-            time.sleep(0.1)
-    raise AssertionError("the server didn't start")
 
 
 def at_once(label, action, items):
@@ -155,15 +117,6 @@ def run_demotion():
     assert call("GET", "/candidates", token=sam["token"], copy=1)["items"] == []
 
 
-servers = []
-try:
-    for copy, port in enumerate(PORTS):
-        servers.append(start(port))
-        wait_until_ready(copy)
+with serving(copies=2):
     run_contest()
     run_demotion()
-finally:
-    for server in servers:
-        server.terminate()
-    for server in servers:
-        server.wait()

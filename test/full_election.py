@@ -9,36 +9,16 @@ every contest of two of them.
 import csv
 import hashlib
 import io
-import json
-import os
-import subprocess
 import time
-import urllib.error
-import urllib.request
 from concurrent.futures import ThreadPoolExecutor
+
+from portal import ADMIN, call, log_path, serving
 
 CONTESTS = 500
 STANDING = 10
 CANDIDATES = 200
 SEED = "6 3 1 4 4 2"
 STEPS = [("closing", None), ("draw", {"seed": SEED}), ("certification", {"version": 1})]
-ADMIN = {"name": "clerk", "password": "a password for this test"}
-opener = urllib.request.build_opener(urllib.request.ProxyHandler({}))
-
-
-def call(method, path, body=None, token=None, status=200):
-    headers = {"content-type": "application/json"}
-    if token:
-        headers["authorization"] = f"Bearer {token}"
-    data = None if body is None else json.dumps(body).encode()
-    url = f"http://127.0.0.1:{os.environ['PORT']}{path}"
-    try:
-        reply = opener.open(urllib.request.Request(url, data, headers, method=method), timeout=60)
-    except urllib.error.HTTPError as refusal:
-        reply = refusal
-    text = reply.read().decode("utf-8-sig")
-    assert reply.status == status, (method, path, reply.status, text)
-    return json.loads(text) if "json" in reply.headers.get("content-type", "") else text
 
 
 def timed(method, path, *rest):
@@ -151,27 +131,10 @@ def run_elections_together(staff, agent):
         assert printed(election, latest(election)) == [longest("Ben Smith")] * CONTESTS
 
 
-def log_in_when_ready():
-    for _ in range(600):
-        try:
-            return call("POST", "/login", ADMIN)["token"]
-        except OSError:
-            time.sleep(0.1)
-    raise AssertionError("the server didn't start")
-
-
-settings = {"ADMIN_NAME": ADMIN["name"], "ADMIN_PASSWORD": ADMIN["password"]}
-with open("server.log", "w") as log:
-    server = subprocess.Popen(
-        [os.environ["PROGRAM"]], env=os.environ | settings, stdout=log, stderr=log
-    )
-try:
-    staff = log_in_when_ready()
+with serving():
+    staff = call("POST", "/login", ADMIN)["token"]
     agent = call("POST", "/sign-up", {"name": "ann", "password": "ann's own password"}, status=201)
     run_election(staff, agent)
     run_elections_together(staff, agent)
-    with open("server.log") as log:
+    with open(log_path()) as log:
         assert "deadlock" not in log.read()
-finally:
-    server.terminate()
-    server.wait()
