@@ -1,10 +1,13 @@
-// The tables, and the rules that the database keeps for every writer.
+// The steps that build the tables, and the rules that the database keeps for every writer. Every
+// rule that's written out here is in force, and those that aren't are in dropped_rules.stet. A
+// later step may alter a table, so DATABASE.md lists the tables and rules as they are today.
 import server/db
 import server/db_group
 import server/db_rules
 import server/idempotency_sql
 import server/members_sql
 import server/session_sql
+import ./dropped_rules
 
 pub type Migrations {}
 
@@ -91,31 +94,12 @@ pub Migrations is db.Schema {
           primary key (contest_id, version))
         """,
     ),
-    db_rules.always(
-      "every_version_is_published",
-      "contest",
-      """
-        version = (select count(*) from ballot_version where contest_id = contest.id)
-        and (stage = 'filing' or exists (select 1 from ballot_version latest
-          where latest.contest_id = contest.id and latest.version = contest.version
-            and latest.standing = contest.standing
-            and latest.is_certified = (contest.stage = 'certified')))
-        """,
-    ),
+    dropped_rules.every_version_is_published,
     db_rules.on_update("version_never_changes", "ballot_version", "false"),
     db_rules.on_delete("version_is_never_deleted", "ballot_version", "false"),
-    db_rules.on_update(
-      "draw_record_is_final",
-      "contest",
-      "old.stage = 'filing' or (new.seed = old.seed and new.drawn_from = old.drawn_from)",
-    ),
-    // The rule above lets off a contest that's still filing, so these close the ways back to that.
-    db_rules.on_update(
-      "stage_never_goes_back",
-      "contest",
-      "new.stage = old.stage or old.stage = 'filing' or new.stage = 'certified'",
-    ),
-    db_rules.on_delete("contest_is_never_deleted", "contest", "false"),
+    dropped_rules.draw_record_is_final,
+    dropped_rules.stage_never_goes_back,
+    dropped_rules.contest_is_never_deleted,
     // A version only has ids, and its names are looked up as it's read. So an id keeps the name
     // that it was registered with, and a correction is a row of its own.
     db_rules.on_update(
@@ -124,69 +108,12 @@ pub Migrations is db.Schema {
       "new.id = old.id and new.name = old.name",
     ),
     db_rules.on_delete("candidate_is_never_deleted", "candidate", "false"),
-    db_rules.on_update("contest_keeps_name", "contest", "new.id = old.id and new.name = old.name"),
-    // These three work each new version out again, with none of the server's code. A version never
-    // changes, so it's only checked as it's added, and a long history doesn't slow a write.
-    db_rules.on_insert(
-      "version_is_the_current_order",
-      "ballot_version",
-      """
-        exists (select 1 from contest
-          where contest.id = new.contest_id and contest.version = new.version
-            and contest.stage <> 'filing')
-        """,
-    ),
-    db_rules.on_insert(
-      "first_version_replays_the_draw",
-      "ballot_version",
-      """
-        new.version > 1 or (
-          new.event = 'draw' and new.withdrawn_candidate_id is null and not new.is_certified
-          and new.standing = (
-            select (
-              select jsonb_agg(entrant::bigint
-                order by sha256(convert_to(contest.seed || ':' || entrant, 'UTF8')))
-              from jsonb_array_elements_text(contest.drawn_from) entrant)
-            from contest where contest.id = new.contest_id))
-        """,
-    ),
-    db_rules.on_insert(
-      "version_follows_the_last",
-      "ballot_version",
-      """
-        new.version = 1 or exists (select 1 from ballot_version previous
-          where previous.contest_id = new.contest_id and previous.version = new.version - 1
-            and case new.event
-              when 'certification' then
-                new.is_certified and not previous.is_certified
-                and new.withdrawn_candidate_id is null and new.standing = previous.standing
-              when 'withdrawal' then
-                new.is_certified = previous.is_certified
-                and previous.standing @> to_jsonb(new.withdrawn_candidate_id)
-                and new.standing = jsonb_path_query_array(previous.standing, '$[*] ? (@ != $leaver)',
-                  jsonb_build_object('leaver', new.withdrawn_candidate_id))
-              else false
-            end)
-        """,
-    ),
-    // A ballot lists just the standing filings, so these cover every way to join or leave one.
-    db_rules.on_insert(
-      "filing_is_by_an_agent",
-      "filing",
-      """
-        new.withdrawn_at is null and new.withdrawn_by is null
-        and exists (select 1 from appointment
-          where candidate_id = new.candidate_id and agent_id = new.filed_by)
-        """,
-    ),
-    db_rules.on_update(
-      "withdrawal_is_by_an_agent",
-      "filing",
-      """
-        exists (select 1 from appointment
-          where candidate_id = new.candidate_id and agent_id = new.withdrawn_by)
-        """,
-    ),
+    dropped_rules.contest_keeps_name,
+    dropped_rules.version_is_the_current_order,
+    dropped_rules.first_version_replays_the_draw,
+    dropped_rules.version_follows_the_last,
+    dropped_rules.filing_is_by_an_agent,
+    dropped_rules.withdrawal_is_by_an_agent,
     db_rules.on_update(
       "filing_only_changes_to_withdraw",
       "filing",
@@ -225,7 +152,8 @@ pub Migrations is db.Schema {
       "filing",
       "exists (select 1 from contest where id = new.contest_id and stage = 'filing')",
     ).ignorable(),
-    // An older build can't read a closed contest. The rule above holds from the closing on.
+    // An older build can't read a closed contest. filing_closes_at_the_draw holds from the closing
+    // on.
     db.step(
       "add_closed_stage",
       """
@@ -253,6 +181,7 @@ pub Migrations is db.Schema {
       "old.stage in ('filing', 'closed') or (new.seed = old.seed and new.drawn_from = old.drawn_from)",
     ),
     db_rules.drop("draw_record_is_final"),
+    // draw_record_never_changes lets off a contest that isn't drawn, so this closes the way back.
     db_rules.on_update(
       "stage_only_goes_forward",
       "contest",
@@ -337,7 +266,8 @@ pub Migrations is db.Schema {
         """,
     ),
     db_rules.on_delete("appointment_is_never_deleted", "appointment", "false"),
-    // These two replace rules that took any appointment for one that's in force.
+    // A ballot lists just the standing filings, so these cover every way to join or leave one. They
+    // replace rules that took any appointment for one that's in force.
     db_rules.on_insert(
       "filing_is_by_a_present_agent",
       "filing",
@@ -461,18 +391,7 @@ pub Migrations is db.Schema {
             and new.is_certified = (election.stage = 'certified'))
         """,
     ),
-    // An election's version is complete as it's added. With the unique index above, that leaves no
-    // room in it for a contest's later version.
-    db_rules.on_insert(
-      "election_version_is_complete",
-      "election_version",
-      """
-        (select count(*) from ballot_version
-          where election_id = new.election_id and election_version = new.version)
-        = case when new.contest_id is not null then 1
-          else (select count(*) from contest where election_id = new.election_id) end
-        """,
-    ),
+    dropped_rules.election_version_is_complete,
     // These are two rules so that each ties its tables to the row with =. As one, it would have all
     // contests take turns to publish.
     db_rules.on_insert(
@@ -494,7 +413,8 @@ pub Migrations is db.Schema {
             and whole.withdrawn_candidate_id is not distinct from new.withdrawn_candidate_id)
         """,
     ),
-    // This replaces a rule that refused an empty draw even in an election.
+    // This works the draw out again, with none of the server's code. It replaces a rule that
+    // refused an empty draw even in an election.
     db_rules.on_insert(
       "first_version_replays_the_lot",
       "ballot_version",
@@ -560,7 +480,9 @@ pub Migrations is db.Schema {
             references correction (candidate_id, number)
         """,
     ),
-    // This replaces a rule that had no case for a correction.
+    // This works each later version out again. A version never changes, so it's only checked as
+    // it's added, and a long history doesn't slow a write. It replaces a rule that had no case for
+    // a correction.
     db_rules.on_insert(
       "version_follows_the_one_before",
       "ballot_version",
@@ -602,8 +524,10 @@ pub Migrations is db.Schema {
           deferrable initially deferred
         """,
     ),
-    // This replaces a rule that would want every contest in a correction's version. It doesn't read
-    // contest.standing, since an election's filings would then take turns.
+    // An election's version is complete as it's added. With version_once_per_election_version, that
+    // leaves no room in it for a contest's later version. This doesn't read contest.standing, since
+    // an election's filings would then take turns. It replaces a rule that would want every contest
+    // in a correction's version.
     db_rules.on_insert(
       "election_version_has_its_contests",
       "election_version",

@@ -2,11 +2,47 @@
 import keys
 import sql
 import server/scenarios { anonymous }
+import server/test_db
 import ./fixtures { mayor }
 import ./office { Person, all_refused_by, refused_by, with_server }
 
 with scenarios
 with Keys, keys.KeyChecks = office.fake_keys()
+
+const overview: Str = embed "../DATABASE.md"
+
+// Returns what's between the first two backticks of each of the page's lines that begins so.
+fn listed(lines: [Str], start: Str) -> List<Text> {
+  lines.filter(line => line.starts_with("{start} `")).map(line => copy line.split('`').list()[1])
+}
+
+fn in_catalog(query: Sql) -> List<Text> {
+  test_db.rows(query).map(cells => copy (cells[0] else "")).sorted()
+}
+
+test "DATABASE.md lists just the tables, columns and rules that are in force" {
+  with_server(() => {
+    lines = overview.lines()
+    tables = listed(lines, "##")
+    columns = lines.filter(line => line.starts_with("Columns: "))
+    expect List.filled_by(tables.size, i => "{tables[i]} {columns[i]}").sorted() == in_catalog("""
+      select table_name || ' Columns: ' || string_agg(column_name, ', ' order by ordinal_position)
+      from information_schema.columns
+      where table_schema = current_schema() and table_name !~ '^(st_|acted_once)' group by table_name
+      """)
+    expect listed(lines, "-").sorted() == in_catalog("""
+      with own as (
+        select oid from pg_class
+        where relnamespace = current_schema()::regnamespace and relname !~ '^(st_|acted_once)')
+      select regexp_replace(tgname, '^st_rule_|_[0-9]+$', '', 'g') from pg_trigger
+      where tgrelid in (table own) and not tgisinternal
+      union select conname from pg_constraint
+      where conrelid in (table own) and contype = 'c' and conname !~ '_check$'
+      union select relname from pg_index join pg_class on oid = indexrelid
+      where indrelid in (table own) and indisunique and relname !~ '_p?key$'
+      """)
+  })
+}
 
 test "the database keeps what has been published" {
   with_server(() => {
