@@ -46,16 +46,18 @@ pub fn corrections_for_staff(_: Staff<Text>) -> sql.Writable<Corrections, sql.Ev
 pub data Candidate { id: Int, name: Text }
 pub Candidate is Json, sql.Row
 
-data AsOf is sql.Row { id: Int, registered_name: Text, last_correction: Int }
+// A candidate at the moment just after `last_correction`, which may be a contest's draw.
+data AsOf is sql.Row { id: Int, registered: Text, last_correction: Int, is_at_draw: Bool }
 
-// Gives each of these candidates the name that they had just after that `last_correction`.
-fn names_as_of(wanted: sql.Rows<AsOf>) -> sql.Rows<Candidate> {
+// Gives each of these candidates the name that they had at that moment. R is `Candidate` or
+// `Printed`.
+fn names_as_of<R: sql.Row + record of sql.Row>(wanted: sql.Rows<AsOf>) -> sql.Rows<R> {
   """
-    select wanted.id, coalesce(
-      (select correction.name from {Corrections.rows()}
-        where correction.candidate_id = wanted.id and correction.number <= wanted.last_correction
-        order by correction.number desc limit 1),
-      wanted.registered_name) as name
+    select id, is_at_draw, coalesce(
+      (select name from {Corrections.rows()}
+        where candidate_id = wanted.id and number <= wanted.last_correction
+        order by number desc limit 1),
+      registered) as name
     from {wanted} wanted
     """
 }
@@ -63,8 +65,9 @@ fn names_as_of(wanted: sql.Rows<AsOf>) -> sql.Rows<Candidate> {
 // Everyone, by the name that they had just after `last_correction`. With none, it's their present
 // one.
 fn named_candidates(last_correction: Int? = none) -> sql.Rows<Candidate> {
-  names_as_of("""
-    select id, name as registered_name, {last_correction else Int.max_value()}::bigint as last_correction
+  names_as_of<Candidate>("""
+    select id, name as registered, false as is_at_draw,
+      {last_correction else Int.max_value()}::bigint as last_correction
     from {Candidates.rows()}
     """)
 }
@@ -280,27 +283,19 @@ pub fn versions_of(contest_id: Int) -> sql.Rows<Versions> {
   Versions.rows().read_only().where("contest_id = {contest_id}")
 }
 
-pub data Printed { candidate_id: Int, name: Text, is_at_draw: Bool }
+pub data Printed { id: Int, name: Text, is_at_draw: Bool }
 pub Printed is sql.Row
 
 // Every name that a version of the contest has shown. Only the draw or a correction brings in one.
 pub fn names_printed_in(contest_id: Int) -> sql.Rows<Printed> {
-  drawn = names_as_of("""
-    select candidate.id, candidate.name as registered_name, ballot_version.last_correction
+  names_as_of<Printed>("""
+    select candidate.id, name as registered, event = 'draw' as is_at_draw, last_correction
     from {versions_of(contest_id)}
-    cross join jsonb_array_elements_text(ballot_version.standing) entrant (id)
-    join {Candidates.rows()} on candidate.id = entrant.id::bigint
-    where ballot_version.event = 'draw'
+    cross join jsonb_array_elements_text(case event
+      when 'draw' then standing
+      when 'correction' then jsonb_build_array(corrected_candidate_id) end) named (id)
+    join {Candidates.rows()} on candidate.id = named.id::bigint
     """)
-  corrected = names_as_of("""
-    select candidate.id, candidate.name as registered_name, ballot_version.last_correction
-    from {versions_of(contest_id)}
-    join {Candidates.rows()} on candidate.id = ballot_version.corrected_candidate_id
-    """)
-  """
-    select id as candidate_id, name, true as is_at_draw from {drawn} drawn
-    union all select id, name, false from {corrected} corrected
-    """
 }
 
 pub fn contest_versions_in(election_id: Int) -> sql.Rows<Versions> {

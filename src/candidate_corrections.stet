@@ -56,8 +56,8 @@ pub fn check_rivals(edit tx: Tx, staff: Staff<Text>, candidate_id: Int, name: St
   for contest in drawn_contests_of(edit tx, staff, candidate_id) {
     printed = tx.all<Printed>("select * from {access.names_printed_in(contest.id)} printed")
     same = printed.filter(each => names.key(each.name) == wanted)
-    was_own_at_draw = same.any(each => each.candidate_id == candidate_id and each.is_at_draw)
-    if same.any(each => each.candidate_id != candidate_id) and not was_own_at_draw {
+    was_own_at_draw = same.any(each => each.id == candidate_id and each.is_at_draw)
+    if same.any(each => each.id != candidate_id) and not was_own_at_draw {
       fail error.conflict("A rival has had that name on a drawn ballot.", code: "rivals_name")
     }
   }
