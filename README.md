@@ -1,29 +1,46 @@
 # Candidate Filing Order Portal
 
-An HTTP service on Postgres, where a county election office sets the order of each contest's ballot
-by public lot. Candidates' agents sign in to file papers and see the drawn positions. Staff close
-filing, record the seed of the draw and certify its order, for a whole election or for one contest. A
-withdrawal closes its gap and leaves the others in their order, and every version is published.
-Staff can correct a misspelt name, which after the draw publishes a new version too, and can rename or
-delete a contest while its filing is open. NOTES.md has the rules.
+A county election office sets the order of the names on its ballots by public lot. This portal runs
+that process, from a candidate's filing to the file that goes to the printer. It's an HTTP service that
+keeps its data in Postgres, and it has no web pages of its own.
 
-## Running it
-It needs Postgres 14 or later. Any number of copies can share the database.
+- **Agents** act for candidates. They file papers, see the drawn positions and withdraw their candidates.
+- **Staff** set up elections, register candidates and appoint their agents. They close filing, record
+  the seed of the draw, certify the order and correct misspelt names.
+- **The admin** is a member of staff who also chooses the rest of the staff.
+- **Anyone** can read each published order, download a certified one and replay a draw.
+
+A *contest* is one office on the ballot, such as Mayor. An *election* is a group of contests that are
+closed, drawn and certified together. A contest can also stand alone. From the draw on, each change
+publishes a numbered *version* of the order, and the earlier ones stay as they were. When a candidate
+withdraws, those below them move up by one, and nobody else moves. NOTES.md has the detailed rules.
+
+## Starting the server
+These commands build the server, and run it at http://127.0.0.1:8080 on a development database:
 
     stet build
     export ADMIN_NAME=clerk ADMIN_PASSWORD='choose a long secret'
     kit/bin/with-database tmp/main
 
-That serves http://127.0.0.1:8080 on a development database. To use your own, set `DATABASE_URL`.
-`HOST` and `PORT` say where to listen, and `HOSTS` lists the names that it answers to.
+| Setting | What it does |
+|-|-|
+| `DATABASE_URL` | It names your own database, which needs Postgres 14 or later. Any number of copies of the server can share one. |
+| `ADMIN_NAME`, `ADMIN_PASSWORD` | They add an admin, the first time that the server starts with that name. |
+| `HOST`, `PORT` | They say where the server listens. |
+| `HOSTS` | It lists the host names that the server answers to. |
+| `STET_BEHIND_PROXY` | It says that requests come through a proxy. See "Wrong passwords" below. |
 
-A build upgrades the database as it starts. To upgrade from one that keeps no record of corrections,
-**stop every old copy first.** One that's left running would fail to correct a name, and would leave a
-demoted account its appointments. If it can't correct names at all, it would go on printing the old
-ones. If it has no elections either, it would fail to change an election's contests after the draw. If
-it has no closing step, it would show papers to agents who are dismissed afterward.
+## Running an election
+1. Staff add the election and its contests, and register the candidates.
+2. Each agent signs up, and staff appoint them to their candidates. The agents then file.
+3. Staff close filing.
+4. Staff roll dice in public, and enter the result as the seed. That draws every contest, and publishes
+   version 1.
+5. Staff check the latest version and certify it. The printer's file can then be downloaded.
+6. A later withdrawal or correction publishes a new version, which counts as certified.
 
-This takes an election of two contests from filing to a revised file for the printer, on a new database:
+This example takes those steps. Run it in bash, beside the server that you started above, while its
+database is still new.
 
     api() { curl -s "127.0.0.1:8080$2" -H "Authorization: Bearer $1" "${@:3}"; echo; }
     field() { python3 -c "import json, sys; print(json.load(sys.stdin)['$1'])"; }
@@ -46,7 +63,7 @@ This takes an election of two contests from filing to a revised file for the pri
     api $agent /contests/1/withdrawals --json '{"candidate_id": 2}'
     curl -s 127.0.0.1:8080/elections/1/certified.csv
 
-It ends by printing:
+It ends by printing the printer's file, from which Ben has withdrawn:
 
     election,election_version,contest,version,position,candidate_id,candidate
     General 2027,3,Mayor,3,1,3,Cy
@@ -54,27 +71,74 @@ It ends by printing:
     General 2027,3,Sheriff,2,1,5,Ed
     General 2027,3,Sheriff,2,2,4,Di
 
-## Drawing a lot, and replaying it
-Staff type in the seed, and the service can't tell whether they chose it. About 1,000 tries find one
-that gives six candidates any order. **So roll the dice in public, after filing has closed.**
-
-A candidate's ticket is the SHA-256 of `SEED:ID`, and the lowest ticket goes first.
-`GET /contests/:id/draw` has the seed and the ids. This prints Mayor's draw above, which is 3, 2, 1:
+### Replaying a draw
+Each candidate gets a ticket, which is the SHA-256 hash of `SEED:ID`, and the lowest ticket goes first.
+`GET /contests/:id/draw` gives the seed and the ids. This replays Mayor's draw above, which is 3, 2, 1:
 
     for id in 1 2 3; do echo "$(printf '%s' "4 1 6 6 2 5:$id" | sha256sum) $id"; done | sort
 
-## What staff still have to watch for
-- **A name that only resembles a rival's gets through.** After the draw, a correction to a name that a
-  rival has had on that ballot is refused, even in another case, or with a doubled space or an invisible
-  character. But "Ben.", "Bén" and "B en" are accepted beside "Ben", and so is one with a look-alike
-  letter from another alphabet.
-- **A demotion ends only the appointments that the account gave itself.** Those that it gave to other
-  accounts stay, and so do those that others gave it, or that are too old to say who made them. Staff
-  have to dismiss those. If an older build demoted someone, set their role to `agent` again.
-- **A name that an older build saved may be altered in a download.** Downloads guard against formulas,
-  so they give "-Al" as `'-Al`, and "Smith,-Jones" as `Smith,'-Jones`. Such a name is now refused, but
-  one that's already saved keeps working, and its published files stay the same. Correct the candidate,
-  or rename the contest while its filing is open. An election's name can't be changed.
+### What staff have to watch for
+- **The portal can't tell whether staff chose the seed.** About 1,000 tries find one that gives six
+  candidates any order. So roll the dice in public, after filing has closed.
+- **No route shows that a contest was renamed or deleted.** Staff can do either while its filing is open,
+  and the filings in a renamed contest simply appear under its new name. Tell the agents, and keep your
+  own record.
+- **A name that only resembles a rival's gets through.** After the draw, the portal refuses a correction
+  to a name that a rival has had on that ballot. But it accepts "Ben.", "Bén" and "B en" beside "Ben",
+  and a name with a look-alike letter from another alphabet. NOTES.md says which names count as the same.
+- **A demotion ends only the appointments that the account gave itself.** Staff have to dismiss those
+  that it gave to other accounts, those that others gave it, and those that don't say who made them.
+- **A name that a spreadsheet could run as a formula is refused.** If one was saved before that rule, it
+  still works, but a download gives "-Al" as `'-Al`, and "Smith,-Jones" as `Smith,'-Jones`. Correct the
+  candidate, or rename the contest while its filing is open. An election's name can't be changed.
+
+## Looking after the server
+### Upgrading
+Take a backup, stop every copy of the old build, and then start the new one. It upgrades the database
+as it starts. Don't leave an old copy running, since it may not understand what a new one saves. An old
+build may also refuse to start on an upgraded database, and then the only way back is the backup.
+
+### Restoring a backup
+The first command takes a backup. The others restore it into the empty database that `RESTORED_URL`
+names, and mark the data as a copy. Run both of those before a server starts on that database.
+
+    pg_dump -Fc -f portal.dump "$DATABASE_URL"
+
+    pg_restore -d "$RESTORED_URL" portal.dump
+    psql "$RESTORED_URL" -c "update st_origin set is_copy = true"
+
+- **A restore forgets the versions that were published since the backup.** Their numbers are given out
+  again, and can go to other orders. So the printer may hold a version 3 that isn't the portal's version
+  3. Compare what you've sent out with the portal, and tell whoever has a forgotten version.
+- **A restore revives sessions, unless the data is marked as a copy.** Without the mark, a token that was
+  signed out since the backup works again. With it, everyone has to sign in afresh.
+- Old passwords, roles and appointments come back either way, so repeat the changes to those.
+
+### Wrong passwords
+The server limits wrong passwords by the address that they come from. After about ten, it takes one
+sign-in a second from that address. So a guesser who keeps sending them keeps everyone there from signing
+in, since even a right password then waits for up to a minute, or gets 429. People who are already signed
+in can keep working.
+
+Behind a proxy, every request has the proxy's address, so one guesser could keep the whole county out.
+Have the proxy add the caller's address to `X-Forwarded-For`, and set `STET_BEHIND_PROXY=https`. Set it to
+`http` if callers reach the proxy without TLS.
+
+### A stolen admin account
+A new `ADMIN_PASSWORD` doesn't reset the password of an admin who already exists. An admin who can still
+sign in should change it with `POST /password`, which ends the account's other sessions.
+
+Otherwise it takes SQL, since no route can remove an admin, even for another admin. This shuts out the
+account named clerk at once, and takes away its role:
+
+    psql "$DATABASE_URL" -c "update st_member set disabled = true, role = 0 where name = 'clerk'"
+
+Then restart the server with a new `ADMIN_NAME` and `ADMIN_PASSWORD`, which adds a new admin. The name
+mustn't be one that an account already has. What the thief did still stands, so look through the
+candidates' appointments and corrections, and demote any staff whom you didn't choose. This lists them
+all, with the ids that `PUT /accounts/:id/role` takes:
+
+    psql "$DATABASE_URL" -c "select id, name from st_member where role > 0"
 
 ## Routes
 Bodies are JSON, and a session's token goes in `Authorization: Bearer`. A refusal has an `error`, and
@@ -118,124 +182,54 @@ contest or a candidate may have an `Idempotency-Key` header, so that a retry get
 An election's file and the page of one of its versions are sent as they're read. If the server fails
 partway, the transfer breaks off, and the client reports that.
 
-## What's proved, and what isn't
+## What is proved, and what is only tested
+The compiler proves some rules for every possible input, when you run `stet prove --thorough`. Others are
+only tried on examples, by `stet test --thorough --scripts`. The database also checks many of the rules
+by itself, and DATABASE.md lists those.
+
 ### Proved
-Of the code that changes and numbers an order (src/contest_rules.stet, lot.stet, places.stet):
-- No change lists a candidate twice, and an order of n candidates is numbered exactly 1 to n.
-- A standing candidate's withdrawal is accepted, and removes that candidate alone. Those below move
-  up by one, and nobody else moves.
-- A contest never goes back a stage or skips one. Filing ends only by being closed, and no lot is
-  drawn before then. A contest in which someone is standing can be closed, and then drawn.
-- Once filing has closed, nobody joins. After the draw, nobody overtakes anyone. Certification is
-  final and moves nobody.
-- A draw puts exactly the standing candidates in order of their tickets. It records the seed and the
-  list that give that order, and no later change alters them. That a ticket is the SHA-256 described
-  above is only tested, and checked by the database at each draw.
-- A drawn order accepts a correction for anyone in it. That gives it a new version number, and nobody
-  joins, leaves or moves.
-- From the draw on, each change takes the next version number, and before it none does.
-
-These rules are about candidates' ids. That the right name is printed beside an id is only tested.
-
-Of the code that changes an election (src/election_rules.stet):
-- An election closes once, and only if it has a contest. It can then be drawn, once, and then
-  certified, once, at its latest version. It has room for a contest just while it's filing and has
-  fewer than 500.
-- A contest that's at its election's stage accepts any step that the election does, even if nobody is
-  standing in it. It ends at the election's new stage, and is drawn with the election's seed.
-
-Of saving and publishing (src/ballot_store.stet, publishing.stet, contest_changes.stet, election_changes.stet, contest_versions.stet, election_versions.stet, draws.stet):
-- Whatever the route, the ballot that's handed over to be saved is the one that was loaded, after
-  one of those changes.
-- From the draw on, each change publishes one version. It has the saved ballot's order, number and
-  certification, and says what happened and who withdrew or was corrected.
-- When an election is closed, drawn or certified, so is each contest that was found in it, once.
-- An election's draw, its certification and each withdrawal after the draw publish one version of it,
-  with the next number. A withdrawal's version says who left which contest.
-- When a correction revises an election, the new version says who was corrected.
-- A version's page numbers just the order that was read for it. A replay gives the seed and the list
-  that were read for its contest, and the order that those give.
-
-These stop at the database. Locking, loading and saving a ballot are the server library's, which
-reads each one back to compare it. That a query finds the right row is only tested, and so is that
-each part of a ballot is kept in its own column. So is locking and saving an election, finding its
-contests, and putting their orders together in its pages and files.
-
-It isn't proved that a correction is saved, that it reaches every drawn contest that the candidate is
-standing in, or that it revises each election just once. Those are tested, and the database checks the
-last two.
-
-Of who may do what, whatever the route (src/main.stet, access.stet):
-- A candidate is filed or withdrawn only after the same transaction has read an appointment of the
-  request's own caller for that candidate. A proof can't see what a query does, so that the row names
-  just those two is checked on every call. That it hasn't ended is tested, and checked by the database.
+- An order of n candidates is numbered exactly 1 to n, and no change lists a candidate twice.
+- At every stage, a ballot accepts a standing candidate's withdrawal. Those below move up by one, and
+  nobody else moves.
+- A contest never goes back a stage or skips one. Once filing has closed, nobody joins, and no lot is
+  drawn before then. After the draw, nobody overtakes anyone.
+- A draw puts exactly the standing candidates in the order of their tickets. The seed and the list that
+  it records give that order, and no later change alters them.
+- Neither certifying an order nor correcting a name adds, removes or moves anyone.
+- From the draw on, each change to a contest publishes its next version, which has the order that's saved.
+- Closing, drawing or certifying an election does the same to each contest that's found in it, and an
+  empty contest can't hold that up. Its draw, its certification and each withdrawal after the draw
+  publish its next version.
 - Only a request from staff closes filing, draws, certifies or corrects a name.
-- A correction first asks for a lock, the lock on names, and so does every closing, draw, certification
-  and withdrawal. That the lock makes those wait for the correction is only tested.
-- A correction is saved only after the check for a rival's name has passed, under that lock. That the
-  check is of that correction, and refuses just the right names, is only tested.
-- Papers, lists of candidates and records of appointments and corrections are asked for as the
-  request's own caller, in that caller's role. The SQL that narrows them to that caller is only tested.
-
-These trust the server library to say who the caller is, and which roles count as staff is only
-tested. The compiler also checks that the routes which list elections and contests, replay draws and
-publish versions take no rows but those of elections, contests, versions and candidates' names. That
-they show only the names on a ballot, and not who published a version, is only tested.
-
-### Checked by the database at each commit
-These hold for SQL sent by hand too, unless it turns the rules off (src/database.stet):
-- A ballot lists each standing filing once and nobody else, and every version of it is published.
-  Every list of candidates has only plain ids.
-- Version 1 is the order that the recorded seed and list give. Each later version is the one before
-  it, either certified, with just its withdrawn candidate taken out, or in the same order after a
-  correction of someone in it.
-- A published version is never changed or deleted. Nor is a correction, the name that a candidate was
-  registered with, or the name of an election.
-- A correction says who made it and when.
-- A version records the last correction before it, and none can be slipped in ahead of that one.
-- A correction comes with a new version of each drawn contest that its candidate is standing in. This
-  check alone can miss SQL sent by hand that overlaps a draw, since that doesn't take the lock on names.
-- A contest never goes back a stage, and a draw's seed and list never change.
-- A contest is renamed or deleted only while its filing is open, and never deleted if it has had a filing.
-- No lot is drawn while filing is open. A closing is dated, and its date never changes.
-- An election's contests have its stage, its `closed_at` and its seed. A contest joins one only as it's
-  added, before the closing, and leaves only by being deleted.
-- Each version of an election's contest is published with a new version of the election, which says
-  the same thing happened. That has every contest for a draw or a certification, one for a
-  withdrawal, and all of the candidate's for a correction. Nothing is added to it later, and its numbers
-  have no gap.
-- A filing or a withdrawal is in the name of one of that candidate's present agents. A filing is only
-  added while filing is open, is never deleted, and only changes by being withdrawn.
-- An appointment says who made it and when. It's never deleted, and only changes by being ended, once,
-  which says who ended it and when.
-
-A list, a version, a filing, an appointment or a correction is checked as it's written, so one that was saved
-before its rule was added hasn't been.
+- A candidate is filed or withdrawn only after the server has looked up the caller's appointment for
+  them. That the appointment names just those two is checked on every call.
 
 ### Only tested
-- **That papers, agents and records of appointments and corrections are private.** src/access.tests runs
-  the server twice with one secret different, and compares the replies that another agent and the public
-  get from every route. The secrets are a candidate's papers, whether they have an agent, a new
-  appointment, which agent acted, a candidate who hasn't filed, a correction of one who has withdrawn,
-  and who corrected a name before its filing, and to what. It doesn't compare how long a reply takes.
-- That a correction changes no other candidate's name, that lists and contests' pages show the present
-  names, and that a version shows those that it was published with.
-- That the records name the member of staff who really sent each appointment, dismissal and correction,
-  that a correction is listed with the name that it replaced, and that their dates and a contest's are
-  in order.
-- That only staff rename or delete a contest, and that a new name isn't another contest's.
-- That a demotion ends just the appointments that the account gave itself, even those that race it.
-- That a download gives back exactly each name that's accepted. The server also checks each new name
-  on a sheet like a download's.
-- That a request acts on the contest and the candidate that it names, and with the seed or the version
-  that it gives.
-- Signing in, what else only staff may do, what the other replies and the downloads hold, which names
-  and papers are accepted, each agent's limit of filings, and that the lot is even.
+The proofs are about candidates' ids, and they stop at the database. They also trust the server library to
+say who is calling. So these are only tested:
+- Each query finds the right rows. For instance, a dismissed agent's appointment isn't found, and the
+  right name is printed beside each id, in old versions too.
+- Requests that overlap take turns, even on different copies of the server.
+- Papers, agents and the records of appointments and corrections stay private. The tests compare the
+  replies that outsiders get, but not how long those take.
+- A correction reaches every drawn contest that its candidate stands in, and can't take a rival's name.
+- A ticket is the hash described above, and the lot is even.
+- Signing in, roles, demotions, renaming and deleting contests, the records' names and dates, the limits,
+  the downloads and upgrades work as described.
 
-The tests include models of the ballot, of an election and of the whole server, races, retries after
-crashes, generated requests to every route, good and bad SQL for the database's rules, and the upgrade
-of an older database. test/full_ballot.py runs a contest of 1,000 through two real servers, and replays
-its draw independently. test/full_election.py does that for an election of 500 contests on one server,
-and times each step. Both correct names after certification. The first also demotes someone who
-appointed themselves for all 1,000, and the second renames and deletes a contest. test/floods.py checks
-that one caller's flood of writes doesn't hold off anyone else's change, or the caller's own dismissal.
+## Finding your way in the code
+| In src/ | What it has |
+|-|-|
+| main.stet | It starts the server, and has the claims that cover every route. |
+| contest_rules.stet, election_rules.stet, lot.stet, names.stet | They have the rules, and read and save nothing. |
+| contest_changes.stet, election_changes.stet | They apply those rules to what's saved. |
+| ballot_store.stet, publishing.stet | They have the one way to save a ballot, and to publish a version. |
+| locks.stet | It lists every lock, what it guards and the order of taking them. |
+| access.stet | It says which rows each caller may reach. |
+| database.stet, dropped_rules.stet | They have the steps that build the database. |
+| places.stet | It turns an order into positions and names. |
+| The other .stet files | They have the routes. |
+| The .tests files | They have the tests, which share the helpers in office.tests and fixtures.tests. |
+
+The scripts in test/ run the largest contest, the largest election and floods of requests through the
+built server.
