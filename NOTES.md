@@ -25,42 +25,34 @@
 
 ## Other rules that a user would notice
 ### Contests
-- The stages are filing, closed, drawn and certified, and never go back. Staff close filing in a step
-  of its own, which publishes no version.
-- While its filing is open, staff may rename a contest, and its filings stand. The name follows the
-  rules for a new contest's, compared with the other contests only.
-- While it's open they may also delete it, unless it has ever had a filing (`has_filings`). Its name
-  and its place in an election are free again, but not its id.
-- Once filing has closed, both are refused with `filing_closed`, ahead of any other 409.
+- The stages are named `filing`, `closed`, `drawn` and `certified`. Closing publishes no version.
+- A contest's new name follows the rules for a new contest's, compared with the other contests only.
+- Deleting a contest frees its name and its place in an election, but not its id. One that has ever had
+  a filing gets `has_filings`.
+- Once filing has closed, renaming and deleting get `filing_closed`, ahead of any other 409.
 - Outside an election, a contest that nobody is standing in can't be closed or drawn. So if everyone
   withdraws from such a contest once it's closed, it stays closed for good.
 - Until a contest is drawn, nobody in it has a position, and it has no replay or version.
 - A contest's page has `closed_at` from its closing on. One that was drawn before closing was a step
   of its own has none.
-- Staff type in the seed. A contest is drawn only once, so a mistyped seed can't be put right, except
-  by starting a new contest, or a new election.
-- The draw is version 1. Certification and each later withdrawal or correction add one, and a revision
-  of a certified order counts as certified with no further step.
-- Who has filed is public at once. Versions, replays and downloads need no sign-in either.
+- A contest is drawn only once, so a mistyped seed can't be put right, except by starting a new contest,
+  or a new election.
+- Who has filed is public at once.
 
 ### Elections
 - A contest is put in an election as it's added, or never. It can't be moved, so one that's added
   by mistake is printed unless it can still be deleted.
 - An election takes up to 500 contests, until it closes. A new contest is refused first for an unknown
   election, then a closed one, then a full one, and last for its name.
-- Staff close, draw and certify all of an election's contests or none, and never one by itself. The
-  contests share its `closed_at` and its seed.
+- An election's contests share its `closed_at` and its seed.
 - An election with no contests can't be closed. A contest that nobody is standing in holds nothing up,
   even if they're all like that, and is drawn with an empty order.
-- An election's draw is its version 1. Certification adds one, and so does each withdrawal or correction
-  in any of its contests after the draw. A revision of a certified election counts as certified.
 - Each contest keeps its own versions, and the reply to a withdrawal has the contest's number.
 - An election's contests are always shown in the order that they were added.
 - A contest with an empty order has one row in the election's file, and none in its own.
 
 ### Filing and withdrawing
-- A candidate may withdraw at any stage. The last may too, which after the draw publishes an empty
-  order.
+- Even a contest's last candidate may withdraw, which after the draw publishes an empty order.
 - While filing is open, a candidate who withdrew may file again, and their earlier papers are kept.
   Once it has closed, a withdrawal is final.
 - Each agent may file a candidate in a contest 20 times. Being appointed again doesn't reset that.
@@ -68,15 +60,16 @@
 
 ### Correcting a name
 - Staff may correct a candidate's name at any stage, and any number of times. Any difference counts,
-  even one of case or of an accent. Sending the present name changes nothing, and publishes nothing.
+  even one of case or of an accent. Sending the present name gets 204 and changes nothing, even if
+  it would be refused as a new name.
 - A correction is refused with `rivals_name` if another candidate has had the new name in any version
   of a contest that this one is standing in, even a candidate who has since withdrawn. It's allowed if
   this one also had that name at that contest's draw.
 - Corrections that were made before the record began are listed with no `corrected_by` or `corrected_at`.
 - A version shows the names that its candidates had when it was published. Lists and a contest's page
   show the present ones, even for a filing that was withdrawn.
-- A correction publishes a version of each drawn contest that the candidate is standing in, and of no
-  other. Its `event` is `correction`, and it has a `corrected_candidate_id`.
+- Only the drawn contests that the candidate is standing in get a new version. Its `event` is
+  `correction`, and it has a `corrected_candidate_id`.
 - That version is certified if the ballot was, even in a past election. If a name has really changed,
   staff register the candidate afresh for the later election.
 - An election gets one version for a correction, however many of its contests that's in.
@@ -84,19 +77,17 @@
 - Staff who checked a version before a correction have to check the new one to certify it.
 
 ### Agents and accounts
-- Anyone may make an account, but it can act for nobody until staff appoint it. A candidate may have
-  several agents.
+- A candidate may have several agents.
 - Staff may appoint any account, even their own. They can't file or withdraw for a candidate, unless
   they've been appointed as that candidate's agent.
-- Setting an account's role to `agent`, even if it already is, ends every appointment that it made for
-  itself. The record shows each as dismissed by that admin, and promoting it again brings none back.
+- Setting an account's role to `agent` counts as a demotion even if it already is one. The record shows
+  each appointment that it gave itself as dismissed by that admin, and promoting it brings none back.
 - Appointing a present agent adds nothing to the record, and appointing a dismissed one adds an entry.
 - Appointments that were in force when the record began are listed first, with no `appointed_by` or
   `appointed_at`. Those that had already ended aren't listed.
 - A dismissed agent loses the candidate's papers and records at once. What they filed still stands.
   They can't hold off the dismissal by sending more requests.
 - There's no password reset. An agent who forgets theirs makes a new account, which staff appoint.
-- An admin can't be removed, even by another admin, so a stolen admin account takes SQL to stop.
 - Outsiders can learn that an account, a candidate or a filing exists, but nothing more of it. Signing
   up shows whether a name is taken, and ids count up.
 
@@ -117,7 +108,6 @@
 - A contest holds up to 1,000 candidates, and papers are up to 20,000 bytes of text, with no NUL.
 - A name is up to 200 printable characters, and a seed up to 200 printable ASCII ones, with no space
   at either end. A name has to have something that can be seen.
-- A download puts a ' before whatever a spreadsheet would run as a formula, even inside a name. So a
-  name that it would alter is refused with 400. Sending a candidate's present name still gets 204.
+- A name that a download would alter is refused with 400, even if the formula begins inside it.
 - A row that broke one of the database's rules before that rule was added is left as it is. It's still
   served, or gives 500, and can't be mended without dropping a rule.
