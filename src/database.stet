@@ -544,8 +544,8 @@ pub Migrations is db.Schema {
         """,
     ),
     db_rules.drop("election_version_is_complete"),
-    // As one of db_rules', this would have all filings take turns. The server's own lock on names
-    // keeps it true when transactions overlap.
+    // As one of db_rules', this would have all filings take turns. When transactions overlap,
+    // `locks.candidate_names_exclusive` keeps it true.
     db.step(
       "correction_is_published",
       """
